@@ -1,0 +1,2 @@
+# Meter load profile reader
+A TCP server that reads billing intervals from electricity meters using DLMS/COSEM.

@@ -1,0 +1,27 @@
+// The HTTP routes through which billing staff see the results. None of them changes anything.
+import json { Json }
+import server/http { Request, SignedIn }
+import server/verbs { Verbs }
+import ./readings { MeterName }
+import ./state { database, Meter }
+
+const meters_per_page = 1_000
+
+pub fn add_routes(edit router: http.Router<Text>) { router.read("GET /meters", list_meters) }
+
+data Cursor is http.Query { cursor: Text = "" }
+
+data MeterView is Json { name: MeterName, last_call: Moment }
+data MeterList is Json { meters: List<MeterView>, next: Text? }
+
+fn view_of(name: MeterName, meter: Meter) -> MeterView {
+  MeterView { name, last_call: meter.last_call }
+}
+
+fn list_meters(_: SignedIn<Text>, request: Request, query: Cursor) -> MeterList {
+  database.read(request, state => {
+    page =
+      state.meters.all().page(query.cursor, meters_per_page, (name, meter) => view_of(name, meter))
+    MeterList { meters: page.items, next: page.next }
+  })
+}
