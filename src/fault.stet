@@ -2,7 +2,14 @@
 import cursor
 import /share/axdr
 
-pub type Fault = malformed(part: Text) | association_refused(diagnostic: u8) | wrong_terms
+pub type Fault =
+  | malformed(part: Text)
+  | association_refused(diagnostic: u8)
+  | wrong_terms
+  | exception
+  | access_refused(code: u8)
+  | wrong_block(expected: Int, received: u32)
+  | too_long
 
 pub Fault is Shown {
   fn text(self) -> Text {
@@ -11,6 +18,10 @@ pub Fault is Shown {
       :association_refused(diagnostic) =>
         "the meter refused the association (diagnostic {diagnostic})"
       :wrong_terms => "the meter doesn't offer GET with logical names and no ciphering"
+      :exception => "the meter couldn't serve a request"
+      :access_refused(code) => "the meter refused a read (data-access-result {code})"
+      :wrong_block(expected, received) => "block {received} arrived in place of block {expected}"
+      :too_long => "the meter's reply is too long"
     }
   }
 }
