@@ -1,8 +1,12 @@
 // Why a meter couldn't be read. Staff and the log see its text.
 import cursor
+import server/listener
 import /share/axdr
 
 pub type Fault =
+  | cut_off(listener.EndReason)
+  | not_dlms
+  | wrong_address
   | malformed(part: Text)
   | association_refused(diagnostic: u8)
   | wrong_terms
@@ -10,10 +14,16 @@ pub type Fault =
   | access_refused(code: u8)
   | wrong_block(expected: Int, received: u32)
   | too_long
+  | too_many_meters
 
 pub Fault is Shown {
   fn text(self) -> Text {
     match self {
+      :cut_off(:idle) => "the meter didn't answer in time"
+      :cut_off(:closed) => "the meter hung up"
+      :cut_off(reason) => "the call was cut off: {reason}"
+      :not_dlms => "the caller isn't speaking DLMS over TCP"
+      :wrong_address => "a reply had the wrong addresses"
       :malformed(part) => "the meter's {part} is malformed, or in a form that isn't supported"
       :association_refused(diagnostic) =>
         "the meter refused the association (diagnostic {diagnostic})"
@@ -22,6 +32,7 @@ pub Fault is Shown {
       :access_refused(code) => "the meter refused a read (data-access-result {code})"
       :wrong_block(expected, received) => "block {received} arrived in place of block {expected}"
       :too_long => "the meter's reply is too long"
+      :too_many_meters => "there's no room for another meter"
     }
   }
 }

@@ -1,6 +1,25 @@
 // What a meter is called, and what it reports.
+must only panic explicitly
 
-const name_characters =
-  ascii_set_where(c => c is 'A'..='Z' | 'a'..='z' | '0'..='9' | '-' | '_' | '~')
+const max_device_name_size = 16  // This is the standard's limit.
 
-pub type MeterName = Text where 1 <= it.size <= 48 and it.bytes.all(c => name_characters.has(c))
+const plain = ascii_set_where(c => c is 'A'..='Z' | 'a'..='z' | '0'..='9' | '-' | '_')
+
+pub type MeterName = Text where it.size > 0 and it.bytes.all(c => plain.has(c) or c == '~')
+
+// A logical device name can have any bytes. Those that don't suit a URL are written as `~` and two
+// hexadecimal digits, so different meters still get different names.
+pub fn meter_name(device_name: [u8]) -> MeterName? {
+  if device_name.size > max_device_name_size { return none }
+  var name = ""
+  for byte in device_name {
+    name.add(if plain.has(byte) { "{Char(byte)}" } else { "~{Int(byte).hex(2)}" })
+  }
+
+  MeterName.of(name)
+}
+
+expect meter_name("SIM-0001") == "SIM-0001"
+expect meter_name(['A', 0, '/', '~', 0xff]) == "A~00~2f~7e~ff"
+expect meter_name("") is none
+expect meter_name("x".repeat(17)) is none

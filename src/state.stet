@@ -1,6 +1,7 @@
 // The stored data, and the rules that every change to it has to follow.
 import server/saved_state
 import server/store
+import ./fault { Fault }
 import ./readings { MeterName }
 
 const max_meters = 100_000
@@ -21,4 +22,9 @@ pub State is saved_state.Stored {
     meters_stay = after.meters.all_changes(before.meters, (_, _, meter) => meter is not none)
     tx.guard_rule("a meter is never forgotten", meters_stay)
   }
+}
+
+pub fn State.record_call(edit self, name: MeterName, now: Moment) fails Fault {
+  if not @meters.has(name) and @meters.size() >= max_meters { fail Fault.too_many_meters }
+  @meters.put(name, Meter { last_call: now })
 }
