@@ -4,3 +4,6 @@ limits src/main.stet
   may listen on $--staff, $--meters
   may read $BACKUP_SENT
   may edit $--data, data
+
+limits src/meter/main.stet
+  may connect to $--to

@@ -14,6 +14,8 @@ pub type Fault =
   | access_refused(code: u8)
   | wrong_block(expected: Int, received: u32)
   | too_long
+  | unsupported(what: Text)
+  | bad_row(number: Int, part: Text)
   | too_many_meters
 
 pub Fault is Shown {
@@ -32,6 +34,8 @@ pub Fault is Shown {
       :access_refused(code) => "the meter refused a read (data-access-result {code})"
       :wrong_block(expected, received) => "block {received} arrived in place of block {expected}"
       :too_long => "the meter's reply is too long"
+      :unsupported(what) => "{what} isn't supported"
+      :bad_row(number, part) => "row {number} of the load profile has no usable {part}"
       :too_many_meters => "there's no room for another meter"
     }
   }

@@ -1,6 +1,21 @@
 // What a meter is called, and what it reports.
 must only panic explicitly
 
+pub type WattHours = Decimal(3)
+
+// No meter passes a gigawatt-hour in one interval, and this limit keeps every total in range.
+pub type Energy = WattHours where 0 <= it <= 1_000_000_000
+
+// The length of an interval.
+pub type Period = Duration where 1s <= it <= 24h
+
+// One row of a load profile. `end` is when the interval ended, by the meter's clock.
+pub data Reading { end: Moment, energy: Energy }
+pub Reading is Ordered
+
+// A meter's whole table at one time, in the order that it was recorded.
+pub data Profile { period: Period, readings: List<Reading> }
+
 const max_device_name_size = 16  // This is the standard's limit.
 
 const plain = ascii_set_where(c => c is 'A'..='Z' | 'a'..='z' | '0'..='9' | '-' | '_')

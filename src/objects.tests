@@ -1,0 +1,100 @@
+import /share/hex { hex }
+
+const clock_column = "02 04 12 0008 09 06 0000010000FF 0F 02 12 0000"
+const status_column = "02 04 12 0001 09 06 0000600A01FF 0F 02 12 0000"
+const energy_column = "02 04 12 0003 09 06 0100011D00FF 0F 02 12 0000"
+
+// 10:15 on 6 January 2027, one hour ahead of UTC.
+const quarter_past_ten = "09 0C 07EB 01 06 03 0A 0F 00 00 FFC4 00"
+
+// Reads a buffer whose columns are a time, a status and an energy, and prints its rows.
+fn rows_of(buffer_text: Str, scaler: Scaler = 0) -> List<Text> {
+  columns = decode_columns(hex("01 03 {clock_column} {status_column} {energy_column}"))
+  profile = decode_buffer(hex(buffer_text), Layout { columns, scaler, period: 15m })
+  profile.readings.map(row => "{row.end} {row.energy}")
+}
+
+fn time_of(text: Str) -> Text? { decode_date_time(hex(text)).map(moment => "{moment}") }
+
+test "the columns may be in any order" {
+  columns = decode_columns(hex("01 03 {energy_column} {status_column} {clock_column}"))
+  expect (columns.count, columns.time, columns.energy) == (3, 2, 0)
+  expect columns.scaler_unit == Attribute { class: 3, name: [1, 0, 1, 29, 0, 255], index: 3 }
+}
+
+test "a running total isn't mistaken for the energy of one interval" {
+  total_column = energy_column.replace("011D00", "010800")
+  expect decode_columns(hex("01 02 {clock_column} {total_column}")) fails :unsupported(_)
+  expect decode_columns(hex("01 01 {energy_column}")) fails :unsupported(_)
+}
+
+expect decode_scaler(hex("02 02 0F FF 16 1E")) == -1
+expect decode_scaler(hex("02 02 0F 00 16 1B")) fails :unsupported("energy in unit 27")
+expect decode_scaler(hex("02 02 0F FC 16 1E")) fails :unsupported("a scaler of -4")
+
+expect decode_period(hex("06 00000384")) == 15m
+expect decode_period(hex("06 00000000")) fails :unsupported(_)
+
+test "a time is converted to UTC if the meter says how" {
+  expect time_of("07EB 01 06 03 0A 0F 00 00 FFC4 00") == "2027-01-06T09:15:00.000Z"
+  expect time_of("07EB 01 06 FF 17 00 FF FF 012C FF") == "2027-01-07T04:00:00.000Z"
+  expect time_of("07EB 01 06 03 0A 0F 00 00 8000 80") == "2027-01-06T10:15:00.000Z"
+}
+
+test "the hour that repeats when summer time ends is a different hour in UTC" {
+  expect time_of("07EA 0A 19 07 02 1E 00 00 FF88 80") == "2026-10-25T00:30:00.000Z"
+  expect time_of("07EA 0A 19 07 02 1E 00 00 FFC4 00") == "2026-10-25T01:30:00.000Z"
+}
+
+test "a time that isn't one isn't guessed" {
+  for text in [
+    "FFFF FF FF FF FF FF FF FF 8000 FF",
+    "07EB 02 1D FF 00 00 00 00 0000 00",
+    "07EB 01 06 FF 18 00 00 00 0000 00",
+    "07EB 01 06 FF 00 00 00 00 0400 00",
+    "07EB 01 06",
+  ] {
+    expect time_of(text) is none
+  }
+}
+
+test "energy is scaled exactly" {
+  one_row = "01 01 02 03 {quarter_past_ten} 11 00 06 000004D2"
+  expect rows_of(one_row, scaler: -3) == ["2027-01-06T09:15:00.000Z 1.234"]
+  expect rows_of(one_row, scaler: 3) == ["2027-01-06T09:15:00.000Z 1234000.000"]
+  expect rows_of(one_row, scaler: 6) fails :bad_row(1, "energy")
+}
+
+test "a null stands for what follows from the previous row" {
+  expect rows_of("01 03  02 03 {quarter_past_ten} 11 00 11 07  02 03 00 00 11 08  02 03 00 00 00")
+    == [
+      "2027-01-06T09:15:00.000Z 7.000",
+      "2027-01-06T09:30:00.000Z 8.000",
+      "2027-01-06T09:45:00.000Z 8.000",
+    ]
+}
+
+test "a row that can't be used spoils the whole profile" {
+  expect rows_of("01 01 02 03 00 11 00 11 07") fails :bad_row(1, "time")
+  expect rows_of("01 01 02 03 {quarter_past_ten} 11 00 00") fails :bad_row(1, "energy")
+  expect rows_of("01 01 02 03 {quarter_past_ten} 11 00 0F FF") fails :bad_row(1, "energy")
+
+  end_of_time = "09 0C 270F 0C 1F FF 17 2D 00 00 0000 00"
+  expect rows_of("01 02 02 03 {end_of_time} 00 11 07  02 03 00 00 00") fails :bad_row(2, "time")
+}
+
+test "a buffer has to have exactly the rows that it says" {
+  row = "02 03 {quarter_past_ten} 11 00 11 07"
+  expect rows_of("01 00") == []
+  expect rows_of("01 02 {row}") fails :malformed(_)
+  expect rows_of("01 01 {row} {row}") fails :malformed(_)
+  expect rows_of("01 01 02 02 {quarter_past_ten} 11 07") fails :malformed(_)
+  expect rows_of("01 83 0186A1 {row}") fails :too_long
+}
+
+test "a damaged buffer is read or refused, and never panics" (changes: List<(u8, u8)>) {
+  columns = decode_columns(hex("01 03 {clock_column} {status_column} {energy_column}"))
+  var bytes = hex("01 02  02 03 {quarter_past_ten} 04 08 00 15 0000000000000007  02 03 00 00 00")
+  for (at, byte) in changes { bytes[Int(at) % bytes.size] = byte }
+  _ = decode_buffer(bytes, Layout { columns, scaler: 6, period: 24h }) catch _ { return }
+}
