@@ -1,0 +1,104 @@
+// A word such as "3b" is a reading at the third quarter of an hour, whose energy is the letter's.
+fn readings_of(text: Str) -> List<Reading> {
+  text.words().map(word => Reading {
+    end: Moment.epoch() + 15m * (word[..word.size - 1].to_int() else panic("a time")),
+    energy: readings.WattHours(Int(word[word.size - 1])),
+  })
+}
+
+type Store { readings: List<Reading> = [], ordered_from: Size = 0 }
+
+fn Store.fetch(edit self, table: [Reading]) {
+  found = additions(@readings, @ordered_from, table)
+  @readings.extend(found.readings)
+  @ordered_from = found.ordered_from
+}
+
+fn stored_after(tables: [Str]) -> List<Reading> {
+  var store = Store {}
+  for table in tables { store.fetch(readings_of(table)) }
+  store.readings
+}
+
+test "a table that's fetched again adds only its new rows" {
+  expect stored_after(["1a 2b", "1a 2b", "", "1a 2b 3c", "2b 3c 4d", "1a 2b"])
+    == readings_of("1a 2b 3c 4d")
+}
+
+test "rows that repeat after the clock is set back are kept, even with the same energy" {
+  expect stored_after(["1a 2a", "1a 2a 1b 2a", "1a 2a 1b 2a"]) == readings_of("1a 2a 1b 2a")
+  expect stored_after(["1a", "1a 1a", "1a 1a", "1a 1a 1a"]) == readings_of("1a 1a 1a")
+}
+
+test "a repeated row is kept after the meter has dropped its twin" {
+  expect stored_after(["1a 2a 3a", "3a 2a 3a", "2a 3a 4a"]) == readings_of("1a 2a 3a 2a 3a 4a")
+}
+
+test "that still works once the meter has been out of touch for longer than its memory" {
+  expect stored_after(["1a", "5a 6a 7a", "7a 6a 7a"]) == readings_of("1a 5a 6a 7a 6a 7a")
+}
+
+test "a meter that overwrites rows when it's set back loses none, and repeats none" {
+  expect stored_after(["1a 2a 3a", "1a 2b", "1a 2b 3b", "2b 3b 4b"])
+    == readings_of("1a 2a 3a 2b 3b 4b")
+}
+
+test "one altered row doesn't make the rows after it new" {
+  expect stored_after(["1a 2a 3a", "1a 2b 3a", "2b 3a 4a"]) == readings_of("1a 2a 3a 2b 4a")
+}
+
+test "tables that arrive out of order add each row once" {
+  expect stored_after(["4a 5a", "1a 2a", "1a 2a 3a 4a 5a 6a"]) == readings_of("4a 5a 1a 2a 3a 6a")
+}
+
+type Small = Int where 0 <= it <= 7
+
+test "whichever parts of a meter's record arrive, in any order, each row is stored once" (
+  windows: List<(Small, Small)>,
+) {
+  // The clock was set back twice, but no two rows are equal.
+  record = readings_of("1a 2a 3a 2b 3b 4a 1b 2c 3c 4b 5a 6a 7a 8a")
+  var store = Store {}, seen = Set<Reading>()
+  for (first, size) in windows {
+    store.fetch(record[first..first + size])
+    seen.extend(record[first..first + size])
+  }
+
+  expect store.readings.sorted() == seen.keys().sorted()
+}
+
+// The meter records one interval, and may first have its clock moved, or afterward be read.
+data Interval { moved_by: Small?, uses_more: Bool, is_read: Bool }
+
+test "a meter that's read before its memory fills has its exact record stored" (
+  intervals: List<Interval>,
+) {
+  // Every third row is unlike any other, so each table has a stored row that fixes its place.
+  capacity = 6
+  var record = List<Reading>(), clock = Moment.epoch(), store = Store {}
+  for index, interval in intervals {
+    if interval.moved_by is some(steps) { clock += 15m * (steps - 5) }
+    clock += 15m
+    energy = if index % 3 == 0 { 10 + index } else if interval.uses_more { 1 } else { 0 }
+    record.push(Reading { end: clock, energy: readings.WattHours(energy) })
+    if interval.is_read or record.size - store.readings.size == 3 {
+      store.fetch(record.last_items(capacity))
+      expect store.readings == record
+    }
+  }
+}
+
+test "no table adds anything the second time" (tables: List<List<(Bool, Bool)>>) {
+  var store = Store {}
+  for bits in tables {
+    table = bits.map(((is_later, uses_more)) => Reading {
+      end: Moment.epoch() + if is_later { 15m } else { 0m },
+      energy: if uses_more { 1 } else { 0 },
+    })
+
+    store.fetch(table)
+    once = copy store
+    store.fetch(table)
+    expect store == once
+  }
+}
