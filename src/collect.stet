@@ -1,14 +1,18 @@
 // Handles one call from a meter.
+import error
 import net
 import tasks
 import server/listener { Connection }
 import server/rules
-import ./client { Login }
+import ./client { Client, Login }
+import ./fault { Fault }
 import ./objects
+import ./readings { MeterName, Profile }
 import ./state { database }
 
 const reply_timeout = 60s
-const call_timeout = 1h  // This allows for a year of readings over a slow mobile link.
+const greeting_timeout = 5m
+const transfer_timeout = 1h  // This allows for a year of readings over a slow mobile link.
 
 pub const options: listener.Options = listener.Options {
   idle_timeout: reply_timeout,
@@ -19,13 +23,55 @@ pub const options: listener.Options = listener.Options {
 }
 
 pub fn handle_call(edit connection: Connection, login: Login) {
-  tasks.limit_waits(call_timeout, () => {
-    var client = client.associate(edit connection, login)
-    name = objects.decode_name(client.get(edit connection, objects.device_name))
-    database.change(rules.no_caller(), (state, tx) => state.record_call(name, tx.now))
-    client.release(edit connection)
-  }) catch e {
-    Log.line("a call failed: {e}")
+  var caller = tasks.limit_waits(
+    greeting_timeout,
+    () => identify(edit connection, login),
+  ) catch fault {
+    return Log.line("an unknown caller was dropped: {fault}")
+  }
+
+  {
+    profile =
+      tasks.limit_waits(transfer_timeout, () => read_profile(edit connection, edit caller.client))
+    added = database.change(
+      rules.no_caller(),
+      (state, tx) => state.record_transfer(caller.name, profile, tx.now),
+    )
+    Log.line("{caller.name} sent {profile.readings.size} readings, of which {added} were new")
+    caller.client.release(edit connection)
+  } catch e {
+    match e {
+      Fault(fault) => report(caller.name, fault)
+      error.Error(failure) => Log.line("can't save the readings of {caller.name}: {failure}")
+    }
+  }
+}
+
+type Caller { client: Client, name: MeterName }
+
+fn identify(edit connection: Connection, login: Login) -> Caller {
+  var client = client.associate(edit connection, login)
+  name = objects.decode_name(client.get(edit connection, objects.device_name))
+  Caller { client, name }
+}
+
+// This always asks for the whole table. Asking for the rows since the last call would go by their
+// timestamps, and so would miss those that were recorded after the clock was set back.
+fn read_profile(edit connection: Connection, edit client: Client) -> Profile {
+  columns = objects.decode_columns(client.get(edit connection, objects.capture_objects))
+  scaler = objects.decode_scaler(client.get(edit connection, columns.scaler_unit))
+  period = objects.decode_period(client.get(edit connection, objects.capture_period))
+  buffer = client.get(edit connection, objects.buffer)
+  objects.decode_buffer(buffer, objects.Layout { columns, scaler, period })
+}
+
+fn report(name: MeterName, fault: Fault) {
+  Log.line("nothing was stored from {name}: {fault}")
+  database.change(
+    rules.no_caller(),
+    (state, tx) => state.record_fault(name, fault, tx.now),
+  ) catch e {
+    Log.line("can't save the failure of {name}: {e}")
   }
 }
 

@@ -39,13 +39,26 @@ fn expect_hang_up(bytes: [u8], reason: Str) {
   expect since.was_logged(reason)
 }
 
-test "the server opens an association and asks for the name, which may come in blocks" {
+test "a whole call, in which the name and the load profile come in blocks" {
   with_server(() => {
     expect dial().starts_with(hex("0001 0010 0001 001F 60 1D"))
     answer(accepted, get_name)
     answer("C4 02 C1 00 00000001 00 03 09 04 41", "C0 02 C1 00000001")
-    answer("C4 02 C1 01 00000002 00 03 42 43 31", release)
-    expect ann().get("/meters").text_at("meters.0.name") == "ABC1"
+    answer("C4 02 C1 01 00000002 00 03 42 43 31", "C0 01 C2 0007 0100630100FF 03 00")
+    columns = """
+      01 02
+      02 04 12 0008 09 06 0000010000FF 0F 02 12 0000
+      02 04 12 0003 09 06 0100011D00FF 0F 02 12 0000
+      """
+    answer("C4 01 C2 00 {columns}", "C0 01 C3 0003 0100011D00FF 03 00")
+    answer("C4 01 C3 00 02 02 0F FF 16 1E", "C0 01 C4 0007 0100630100FF 04 00")
+    answer("C4 01 C4 00 06 00000708", "C0 01 C5 0007 0100630100FF 02 00")
+    answer("C4 02 C5 00 00000001 00 0A 01 02 02 02 09 0C 07EB 01 06", "C0 02 C5 00000001")
+    answer("C4 02 C5 01 00000002 00 11 03 0A 00 00 00 FFC4 00 12 04D2 02 02 00 12 0001", release)
+
+    listing = ann().get("/meters")
+    expect listing.text_at("meters.0.name") == "ABC1"
+    expect listing.json_at("meters.0.energy_wh") == "123.500"
   })
 }
 

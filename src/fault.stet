@@ -17,6 +17,7 @@ pub type Fault =
   | unsupported(what: Text)
   | bad_row(number: Int, part: Text)
   | too_many_meters
+  | history_full
 
 pub Fault is Shown {
   fn text(self) -> Text {
@@ -37,6 +38,7 @@ pub Fault is Shown {
       :unsupported(what) => "{what} isn't supported"
       :bad_row(number, part) => "row {number} of the load profile has no usable {part}"
       :too_many_meters => "there's no room for another meter"
+      :history_full => "there's no room for more of this meter's readings"
     }
   }
 }

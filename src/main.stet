@@ -9,6 +9,7 @@ import server/config
 import server/http
 import server/listener
 import server/saved_state
+import server/saved_state_disk
 import ./client { Login }
 import ./collect
 import ./staff
@@ -54,7 +55,7 @@ fn main() {
   staff_tokens = config.tokens_from_env("STAFF_TOKENS")
   login = Login { address: options.client_address, password: settings.secret("METER_PASSWORD") }
   data: Path = options.data?.path() else "data"
-  with saved_state.Store = database.open_in(data) {
+  with saved_state.Store = saved_state_disk.open_in(database, data) {
     tasks.all(
       () => serve_meters(options.meters, login),
       () => serve_staff(options.staff, staff_tokens),

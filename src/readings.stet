@@ -13,6 +13,9 @@ pub type Period = Duration where 1s <= it <= 24h
 pub data Reading { end: Moment, energy: Energy }
 pub Reading is Ordered
 
+// A stored reading, with the meter's capture period at the time that it was first fetched.
+pub data Interval { reading: Reading, period: Period }
+
 // A meter's whole table at one time, in the order that it was recorded.
 pub data Profile { period: Period, readings: List<Reading> }
 

@@ -2,7 +2,7 @@
 import json { Json }
 import server/http { Request, SignedIn }
 import server/verbs { Verbs }
-import ./readings { MeterName }
+import ./readings { MeterName, WattHours }
 import ./state { database, Meter }
 
 const meters_per_page = 1_000
@@ -11,11 +11,30 @@ pub fn add_routes(edit router: http.Router<Text>) { router.read("GET /meters", l
 
 data Cursor is http.Query { cursor: Text = "" }
 
-data MeterView is Json { name: MeterName, last_call: Moment }
+type Outcome = complete | failed
+
+data MeterView is Json {
+  name: MeterName,
+  readings: Size,
+  energy_wh: WattHours,
+  last_call: Moment,
+  last_outcome: Outcome,
+  fault: Text?,
+  last_complete: Moment?,
+}
+
 data MeterList is Json { meters: List<MeterView>, next: Text? }
 
 fn view_of(name: MeterName, meter: Meter) -> MeterView {
-  MeterView { name, last_call: meter.last_call }
+  MeterView {
+    name,
+    readings: meter.readings,
+    energy_wh: meter.energy,
+    last_call: meter.last_call,
+    last_outcome: if meter.fault is none { :complete } else { :failed },
+    fault: meter.fault,
+    last_complete: meter.last_complete,
+  }
 }
 
 fn list_meters(_: SignedIn<Text>, request: Request, query: Cursor) -> MeterList {

@@ -2,14 +2,29 @@
 import server/saved_state
 import server/store
 import ./fault { Fault }
-import ./readings { MeterName }
+import ./merge
+import ./readings { Interval, MeterName, Profile, WattHours }
 
 const max_meters = 100_000
+const max_history = 2_000_000  // For one meter. It's 57 years of quarter hours.
+const page_size = 256
 
-pub data Meter { last_call: Moment }
+pub data Meter {
+  last_call: Moment,
+  fault: Text? = none,            // why the last call failed, if it did
+  last_complete: Moment? = none,  // when its whole table was last stored
+  readings: Size = 0,
+  energy: WattHours = 0,
+  ordered_from: Size = 0,  // See merge.Additions.
+}
+
+// A meter's history is kept in pages, numbered from 0, so that reading it takes few rows however
+// often the meter calls. Only the last page has room.
+data Page { intervals: List<Interval> }
 
 pub type State {
   pub readonly meters: store.Table<MeterName, Meter> = store.Table(max_rows: max_meters),
+  pages: store.Table<(MeterName, Int), Page, store.OnDisk> = store.Table(),
 }
 
 pub State is store.Tables
@@ -21,10 +36,59 @@ pub State is saved_state.Stored {
   fn rules(before: State, after: State, edit tx: saved_state.Tx) {
     meters_stay = after.meters.all_changes(before.meters, (_, _, meter) => meter is not none)
     tx.guard_rule("a meter is never forgotten", meters_stay)
+
+    pages_only_grow = after.pages.all_changes(before.pages, (_, old_page, new_page) => {
+      was = old_page else return true
+      new_page is some(page) and page.intervals.first_items(was.intervals.size) == was.intervals
+    })
+
+    tx.guard_rule("a stored reading is never changed or removed", pages_only_grow)
   }
 }
 
-pub fn State.record_call(edit self, name: MeterName, now: Moment) fails Fault {
-  if not @meters.has(name) and @meters.size() >= max_meters { fail Fault.too_many_meters }
-  @meters.put(name, Meter { last_call: now })
+// Returns all of a meter's readings, in the order that they were stored.
+pub fn State.history(self, name: MeterName) -> List<Interval> {
+  var history = List<Interval>()
+  for row in @pages.all().under(name) { history.extend(row.value().intervals) }
+  history
+}
+
+// Stores the readings that are new, and returns how many there were.
+pub fn State.record_transfer(edit self, name: MeterName, profile: Profile, now: Moment) -> Size {
+  var meter = @meter_or_new(name, now)
+  stored = @history(name).map(interval => interval.reading)
+  added = merge.additions(stored, meter.ordered_from, profile.readings)
+  if stored.size + added.readings.size > max_history { fail Fault.history_full }
+  @append(name, stored.size, added.readings.map(reading => Interval {
+    reading,
+    period: profile.period,
+  }))
+
+  meter.readings += added.readings.size
+  meter.energy += added.readings.sum(reading => reading.energy)
+  meter.ordered_from = added.ordered_from
+  @meters.put(name, Meter { ..meter, last_call: now, fault: none, last_complete: now })
+  added.readings.size
+}
+
+pub fn State.record_fault(edit self, name: MeterName, fault: Fault, now: Moment) {
+  @meters.put(name, Meter { ..@meter_or_new(name, now), last_call: now, fault: "{fault}" })
+}
+
+fn State.meter_or_new(self, name: MeterName, now: Moment) -> Meter {
+  if @meters.get(name) is some(meter) { return meter }
+  if @meters.size() >= max_meters { fail Fault.too_many_meters }
+  Meter { last_call: now }
+}
+
+fn State.append(edit self, name: MeterName, stored: Size, intervals: [Interval]) {
+  var done = 0
+  while done < intervals.size {
+    key = (name, (stored + done) / page_size)
+    var page = @pages.get(key) else Page { intervals: [] }
+    part = intervals[done..].first_items(page_size - page.intervals.size)
+    page.intervals.extend(part)
+    @pages.put(key, page)
+    done += part.size
+  }
 }

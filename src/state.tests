@@ -1,0 +1,51 @@
+const now = Moment.epoch()
+
+fn first_readings(count: Size) -> Profile {
+  Profile {
+    period: 15m,
+    readings: List.filled_by(count, i => readings.Reading { end: now + 15m * i, energy: 2 }),
+  }
+}
+
+test "a history reads back in order, wherever the pages end" {
+  var state = State {}
+  for count in [0, 1, 255, 256, 257, 1_000, 1_024] {
+    _ = state.record_transfer("A", first_readings(count), now)
+    _ = state.record_transfer("AB", first_readings(3), now)
+    expect state.history("A").map(interval => interval.reading) == first_readings(count).readings
+    expect state.meters.get("A") is some(meter)
+      and meter.readings == count
+      and meter.energy == WattHours(2 * count)
+  }
+}
+
+test "a new capture period doesn't make the old rows new, or change them" {
+  var state = State {}
+  _ = state.record_transfer("A", first_readings(2), now)
+  expect state.record_transfer("A", Profile { ..first_readings(3), period: 5m }, now) == 1
+  expect state.history("A").map(interval => interval.period) == [15m, 15m, 5m]
+}
+
+// Returns whether the rules allow this edit of a State in which A has two readings.
+fn is_allowed(make_edit: fn(edit State) fails Fault) -> Bool {
+  var before = State {}
+  _ = before.record_transfer("A", first_readings(2), now)
+  var after = copy before, tx = saved_state.fake_tx("", now)
+  make_edit(edit after)
+  saved_state.run_rules(before, after, edit tx)
+  tx.broken_rule is none
+}
+
+test "the rules let a history grow, and refuse any other change to it" {
+  expect is_allowed(state => { _ = state.record_transfer("A", first_readings(3), now) })
+  expect not is_allowed(state => state.pages.remove(("A", 0)))
+  expect not is_allowed(state => {
+    _ = state.pages.update(("A", 0), page => page.intervals.truncate(1))
+  })
+
+  expect not is_allowed(state => {
+    _ = state.pages.update(("A", 0), page => page.intervals.reverse())
+  })
+
+  expect not is_allowed(state => state.meters.remove("A"))
+}
