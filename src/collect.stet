@@ -37,7 +37,13 @@ pub fn handle_call(edit connection: Connection, login: Login) {
       rules.no_caller(),
       (state, tx) => state.record_transfer(caller.name, profile, tx.now),
     )
-    Log.line("{caller.name} sent {profile.readings.size} readings, of which {added} were new")
+    Log.line(
+      "{caller.name} sent {profile.readings.size} readings, of which {added.readings} were new"
+    )
+    if added.flags > 0 {
+      Log.line("{caller.name} has new gaps or overlaps: {added.flags}")
+    }
+
     caller.client.release(edit connection)
   } catch e {
     match e {

@@ -75,3 +75,14 @@ test "losing a block that holds whole rows is noticed by its number" {
     expect listing.int_at("meters.0.readings") == 0 and not listing.contains("last_complete")
   })
 }
+
+test "a clock change is flagged once, and every reading is kept, wherever the calls fall" {
+  with_server(() => {
+    meter = "--set-clock 8={each(60, -60, -15, 1)} {each("", "--compress")}"
+    _ = good_call("{meter} --readings {each(7, 8, 9)}")
+    _ = good_call("{meter} --readings 12 --capacity 5")
+    held = good_call("{meter} --readings 16")
+    expect stored() == held
+    expect ann().get("/meters").int_at("meters.0.flags") == 1
+  })
+}

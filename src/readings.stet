@@ -16,6 +16,8 @@ pub Reading is Ordered
 // A stored reading, with the meter's capture period at the time that it was first fetched.
 pub data Interval { reading: Reading, period: Period }
 
+pub fn Interval.start(self) -> Moment { @reading.end - @period }
+
 // A meter's whole table at one time, in the order that it was recorded.
 pub data Profile { period: Period, readings: List<Reading> }
 

@@ -17,6 +17,7 @@ data MeterView is Json {
   name: MeterName,
   readings: Size,
   energy_wh: WattHours,
+  flags: Size,
   last_call: Moment,
   last_outcome: Outcome,
   fault: Text?,
@@ -30,6 +31,7 @@ fn view_of(name: MeterName, meter: Meter) -> MeterView {
     name,
     readings: meter.readings,
     energy_wh: meter.energy,
+    flags: meter.flags,
     last_call: meter.last_call,
     last_outcome: if meter.fault is none { :complete } else { :failed },
     fault: meter.fault,

@@ -2,6 +2,7 @@
 import server/saved_state
 import server/store
 import ./fault { Fault }
+import ./flags
 import ./merge
 import ./readings { Interval, MeterName, Profile, WattHours }
 
@@ -15,6 +16,7 @@ pub data Meter {
   last_complete: Moment? = none,  // when its whole table was last stored
   readings: Size = 0,
   energy: WattHours = 0,
+  flags: Size = 0,
   ordered_from: Size = 0,  // See merge.Additions.
 }
 
@@ -53,22 +55,29 @@ pub fn State.history(self, name: MeterName) -> List<Interval> {
   history
 }
 
-// Stores the readings that are new, and returns how many there were.
-pub fn State.record_transfer(edit self, name: MeterName, profile: Profile, now: Moment) -> Size {
-  var meter = @meter_or_new(name, now)
-  stored = @history(name).map(interval => interval.reading)
-  added = merge.additions(stored, meter.ordered_from, profile.readings)
-  if stored.size + added.readings.size > max_history { fail Fault.history_full }
-  @append(name, stored.size, added.readings.map(reading => Interval {
-    reading,
-    period: profile.period,
-  }))
+// How many readings and flags a transfer added.
+pub data Receipt { readings: Size, flags: Int }
 
-  meter.readings += added.readings.size
-  meter.energy += added.readings.sum(reading => reading.energy)
-  meter.ordered_from = added.ordered_from
-  @meters.put(name, Meter { ..meter, last_call: now, fault: none, last_complete: now })
-  added.readings.size
+pub fn State.record_transfer(edit self, name: MeterName, profile: Profile, now: Moment) -> Receipt {
+  before = @meter_or_new(name, now)
+  var history = @history(name)
+  stored = history.map(interval => interval.reading)
+  added = merge.additions(stored, before.ordered_from, profile.readings)
+  if stored.size + added.readings.size > max_history { fail Fault.history_full }
+  for reading in added.readings { history.push(Interval { reading, period: profile.period }) }
+
+  @append(name, stored.size, history[stored.size..])
+  after = Meter {
+    last_call: now,
+    last_complete: now,
+    readings: history.size,
+    energy: history.sum(interval => interval.reading.energy),
+    flags: flags.find(history).size,
+    ordered_from: added.ordered_from,
+  }
+
+  @meters.put(name, after)
+  Receipt { readings: added.readings.size, flags: after.flags - before.flags }
 }
 
 pub fn State.record_fault(edit self, name: MeterName, fault: Fault, now: Moment) {

@@ -22,7 +22,7 @@ test "a history reads back in order, wherever the pages end" {
 test "a new capture period doesn't make the old rows new, or change them" {
   var state = State {}
   _ = state.record_transfer("A", first_readings(2), now)
-  expect state.record_transfer("A", Profile { ..first_readings(3), period: 5m }, now) == 1
+  expect state.record_transfer("A", Profile { ..first_readings(3), period: 5m }, now).readings == 1
   expect state.history("A").map(interval => interval.period) == [15m, 15m, 5m]
 }
 

@@ -1,0 +1,95 @@
+// Finds the gaps and overlaps in a meter's history. It goes by the timestamps alone, since meters
+// differ in whether and how they report that their clock was set.
+must only panic explicitly
+
+import ./readings { Interval }
+
+pub type Kind = gap | overlap
+
+// The time from `from` to `to` was skipped or repeated, just before the reading at `position`.
+pub data Flag { kind: Kind, position: Size, from: Moment, to: Moment }
+
+spec fn is_flagged(flags: [Flag], kind: Kind, moment: Moment) -> Bool {
+  any flag in flags { flag.kind == kind and flag.from <= moment < flag.to }
+}
+
+pub fn find(history: [Interval]) -> List<Flag> {
+  // Each reading that doesn't start where the previous one ended has its flag, and no other does.
+  claim every position in 1..history.size {
+    if flag_before(history, position) is some(flag) { result.has(flag) }
+  }
+
+  claim every flag in result {
+    1 <= flag.position < history.size and flag_before(history, flag.position) == flag
+  }
+
+  var flags = List<Flag>()
+  for position in 1..history.size {
+    if flag_before(history, position) is some(flag) { flags.push(flag) }
+  }
+
+  flags
+}
+
+fn flag_before(history: [Interval], position: Size) -> Flag? {
+  require 1 <= position < history.size
+  claim (result is none) == (history[position].start() == history[position - 1].reading.end)
+
+  (expected, actual) = (history[position - 1].reading.end, history[position].start())
+  if actual > expected {
+    return Flag { kind: :gap, position, from: expected, to: actual }
+  }
+
+  if actual < expected {
+    return Flag { kind: :overlap, position, from: actual, to: expected }
+  }
+
+  none
+}
+
+// ## What staff rely on
+
+spec fn covers(interval: Interval, moment: Moment) -> Bool {
+  interval.reading.end - interval.period <= moment < interval.reading.end
+}
+
+// **No time is billed twice without a flag,** however far apart the two readings are.
+pub proof fn every_overlap_is_flagged(
+  history: [Interval],
+  first: Int,
+  second: Int,
+  moment: Moment,
+) {
+  require 0 <= first < second < history.size
+  require covers(history[first], moment), covers(history[second], moment)
+  claim is_flagged(find(history), :overlap, moment)
+
+  going_back_is_flagged(history, first, second, moment)
+}
+
+// **No time goes unbilled without a flag,** if one reading is before it and a later one is after
+// it.
+pub proof fn every_gap_is_flagged(history: [Interval], first: Int, second: Int, moment: Moment) {
+  require 0 <= first < second < history.size
+  require history[first].reading.end <= moment < history[second].start()
+  require every interval in history { not covers(interval, moment) }
+  claim is_flagged(find(history), :gap, moment)
+
+  if history[second - 1].reading.end > moment {
+    every_gap_is_flagged(history, first, second - 1, moment)
+  } else {
+    prove flag_before(history, second) is some(flag) and find(history).has(flag)
+  }
+}
+
+proof fn going_back_is_flagged(history: [Interval], first: Int, second: Int, moment: Moment) {
+  require 0 <= first < second < history.size
+  require history[second].start() <= moment < history[first].reading.end
+  claim is_flagged(find(history), :overlap, moment)
+
+  if history[second - 1].reading.end <= moment {
+    going_back_is_flagged(history, first, second - 1, moment)
+  } else {
+    prove flag_before(history, second) is some(flag) and find(history).has(flag)
+  }
+}
