@@ -4,12 +4,16 @@ import ./scenes { ann, call, with_server }
 
 with scenarios
 
-test "only staff can list the meters" {
+test "only staff can see anything" {
   with_server(() => {
     expect ann().get("/meters").body == `{"meters":[]}`
-    expect anonymous().get("/meters").status() == 401
+    _ = good_call("--name A")
     guesser = anonymous().with_header("authorization", "Bearer {"x".repeat(32)}")
-    expect guesser.get("/meters").status() == 401
+    for path in ["/meters", "/meters/A", "/meters/A/readings", "/meters/A/flags"] {
+      expect ann().get(path).status() == 200
+      expect anonymous().get(path).status() == 401
+      expect guesser.get(path).status() == 401
+    }
   })
 }
 
@@ -84,5 +88,44 @@ test "a clock change is flagged once, and every reading is kept, wherever the ca
     held = good_call("{meter} --readings 16")
     expect stored() == held
     expect ann().get("/meters").int_at("meters.0.flags") == 1
+  })
+}
+
+test "staff see where the clock was set, and what was used in a period" {
+  with_server(() => {
+    _ = good_call("--name A --readings 12 --set-clock 4=60 --set-clock 8=-30")
+    flags = ann().get("/meters/A/flags")
+    expect flags.int_at("flags.size") == 2
+    expect flags.json_at("flags.0")
+      == `{"kind":"gap","from":"2027-01-01T01:00:00.000Z","to":"2027-01-01T02:00:00.000Z","before_reading":5}`
+    expect flags.json_at("flags.1")
+      == `{"kind":"overlap","from":"2027-01-01T02:30:00.000Z","to":"2027-01-01T03:00:00.000Z","before_reading":9}`
+
+    period = ann().get("/meters/A/readings?from=2027-01-01T02:30:00Z&to=2027-01-01T02:45:00Z")
+    expect (period.int_at("count"), period.int_at("flags")) == (2, 1)
+    expect (period.int_at("readings.0.number"), period.int_at("readings.1.number")) == (7, 9)
+    expect period.text_at("readings.1.start") == "2027-01-01T02:30:00.000Z"
+  })
+}
+
+test "readings that the meter dropped before it called leave a gap" {
+  with_server(() => {
+    _ = good_call("--name A --readings 4")
+    _ = good_call("--name A --readings 12 --capacity 4")
+    readings = ann().get("/meters/A/readings")
+    expect (readings.int_at("count"), readings.int_at("flags")) == (8, 1)
+  })
+}
+
+test "an unknown meter or a bad period is refused" {
+  with_server(() => {
+    _ = good_call("--name A")
+    for path in ["B", "B/readings", "B/flags"] {
+      expect ann().get("/meters/{path}").status() == 404
+    }
+
+    for query in ["from=today", "after=-1", "from=2027-02-01T00:00:00Z&to=2027-01-01T00:00:00Z"] {
+      expect ann().get("/meters/A/readings?{query}").status() == 400
+    }
   })
 }

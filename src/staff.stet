@@ -1,13 +1,27 @@
 // The HTTP routes through which billing staff see the results. None of them changes anything.
+import error
 import json { Json }
 import server/http { Request, SignedIn }
 import server/verbs { Verbs }
-import ./readings { MeterName, WattHours }
-import ./state { database, Meter }
+import ./readings { Interval, MeterName, WattHours }
+import ./reports { FlagPage, ReadingPage, Span }
+import ./state { database, Meter, State }
 
 const meters_per_page = 1_000
+const rows_per_page = 10_000
 
-pub fn add_routes(edit router: http.Router<Text>) { router.read("GET /meters", list_meters) }
+pub fn add_routes(edit router: http.Router<Text>) {
+  router.read("GET /meters", list_meters)
+  router.read("GET /meters/:name", show_meter)
+
+  // These go through a meter's whole history.
+  router.with(http.Options { cpu: 5s }, group => {
+    group.read("GET /meters/:name/readings", list_readings)
+    group.read("GET /meters/:name/flags", list_flags)
+  })
+}
+
+// ## Meters
 
 data Cursor is http.Query { cursor: Text = "" }
 
@@ -45,4 +59,46 @@ fn list_meters(_: SignedIn<Text>, request: Request, query: Cursor) -> MeterList 
       state.meters.all().page(query.cursor, meters_per_page, (name, meter) => view_of(name, meter))
     MeterList { meters: page.items, next: page.next }
   })
+}
+
+fn show_meter(_: SignedIn<Text>, request: Request, name: MeterName) -> MeterView {
+  database.read(request, state => view_of(name, error.found(state.meters.get(name))))
+}
+
+// ## One meter's history
+
+data Selection is http.Query { from: Moment?, to: Moment?, after: Size = 0 }
+
+fn Selection.span(self) -> Span {
+  if @from is some(from) and @to is some(to) and from > to {
+    fail error.bad_request("from is after to")
+  }
+
+  Span { from: @from, to: @to }
+}
+
+fn history_of(state: State, name: MeterName) -> List<Interval> {
+  _ = error.found(state.meters.get(name))
+  state.history(name)
+}
+
+fn list_readings(
+  _: SignedIn<Text>,
+  request: Request,
+  name: MeterName,
+  query: Selection,
+) -> ReadingPage {
+  span = query.span()
+  database.read(
+    request,
+    state => reports.reading_page(history_of(state, name), span, query.after, rows_per_page),
+  )
+}
+
+fn list_flags(_: SignedIn<Text>, request: Request, name: MeterName, query: Selection) -> FlagPage {
+  span = query.span()
+  database.read(
+    request,
+    state => reports.flag_page(history_of(state, name), span, query.after, rows_per_page),
+  )
 }

@@ -1,0 +1,45 @@
+const all_time = Span { from: none, to: none }
+
+fn minute(number: Int) -> Moment { Moment.epoch() + 1m * number }
+
+// Each reading is of 1 Wh, and ends at one of these minutes.
+fn history_of(ends: [Int]) -> List<Interval> {
+  ends.map(end => Interval {
+    reading: readings.Reading { end: minute(end), energy: 1 },
+    period: 15m,
+  })
+}
+
+test "a period has both passes of a repeated interval, and only its own flags" {
+  history = history_of([15, 30, 45, 30, 45, 60, 120])
+  page = reading_page(history, Span { from: minute(15), to: minute(60) }, 0, 2)
+  expect (page.count, page.flags, page.next) == (5, 1, 3) and page.energy_wh == 5
+  expect page.readings.map(reading => reading.number) == [2, 3]
+}
+
+test "a period that's all inside a gap is flagged, though it has no readings" {
+  page = reading_page(history_of([15, 600]), Span { from: minute(60), to: minute(120) }, 0, 9)
+  expect (page.count, page.flags) == (0, 1)
+}
+
+type Quarter = Int where 0 <= it <= 5
+
+test "the pages show every reading and every flag once" (quarters: List<Quarter>) {
+  history = history_of(quarters.map(quarter => 15 * quarter))
+  var numbers = List<Int>(), flagged = List<Int>(), after: Size? = 0
+  while after is some(number) {
+    page = reading_page(history, all_time, number, 2)
+    for reading in page.readings { numbers.push(reading.number) }
+    after = page.next
+  }
+
+  after = 0
+  while after is some(number) {
+    page = flag_page(history, all_time, number, 2)
+    for flag in page.flags { flagged.push(flag.before_reading) }
+    after = page.next
+  }
+
+  expect numbers == List.filled_by(quarters.size, i => i + 1)
+  expect flagged == numbers.filter(n => n > 1 and quarters[n - 1] != quarters[n - 2] + 1)
+}
