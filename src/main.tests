@@ -1,5 +1,8 @@
 // What staff see of the meters' calls.
-import server/scenarios { anonymous, becomes_true }
+import tasks
+import server/scenarios {
+  anonymous, becomes_true, checkpoint, power_loss, send_sigterm, set_disk_fault, start,
+}
 import ./scenes { ann, call, with_server }
 
 with scenarios
@@ -127,5 +130,73 @@ test "an unknown meter or a bad period is refused" {
     for query in ["from=today", "after=-1", "from=2027-02-01T00:00:00Z&to=2027-01-01T00:00:00Z"] {
       expect ann().get("/meters/A/readings?{query}").status() == 400
     }
+  })
+}
+
+// ## Races and failures
+
+test "calls that overlap store each reading once, and keep meters apart" {
+  with_server(() => {
+    calls = [
+      "--name A --readings 12",
+      "--name A --readings 9",
+      "--name A --readings 12",
+      "--name B --readings 5",
+    ]
+    held = simulate(
+      only: [],
+      () => tasks.map(calls, arguments => good_call("{arguments} --set-clock 6=-30")),
+    )
+    expect stored() == held[0]
+    expect ann().get("/meters/A/readings").int_at("count") == 12
+    expect ann().get("/meters/A").int_at("flags") == 1
+    expect ann().get("/meters/B/readings").int_at("count") == 5
+  })
+}
+
+// This runs many times, each with a different crash, power loss, disk fault or network fault.
+test "whatever fails, a transfer is stored whole or not at all, and a retry counts it once" {
+  set_time_limit(120s)
+  with_server(() => {
+    before = good_call("--name A --readings 250")
+    meter = "--name A --readings 260 --set-clock 255=-60 --block-size 3000"
+    result = simulate(() => call(meter))
+    (summary, count) = (stored(), ann().get("/meters/A/readings").int_at("count"))
+
+    held = good_call(meter)
+    was_saved = summary == held and count == 260
+    was_dropped = summary == before and count == 250
+    expect was_saved or (was_dropped and result.exit_code != 0)
+
+    power_loss()
+    start([])
+    expect stored() == held
+    readings = ann().get("/meters/A/readings")
+    expect (readings.int_at("count"), readings.int_at("flags")) == (260, 1)
+  })
+}
+
+test "a full disk doesn't pass for a complete transfer" {
+  with_server(() => {
+    before = good_call("--readings 4")
+    since = checkpoint()
+    set_disk_fault(:full)
+    expect call("--readings 8").exit_code == 1
+    expect since.was_logged("can't save the readings")
+    expect stored() == before
+
+    set_disk_fault(:ok)
+    held = good_call("--readings 8")
+    expect stored() == held
+  })
+}
+
+test "a shutdown doesn't wait long for a silent meter" {
+  with_server(() => {
+    scenarios.connect_to("meter", scenes.meter_port)
+    _ = scenarios.write_bytes("meter", [], 1s)
+    since = checkpoint()
+    send_sigterm()
+    expect since.exit_codes() == [0] and checkpoint().at - since.at <= 5_000
   })
 }
