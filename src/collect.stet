@@ -19,7 +19,7 @@ pub const options: listener.Options = listener.Options {
   request_read_timeout: reply_timeout,
   shutdown_timeout: 4s,
   files_per_connection: 0,
-  memory_per_connection: 256 << 10,
+  memory_per_connection: 1 << 20,  // A year of quarter hours takes about this much.
 }
 
 pub fn handle_call(edit connection: Connection, login: Login) {
