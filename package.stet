@@ -4,6 +4,7 @@ limits src/main.stet
   may listen on $--staff, $--meters
   may read $BACKUP_SENT
   may edit $--data, data
+  only src/client may use settings.Secret.expose
 
 limits src/meter/main.stet
   may connect to $--to
