@@ -82,8 +82,12 @@ test "a meter that's read before its memory fills has its exact record stored" (
     energy = if index % 3 == 0 { 10 + index } else if interval.uses_more { 1 } else { 0 }
     record.push(Reading { end: clock, energy: readings.WattHours(energy) })
     if interval.is_read or record.size - store.readings.size == 3 {
-      store.fetch(record.last_items(capacity))
-      expect store.readings == record
+      (table, before) = (record.last_items(capacity), copy store.readings)
+      store.fetch(table)
+
+      // A table of nothing but twins could be a repeat, so its rows wait for a later call.
+      has_news = table.any(row => table.count(it => it == row) > before.count(it => it == row))
+      expect store.readings == if has_news { record } else { before }
     }
   }
 }
@@ -101,4 +105,9 @@ test "no table adds anything the second time" (tables: List<List<(Bool, Bool)>>)
     store.fetch(table)
     expect store == once
   }
+}
+
+test "the same readings in another order add nothing" {
+  expect stored_after(["1a 2a 3a", each("3a 2a 1a", "3a 1a 2a", "2a 3a 1a")])
+    == readings_of("1a 2a 3a")
 }
