@@ -21,6 +21,7 @@ pub fn find(stored: [Reading], table: [Reading]) -> Size {
   fallbacks = fallbacks_of(table)
   var matched = 0
   for end in 0..stored.size {
+    // `matched` is the longest match that ends here, and the whole table hasn't matched yet.
     invariant 0 <= matched < table.size and matches_up_to(stored, end, table, matched)
     invariant every size in matched + 1..table.size { not matches_up_to(stored, end, table, size) }
     invariant every earlier in 0..=end { not matches_up_to(stored, earlier, table, table.size) }
@@ -32,13 +33,7 @@ pub fn find(stored: [Reading], table: [Reading]) -> Size {
     }
 
     matched = match_one_more(stored, end, table, fallbacks, matched)
-    if matched == table.size {
-      prove every at in 0..end + 1 - matched { not lines_up(stored, at, table) } by {
-        prove not matches_up_to(stored, at + table.size, table, table.size)
-      }
-
-      return end + 1 - matched
-    }
+    if matched == table.size { return end + 1 - matched }
   }
 
   prove every at in 0..stored.size - matched { not lines_up(stored, at, table) } by {
@@ -100,23 +95,16 @@ fn match_one_more(
 
   var kept = matched
   while table[kept] != rows[end] {
-    invariant kept <= matched and matches_up_to(rows, end, table, kept)
-    invariant every size in kept + 2..matched + 2 { not matches_up_to(rows, end + 1, table, size) }
-
-    proof match_grows(rows, end, table, kept)
     if kept == 0 { return 0 }
     prove every size in fallbacks[kept] + 2..=kept {
       not matches_up_to(rows, end + 1, table, size)
     } by {
-      match_grows(rows, end, table, size - 1)
       matches_nest(rows, end, table, kept, size - 1)
     }
 
-    proof matches_nest(rows, end, table, kept, fallbacks[kept])
     kept = fallbacks[kept]
   }
 
-  proof match_grows(rows, end, table, kept)
   kept + 1
 }
 

@@ -77,8 +77,6 @@ pub proof fn every_gap_is_flagged(history: [Interval], first: Int, second: Int, 
 
   if history[second - 1].reading.end > moment {
     every_gap_is_flagged(history, first, second - 1, moment)
-  } else {
-    prove flag_before(history, second) is some(flag) and find(history).has(flag)
   }
 }
 
@@ -89,7 +87,5 @@ proof fn going_back_is_flagged(history: [Interval], first: Int, second: Int, mom
 
   if history[second - 1].reading.end <= moment {
     going_back_is_flagged(history, first, second - 1, moment)
-  } else {
-    prove flag_before(history, second) is some(flag) and find(history).has(flag)
   }
 }
