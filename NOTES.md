@@ -1,8 +1,9 @@
 # Notes
 
 ## Open questions
-- **When are two rows the same reading?** A load profile has no row numbers, and after a clock is set back, two real readings can have the same time and even the same energy. We go by the order of the meter's table. Where that can't settle it, a row with the time and energy of a stored reading is taken as that reading, since billing twice is the worse harm.
-- **Is overlapping energy billed?** Both readings of a repeated interval are energy that was used, so totals count both, and the overlap is flagged for staff to judge.
+- **When are two rows the same reading?** A load profile has no row numbers, and after a clock is set back, two real readings can have the same time and even the same energy. Both are kept if one table has both, or if a table that has something new shows the second following on from the stored readings. Otherwise the second can't be told from a repeat, and we take it as one, since billing twice is the worse harm. That only arises if the meter dropped the first before we saw the second.
+- **Is overlapping energy billed?** Both readings of a repeated interval are energy that was used, so totals count both, and the overlap is flagged for staff to judge. A meter that alters an old row looks the same, so both of its values count, with a flag.
+- **Which way does a meter's UTC offset point?** We add it to local time, as the standard says, so Central European Time is -60. Some makers use the opposite sign, which would shift their readings.
 
 ## Rules that must always hold
 1. A transfer with a missing block is never stored as complete.
@@ -11,3 +12,18 @@
 4. No reading is invented, and a stored one is never changed or removed.
 5. Every gap and every overlap in a meter's timestamps is flagged for billing staff.
 6. Only billing staff can see readings.
+
+## Other rules
+- A failed transfer stores no readings, and isn't retried until the meter calls again. A block that's repeated or out of order fails it too.
+- One row with no usable time or energy fails the whole transfer, and staff are told its number.
+- The server releases the association only once the readings are on disk.
+- A call that fails before the meter gives its name is only logged. One that's ended by a shutdown, a crash or a lack of memory or disk may leave the meter's entry as it was, so `last_complete` is what says how fresh its readings are.
+- A row's time is the end of its interval, and a table is taken to be oldest first. Hundredths of a second are ignored.
+- Times are shown in UTC. If a meter gives no offset, its local time is taken as UTC, so its changes to and from summer time are flagged.
+- There's no tolerance: a reading that's off by a second is flagged. So are readings that a meter missed in a power cut or dropped before it called. A flag is never cleared.
+- A clock change is seen only between two readings, so one before a meter's first stored reading isn't flagged.
+- Energy is exact to a thousandth of a watt-hour, and is from 0 to 1 GWh in an interval. The register has to count in Wh with a scaler from -3 to 6. A capture period is from a second to a day.
+- A meter is known by its logical device name. Any byte but a letter, a digit, `-` or `_` is shown as `~` and two hexadecimal digits.
+- A meter has a minute for each reply, five minutes to give its name, and an hour for its load profile.
+- A reply may have 4 MiB, 100,000 blocks and 100,000 rows. There's room for 100,000 meters, with 2,000,000 readings each.
+- A page has 1,000 meters, or 10,000 readings or flags.
