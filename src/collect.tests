@@ -1,5 +1,6 @@
 // These tests play a meter byte by byte, with messages that are written out by hand.
-import server/scenarios { checkpoint, connect_to, start, wait, write_bytes }
+import codec
+import server/scenarios { checkpoint, close, connect_to, start, wait, write_bytes }
 import /share/hex { hex }
 import ./scenes { ann, meter_port, with_server }
 
@@ -39,20 +40,25 @@ fn expect_hang_up(bytes: [u8], reason: Str) {
   expect since.was_logged(reason)
 }
 
+// Answers the requests for the columns, the unit and the period, up to the one for the rows.
+fn describe_profile() {
+  columns = """
+    01 02
+    02 04 12 0008 09 06 0000010000FF 0F 02 12 0000
+    02 04 12 0003 09 06 0100011D00FF 0F 02 12 0000
+    """
+  answer("C4 01 C2 00 {columns}", "C0 01 C3 0003 0100011D00FF 03 00")
+  answer("C4 01 C3 00 02 02 0F FF 16 1E", "C0 01 C4 0007 0100630100FF 04 00")
+  answer("C4 01 C4 00 06 00000708", "C0 01 C5 0007 0100630100FF 02 00")
+}
+
 test "a whole call, in which the name and the load profile come in blocks" {
   with_server(() => {
     expect dial().starts_with(hex("0001 0010 0001 001F 60 1D"))
     answer(accepted, get_name)
     answer("C4 02 C1 00 00000001 00 03 09 04 41", "C0 02 C1 00000001")
     answer("C4 02 C1 01 00000002 00 03 42 43 31", "C0 01 C2 0007 0100630100FF 03 00")
-    columns = """
-      01 02
-      02 04 12 0008 09 06 0000010000FF 0F 02 12 0000
-      02 04 12 0003 09 06 0100011D00FF 0F 02 12 0000
-      """
-    answer("C4 01 C2 00 {columns}", "C0 01 C3 0003 0100011D00FF 03 00")
-    answer("C4 01 C3 00 02 02 0F FF 16 1E", "C0 01 C4 0007 0100630100FF 04 00")
-    answer("C4 01 C4 00 06 00000708", "C0 01 C5 0007 0100630100FF 02 00")
+    describe_profile()
     answer("C4 02 C5 00 00000001 00 0A 01 02 02 02 09 0C 07EB 01 06", "C0 02 C5 00000001")
     answer("C4 02 C5 01 00000002 00 11 03 0A 00 00 00 FFC4 00 12 04D2 02 02 00 12 0001", release)
 
@@ -116,5 +122,97 @@ test "the password goes to the meter, and not to the log" {
     expect dial().contains("open-sesame")
     wait(2m)
     expect since.was_logged("answer in time") and not since.was_logged("open-sesame")
+  })
+}
+
+// ## Blocks that come wrongly
+
+// Each piece is one row of 1 Wh, whose time follows from the row before. So the last three would
+// decode in any order, or with one in place of another, and only their numbers give that away.
+const pieces: [Str] = [
+  "01 04  02 02 09 0C 07EB 01 06 03 0A 00 00 00 0000 00 11 0A",
+  "02 02 00 11 0A",
+  "02 02 00 11 0A",
+  "02 02 00 11 0A",
+]
+
+fn block(number: Int, is_last: Bool, bytes: [u8]) -> List<u8> {
+  from_meter("C4 02 C5 0{Int(is_last)} {number.hex(8)} 00 {bytes.size.hex(2)} {codec.hex(bytes)}")
+}
+
+// Calls as the meter A, and sends these blocks of its rows. Every block but the final one has to be
+// confirmed. Returns whether the server then released the association, and didn't just hang up.
+fn call_with(blocks: [List<u8>]) -> Bool {
+  _ = dial()
+  answer(accepted, get_name)
+  answer("C4 01 C1 00 09 01 41", "C0 01 C2 0007 0100630100FF 03 00")
+  describe_profile()
+  for index, bytes in blocks[..blocks.size - 1] {
+    expect write_bytes("meter", bytes, 1s).bytes() == to_meter("C0 02 C5 {(index + 1).hex(8)}")
+  }
+
+  reply = write_bytes("meter", blocks[blocks.size - 1], 5s)
+  is_released = reply.bytes() == to_meter(release)
+  expect is_released or (reply.bytes().is_empty() and reply.is_closed())
+  close("meter")
+  is_released
+}
+
+fn numbered(numbers: [Int]) -> List<List<u8>> {
+  numbers.map(number => block(number, number == 4, hex(pieces[(number - 1).clamp(0, 3)])))
+}
+
+// Checks that the last call stored nothing, and that a good one then stores each row once.
+fn expect_failure(fault: Str) {
+  failed = ann().get("/meters/A")
+  expect failed.text_at("fault") == fault and not failed.contains("last_complete")
+  expect ann().get("/meters/A/readings").int_at("count") == 0
+
+  expect call_with(numbered([1, 2, 3, 4]))
+  readings = ann().get("/meters/A/readings")
+  expect (readings.int_at("count"), readings.json_at("energy_wh")) == (4, "4.000")
+}
+
+test "a block that's repeated or out of order fails the call" {
+  with_server(() => {
+    // The server hangs up at the first wrong number, so each series ends there.
+    expected = each(1..=4)
+    received = each(0..=5)
+    if received == expected { return }
+    expect not call_with(numbered(List.filled_by(expected - 1, i => i + 1) + [received]))
+    expect_failure("block {received} arrived in place of block {expected}")
+  })
+}
+
+test "a repeated block can't stand in for a lost one, even if it's marked as the last" {
+  with_server(() => {
+    expect not call_with(numbered([1, 2, 3]) + [block(3, true, hex(pieces[2]))])
+    expect_failure("block 3 arrived in place of block 4")
+  })
+}
+
+test "a block that's marked as the last too early fails the call, at whichever byte it ends" {
+  with_server(() => {
+    whole = hex(pieces.join(" "))
+    size = each(0..whole.size)
+    blocks = [block(1, false, whole[..size / 2]), block(2, true, whole[size / 2..size])]
+    expect not call_with(blocks)
+    expect_failure("the meter's load profile is malformed, or in a form that isn't supported")
+  })
+}
+
+test "a first block that's marked as the last too early fails the call" {
+  with_server(() => {
+    expect not call_with([block(1, true, hex(pieces[0]))])
+    expect_failure("the meter's load profile is malformed, or in a form that isn't supported")
+  })
+}
+
+test "a name that's cut short by an early last block isn't taken for another meter's" {
+  with_server(() => {
+    _ = dial()
+    answer(accepted, get_name)
+    expect_hang_up(from_meter("C4 02 C1 01 00000001 00 03 09 04 41"), "logical device name")
+    expect ann().get("/meters").int_at("meters.size") == 0
   })
 }
