@@ -13,15 +13,48 @@ spec fn is_flagged(flags: [Flag], kind: Kind, moment: Moment) -> Bool {
   any flag in flags { flag.kind == kind and flag.from <= moment < flag.to }
 }
 
+// How long after the previous reading's end this one starts. It's negative if it starts earlier.
+spec fn jump_before(history: [Interval], position: Int) -> Duration {
+  require 1 <= position < history.size
+
+  history[position].reading.end - history[position].period - history[position - 1].reading.end
+}
+
+// Whether the flag is of just the time that was skipped or repeated before its reading.
+pub spec fn is_exact(history: [Interval], flag: Flag) -> Bool {
+  if not (1 <= flag.position < history.size) { return false }
+  (ended, jump) = (history[flag.position - 1].reading.end, jump_before(history, flag.position))
+  match flag.kind {
+    :gap => jump > 0s and flag.from == ended and flag.to - flag.from == jump
+    :overlap => jump < 0s and flag.to == ended and flag.from - flag.to == jump
+  }
+}
+
+// How many readings don't start where the previous one ended.
+pub spec fn jumps(history: [Interval]) -> Int {
+  range_list(1, history.size).count(position => jump_before(history, position) != 0s)
+}
+
+// Whether the flags are in the order of their readings, with at most one for each.
+pub spec fn are_in_order(flags: [Flag]) -> Bool {
+  every later in 0..flags.size {
+    every earlier in 0..later { flags[earlier].position < flags[later].position }
+  }
+}
+
 pub fn find(history: [Interval]) -> List<Flag> {
-  // Each reading that doesn't start where the previous one ended has its flag, and no other does.
+  // Each reading that doesn't start where the previous one ended has a flag, and no other does.
   claim every position in 1..history.size {
-    if flag_before(history, position) is some(flag) { result.has(flag) }
+    if jump_before(history, position) != 0s {
+      any flag in result { flag.position == position }
+    }
   }
 
-  claim every flag in result {
-    1 <= flag.position < history.size and flag_before(history, flag.position) == flag
-  }
+  claim every flag in result { is_exact(history, flag) }
+  claim result.size == jumps(history)
+
+  // Paging relies on this.
+  claim are_in_order(result)
 
   var flags = List<Flag>()
   for position in 1..history.size {
@@ -33,7 +66,6 @@ pub fn find(history: [Interval]) -> List<Flag> {
 
 fn flag_before(history: [Interval], position: Size) -> Flag? {
   require 1 <= position < history.size
-  claim (result is none) == (history[position].start() == history[position - 1].reading.end)
 
   (expected, actual) = (history[position - 1].reading.end, history[position].start())
   if actual > expected {
