@@ -111,6 +111,28 @@ test "staff see where the clock was set, and what was used in a period" {
   })
 }
 
+test "the routes pass on each end of a period, and where a page starts" {
+  with_server(() => {
+    // There's a gap from 01:00 to 02:00, and an overlap from 02:30 to 03:00.
+    _ = good_call("--name A --readings 12 --set-clock 4=60 --set-clock 8=-30")
+    for (query, first_flag, flag_count, first_reading, reading_count) in [
+      ("from=2027-01-01T02:00:00Z", 9, 1, 5, 8),
+      ("to=2027-01-01T02:30:00Z", 5, 1, 1, 6),
+      ("from=2027-01-01T01:59:59Z&to=2027-01-01T02:30:01Z", 5, 2, 5, 2),
+      ("after=4", 5, 2, 5, 8),
+      ("after=5", 9, 1, 6, 7),
+    ] {
+      flags = ann().get("/meters/A/flags?{query}")
+      expect flags.int_at("flags.0.before_reading") == first_flag
+      expect flags.int_at("flags.size") == flag_count
+
+      readings = ann().get("/meters/A/readings?{query}")
+      expect readings.int_at("readings.0.number") == first_reading
+      expect readings.int_at("readings.size") == reading_count
+    }
+  })
+}
+
 test "readings that the meter dropped before it called leave a gap" {
   with_server(() => {
     _ = good_call("--name A --readings 4")

@@ -42,6 +42,32 @@ pub data FlagPage is Json { flags: List<FlagView>, next: Size? }
 
 // `after` is 0 for the first page, and then the previous page's `next`.
 pub fn reading_page(history: [Interval], span: Span, after: Size, page_size: Size) -> ReadingPage {
+  // Every page has the count, the total and the count of flags of the whole span.
+  claim result.count == history.count(interval => is_billed(span, interval))
+  claim result.energy_wh == history.sum(interval => billed_energy(span, interval))
+  claim result.flags == flags.find(history).count(flag => is_shown(span, flag))
+
+  // It lists readings of the span, as they're stored, in order and once each.
+  claim every view in result.readings {
+    view.number > after and shows(view, history) and is_billed(span, history[view.number - 1])
+  }
+
+  claim are_in_order(result.readings.map(view => Int(view.number)))
+
+  // It leaves out none before where the next page starts, and only a full page has a next.
+  claim if page_size > 0 {
+    every position, interval in history {
+      if after <= position < (result.next else history.size) and is_billed(span, interval) {
+        any view in result.readings { view.number == position + 1 }
+      }
+    }
+  }
+
+  claim result.readings.size <= page_size
+  claim if result.next is some(next) {
+    result.readings.size == page_size and result.readings.last()?.number == next
+  }
+
   var page = ReadingPage {
     count: 0,
     energy_wh: 0,
@@ -72,6 +98,28 @@ pub fn reading_page(history: [Interval], span: Span, after: Size, page_size: Siz
 }
 
 pub fn flag_page(history: [Interval], span: Span, after: Size, page_size: Size) -> FlagPage {
+  // It lists flags that touch the span, as they were found, in order and once each.
+  claim every view in result.flags {
+    view.before_reading > after
+      and any flag in flags.find(history) { is_shown(span, flag) and shows_flag(view, flag) }
+  }
+
+  claim are_in_order(result.flags.map(view => Int(view.before_reading)))
+
+  // It leaves out none before where the next page starts, and only a full page has a next.
+  claim if page_size > 0 {
+    every flag in flags.find(history) {
+      if after <= flag.position < (result.next else history.size) and is_shown(span, flag) {
+        any view in result.flags { shows_flag(view, flag) }
+      }
+    }
+  }
+
+  claim result.flags.size <= page_size
+  claim if result.next is some(next) {
+    result.flags.size == page_size and result.flags.last()?.before_reading == next
+  }
+
   remaining = flags_in(history, span).filter(flag => flag.position >= after)
   views = remaining.first_items(page_size).map(flag => FlagView {
     kind: flag.kind,
@@ -88,4 +136,73 @@ pub fn flag_page(history: [Interval], span: Span, after: Size, page_size: Size) 
 
 fn flags_in(history: [Interval], span: Span) -> List<Flag> {
   flags.find(history).filter(flag => span.touches(flag))
+}
+
+// ## What staff rely on
+
+// **The bills for two periods that meet add up to the bill for both.**
+pub proof fn totals_add_up(
+  history: [Interval],
+  from: Moment?,
+  middle: Moment,
+  to: Moment?,
+  size: Size,
+) {
+  require (from else middle) <= middle <= (to else middle)
+  claim {
+    first = reading_page(history, Span { from, to: middle }, 0, size)
+    second = reading_page(history, Span { from: middle, to }, 0, size)
+    both = reading_page(history, Span { from, to }, 0, size)
+    first.count + second.count == both.count
+      and first.energy_wh + second.energy_wh == both.energy_wh
+  }
+}
+
+// **A period never looks clean if any of its time is flagged,** even if the flag's reading is in
+// another period.
+pub proof fn flagged_time_is_shown(history: [Interval], span: Span, moment: Moment, size: Size) {
+  require (span.from else moment) <= moment, span.to is not some(to) or moment < to
+  claim every flag in flags.find(history) {
+    if flag.from <= moment < flag.to {
+      is_shown(span, flag) and reading_page(history, span, 0, size).flags > 0
+    }
+  }
+}
+
+// ## The terms of the claims
+
+spec fn is_billed(span: Span, interval: Interval) -> Bool {
+  is_too_early = span.from is some(from) and interval.reading.end <= from
+  is_too_late = span.to is some(to) and interval.reading.end > to
+  not is_too_early and not is_too_late
+}
+
+spec fn billed_energy(span: Span, interval: Interval) -> WattHours {
+  if is_billed(span, interval) { interval.reading.energy } else { 0 }
+}
+
+spec fn is_shown(span: Span, flag: Flag) -> Bool {
+  is_too_early = span.from is some(from) and flag.to <= from
+  is_too_late = span.to is some(to) and flag.from >= to
+  not is_too_early and not is_too_late
+}
+
+spec fn shows(view: ReadingView, history: [Interval]) -> Bool {
+  history.get(view.number - 1) is some(interval)
+    and view.start == interval.reading.end - interval.period
+    and view.end == interval.reading.end
+    and view.energy_wh == interval.reading.energy
+}
+
+spec fn shows_flag(view: FlagView, flag: Flag) -> Bool {
+  view.before_reading == flag.position + 1
+    and view.kind == flag.kind
+    and view.from == flag.from
+    and view.to == flag.to
+}
+
+spec fn are_in_order(numbers: [Int]) -> Bool {
+  every later in 0..numbers.size {
+    every earlier in 0..later { numbers[earlier] < numbers[later] }
+  }
 }
