@@ -10,7 +10,8 @@ must only panic explicitly
 import ./alignment { lines_up }
 import ./readings { Reading }
 
-// The stored readings from `ordered_from` on are known to be in the order that they were recorded.
+// The stored readings from `ordered_from` on are known to be in the order that they were recorded,
+// with none left out.
 pub data Additions { readings: List<Reading>, ordered_from: Size }
 
 pub spec fn copies(readings: [Reading], reading: Reading) -> Int {
@@ -52,11 +53,16 @@ pub fn additions(stored: [Reading], ordered_from: Size, table: [Reading]) -> Add
 
   at = alignment.find(stored, table)
   shared = min(stored.size - at, table.size)
-  if shared == 0 {
-    return Additions { readings: surplus, ordered_from: stored.size }
-  }
+  compared = if shared == 0 { stored.size } else { min(ordered_from, at) }
+  readings = if shared == 0 { surplus } else { without(table[shared..], stored[..compared]) }
 
-  Additions { readings: without(table[shared..], stored[..min(ordered_from, at)]), ordered_from }
+  // If a row was left out, the stored readings no longer end as this table does. The next table
+  // could then line up in the wrong place, so it has to be compared with all of them.
+  is_whole = shared + readings.size == table.size
+  Additions {
+    readings,
+    ordered_from: if is_whole { compared } else { stored.size + readings.size },
+  }
 }
 
 // **Fetching a table again adds nothing,** whatever else has been stored in between.

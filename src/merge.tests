@@ -111,3 +111,40 @@ test "the same readings in another order add nothing" {
   expect stored_after(["1a 2a 3a", each("3a 2a 1a", "3a 1a 2a", "2a 3a 1a")])
     == readings_of("1a 2a 3a")
 }
+
+test "a row that was left out as a repeat doesn't make the rows around it new again" {
+  // The second table's 1a is taken for the stored one. The third then seems to follow on from the
+  // last 2a, though it only has one more row than the second.
+  expect stored_after(["1a", "2a 1a 2a", "2a 1a 2a 3a"]) == readings_of("1a 2a 2a 3a")
+  expect stored_after(["1a", "5a 6a", "6a 1a 7a 6a", "6a 1a 7a 6a 8a"])
+    == readings_of("1a 5a 6a 7a 6a 8a")
+}
+
+test "twins are kept again once a whole table has lined up after that" {
+  expect stored_after(["1a 2a 3a", "1a 2b", "2b 3b", "3b 2b 4a"])
+    == readings_of("1a 2a 3a 2b 3b 2b 4a")
+}
+
+// Tries every series of calls in which neither end of the table moves back.
+fn expect_none_twice(record: [Reading], store: Store, dropped: Size, recorded: Size, calls: Size) {
+  expect store.readings.all(row => {
+    store.readings.count(it => it == row) <= record[..recorded].count(it => it == row)
+  })
+
+  if calls == 0 { return }
+  for first in dropped..record.size {
+    for end in max(recorded, first + 1)..=record.size {
+      var next = copy store
+      next.fetch(record[first..end])
+      expect_none_twice(record, next, first, end, calls - 1)
+    }
+  }
+}
+
+test "however its rows repeat, no reading is stored more often than the meter recorded it" {
+  kinds = readings_of("1a 2a 3a")
+  for digits in 0..Int(3).pow(5) {
+    record = List.filled_by(5, place => kinds[digits / Int(3).pow(place) % 3])
+    expect_none_twice(record, Store {}, 0, 0, 3)
+  }
+}
