@@ -11,8 +11,19 @@ pub spec fn lines_up(stored: [Reading], at: Int, table: [Reading]) -> Bool {
   0 <= at <= stored.size and stored[at..at + shared] == table[..shared]
 }
 
-// Returns the first position at which the table lines up. That's the end of the stored readings if
-// there's no other.
+// The first position from `from` on at which the table lines up. That's the end of the stored
+// readings if there's no other.
+pub spec fn first_fit(stored: [Reading], table: [Reading], from: Int) -> Int {
+  require 0 <= from <= stored.size
+  decreases stored.size - from
+  claim from <= result <= stored.size and lines_up(stored, result, table)
+  claim every at in from..result { not lines_up(stored, at, table) }
+
+  if from == stored.size or lines_up(stored, from, table) { return from }
+  first_fit(stored, table, from + 1)
+}
+
+// Returns the first position at which the table lines up.
 pub fn find(stored: [Reading], table: [Reading]) -> Size {
   claim result <= stored.size and lines_up(stored, result, table)
   claim every at in 0..result { not lines_up(stored, at, table) }

@@ -7,7 +7,7 @@
 // those that are known to have been recorded earlier.
 must only panic explicitly
 
-import ./alignment { lines_up }
+import ./alignment { first_fit, lines_up }
 import ./readings { Reading }
 
 // The stored readings from `ordered_from` on are known to be in the order that they were recorded,
@@ -23,7 +23,40 @@ spec fn holds_all(stored: [Reading], table: [Reading]) -> Bool {
   every reading: Reading { copies(stored, reading) >= copies(table, reading) }
 }
 
+// The rows, in their order, without the earliest one for each equal reading in `known`.
+spec fn unknown(rows: [Reading], known: [Reading]) -> [Reading] {
+  claim result.size <= rows.size
+  claim if result.size == rows.size { result == rows }
+  claim every reading: Reading {
+    copies(result, reading) == max(copies(rows, reading) - copies(known, reading), 0)
+  }
+
+  last = rows.last() else return []
+  earlier = rows[..rows.size - 1]
+  unknown(earlier, known) + if copies(earlier, last) >= copies(known, last) { [last] } else { [] }
+}
+
+pub spec data Stored { readings: List<Reading>, ordered_from: Int }
+
+// What's stored after a table is merged.
+pub spec fn merged(stored: [Reading], ordered_from: Int, table: [Reading]) -> Stored {
+  if holds_all(stored, table) { return Stored { readings: stored, ordered_from } }
+
+  at = first_fit(stored, table, 0)
+  rest = table[min(stored.size - at, table.size)..]
+  run_start = if at == stored.size { at } else { max(min(ordered_from, at), 0) }
+  added = unknown(rest, stored[..run_start])
+  Stored {
+    readings: stored + added,
+    ordered_from: if added.size == rest.size { run_start } else { stored.size + added.size },
+  }
+}
+
 pub fn additions(stored: [Reading], ordered_from: Size, table: [Reading]) -> Additions {
+  // This says exactly which rows are added, and in what order.
+  claim stored + result.readings == merged(stored, ordered_from, table).readings
+  claim result.ordered_from == merged(stored, ordered_from, table).ordered_from
+
   // **Nothing is lost.**
   claim holds_all(stored + result.readings, table)
 
@@ -55,6 +88,10 @@ pub fn additions(stored: [Reading], ordered_from: Size, table: [Reading]) -> Add
   shared = min(stored.size - at, table.size)
   compared = if shared == 0 { stored.size } else { min(ordered_from, at) }
   readings = if shared == 0 { surplus } else { without(table[shared..], stored[..compared]) }
+  prove holds_all(stored + readings, table) by {
+    prove stored == stored[..compared] + stored[compared..at] + table[..shared]
+    prove table == table[..shared] + table[shared..]
+  }
 
   // If a row was left out, the stored readings no longer end as this table does. The next table
   // could then line up in the wrong place, so it has to be compared with all of them.
@@ -83,9 +120,7 @@ pub proof fn second_fetch_adds_nothing(
 
 // Leaves out one row for each equal reading in `known`, and keeps the rest in order.
 fn without(rows: [Reading], known: [Reading]) -> List<Reading> {
-  claim every reading: Reading {
-    copies(result, reading) == max(copies(rows, reading) - copies(known, reading), 0)
-  }
+  claim result == unknown(rows, known)
 
   // Only these rows are counted, since `known` can be many years long.
   var unmatched = Map<Reading, Int>()
@@ -100,6 +135,7 @@ fn without(rows: [Reading], known: [Reading]) -> List<Reading> {
 
   var kept = List<Reading>()
   for at, row in rows {
+    invariant kept == unknown(rows[..at], known)
     invariant every reading: Reading {
       surplus = copies(rows[..at], reading) - copies(known, reading)
       copies(kept, reading) == max(surplus, 0)
