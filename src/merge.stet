@@ -7,6 +7,8 @@
 // those that are known to have been recorded earlier.
 must only panic explicitly
 
+part merge_series
+
 import ./alignment { first_fit, lines_up }
 import ./readings { Reading }
 
@@ -53,7 +55,8 @@ pub spec fn merged(stored: [Reading], ordered_from: Int, table: [Reading]) -> St
 }
 
 pub fn additions(stored: [Reading], ordered_from: Size, table: [Reading]) -> Additions {
-  // This says exactly which rows are added, and in what order.
+  // This says exactly which rows are added, and in what order. merge_series.stet has what that
+  // means for a meter's calls.
   claim stored + result.readings == merged(stored, ordered_from, table).readings
   claim result.ordered_from == merged(stored, ordered_from, table).ordered_from
 

@@ -1,0 +1,246 @@
+// What merging comes to over a series of calls, measured against what the meter really recorded.
+// The server never sees that record, but only the part of it that the meter holds at each call.
+part of merge
+
+// At this call, the meter's table was `record[first..end]`.
+pub spec data Call { first: Int, end: Int }
+
+spec fn is_part(record: [Reading], call: Call) -> Bool {
+  0 <= call.first <= call.end <= record.size
+}
+
+// What's stored once these calls have been saved, one after another.
+spec fn after_calls(record: [Reading], calls: [Call]) -> Stored {
+  claim 0 <= result.ordered_from <= result.readings.size
+
+  call = calls.last() else return Stored { readings: [], ordered_from: 0 }
+  before = after_calls(record, calls[..calls.size - 1])
+  if not is_part(record, call) { return before }
+  merged(before.readings, before.ordered_from, record[call.first..call.end])
+}
+
+// ## Calls that are saved in order
+
+// **No reading is stored more often than the meter recorded it,** however its clock was set,
+// however alike its rows are, and however long it was out of touch.
+pub proof fn none_is_billed_twice(record: [Reading], calls: [Call]) {
+  require are_in_order(record, calls)
+  claim holds_all(record, after_calls(record, calls).readings)
+
+  if calls.size > 0 {
+    seen = seen_after(record, calls)
+    calls_keep_up(record, calls)
+    prove record == record[..seen] + record[seen..]
+  }
+}
+
+// Neither end of the meter's table ever moves back.
+spec fn are_in_order(record: [Reading], calls: [Call]) -> Bool {
+  (every call in calls { is_part(record, call) }) and every i in 1..calls.size {
+    calls[i - 1].first <= calls[i].first and calls[i - 1].end <= calls[i].end
+  }
+}
+
+// Where the latest table that had something new ended.
+spec fn seen_after(record: [Reading], calls: [Call]) -> Int {
+  call = calls.last() else return 0
+  earlier = calls[..calls.size - 1]
+  has_news = is_part(record, call)
+    and not holds_all(after_calls(record, earlier).readings, record[call.first..call.end])
+  if has_news { call.end } else { seen_after(record, earlier) }
+}
+
+// All that's stored is from the record's first `seen` rows. And unless the next table is to be
+// compared with all of it, it ends with those of them that the meter hasn't dropped.
+spec fn keeps_up(record: [Reading], stored: Stored, dropped: Int, seen: Int) -> Bool {
+  (size, held) = (stored.readings.size, seen - dropped)
+  0 <= dropped
+    and 0 <= seen <= record.size
+    and holds_all(record[..seen], stored.readings)
+    and (stored.ordered_from == size
+      or held <= 0
+      or (held <= size and stored.readings[size - held..] == record[dropped..seen]))
+}
+
+proof fn calls_keep_up(record: [Reading], calls: [Call]) {
+  require calls.size > 0, are_in_order(record, calls)
+  claim seen_after(record, calls) <= calls[calls.size - 1].end
+  claim keeps_up(
+    record,
+    after_calls(record, calls),
+    calls[calls.size - 1].first,
+    seen_after(record, calls),
+  )
+
+  (earlier, call) = (calls[..calls.size - 1], calls[calls.size - 1])
+  if earlier.size > 0 { calls_keep_up(record, earlier) }
+  (before, seen) = (after_calls(record, earlier), seen_after(record, earlier))
+  prove keeps_up(record, before, call.first, seen)
+  if not holds_all(before.readings, record[call.first..call.end]) {
+    call_adds_none_twice(record, before, call, seen)
+    run_ends_with_table(before, record[call.first..call.end])
+  }
+}
+
+proof fn call_adds_none_twice(record: [Reading], before: Stored, call: Call, seen: Int) {
+  require is_part(record, call), seen <= call.end, keeps_up(record, before, call.first, seen)
+  require not holds_all(before.readings, record[call.first..call.end])
+  claim holds_all(
+    record[..call.end],
+    merged(before.readings, before.ordered_from, record[call.first..call.end]).readings,
+  )
+
+  (stored, table) = (before.readings, record[call.first..call.end])
+  at = first_fit(stored, table, 0)
+  fit_reaches_the_end(stored, table)
+  shared = stored.size - at
+  prove record[..call.end] == record[..seen] + record[seen..call.end]
+  if before.ordered_from == stored.size {
+    prove record[..call.end] == record[..call.first] + table
+    prove table == table[..shared] + table[shared..]
+    prove stored == stored[..at] + table[..shared]
+  } else {
+    // The table lines up in its true place if not before, so the rest of it has never been seen.
+    prove if call.first < seen { lines_up(stored, stored.size - (seen - call.first), table) }
+    prove call.first + shared >= seen
+    prove record[seen..call.end] == record[seen..call.first + shared] + table[shared..]
+  }
+}
+
+// ## Calls that are saved in any order
+
+// **If no two of a meter's rows are equal, none is stored twice,** whichever parts of its record
+// arrive, in whatever order.
+pub proof fn distinct_rows_are_stored_once(record: [Reading], calls: [Call]) {
+  require has_no_twins(record)
+  claim has_no_twins(after_calls(record, calls).readings)
+
+  calls_keep_a_run(record, calls)
+}
+
+spec fn has_no_twins(readings: [Reading]) -> Bool {
+  every reading: Reading { copies(readings, reading) <= 1 }
+}
+
+// Whether the stored readings from `ordered_from` on are the rows of the record just before `end`.
+spec fn is_run(record: [Reading], stored: Stored, end: Int) -> Bool {
+  size = stored.readings.size - stored.ordered_from
+  0 <= stored.ordered_from
+    and 0 <= size <= end <= record.size
+    and stored.readings[stored.ordered_from..] == record[end - size..end]
+}
+
+proof fn calls_keep_a_run(record: [Reading], calls: [Call]) {
+  require has_no_twins(record)
+  claim has_no_twins(after_calls(record, calls).readings)
+  claim is_run(record, after_calls(record, calls), seen_after(record, calls))
+
+  if calls.last() is some(call) {
+    earlier = calls[..calls.size - 1]
+    calls_keep_a_run(record, earlier)
+    before = after_calls(record, earlier)
+    if is_part(record, call) and not holds_all(before.readings, record[call.first..call.end]) {
+      call_keeps_a_run(record, before, call, seen_after(record, earlier))
+    }
+  }
+}
+
+proof fn call_keeps_a_run(record: [Reading], before: Stored, call: Call, end: Int) {
+  require has_no_twins(record), has_no_twins(before.readings), is_run(record, before, end)
+  require is_part(record, call), not holds_all(before.readings, record[call.first..call.end])
+
+  spec after = merged(before.readings, before.ordered_from, record[call.first..call.end])
+  claim has_no_twins(after.readings)
+  claim is_run(record, after, call.end)
+
+  (stored, table) = (before.readings, record[call.first..call.end])
+  at = first_fit(stored, table, 0)
+  fit_reaches_the_end(stored, table)
+  shared = stored.size - at
+  run_start = if shared == 0 { at } else { min(before.ordered_from, at) }
+  if run_start < at {
+    // The last stored reading is in the run and in the table, and has only one place in the record.
+    equal_rows_are_twins(record, end - 1, call.first + shared - 1)
+  }
+
+  middle = call.first + shared
+  first = middle - (stored.size - run_start)
+  prove first >= 0 and stored[run_start..] == record[first..middle]
+  prove stored == stored[..run_start] + record[first..middle]
+  prove record == record[..first] + record[first..middle] + table[shared..] + record[call.end..]
+}
+
+// ## The everyday call
+
+// **Just the new rows are added, in order, twins and all.** `record` is what the meter has recorded
+// since the stored readings' last break, and `older` is what was stored before that.
+pub proof fn new_rows_follow_on(
+  older: [Reading],
+  record: [Reading],
+  seen: Int,
+  call: Call,
+  anchor: Int,
+) {
+  require is_part(record, call), call.first <= anchor < seen <= call.end
+
+  // The table has something new, and also a stored row that's unlike any other, to fix its place.
+  require not holds_all(older + record[..seen], record[call.first..call.end])
+  require copies(older + record, record[anchor]) == 1
+
+  // A twin of an older reading would be taken for a repeat.
+  require every row in record[seen..call.end] { not older.has(row) }
+
+  spec after = merged(older + record[..seen], older.size, record[call.first..call.end])
+  claim after.readings == older + record[..call.end] and after.ordered_from == older.size
+
+  (stored, table) = (older + record[..seen], record[call.first..call.end])
+  at = first_fit(stored, table, 0)
+  prove lines_up(stored, older.size + call.first, table)
+  prove (older + record)[at + anchor - call.first] == table[anchor - call.first]
+  equal_rows_are_twins(older + record, at + anchor - call.first, older.size + anchor)
+  prove at == older.size + call.first
+  prove stored[..older.size] == older and table[seen - call.first..] == record[seen..call.end]
+  strangers_are_kept(record[seen..call.end], older)
+}
+
+// ## Lemmas
+
+// A table that has something new can't fit inside the stored readings.
+proof fn fit_reaches_the_end(stored: [Reading], table: [Reading]) {
+  require not holds_all(stored, table)
+
+  spec at = first_fit(stored, table, 0)
+  claim stored.size - at < table.size and stored[at..] == table[..stored.size - at]
+
+  if stored.size - at >= table.size {
+    prove stored == stored[..at] + table + stored[at + table.size..]
+  }
+}
+
+proof fn run_ends_with_table(before: Stored, table: [Reading]) {
+  require not holds_all(before.readings, table)
+
+  spec after = merged(before.readings, before.ordered_from, table)
+  claim after.ordered_from == after.readings.size
+    or (table.size <= after.readings.size
+      and after.readings[after.readings.size - table.size..] == table)
+
+  fit_reaches_the_end(before.readings, table)
+}
+
+proof fn equal_rows_are_twins(record: [Reading], one: Int, other: Int) {
+  require 0 <= one < record.size, 0 <= other < record.size, record[one] == record[other]
+  claim one == other or copies(record, record[one]) >= 2
+
+  later = max(one, other)
+  prove record == record[..later] + record[later..]
+  prove if one != other { copies(record[..later], record[one]) >= 1 }
+  prove copies(record[later..], record[one]) >= 1
+}
+
+proof fn strangers_are_kept(rows: [Reading], known: [Reading]) {
+  require every row in rows { not known.has(row) }
+  claim unknown(rows, known) == rows
+
+  if rows.size > 0 { strangers_are_kept(rows[..rows.size - 1], known) }
+}
