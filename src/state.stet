@@ -4,7 +4,7 @@ import server/store
 import ./fault { Fault }
 import ./flags
 import ./merge
-import ./readings { Interval, MeterName, Profile, WattHours }
+import ./readings { Interval, MeterName, Period, Profile, Reading, WattHours }
 
 const max_meters = 100_000
 const max_history = 2_000_000  // For one meter. It's 57 years of quarter hours.
@@ -50,8 +50,30 @@ pub State is saved_state.Stored {
 
 // Returns all of a meter's readings, in the order that they were stored.
 pub fn State.history(self, name: MeterName) -> List<Interval> {
+  claim if @is_sound(name) { result == @saved_history(name) }
+
   var history = List<Interval>()
-  for row in @pages.all().under(name) { history.extend(row.value().intervals) }
+  spec var done = 0
+  for row in @pages.all().under(name) {
+    invariant done >= 0
+    invariant if @is_sound(name) { history == joined(@pages, name, done) }
+    invariant if @is_sound(name) {
+      every key: (MeterName, Int) {
+        _rest.rows_left().has(key)
+          == (key.0 == name and key.1 >= done and @pages.row(key) is not none)
+      }
+    }
+
+    prove if @is_sound(name) { @pages.row((name, done)) is not none }
+    history.extend(row.value().intervals)
+    spec done += 1
+  }
+
+  prove if @is_sound(name) { @pages.row((name, done)) is none }
+  prove if @is_sound(name) { history == @saved_history(name) } by {
+    pages_join_up(@pages, name, @saved_history(name), done)
+  }
+
   history
 }
 
@@ -59,12 +81,45 @@ pub fn State.history(self, name: MeterName) -> List<Interval> {
 pub data Receipt { readings: Size, flags: Int }
 
 pub fn State.record_transfer(edit self, name: MeterName, profile: Profile, now: Moment) -> Receipt {
+  spec was = (old self).saved_history(name)
+  spec was_sound = (old self).is_sound(name)
+  spec expected = merge.merged(readings_in(was), (old self).ordered_from(name), profile.readings)
+
+  // The history is the old one and then the merge's additions, and the meter's entry adds it up.
+  claim if succeeds and was_sound {
+    is_extension(@saved_history(name), was, profile.period)
+      and readings_in(@saved_history(name)) == expected.readings
+      and @ordered_from(name) == expected.ordered_from
+      and @is_sound(name)
+  }
+
+  claim if succeeds {
+    @meters.row(name) is some(meter)
+      and meter.fault is none
+      and meter.last_call == now
+      and meter.last_complete == now
+  }
+
+  // A transfer is only refused for lack of room, and that changes nothing.
+  claim if was_sound {
+    succeeds == ((old self).has_room_for(name) and expected.readings.size <= 2_000_000)
+  }
+
+  claim if fails { identical(self, old self) }
+  claim @differs_only_for(old self, name)
+
   before = @meter_or_new(name, now)
   var history = @history(name)
   stored = history.map(interval => interval.reading)
   added = merge.additions(stored, before.ordered_from, profile.readings)
   if stored.size + added.readings.size > max_history { fail Fault.history_full }
-  for reading in added.readings { history.push(Interval { reading, period: profile.period }) }
+  prove if was_sound { history == was and stored == readings_in(was) }
+  for at, reading in added.readings {
+    invariant if was_sound { is_extension(history, was, profile.period) }
+    invariant readings_in(history) == stored + added.readings[..at]
+
+    history.push(Interval { reading, period: profile.period })
+  }
 
   @append(name, stored.size, history[stored.size..])
   after = Meter {
@@ -77,10 +132,28 @@ pub fn State.record_transfer(edit self, name: MeterName, profile: Profile, now: 
   }
 
   @meters.put(name, after)
+  prove if was_sound { @saved_history(name) == history } by {
+    prove history == was + history[stored.size..]
+    prove are_pages_of(@pages, name, history)
+    pages_join_up(@pages, name, history, history.size.ceil_div(page_size))
+  }
+
   Receipt { readings: added.readings.size, flags: after.flags - before.flags }
 }
 
 pub fn State.record_fault(edit self, name: MeterName, fault: Fault, now: Moment) {
+  // Only the time and the outcome of the meter's last call change.
+  claim identical(@pages, old @pages) and @differs_only_for(old self, name)
+  claim if succeeds {
+    was = (old @meters).row(name) else Meter { last_call: now }
+    @meters.row(name) is some(meter)
+      and meter.fault is not none
+      and meter == Meter { ..was, last_call: now, fault: meter.fault }
+  }
+
+  claim succeeds == (old self).has_room_for(name)
+  claim if fails { identical(self, old self) }
+
   @meters.put(name, Meter { ..@meter_or_new(name, now), last_call: now, fault: "{fault}" })
 }
 
@@ -91,8 +164,17 @@ fn State.meter_or_new(self, name: MeterName, now: Moment) -> Meter {
 }
 
 fn State.append(edit self, name: MeterName, stored: Size, intervals: [Interval]) {
+  spec was = (old self).saved_history(name)
+  spec was_sound = are_pages_of(old @pages, name, was) and stored == was.size
+  claim if was_sound { are_pages_of(@pages, name, was + intervals) }
+  claim identical(@meters, old @meters) and @differs_only_for(old self, name)
+
   var done = 0
   while done < intervals.size {
+    invariant 0 <= done <= intervals.size
+    invariant if was_sound { are_pages_of(@pages, name, was + intervals[..done]) }
+    invariant identical(@meters, old @meters) and @differs_only_for(old self, name)
+
     key = (name, (stored + done) / page_size)
     var page = @pages.get(key) else Page { intervals: [] }
     part = intervals[done..].first_items(page_size - page.intervals.size)
@@ -100,4 +182,74 @@ fn State.append(edit self, name: MeterName, stored: Size, intervals: [Interval])
     @pages.put(key, page)
     done += part.size
   }
+}
+
+// ## The terms of the claims
+
+type Pages = store.Table<(MeterName, Int), Page, store.OnDisk>
+
+// The readings in a meter's first pages.
+spec fn joined(pages: Pages, name: MeterName, count: Int) -> [Interval] {
+  if count <= 0 or count > 1 << 60 { return [] }
+  joined(pages, name, count - 1)
+    + if pages.row((name, count - 1)) is some(page) { page.intervals } else { [] }
+}
+
+// The readings in as many pages as the meter's count calls for.
+pub spec fn State.saved_history(self, name: MeterName) -> [Interval] {
+  meter = @meters.row(name) else return []
+  joined(@pages, name, meter.readings.ceil_div(page_size))
+}
+
+// Whether a meter's pages are just this history, cut into full pages and one more for the rest.
+spec fn are_pages_of(pages: Pages, name: MeterName, history: [Interval]) -> Bool {
+  every number: Int {
+    first = number * page_size
+    if pages.row((name, number)) is some(page) {
+      0 <= first < history.size
+        and page.intervals == history[first..min(first + page_size, history.size)]
+    } else {
+      not (0 <= first < history.size)
+    }
+  }
+}
+
+// Whether a meter's pages hold its history and nothing else, and its entry adds that history up.
+pub spec fn State.is_sound(self, name: MeterName) -> Bool {
+  history = @saved_history(name)
+  are_pages_of(@pages, name, history)
+    and if @meters.row(name) is some(meter) {
+      meter.readings == history.size
+        and meter.energy == history.sum(interval => interval.reading.energy)
+        and meter.flags == flags.jumps(history)
+    } else {
+      true
+    }
+}
+
+spec fn readings_in(history: [Interval]) -> [Reading] { history.map(interval => interval.reading) }
+
+spec fn State.ordered_from(self, name: MeterName) -> Int { @meters.row(name)?.ordered_from else 0 }
+
+spec fn State.has_room_for(self, name: MeterName) -> Bool {
+  @meters.row(name) is not none or @meters.count_in(:all) < 100_000
+}
+
+// Whether a history is an earlier one, followed by readings that have this period.
+spec fn is_extension(history: [Interval], earlier: [Interval], period: Period) -> Bool {
+  earlier.is_prefix_of(history)
+    and every interval in history[earlier.size..] { interval.period == period }
+}
+
+// Whether every other meter has the entry and the pages that it had.
+spec fn State.differs_only_for(self, was: State, name: MeterName) -> Bool {
+  (every other: MeterName { other == name or @meters.row(other) == was.meters.row(other) })
+    and every key: (MeterName, Int) { key.0 == name or @pages.row(key) == was.pages.row(key) }
+}
+
+proof fn pages_join_up(pages: Pages, name: MeterName, history: [Interval], count: Int) {
+  require are_pages_of(pages, name, history), 0 <= count <= 1 << 60
+  claim joined(pages, name, count) == history[..min(count * page_size, history.size)]
+
+  if count > 0 { pages_join_up(pages, name, history, count - 1) }
 }
