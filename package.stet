@@ -5,6 +5,7 @@ limits src/main.stet
   may read $BACKUP_SENT
   may edit $--data, data
   only src/client may use settings.Secret.expose
+  nobody may use saved_state.Tx.skip_proof
 
 limits src/meter/main.stet
   may connect to $--to

@@ -37,16 +37,27 @@ pub State is saved_state.Stored {
   // This runs after every change, and nothing is saved if a rule is broken.
   fn rules(before: State, after: State, edit tx: saved_state.Tx) {
     meters_stay = after.meters.all_changes(before.meters, (_, _, meter) => meter is not none)
-    tx.guard_rule("a meter is never forgotten", meters_stay)
+    kept_meters_stay = tx.keeps_rule("a meter is never forgotten", meters_stay)
+    proved require kept_meters_stay
 
     pages_only_grow = after.pages.all_changes(before.pages, (_, old_page, new_page) => {
       was = old_page else return true
       new_page is some(page) and page.intervals.first_items(was.intervals.size) == was.intervals
     })
 
-    tx.guard_rule("a stored reading is never changed or removed", pages_only_grow)
+    kept_pages_only_grow =
+      tx.keeps_rule("a stored reading is never changed or removed", pages_only_grow)
+    proved require kept_pages_only_grow
+
+    // These are proved of every change, and never run.
+    if not tx.skips_proof {
+      proved require if before.is_valid() { after.is_valid() }
+      proved require if before.is_valid() { after.keeps_histories(before) }
+    }
   }
 }
+
+pub proof fn new_state_is_valid() { claim State {}.is_valid() }
 
 // Returns all of a meter's readings, in the order that they were stored.
 pub fn State.history(self, name: MeterName) -> List<Interval> {
@@ -106,7 +117,10 @@ pub fn State.record_transfer(edit self, name: MeterName, profile: Profile, now: 
   }
 
   claim if fails { identical(self, old self) }
-  claim @differs_only_for(old self, name)
+  claim @differs_only_for(old self, name) and only_grew(old @pages, @pages)
+  claim if (old self).is_valid() { @is_valid() and @keeps_histories(old self) } by {
+    if succeeds { others_stay_valid(old self, self, name) }
+  }
 
   before = @meter_or_new(name, now)
   var history = @history(name)
@@ -151,6 +165,10 @@ pub fn State.record_fault(edit self, name: MeterName, fault: Fault, now: Moment)
       and meter == Meter { ..was, last_call: now, fault: meter.fault }
   }
 
+  claim if (old self).is_valid() { @is_valid() and @keeps_histories(old self) } by {
+    if succeeds { others_stay_valid(old self, self, name) }
+  }
+
   claim succeeds == (old self).has_room_for(name)
   claim if fails { identical(self, old self) }
 
@@ -168,12 +186,14 @@ fn State.append(edit self, name: MeterName, stored: Size, intervals: [Interval])
   spec was_sound = are_pages_of(old @pages, name, was) and stored == was.size
   claim if was_sound { are_pages_of(@pages, name, was + intervals) }
   claim identical(@meters, old @meters) and @differs_only_for(old self, name)
+  claim only_grew(old @pages, @pages)
 
   var done = 0
   while done < intervals.size {
     invariant 0 <= done <= intervals.size
     invariant if was_sound { are_pages_of(@pages, name, was + intervals[..done]) }
     invariant identical(@meters, old @meters) and @differs_only_for(old self, name)
+    invariant only_grew(old @pages, @pages)
 
     key = (name, (stored + done) / page_size)
     var page = @pages.get(key) else Page { intervals: [] }
@@ -227,6 +247,15 @@ pub spec fn State.is_sound(self, name: MeterName) -> Bool {
     }
 }
 
+pub spec fn State.is_valid(self) -> Bool {
+  every name: MeterName { @is_sound(name) }
+}
+
+// Whether each meter's history begins with the one that it had.
+spec fn State.keeps_histories(self, was: State) -> Bool {
+  every name: MeterName { was.saved_history(name).is_prefix_of(@saved_history(name)) }
+}
+
 spec fn readings_in(history: [Interval]) -> [Reading] { history.map(interval => interval.reading) }
 
 spec fn State.ordered_from(self, name: MeterName) -> Int { @meters.row(name)?.ordered_from else 0 }
@@ -241,6 +270,14 @@ spec fn is_extension(history: [Interval], earlier: [Interval], period: Period) -
     and every interval in history[earlier.size..] { interval.period == period }
 }
 
+spec fn only_grew(before: Pages, after: Pages) -> Bool {
+  every key: (MeterName, Int) {
+    if before.row(key) is some(was) {
+      after.row(key) is some(page) and was.intervals.is_prefix_of(page.intervals)
+    }
+  }
+}
+
 // Whether every other meter has the entry and the pages that it had.
 spec fn State.differs_only_for(self, was: State, name: MeterName) -> Bool {
   (every other: MeterName { other == name or @meters.row(other) == was.meters.row(other) })
@@ -252,4 +289,19 @@ proof fn pages_join_up(pages: Pages, name: MeterName, history: [Interval], count
   claim joined(pages, name, count) == history[..min(count * page_size, history.size)]
 
   if count > 0 { pages_join_up(pages, name, history, count - 1) }
+}
+
+// **A change for one meter leaves every other's history alone.**
+proof fn others_stay_valid(before: State, after: State, name: MeterName) {
+  require before.is_valid(), after.differs_only_for(before, name)
+  claim every other: MeterName {
+    if other != name {
+      after.saved_history(other) == before.saved_history(other) and after.is_sound(other)
+    }
+  } by {
+    history = before.saved_history(other)
+    prove before.is_sound(other)
+    prove are_pages_of(after.pages, other, history)
+    pages_join_up(after.pages, other, history, history.size.ceil_div(page_size))
+  }
 }
