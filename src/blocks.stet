@@ -14,6 +14,8 @@ pub type Reassembly { blocks: List<Block> = [], size: Size = 0 }
   claim every index, block in @blocks { not block.is_last or index == @blocks.size - 1 }
   claim @size == @blocks.sum(block => block.bytes.size)
 
+pub spec fn Reassembly.received(self) -> [Block] { @blocks }
+
 pub fn Reassembly.new() -> Reassembly {
   claim result.blocks.is_empty()
 
