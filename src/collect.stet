@@ -4,11 +4,12 @@ import net
 import tasks
 import server/listener { Connection }
 import server/rules
+import server/saved_state
 import ./client { Client, Login }
 import ./fault { Fault }
 import ./objects
 import ./readings { MeterName, Profile }
-import ./state { database }
+import ./state { database, Receipt, State }
 
 const reply_timeout = 60s
 const greeting_timeout = 5m
@@ -23,6 +24,15 @@ pub const options: listener.Options = listener.Options {
 }
 
 pub fn handle_call(edit connection: Connection, login: Login) {
+  // **What's saved is a whole table that this call read,** under the name that the caller gave.
+  claim before State.record_transfer(_, name, profile, _) {
+    (any read_profile returned table { table == profile })
+      and any identify returned caller { caller.name == name }
+  }
+
+  // The meter is only released once the store has said that its readings are on disk.
+  claim before Client.release(_, _) { saved_state.Database<State>.change<Receipt>(_, _) returned _ }
+
   var caller = tasks.limit_waits(
     greeting_timeout,
     () => identify(edit connection, login),
@@ -64,6 +74,17 @@ fn identify(edit connection: Connection, login: Login) -> Caller {
 // This always asks for the whole table. Asking for the rows since the last call would go by their
 // timestamps, and so would miss those that were recorded after the clock was set back.
 fn read_profile(edit connection: Connection, edit client: Client) -> Profile {
+  // The table is decoded from the whole value of the load profile's buffer.
+  claim if succeeds {
+    last objects.decode_buffer returned table and table == result
+  }
+
+  claim before objects.decode_buffer(bytes, _) {
+    last Client.get(_, _, attribute) returned value
+      and attribute == objects.buffer
+      and value == bytes
+  }
+
   columns = objects.decode_columns(client.get(edit connection, objects.capture_objects))
   scaler = objects.decode_scaler(client.get(edit connection, columns.scaler_unit))
   period = objects.decode_period(client.get(edit connection, objects.capture_period))

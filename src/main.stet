@@ -15,6 +15,9 @@ import ./collect
 import ./staff
 import ./state { database }
 
+// Readings are only saved by handle_call, whose claims say which.
+claim never uses state.State.record_transfer except [collect.handle_call]
+
 // Collects load profiles from the meters that dial in, and shows them to billing staff.
 data Options is cli.Cli {
   meters: net.Address,       // where meters dial in
