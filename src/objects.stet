@@ -90,6 +90,11 @@ pub fn decode_period(value: [u8]) -> Period fails Fault {
 
 // Fails unless the value has exactly as many rows as it says, and every one of them is usable.
 pub fn decode_buffer(value: [u8], layout: Layout) -> Profile fails Fault {
+  claim if succeeds { result.period == layout.period }
+  claim if succeeds {
+    any axdr.array returned count { result.readings.size == count }
+  }
+
   decode_all("load profile", value, input => {
     count = axdr.array(edit input)
     if count > max_rows { fail Fault.too_long }

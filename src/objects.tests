@@ -1,3 +1,4 @@
+import codec
 import /share/hex { hex }
 
 const clock_column = "02 04 12 0008 09 06 0000010000FF 0F 02 12 0000"
@@ -97,4 +98,61 @@ test "a damaged buffer is read or refused, and never panics" (changes: List<(u8,
   var bytes = hex("01 02  02 03 {quarter_past_ten} 04 08 00 15 0000000000000007  02 03 00 00 00")
   for (at, byte) in changes { bytes[Int(at) % bytes.size] = byte }
   _ = decode_buffer(bytes, Layout { columns, scaler: 6, period: 24h }) catch _ { return }
+}
+
+// ## Generated tables
+
+type Minute = Int where 0 <= it < 28 * 24 * 60
+type Deviation = Int where -840 <= it <= 840
+type Count = Int where 0 <= it <= 1_000
+
+// A row's local time is a minute of February 2027. A part that's none is sent as a null.
+data SentRow { time: (Minute, Deviation)?, count: Count? }
+
+fn time_text(minute: Minute, deviation: Deviation) -> Text {
+  clock = [minute / 1_440 + 1, 0xff, minute / 60 % 24, minute % 60].map(field => u8(field))
+  "09 0C 07EB 02 {codec.hex(clock)} 00 00 {deviation.floor_mod(0x1_0000).hex(4)} 00"
+}
+
+test "each row is read as it was sent, and no table that's cut short is read at all" (
+  first: (Minute, Deviation, Count),
+  later: List<SentRow>,
+  scaler: Scaler,
+  period: Period,
+  is_time_first: Bool,
+  cut: u16,
+) {
+  february = Moment.from_seconds(1_801_440_000)
+  milliwatt_hours = [
+    1, 10, 100, 1_000, 10_000, 100_000, 1_000_000, 10_000_000, 100_000_000, 1_000_000_000,
+  ][scaler + 3]
+  sent = [SentRow { time: (first.0, first.1), count: first.2 }] + later
+  var text = "01 82 {sent.size.hex(4)}", expected = List<Reading>(), end = february, count = 0
+  for row in sent {
+    time_part = row.time.map(((minute, deviation)) => time_text(minute, deviation)) else "00"
+    energy_part = row.count.map(value => "12 {value.hex(4)}") else "00"
+    (left, right) = if is_time_first { (time_part, energy_part) } else { (energy_part, time_part) }
+    text.add("02 03 {left} 11 00 {right}")
+
+    end = row.time.map(((minute, deviation)) => february + 1m * (minute + deviation))
+      else (end + period)
+    count = row.count else count
+    expected.push(Reading { end, energy: WattHours.units(count * milliwatt_hours) })
+  }
+
+  (left, right) = if is_time_first {
+    (clock_column, energy_column)
+  } else {
+    (energy_column, clock_column)
+  }
+
+  layout = Layout {
+    columns: decode_columns(hex("01 03 {left} {status_column} {right}")),
+    scaler,
+    period,
+  }
+
+  bytes = hex(text)
+  expect decode_buffer(bytes, layout) == Profile { period, readings: expected }
+  expect decode_buffer(bytes[..Int(cut) % bytes.size], layout) fails :malformed(_)
 }
