@@ -5,6 +5,8 @@ limits src/main.stet
   may read $BACKUP_SENT
   may edit $--data, data
   only src/client may use settings.Secret.expose
+  only src/staff may use saved_state.Database.read, saved_state.Database.state
+  only src/staff may use src/state.State.history
   nobody may use saved_state.Tx.skip_proof
 
 limits src/meter/main.stet

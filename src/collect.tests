@@ -2,7 +2,7 @@
 import codec
 import server/scenarios { checkpoint, close, connect_to, start, wait, write_bytes }
 import /share/hex { hex }
-import ./scenes { ann, meter_port, with_server }
+import ./scenes { ann, call, meter_port, with_server }
 
 with scenarios
 
@@ -214,5 +214,22 @@ test "a name that's cut short by an early last block isn't taken for another met
     answer(accepted, get_name)
     expect_hang_up(from_meter("C4 02 C1 01 00000001 00 03 09 04 41"), "logical device name")
     expect ann().get("/meters").int_at("meters.size") == 0
+  })
+}
+
+// ## What a caller can learn
+
+// Anyone can call under any name. `call_with` checks each byte after the first message.
+test "a caller is sent the same bytes, whatever is stored under the name that it gives" {
+  with_server(() => {
+    greeting = dial()
+    close("meter")
+    if each(false, true) { expect call("--name A --readings 8").exit_code == 0 }
+
+    for _ in 0..2 {
+      expect dial() == greeting
+      close("meter")
+      expect call_with(numbered([1, 2, 3, 4]))
+    }
   })
 }

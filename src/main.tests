@@ -3,6 +3,7 @@ import tasks
 import server/scenarios {
   anonymous, becomes_true, checkpoint, power_loss, send_sigterm, set_disk_fault, start,
 }
+import server/two_worlds
 import ./scenes { ann, call, with_server }
 
 with scenarios
@@ -17,6 +18,19 @@ test "only staff can see anything" {
       expect anonymous().get(path).status() == 401
       expect guesser.get(path).status() == 401
     }
+  })
+}
+
+// This calls every route, including any that's added later.
+test "nobody but staff can tell that a meter has called" {
+  two_worlds.run(with_server, worlds => {
+    guesser = anonymous().with_header("authorization", "Bearer {"x".repeat(32)}")
+    _ = worlds.secretly(owner: ann(), outsiders: [anonymous(), guesser], () => {
+      _ = good_call("--name A --readings 4 --set-clock 2=60")
+      ann().get("/meters/A")
+    })
+
+    worlds.also_get(["/meters/A", "/meters/A/readings", "/meters/A/flags"])
   })
 }
 

@@ -11,6 +11,7 @@ const meters_per_page = 1_000
 const rows_per_page = 10_000
 
 pub fn add_routes(edit router: http.Router<Text>) {
+  router.require_sign_in_everywhere()  // A route that's open to anyone won't build.
   router.read("GET /meters", list_meters)
   router.read("GET /meters/:name", show_meter)
 
