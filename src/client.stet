@@ -123,6 +123,4 @@ proof fn same_bytes(replies: [Response?], blocks: [Block]) {
   require replies.size == blocks.size
   require every index, block in blocks { bytes_in(replies[index]) == block.bytes }
   claim replies.flat_map(reply => bytes_in(reply)) == blocks.flat_map(block => block.bytes)
-
-  flat_map_same(replies, reply => bytes_in(reply), blocks, block => block.bytes)
 }

@@ -27,11 +27,7 @@ pub proof fn none_is_billed_twice(record: [Reading], calls: [Call]) {
   require are_in_order(record, calls)
   claim holds_all(record, after_calls(record, calls).readings)
 
-  if calls.size > 0 {
-    seen = seen_after(record, calls)
-    calls_keep_up(record, calls)
-    prove record == record[..seen] + record[seen..]
-  }
+  if calls.size > 0 { calls_keep_up(record, calls) }
 }
 
 // Neither end of the meter's table ever moves back.
@@ -75,10 +71,8 @@ proof fn calls_keep_up(record: [Reading], calls: [Call]) {
   (earlier, call) = (calls[..calls.size - 1], calls[calls.size - 1])
   if earlier.size > 0 { calls_keep_up(record, earlier) }
   (before, seen) = (after_calls(record, earlier), seen_after(record, earlier))
-  prove keeps_up(record, before, call.first, seen)
   if not holds_all(before.readings, record[call.first..call.end]) {
     call_adds_none_twice(record, before, call, seen)
-    run_ends_with_table(before, record[call.first..call.end])
   }
 }
 
@@ -100,10 +94,11 @@ proof fn call_adds_none_twice(record: [Reading], before: Stored, call: Call, see
     prove table == table[..shared] + table[shared..]
     prove stored == stored[..at] + table[..shared]
   } else {
-    // The table lines up in its true place if not before, so the rest of it has never been seen.
+    // The table lines up in its true place, if not before.
     prove if call.first < seen { lines_up(stored, stored.size - (seen - call.first), table) }
+
+    // So the rest of it has never been seen.
     prove call.first + shared >= seen
-    prove record[seen..call.end] == record[seen..call.first + shared] + table[shared..]
   }
 }
 
@@ -165,7 +160,6 @@ proof fn call_keeps_a_run(record: [Reading], before: Stored, call: Call, end: In
 
   middle = call.first + shared
   first = middle - (stored.size - run_start)
-  prove first >= 0 and stored[run_start..] == record[first..middle]
   prove stored == stored[..run_start] + record[first..middle]
   prove record == record[..first] + record[first..middle] + table[shared..] + record[call.end..]
 }
@@ -196,10 +190,10 @@ pub proof fn new_rows_follow_on(
   (stored, table) = (older + record[..seen], record[call.first..call.end])
   at = first_fit(stored, table, 0)
   prove lines_up(stored, older.size + call.first, table)
-  prove (older + record)[at + anchor - call.first] == table[anchor - call.first]
   equal_rows_are_twins(older + record, at + anchor - call.first, older.size + anchor)
+
+  // If the table lined up any earlier, the anchor would have a twin.
   prove at == older.size + call.first
-  prove stored[..older.size] == older and table[seen - call.first..] == record[seen..call.end]
   strangers_are_kept(record[seen..call.end], older)
 }
 
@@ -211,31 +205,11 @@ proof fn fit_reaches_the_end(stored: [Reading], table: [Reading]) {
 
   spec at = first_fit(stored, table, 0)
   claim stored.size - at < table.size and stored[at..] == table[..stored.size - at]
-
-  if stored.size - at >= table.size {
-    prove stored == stored[..at] + table + stored[at + table.size..]
-  }
-}
-
-proof fn run_ends_with_table(before: Stored, table: [Reading]) {
-  require not holds_all(before.readings, table)
-
-  spec after = merged(before.readings, before.ordered_from, table)
-  claim after.ordered_from == after.readings.size
-    or (table.size <= after.readings.size
-      and after.readings[after.readings.size - table.size..] == table)
-
-  fit_reaches_the_end(before.readings, table)
 }
 
 proof fn equal_rows_are_twins(record: [Reading], one: Int, other: Int) {
   require 0 <= one < record.size, 0 <= other < record.size, record[one] == record[other]
   claim one == other or copies(record, record[one]) >= 2
-
-  later = max(one, other)
-  prove record == record[..later] + record[later..]
-  prove if one != other { copies(record[..later], record[one]) >= 1 }
-  prove copies(record[later..], record[one]) >= 1
 }
 
 proof fn strangers_are_kept(rows: [Reading], known: [Reading]) {

@@ -66,7 +66,6 @@ pub fn State.history(self, name: MeterName) -> List<Interval> {
   var history = List<Interval>()
   spec var done = 0
   for row in @pages.all().under(name) {
-    invariant done >= 0
     invariant if @is_sound(name) { history == joined(@pages, name, done) }
     invariant if @is_sound(name) {
       every key: (MeterName, Int) {
@@ -165,9 +164,7 @@ pub fn State.record_fault(edit self, name: MeterName, fault: Fault, now: Moment)
       and meter == Meter { ..was, last_call: now, fault: meter.fault }
   }
 
-  claim if (old self).is_valid() { @is_valid() and @keeps_histories(old self) } by {
-    if succeeds { others_stay_valid(old self, self, name) }
-  }
+  claim if (old self).is_valid() { @is_valid() and @keeps_histories(old self) }
 
   claim succeeds == (old self).has_room_for(name)
   claim if fails { identical(self, old self) }
@@ -190,10 +187,7 @@ fn State.append(edit self, name: MeterName, stored: Size, intervals: [Interval])
 
   var done = 0
   while done < intervals.size {
-    invariant 0 <= done <= intervals.size
     invariant if was_sound { are_pages_of(@pages, name, was + intervals[..done]) }
-    invariant identical(@meters, old @meters) and @differs_only_for(old self, name)
-    invariant only_grew(old @pages, @pages)
 
     key = (name, (stored + done) / page_size)
     var page = @pages.get(key) else Page { intervals: [] }
@@ -300,8 +294,6 @@ proof fn others_stay_valid(before: State, after: State, name: MeterName) {
     }
   } by {
     history = before.saved_history(other)
-    prove before.is_sound(other)
-    prove are_pages_of(after.pages, other, history)
     pages_join_up(after.pages, other, history, history.size.ceil_div(page_size))
   }
 }
