@@ -38,15 +38,29 @@ It has the TCP wrapper, associations with logical names and no authentication or
 It leaves out HDLC, short names, high-level security, ciphering, general block transfer, compact arrays, SET and ACTION (so it never sets a clock), and profiles that only have running totals. It ignores pushed notifications, status bits and the other columns, such as exported energy. It doesn't use selective access, on purpose: asking for rows by time would miss those recorded after a clock was set back. It has only met the simulated meter and hand-written messages, and no real meter.
 
 ## How sure it is
+The numbers are those of the rules in NOTES.md. `stet prove --list-claims` prints the claims themselves. They're about calls that return, and they take the store's word for its tables and for when a change is on disk.
+
 **Proved,** for every input:
-- Reassembly gives a reply only once it has every block from the first to the one marked last, and the reply is exactly their bytes in order. It accepts any such series within the size limits. (src/blocks.stet)
-- Merging a table leaves every row of it stored, as many times as the table has it, and adds nothing that the table doesn't have. (src/merge.stet)
-- A table whose readings are all stored adds nothing, so no table adds anything when it's fetched again. When a longer table lines up with the stored readings, only its rows that reach past them can be added.
-- A reading is flagged exactly when it doesn't start where the previous one ended. Any time that two readings cover is inside an overlap flag. Any time that none covers, between one reading and a later one, is inside a gap flag. (src/flags.stet)
-- Two billing periods that meet have each reading of their joint span in exactly one of them. (src/reports.stet)
+- **Whole transfers (1).** The client returns a value only if it came in one reply, or in every block from the first to the one marked last, and then it's exactly their bytes in order. Reassembly accepts any such series within the size limits. A call saves only the table that it decoded from such a value, under the name that the caller gave, and releases the meter only after that. The table has as many rows as it says. (src/blocks.stet, src/client.stet, src/collect.stet, src/objects.stet)
+- **Nothing lost or invented (3, 4).** Merging a table leaves every row of it stored, as many times as the table has it. It adds only rows of the table, in the table's order. (src/merge.stet)
+- **Nothing twice (2).** A table whose readings are all stored adds nothing, so no table adds anything when it's fetched again. If a meter only adds rows at the end and drops them from the start, then no reading is stored more often than the meter recorded it, provided that its calls are saved in order or that no two of its rows are equal. (src/merge_series.stet)
+- **The everyday call (2, 3).** Suppose that the stored readings since the last break (NOTES.md says what makes one) are just what the meter recorded, and that its table starts among them and goes on past them. Then just the new rows are added, in order, even those whose exact twin the meter has dropped. That needs the table to have something new and a stored row that's unlike any other, and no new row to equal a reading from before the break.
+- **What's saved (3, 4).** A transfer leaves the meter's history as the old one and then the merge's additions, and it reads back as that. It's only refused for lack of room, which changes nothing. A failed call changes only the time and outcome of that meter's last call, and no call changes another meter. (src/state.stet)
+- **Every change to the store (4),** including any that's added later, keeps each stored reading, and leaves each meter's count, energy and count of flags in agreement with its history. That holds of a new store, and so of all that follow from it.
+- **Flags (5).** A reading is flagged exactly when it doesn't start where the previous one ended. It has one flag, of just the time from the one to the other, and flags are in the order of their readings. Any time that two readings cover is inside an overlap flag. Any time that none covers, between one reading and a later one, is inside a gap flag. (src/flags.stet)
+- **Billing periods (2, 5).** A period's count and total are those of the readings that end in it, so those of two periods that meet add up to those of their joint span. It counts and lists every flag that touches it, and no other. A page of readings or flags is in order, and skips and repeats none up to where the next one starts. (src/reports.stet)
 
-**Checked on every save:** a stored reading is never changed or removed.
+**Enforced by the compiler (6):** every HTTP route needs a sign-in. Only those routes read the store, apart from the changes that a call makes.
 
-**Only tested:** everything that joins those up. That includes decoding messages, times and units, feeding blocks to reassembly, saving what a merge returns, the totals, and staff's sign-in. So is keeping a new reading whose exact twin the meter has already dropped. Simulations test overlapping calls, and that a transfer is stored whole or not at all through crashes, power cuts and disk faults. test/run.py runs the built programs at the largest table and history, and with 1,001 meters.
+**Also checked on every save:** a stored reading is never changed or removed, and a meter is never forgotten.
 
-NOTES.md has the open questions and the smaller rules.
+**Only tested:**
+- Reading frames, block numbers, names, times, units and energy from a meter's bytes. That includes refusing a block that's marked as the last too early, which shows only as a value that's cut short.
+- That a good call gets as far as being saved, and that a failed one is reported to staff.
+- What the routes pass to the proved reports, the JSON that they send, and the list of meters.
+- Checking staff's tokens, and that no HTTP reply to an outsider, and nothing that a caller is sent, depends on the stored readings. The exception is that a caller isn't released if there's no room for its readings.
+- Overlapping calls, and that a transfer is stored whole or not at all through crashes, power cuts and disk faults. Those are simulated.
+- Meters that overwrite or alter their rows, beyond what's proved of any table.
+- The largest table and history, and 1,001 meters, which test/run.py runs through the built programs.
+
+**Not guaranteed:** rows have no IDs, so a new reading with the same time and energy as a stored one is sometimes taken for a repeat. If such twins meet calls that are saved out of order, a reading can count twice. NOTES.md has these open questions, and the smaller rules.

@@ -25,6 +25,7 @@ pub fn associate(edit connection: Connection, login: Login) -> Client fails Faul
 // Returns the whole of an attribute's value, however many blocks it takes.
 pub fn Client.get(edit self, edit connection: Connection, attribute: Attribute) -> List<u8>
     fails Fault {
+  // **A value with a missing block is never returned,** whatever the meter sends.
   claim if succeeds {
     is_whole_value(get.parse_response.calls.map(call => call.result), result)
   }
