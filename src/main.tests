@@ -190,13 +190,15 @@ test "calls that overlap store each reading once, and keep meters apart" {
   })
 }
 
-// This runs many times, each with a different crash, power loss, disk fault or network fault.
-test "whatever fails, a transfer is stored whole or not at all, and a retry counts it once" {
-  set_time_limit(120s)
+// `replay` names the faults to try. If it's empty, the simulation chooses them.
+fn expect_whole_or_nothing(replay: Str) {
   with_server(() => {
     before = good_call("--name A --readings 250")
     meter = "--name A --readings 260 --set-clock 255=-60 --block-size 3000"
-    result = simulate(() => call(meter))
+    result = simulate(replay: replay, () => call(meter))
+
+    // The simulation starts the server again after any fault but a power cut that follows a crash.
+    if not scenarios.program_is_running() { start([]) }
     (summary, count) = (stored(), ann().get("/meters/A/readings").int_at("count"))
 
     held = good_call(meter)
@@ -210,6 +212,18 @@ test "whatever fails, a transfer is stored whole or not at all, and a retry coun
     readings = ann().get("/meters/A/readings")
     expect (readings.int_at("count"), readings.int_at("flags")) == (260, 1)
   })
+}
+
+// This runs many times, each with a different crash, power loss, disk fault or network fault.
+test "whatever fails, a transfer is stored whole or not at all, and a retry counts it once" {
+  set_time_limit(120s)
+  expect_whole_or_nothing(replay: "")
+}
+
+test "that holds if the power fails just after a crash" {
+  expect_whole_or_nothing(
+    replay: "crash(Disk.open, 1), process_crash(crash, 1), power_loss(end_of_command, 1)"
+  )
 }
 
 test "a full disk doesn't pass for a complete transfer" {
