@@ -22,14 +22,14 @@ fn from_meter(apdu: Str) -> List<u8> { framed("0001 0010", apdu) }
 fn to_meter(apdu: Str) -> List<u8> { framed("0010 0001", apdu) }
 
 // Connects, and returns the server's first message.
-fn dial() -> List<u8> {
-  connect_to("meter", meter_port)
-  write_bytes("meter", [], 1s).bytes()
+fn dial(line: Str = "meter") -> List<u8> {
+  connect_to(line, meter_port)
+  write_bytes(line, [], 1s).bytes()
 }
 
 // Sends a reply, and checks the request that follows it.
-fn answer(reply: Str, next_request: Str) {
-  expect write_bytes("meter", from_meter(reply), 1s).bytes() == to_meter(next_request)
+fn answer(reply: Str, next_request: Str, line: Str = "meter") {
+  expect write_bytes(line, from_meter(reply), 1s).bytes() == to_meter(next_request)
 }
 
 // Sends these bytes, and checks that the server hangs up and logs why.
@@ -41,15 +41,23 @@ fn expect_hang_up(bytes: [u8], reason: Str) {
 }
 
 // Answers the requests for the columns, the unit and the period, up to the one for the rows.
-fn describe_profile() {
+fn describe_profile(line: Str = "meter") {
   columns = """
     01 02
     02 04 12 0008 09 06 0000010000FF 0F 02 12 0000
     02 04 12 0003 09 06 0100011D00FF 0F 02 12 0000
     """
-  answer("C4 01 C2 00 {columns}", "C0 01 C3 0003 0100011D00FF 03 00")
-  answer("C4 01 C3 00 02 02 0F FF 16 1E", "C0 01 C4 0007 0100630100FF 04 00")
-  answer("C4 01 C4 00 06 00000708", "C0 01 C5 0007 0100630100FF 02 00")
+  answer("C4 01 C2 00 {columns}", "C0 01 C3 0003 0100011D00FF 03 00", line)
+  answer("C4 01 C3 00 02 02 0F FF 16 1E", "C0 01 C4 0007 0100630100FF 04 00", line)
+  answer("C4 01 C4 00 06 00000708", "C0 01 C5 0007 0100630100FF 02 00", line)
+}
+
+// Dials as the meter A, and answers up to the request for its rows.
+fn begin_call(line: Str) {
+  _ = dial(line)
+  answer(accepted, get_name, line)
+  answer("C4 01 C1 00 09 01 41", "C0 01 C2 0007 0100630100FF 03 00", line)
+  describe_profile(line)
 }
 
 test "a whole call, in which the name and the load profile come in blocks" {
@@ -143,10 +151,7 @@ fn block(number: Int, is_last: Bool, bytes: [u8]) -> List<u8> {
 // Calls as the meter A, and sends these blocks of its rows. Every block but the final one has to be
 // confirmed. Returns whether the server then released the association, and didn't just hang up.
 fn call_with(blocks: [List<u8>]) -> Bool {
-  _ = dial()
-  answer(accepted, get_name)
-  answer("C4 01 C1 00 09 01 41", "C0 01 C2 0007 0100630100FF 03 00")
-  describe_profile()
+  begin_call("meter")
   for index, bytes in blocks[..blocks.size - 1] {
     expect write_bytes("meter", bytes, 1s).bytes() == to_meter("C0 02 C5 {(index + 1).hex(8)}")
   }
@@ -231,5 +236,35 @@ test "a caller is sent the same bytes, whatever is stored under the name that it
       close("meter")
       expect call_with(numbered([1, 2, 3, 4]))
     }
+  })
+}
+
+// ## Calls that overlap
+
+// Sends a row of 1 Wh for each of these half hours of a day, and has to be released.
+fn finish_call(line: Str, half_hours: [Int]) {
+  rows = half_hours.map(half => {
+    "02 02 09 0C 07EB 01 06 03 {(half / 2).hex(2)} {(half % 2 * 30).hex(2)} 00 00 0000 00 11 0A"
+  })
+
+  answer("C4 01 C5 00 01 {rows.size.hex(2)} {rows.join(" ")}", release, line)
+  close(line)
+}
+
+test "a table that's held up until a newer one is saved has each of its readings counted once" {
+  with_server(() => {
+    // The clock was set back before the last row, which is a twin of the first.
+    record = [1, 2, 3, 4, 5, 6, 7, 1]
+    begin_call("older")
+    begin_call("newer")
+    finish_call("newer", record[2..])
+    finish_call("older", record[..6])
+
+    // The older table's first row can't be told from its twin, but its second is new.
+    expect ann().get("/meters/A").int_at("readings") == 7
+
+    begin_call("next")
+    finish_call("next", record[3..] + [8])
+    expect ann().get("/meters/A").int_at("readings") == 8
   })
 }
