@@ -2,8 +2,9 @@
 // The server never sees that record, but only the part of it that the meter holds at each call.
 part of merge
 
-// At this call, the meter's table was `record[first..end]`.
-pub spec data Call { first: Int, end: Int }
+// At this call, the meter's table was `record[first..end]`. Calls are listed in the order that
+// they're saved, and the first `saved_before` of them had been saved when this one began.
+pub spec data Call { first: Int, end: Int, saved_before: Int }
 
 spec fn is_part(record: [Reading], call: Call) -> Bool {
   0 <= call.first <= call.end <= record.size
@@ -19,22 +20,29 @@ spec fn after_calls(record: [Reading], calls: [Call]) -> Stored {
   merged(before.readings, before.ordered_from, record[call.first..call.end])
 }
 
-// ## Calls that are saved in order
+// ## A meter that adds rows at the end, and drops them from the start
 
 // **No reading is stored more often than the meter recorded it,** however its clock was set,
-// however alike its rows are, and however long it was out of touch.
+// however alike its rows are, however long it was out of touch, and however its calls overlap.
 pub proof fn none_is_billed_twice(record: [Reading], calls: [Call]) {
-  require are_in_order(record, calls)
+  require are_possible(record, calls)
   claim holds_all(record, after_calls(record, calls).readings)
 
   if calls.size > 0 { calls_keep_up(record, calls) }
 }
 
-// Neither end of the meter's table ever moves back.
-spec fn are_in_order(record: [Reading], calls: [Call]) -> Bool {
-  (every call in calls { is_part(record, call) }) and every i in 1..calls.size {
-    calls[i - 1].first <= calls[i].first and calls[i - 1].end <= calls[i].end
+// Neither end of the meter's table ever moves back. So a call's table is at least as new as those
+// that were saved before it began, but it may be older than one that was saved since.
+spec fn are_possible(record: [Reading], calls: [Call]) -> Bool {
+  every index, call in calls {
+    is_part(record, call)
+      and 0 <= call.saved_before <= index
+      and is_newest(call, calls[..call.saved_before])
   }
+}
+
+spec fn is_newest(call: Call, others: [Call]) -> Bool {
+  every other in others { other.first <= call.first and other.end <= call.end }
 }
 
 // Where the latest table that had something new ended.
@@ -59,7 +67,7 @@ spec fn keeps_up(record: [Reading], stored: Stored, dropped: Int, seen: Int) -> 
 }
 
 proof fn calls_keep_up(record: [Reading], calls: [Call]) {
-  require calls.size > 0, are_in_order(record, calls)
+  require calls.size > 0, are_possible(record, calls)
   claim seen_after(record, calls) <= calls[calls.size - 1].end
   claim keeps_up(
     record,
