@@ -1,8 +1,7 @@
 # Notes
 
 ## Open questions
-- **When are two rows the same reading?** A load profile has no row numbers, and after a clock is set back, two real readings can have the same time and even the same energy. Both are kept if one table has both, or if a table that has something new shows the second following on from the stored readings, and those run unbroken from the first. A table that doesn't line up with them breaks that run, and so does a row that's left out as a repeat. Otherwise the second can't be told from a repeat, and we take it as one, since billing twice is the worse harm. That only arises if the meter dropped the first before we saw the second.
-- **Can a meter's older table be saved after a newer one?** It can if two of its calls overlap. That's harmless if no two of its rows are equal. Otherwise a table may begin with exact twins of the last stored readings, and look just like a newer one from a clock that was set back. If it also has something new, we take it as one, so its stored rows can count again, under an overlap flag.
+- **When are two rows the same reading?** A load profile has no row numbers, and after a clock is set back, two real readings can have the same time and even the same energy. Both are kept if one table has both, or if a table that has something new shows the second following on from the stored readings, and those run unbroken from the first. A table that doesn't line up with them breaks that run. So does a row that's left out as a repeat, and a call that adds readings after another has done so during it, since either may have the older table. Otherwise the second can't be told from a repeat, and we take it as one, since billing twice is the worse harm. That only arises if the meter dropped the first before we saw the second.
 - **Is overlapping energy billed?** Both readings of a repeated interval are energy that was used, so totals count both, and the overlap is flagged for staff to judge. A meter that alters an old row looks the same, so both of its values count, with a flag.
 - **Which way does a meter's UTC offset point?** We add it to local time, as the standard says, so Central European Time is -60. Some makers use the opposite sign, which would shift their readings.
 

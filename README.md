@@ -43,8 +43,8 @@ The numbers are those of the rules in NOTES.md. `stet prove --list-claims` print
 **Proved,** for every input:
 - **Whole transfers (1).** The client returns a value only if it came in one reply, or in every block from the first to the one marked last, and then it's exactly their bytes in order. Reassembly accepts any such series within the size limits. A call saves only the table that it decoded from such a value, under the name that the caller gave, and releases the meter only after that. The table has as many rows as it says. (src/blocks.stet, src/client.stet, src/collect.stet, src/objects.stet)
 - **Nothing lost or invented (3, 4).** Merging a table leaves every row of it stored, as many times as the table has it. It adds only rows of the table, in the table's order. (src/merge.stet)
-- **Nothing twice (2).** A table whose readings are all stored adds nothing, so no table adds anything when it's fetched again. If a meter only adds rows at the end and drops them from the start, then no reading is stored more often than the meter recorded it, provided that its calls are saved in order or that no two of its rows are equal. (src/merge_series.stet)
-- **The everyday call (2, 3).** Suppose that the stored readings since the last break (NOTES.md says what makes one) are just what the meter recorded, and that its table starts among them and goes on past them. Then just the new rows are added, in order, even those whose exact twin the meter has dropped. That needs the table to have something new and a stored row that's unlike any other, and no new row to equal a reading from before the break.
+- **Nothing twice (2).** A table whose readings are all stored adds nothing, so no table adds anything when it's fetched again. If a meter only adds rows at the end and drops them from the start, then no reading is stored more often than the meter recorded it, however its calls overlap. (src/merge_series.stet)
+- **The everyday call (2, 3).** Suppose that the stored readings since the last break (NOTES.md says what makes one) are just what the meter recorded, and that its table starts among them and goes on past them. Then just the new rows are added, in order, even those whose exact twin the meter has dropped. That needs the table to have something new and a stored row that's unlike any other, no new row to equal a reading from before the break, and no other call to store readings during this one.
 - **What's saved (3, 4).** A transfer leaves the meter's history as the old one and then the merge's additions, and it reads back as that. It's only refused for lack of room, which changes nothing. A failed call changes only the time and outcome of that meter's last call, and no call changes another meter. (src/state.stet)
 - **Every change to the store (4),** including any that's added later, keeps each stored reading, and leaves each meter's count, energy and count of flags in agreement with its history. That holds of a new store, and so of all that follow from it.
 - **Flags (5).** A reading is flagged exactly when it doesn't start where the previous one ended. It has one flag, of just the time from the one to the other, and flags are in the order of their readings. Any time that two readings cover is inside an overlap flag. Any time that none covers, between one reading and a later one, is inside a gap flag. (src/flags.stet)
@@ -63,4 +63,4 @@ The numbers are those of the rules in NOTES.md. `stet prove --list-claims` print
 - Meters that overwrite or alter their rows, beyond what's proved of any table.
 - The largest table and history, and 1,001 meters, which test/run.py runs through the built programs.
 
-**Not guaranteed:** rows have no IDs, so a new reading with the same time and energy as a stored one is sometimes taken for a repeat. If such twins meet calls that are saved out of order, a reading can count twice. NOTES.md has these open questions, and the smaller rules.
+**Not guaranteed:** rows have no IDs, so a new reading with the same time and energy as a stored one is sometimes taken for a repeat. NOTES.md has these open questions, and the smaller rules.

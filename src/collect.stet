@@ -9,7 +9,7 @@ import ./client { Client, Login }
 import ./fault { Fault }
 import ./objects
 import ./readings { MeterName, Profile }
-import ./state { database, Receipt, State }
+import ./state { Call, database, Receipt, State }
 
 const reply_timeout = 60s
 const greeting_timeout = 5m
@@ -25,10 +25,14 @@ pub const options: listener.Options = listener.Options {
 
 pub fn handle_call(edit connection: Connection, login: Login) {
   // **What's saved is a whole table that this call read,** under the name that the caller gave.
-  claim before State.record_transfer(_, name, profile, _) {
+  claim before State.record_transfer(_, call, profile, _) {
     (any read_profile returned table { table == profile })
-      and any identify returned caller { caller.name == name }
+      and (any identify returned caller { caller.name == call.name })
+      and any saved_state.Database<State>.change<Call> returned begun { begun == call }
   }
+
+  // A call begins before its table is read, or the merge could take that for newer than it is.
+  claim before saved_state.Database<State>.change<Call>(_, _) { read_profile never called }
 
   // The meter is only released once the store has said that its readings are on disk.
   claim before Client.release(_, _) { saved_state.Database<State>.change<Receipt>(_, _) returned _ }
@@ -41,11 +45,12 @@ pub fn handle_call(edit connection: Connection, login: Login) {
   }
 
   {
+    call = database.change(rules.no_caller(), (state, _) => state.begin_call(caller.name))
     profile =
       tasks.limit_waits(transfer_timeout, () => read_profile(edit connection, edit caller.client))
     added = database.change(
       rules.no_caller(),
-      (state, tx) => state.record_transfer(caller.name, profile, tx.now),
+      (state, tx) => state.record_transfer(call, profile, tx.now),
     )
     Log.line(
       "{caller.name} sent {profile.readings.size} readings, of which {added.readings} were new"

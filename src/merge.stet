@@ -4,7 +4,9 @@
 // rows are counted: a table with two of them has one more than a store with one. That alone would
 // lose a new row whose twin the meter has since dropped to make room. So if a table has something
 // new, and lines up with the end of the stored readings, its remaining rows aren't compared with
-// those that are known to have been recorded earlier.
+// those that are known to have been recorded earlier. That's only known of readings that were
+// stored before the table was asked for. If a meter's calls overlap, the later save may have the
+// older table.
 must only panic explicitly
 
 part merge_series
@@ -40,9 +42,19 @@ spec fn unknown(rows: [Reading], known: [Reading]) -> [Reading] {
 
 pub spec data Stored { readings: List<Reading>, ordered_from: Int }
 
-// What's stored after a table is merged.
-pub spec fn merged(stored: [Reading], ordered_from: Int, table: [Reading]) -> Stored {
+// What's stored after a table is merged. `stored_before` is how many readings were stored when its
+// call began.
+pub spec fn merged(
+  stored: [Reading],
+  ordered_from: Int,
+  table: [Reading],
+  stored_before: Int,
+) -> Stored {
   if holds_all(stored, table) { return Stored { readings: stored, ordered_from } }
+  if stored_before != stored.size {
+    readings = stored + unknown(table, stored)
+    return Stored { readings, ordered_from: readings.size }
+  }
 
   at = first_fit(stored, table, 0)
   rest = table[min(stored.size - at, table.size)..]
@@ -54,11 +66,16 @@ pub spec fn merged(stored: [Reading], ordered_from: Int, table: [Reading]) -> St
   }
 }
 
-pub fn additions(stored: [Reading], ordered_from: Size, table: [Reading]) -> Additions {
+pub fn additions(
+  stored: [Reading],
+  ordered_from: Size,
+  table: [Reading],
+  stored_before: Size,
+) -> Additions {
   // This says exactly which rows are added, and in what order. merge_series.stet has what that
   // means for a meter's calls.
-  claim stored + result.readings == merged(stored, ordered_from, table).readings
-  claim result.ordered_from == merged(stored, ordered_from, table).ordered_from
+  claim stored + result.readings == merged(stored, ordered_from, table, stored_before).readings
+  claim result.ordered_from == merged(stored, ordered_from, table, stored_before).ordered_from
 
   // **Nothing is lost.**
   claim holds_all(stored + result.readings, table)
@@ -74,6 +91,10 @@ pub fn additions(stored: [Reading], ordered_from: Size, table: [Reading]) -> Add
     if lines_up(stored, at, table) {
       holds_all(table[min(stored.size - at, table.size)..], result.readings)
     }
+  } by {
+    if stored_before != stored.size and lines_up(stored, at, table) {
+      surplus_is_past(stored, at, table)
+    }
   }
 
   // If it doesn't, a row is only added if the table has it more often than the store does.
@@ -86,6 +107,11 @@ pub fn additions(stored: [Reading], ordered_from: Size, table: [Reading]) -> Add
   surplus = without(table, stored)
   if surplus.is_empty() { return Additions { readings: [], ordered_from } }
   prove copies(surplus, surplus[0]) > 0
+
+  // If another call has stored readings in the meantime, we can't tell which table is the newer.
+  if stored_before != stored.size {
+    return Additions { readings: surplus, ordered_from: stored.size + surplus.size }
+  }
 
   at = alignment.find(stored, table)
   shared = min(stored.size - at, table.size)
@@ -110,15 +136,27 @@ pub proof fn second_fetch_adds_nothing(
   stored: [Reading],
   ordered_from: Size,
   table: [Reading],
+  stored_before: Size,
   later: [Reading],
   later_ordered_from: Size,
+  later_stored_before: Size,
 ) {
   claim {
-    afterward = stored + additions(stored, ordered_from, table).readings
+    afterward = stored + additions(stored, ordered_from, table, stored_before).readings
     if afterward.size <= later.size and later[..afterward.size] == afterward {
-      additions(later, later_ordered_from, table).readings.is_empty()
+      additions(later, later_ordered_from, table, later_stored_before).readings.is_empty()
     }
   }
+}
+
+proof fn surplus_is_past(stored: [Reading], at: Int, table: [Reading]) {
+  require lines_up(stored, at, table)
+
+  spec shared = min(stored.size - at, table.size)
+  claim holds_all(table[shared..], unknown(table, stored))
+
+  prove stored == stored[..at] + table[..shared] + stored[at + shared..]
+  prove table == table[..shared] + table[shared..]
 }
 
 // Leaves out one row for each equal reading in `known`, and keeps the rest in order.

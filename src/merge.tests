@@ -8,8 +8,11 @@ fn readings_of(text: Str) -> List<Reading> {
 
 type Store { readings: List<Reading> = [], ordered_from: Size = 0 }
 
-fn Store.fetch(edit self, table: [Reading]) {
-  found = additions(@readings, @ordered_from, table)
+// Makes a call that overlaps no other.
+fn Store.fetch(edit self, table: [Reading]) { @save(table, stored_before: @readings.size) }
+
+fn Store.save(edit self, table: [Reading], stored_before: Size) {
+  found = additions(@readings, @ordered_from, table, stored_before)
   @readings.extend(found.readings)
   @ordered_from = found.ordered_from
 }
@@ -146,5 +149,30 @@ test "however its rows repeat, no reading is stored more often than the meter re
   for digits in 0..Int(3).pow(5) {
     record = List.filled_by(5, place => kinds[digits / Int(3).pow(place) % 3])
     expect_none_twice(record, Store {}, 0, 0, 3)
+  }
+}
+
+// Returns each part of a record that could be a meter's table, as its two ends.
+fn parts_of(record: [Reading]) -> List<(Size, Size)> {
+  var parts = List<(Size, Size)>()
+  for first in 0..record.size {
+    for end in first + 1..=record.size { parts.push((first, end)) }
+  }
+
+  parts
+}
+
+test "that holds if two calls overlap, whichever has the newer table" {
+  kinds = readings_of("1a 2a 3a")
+  for digits in 0..Int(3).pow(5) {
+    record = List.filled_by(5, place => kinds[digits / Int(3).pow(place) % 3])
+    for (first, end) in parts_of(record) {
+      for (other_first, other_end) in parts_of(record) {
+        var store = Store {}
+        store.save(record[first..end], stored_before: 0)
+        store.save(record[other_first..other_end], stored_before: 0)
+        expect_none_twice(record, store, max(first, other_first), max(end, other_end), 1)
+      }
+    }
   }
 }

@@ -15,9 +15,17 @@ spec fn after_calls(record: [Reading], calls: [Call]) -> Stored {
   claim 0 <= result.ordered_from <= result.readings.size
 
   call = calls.last() else return Stored { readings: [], ordered_from: 0 }
-  before = after_calls(record, calls[..calls.size - 1])
+  earlier = calls[..calls.size - 1]
+  before = after_calls(record, earlier)
   if not is_part(record, call) { return before }
-  merged(before.readings, before.ordered_from, record[call.first..call.end])
+  at_start = after_calls(record, earlier.first_items(max(call.saved_before, 0)))
+  merged(before.readings, before.ordered_from, record[call.first..call.end], at_start.readings.size)
+}
+
+// Whether any readings were stored between the start of a call and its save.
+spec fn is_overtaken(record: [Reading], earlier: [Call], call: Call) -> Bool {
+  at_start = after_calls(record, earlier.first_items(max(call.saved_before, 0)))
+  at_start.readings.size != after_calls(record, earlier).readings.size
 }
 
 // ## A meter that adds rows at the end, and drops them from the start
@@ -28,7 +36,7 @@ pub proof fn none_is_billed_twice(record: [Reading], calls: [Call]) {
   require are_possible(record, calls)
   claim holds_all(record, after_calls(record, calls).readings)
 
-  if calls.size > 0 { calls_keep_up(record, calls) }
+  calls_keep_up(record, calls, Call { first: record.size, end: record.size, saved_before: 0 })
 }
 
 // Neither end of the meter's table ever moves back. So a call's table is at least as new as those
@@ -45,13 +53,15 @@ spec fn is_newest(call: Call, others: [Call]) -> Bool {
   every other in others { other.first <= call.first and other.end <= call.end }
 }
 
-// Where the latest table that had something new ended.
+// Where the newest table that had something new ended.
 spec fn seen_after(record: [Reading], calls: [Call]) -> Int {
   call = calls.last() else return 0
   earlier = calls[..calls.size - 1]
   has_news = is_part(record, call)
     and not holds_all(after_calls(record, earlier).readings, record[call.first..call.end])
-  if has_news { call.end } else { seen_after(record, earlier) }
+  seen = seen_after(record, earlier)
+  if not has_news { return seen }
+  if is_overtaken(record, earlier, call) { max(seen, call.end) } else { call.end }
 }
 
 // All that's stored is from the record's first `seen` rows. And unless the next table is to be
@@ -66,22 +76,76 @@ spec fn keeps_up(record: [Reading], stored: Stored, dropped: Int, seen: Int) -> 
       or (held <= size and stored.readings[size - held..] == record[dropped..seen]))
 }
 
-proof fn calls_keep_up(record: [Reading], calls: [Call]) {
-  require calls.size > 0, are_possible(record, calls)
-  claim seen_after(record, calls) <= calls[calls.size - 1].end
-  claim keeps_up(
-    record,
-    after_calls(record, calls),
-    calls[calls.size - 1].first,
-    seen_after(record, calls),
+// `next` is any call that begins once these have been saved.
+proof fn calls_keep_up(record: [Reading], calls: [Call], next: Call) {
+  require are_possible(record, calls), is_part(record, next), is_newest(next, calls)
+  decreases calls.size
+  claim seen_after(record, calls) <= next.end
+  claim keeps_up(record, after_calls(record, calls), next.first, seen_after(record, calls))
+
+  if calls.last() is some(call) {
+    earlier = calls[..calls.size - 1]
+    calls_keep_up(record, earlier, next)
+    (before, seen) = (after_calls(record, earlier), seen_after(record, earlier))
+    if not holds_all(before.readings, record[call.first..call.end]) {
+      if is_overtaken(record, earlier, call) {
+        surplus_is_recorded(record, before.readings, call, seen)
+      } else {
+        // It's as if the calls that were saved during this one had never been made.
+        only_news_counts(record, earlier, call.saved_before)
+        calls_keep_up(record, earlier[..call.saved_before], call)
+        call_adds_none_twice(record, before, call, seen)
+      }
+    }
+  }
+}
+
+// Calls that add no reading change nothing else either.
+proof fn only_news_counts(record: [Reading], calls: [Call], count: Int) {
+  require 0 <= count <= calls.size
+
+  spec before = after_calls(record, calls[..count])
+  spec after = after_calls(record, calls)
+  claim before.readings.size <= after.readings.size
+  claim if before.readings.size == after.readings.size {
+    before == after and seen_after(record, calls[..count]) == seen_after(record, calls)
+  }
+
+  if count < calls.size {
+    (earlier, call) = (calls[..calls.size - 1], calls[calls.size - 1])
+    only_news_counts(record, earlier, count)
+    stored = after_calls(record, earlier)
+    if is_part(record, call) and not holds_all(stored.readings, record[call.first..call.end]) {
+      at_start = after_calls(record, earlier.first_items(max(call.saved_before, 0)))
+      news_adds_a_reading(stored, record[call.first..call.end], at_start.readings.size)
+    }
+  }
+}
+
+proof fn news_adds_a_reading(stored: Stored, table: [Reading], stored_before: Int) {
+  require not holds_all(stored.readings, table), 0 <= stored.ordered_from <= stored.readings.size
+
+  spec after = merged(stored.readings, stored.ordered_from, table, stored_before)
+  claim after.readings.size > stored.readings.size
+
+  (readings, at) = (stored.readings, first_fit(stored.readings, table, 0))
+  fit_reaches_the_end(readings, table)
+  (shared, run_start) = (readings.size - at, min(stored.ordered_from, at))
+  prove readings == readings[..run_start] + readings[run_start..at] + table[..shared]
+  prove table == table[..shared] + table[shared..]
+  prove holds_all(after.readings, table)
+}
+
+proof fn surplus_is_recorded(record: [Reading], stored: [Reading], call: Call, seen: Int) {
+  require is_part(record, call), 0 <= seen <= record.size, holds_all(record[..seen], stored)
+  claim holds_all(
+    record[..max(seen, call.end)],
+    stored + unknown(record[call.first..call.end], stored),
   )
 
-  (earlier, call) = (calls[..calls.size - 1], calls[calls.size - 1])
-  if earlier.size > 0 { calls_keep_up(record, earlier) }
-  (before, seen) = (after_calls(record, earlier), seen_after(record, earlier))
-  if not holds_all(before.readings, record[call.first..call.end]) {
-    call_adds_none_twice(record, before, call, seen)
-  }
+  end = max(seen, call.end)
+  prove record[..end] == record[..seen] + record[seen..end]
+  prove record[..end] == record[..call.first] + record[call.first..call.end] + record[call.end..end]
 }
 
 proof fn call_adds_none_twice(record: [Reading], before: Stored, call: Call, seen: Int) {
@@ -89,7 +153,12 @@ proof fn call_adds_none_twice(record: [Reading], before: Stored, call: Call, see
   require not holds_all(before.readings, record[call.first..call.end])
   claim holds_all(
     record[..call.end],
-    merged(before.readings, before.ordered_from, record[call.first..call.end]).readings,
+    merged(
+      before.readings,
+      before.ordered_from,
+      record[call.first..call.end],
+      before.readings.size,
+    ).readings,
   )
 
   (stored, table) = (before.readings, record[call.first..call.end])
@@ -143,7 +212,11 @@ proof fn calls_keep_a_run(record: [Reading], calls: [Call]) {
     calls_keep_a_run(record, earlier)
     before = after_calls(record, earlier)
     if is_part(record, call) and not holds_all(before.readings, record[call.first..call.end]) {
-      call_keeps_a_run(record, before, call, seen_after(record, earlier))
+      if is_overtaken(record, earlier, call) {
+        prove record == record[..call.first] + record[call.first..call.end] + record[call.end..]
+      } else {
+        call_keeps_a_run(record, before, call, seen_after(record, earlier))
+      }
     }
   }
 }
@@ -152,7 +225,8 @@ proof fn call_keeps_a_run(record: [Reading], before: Stored, call: Call, end: In
   require has_no_twins(record), has_no_twins(before.readings), is_run(record, before, end)
   require is_part(record, call), not holds_all(before.readings, record[call.first..call.end])
 
-  spec after = merged(before.readings, before.ordered_from, record[call.first..call.end])
+  spec after =
+    merged(before.readings, before.ordered_from, record[call.first..call.end], before.readings.size)
   claim has_no_twins(after.readings)
   claim is_run(record, after, call.end)
 
@@ -175,7 +249,8 @@ proof fn call_keeps_a_run(record: [Reading], before: Stored, call: Call, end: In
 // ## The everyday call
 
 // **Just the new rows are added, in order, twins and all.** `record` is what the meter has recorded
-// since the stored readings' last break, and `older` is what was stored before that.
+// since the stored readings' last break, and `older` is what was stored before that. No other call
+// stores any readings during this one.
 pub proof fn new_rows_follow_on(
   older: [Reading],
   record: [Reading],
@@ -192,7 +267,8 @@ pub proof fn new_rows_follow_on(
   // A twin of an older reading would be taken for a repeat.
   require every row in record[seen..call.end] { not older.has(row) }
 
-  spec after = merged(older + record[..seen], older.size, record[call.first..call.end])
+  spec after =
+    merged(older + record[..seen], older.size, record[call.first..call.end], older.size + seen)
   claim after.readings == older + record[..call.end] and after.ordered_from == older.size
 
   (stored, table) = (older + record[..seen], record[call.first..call.end])

@@ -87,24 +87,43 @@ pub fn State.history(self, name: MeterName) -> List<Interval> {
   history
 }
 
+// A call that's under way. Only begin_call makes one.
+pub type Call {
+  pub readonly name: MeterName,
+  stored_before: Size,  // how many readings the meter had when the call began
+}
+
+// This has to come before the meter is asked for its table.
+pub fn State.begin_call(self, name: MeterName) -> Call {
+  claim result.name == name
+  claim if @is_sound(name) { result.stored_before == @saved_history(name).size }
+
+  Call { name, stored_before: @meters.get(name)?.readings else 0 }
+}
+
 // How many readings and flags a transfer added.
 pub data Receipt { readings: Size, flags: Int }
 
-pub fn State.record_transfer(edit self, name: MeterName, profile: Profile, now: Moment) -> Receipt {
-  spec was = (old self).saved_history(name)
-  spec was_sound = (old self).is_sound(name)
-  spec expected = merge.merged(readings_in(was), (old self).ordered_from(name), profile.readings)
+pub fn State.record_transfer(edit self, call: Call, profile: Profile, now: Moment) -> Receipt {
+  spec was = (old self).saved_history(call.name)
+  spec was_sound = (old self).is_sound(call.name)
+  spec expected = merge.merged(
+    readings_in(was),
+    (old self).ordered_from(call.name),
+    profile.readings,
+    call.stored_before,
+  )
 
   // The history is the old one and then the merge's additions, and the meter's entry adds it up.
   claim if succeeds and was_sound {
-    is_extension(@saved_history(name), was, profile.period)
-      and readings_in(@saved_history(name)) == expected.readings
-      and @ordered_from(name) == expected.ordered_from
-      and @is_sound(name)
+    is_extension(@saved_history(call.name), was, profile.period)
+      and readings_in(@saved_history(call.name)) == expected.readings
+      and @ordered_from(call.name) == expected.ordered_from
+      and @is_sound(call.name)
   }
 
   claim if succeeds {
-    @meters.row(name) is some(meter)
+    @meters.row(call.name) is some(meter)
       and meter.fault is none
       and meter.last_call == now
       and meter.last_complete == now
@@ -112,19 +131,20 @@ pub fn State.record_transfer(edit self, name: MeterName, profile: Profile, now: 
 
   // A transfer is only refused for lack of room, and that changes nothing.
   claim if was_sound {
-    succeeds == ((old self).has_room_for(name) and expected.readings.size <= 2_000_000)
+    succeeds == ((old self).has_room_for(call.name) and expected.readings.size <= 2_000_000)
   }
 
   claim if fails { identical(self, old self) }
-  claim @differs_only_for(old self, name) and only_grew(old @pages, @pages)
+  claim @differs_only_for(old self, call.name) and only_grew(old @pages, @pages)
   claim if (old self).is_valid() { @is_valid() and @keeps_histories(old self) } by {
-    if succeeds { others_stay_valid(old self, self, name) }
+    if succeeds { others_stay_valid(old self, self, call.name) }
   }
 
+  name = call.name
   before = @meter_or_new(name, now)
   var history = @history(name)
   stored = history.map(interval => interval.reading)
-  added = merge.additions(stored, before.ordered_from, profile.readings)
+  added = merge.additions(stored, before.ordered_from, profile.readings, call.stored_before)
   if stored.size + added.readings.size > max_history { fail Fault.history_full }
   prove if was_sound { history == was and stored == readings_in(was) }
   for at, reading in added.readings {

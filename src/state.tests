@@ -7,11 +7,16 @@ fn first_readings(count: Size) -> Profile {
   }
 }
 
+// Makes a call that overlaps no other.
+fn State.fetch(edit self, name: MeterName, profile: Profile) -> Receipt {
+  @record_transfer(@begin_call(name), profile, now)
+}
+
 test "a history reads back in order, wherever the pages end" {
   var state = State {}
   for count in [0, 1, 255, 256, 257, 1_000, 1_024] {
-    _ = state.record_transfer("A", first_readings(count), now)
-    _ = state.record_transfer("AB", first_readings(3), now)
+    _ = state.fetch("A", first_readings(count))
+    _ = state.fetch("AB", first_readings(3))
     expect state.history("A").map(interval => interval.reading) == first_readings(count).readings
     expect state.meters.get("A") is some(meter)
       and meter.readings == count
@@ -21,15 +26,15 @@ test "a history reads back in order, wherever the pages end" {
 
 test "a new capture period doesn't make the old rows new, or change them" {
   var state = State {}
-  _ = state.record_transfer("A", first_readings(2), now)
-  expect state.record_transfer("A", Profile { ..first_readings(3), period: 5m }, now).readings == 1
+  _ = state.fetch("A", first_readings(2))
+  expect state.fetch("A", Profile { ..first_readings(3), period: 5m }).readings == 1
   expect state.history("A").map(interval => interval.period) == [15m, 15m, 5m]
 }
 
 // Returns whether the rules allow this edit of a State in which A has two readings.
 fn is_allowed(make_edit: fn(edit State) fails Fault) -> Bool {
   var before = State {}
-  _ = before.record_transfer("A", first_readings(2), now)
+  _ = before.fetch("A", first_readings(2))
   var after = copy before, tx = saved_state.fake_tx("", now)
   make_edit(edit after)
   saved_state.run_rules(before, after, edit tx)
@@ -37,7 +42,7 @@ fn is_allowed(make_edit: fn(edit State) fails Fault) -> Bool {
 }
 
 test "the rules let a history grow, and refuse any other change to it" {
-  expect is_allowed(state => { _ = state.record_transfer("A", first_readings(3), now) })
+  expect is_allowed(state => { _ = state.fetch("A", first_readings(3)) })
   expect not is_allowed(state => state.pages.remove(("A", 0)))
   expect not is_allowed(state => {
     _ = state.pages.update(("A", 0), page => page.intervals.truncate(1))
