@@ -1,3 +1,6 @@
+import bytes
+import /share/hex { hex }
+
 const now = Moment.epoch()
 
 fn first_readings(count: Size) -> Profile {
@@ -53,4 +56,26 @@ test "the rules let a history grow, and refuse any other change to it" {
   })
 
   expect not is_allowed(state => state.meters.remove("A"))
+}
+
+// ## Entries that were saved in version 1
+
+fn ending_at(quarters: [Int]) -> Profile {
+  Profile {
+    period: 15m,
+    readings: quarters.map(quarter => Reading { end: now + 15m * quarter, energy: 2 }),
+  }
+}
+
+test "an old entry keeps its totals, and its wrong ordered_from bills nothing twice" {
+  // The tables [1] and [2 1 2] left this history, and an entry that says its last two are a run.
+  var state = State {}
+  _ = state.fetch("A", ending_at([1, 2, 2]))
+  saved = hex("87012d784c9659266b59793b9f4be60141781a40420f001970170301")
+  meter = bytes.read_row<Meter>(saved) else panic("an old entry can be read")
+  expect (meter.last_call, meter.fault, meter.last_complete) == (now + 1s, "x", now)
+  expect (meter.readings, meter.flags) == (3, 1) and meter.energy == 6
+
+  state.meters.put("A", meter)
+  expect state.fetch("A", ending_at([2, 1, 2, 3])).readings == 1
 }
