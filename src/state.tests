@@ -79,3 +79,38 @@ test "an old entry keeps its totals, and its wrong ordered_from bills nothing tw
   state.meters.put("A", meter)
   expect state.fetch("A", ending_at([2, 1, 2, 3])).readings == 1
 }
+
+// This is Meter as version 1 had it.
+data MeterV1 {
+  last_call: Moment,
+  fault: Text? = none,
+  last_complete: Moment? = none,
+  readings: Size = 0,
+  energy: WattHours = 0,
+  flags: Size = 0,
+  ordered_from: Size = 0,
+}
+
+type Quarter = Int where 0 <= it <= 2
+
+test "whatever an old entry says is in order, the next table adds only what isn't stored" (
+  stored: List<Quarter>,
+  ordered_from: u8,
+  table: List<Quarter>,
+) {
+  var state = State {}, saved = List<u8>()
+  _ = state.fetch("A", ending_at(stored.map(quarter => Int(quarter))))
+  entry = MeterV1 {
+    last_call: now,
+    readings: stored.size,
+    ordered_from: Int(ordered_from) % (stored.size + 1),
+  }
+
+  bytes.write_row(entry, edit saved)
+  state.meters.put("A", bytes.read_row<Meter>(saved) else panic("an old entry can be read"))
+  _ = state.fetch("A", ending_at(table.map(quarter => Int(quarter))))
+  for quarter in 0..=2 {
+    expect state.history("A").count(interval => interval.reading.end == now + 15m * quarter)
+      == max(stored.count(it => it == quarter), table.count(it => it == quarter))
+  }
+}
