@@ -26,4 +26,5 @@
 - A meter is known by its logical device name. Any byte but a letter, a digit, `-` or `_` is shown as `~` and two hexadecimal digits.
 - A meter has a minute for each reply, five minutes to give its name, and an hour for its load profile.
 - A reply may have 4 MiB, 100,000 blocks and 100,000 rows. There's room for 100,000 meters, with 2,000,000 readings each.
+- A data folder from before version 2 of a meter's entry is upgraded as it's read, which breaks each meter's run. Going back then takes a backup. Readings that an earlier build stored twice stay, under an overlap flag.
 - A page has 1,000 meters, or 10,000 readings or flags.

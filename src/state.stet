@@ -20,6 +20,36 @@ pub data Meter {
   ordered_from: Size = 0,  // See merge.Additions.
 }
 
+pub Meter is store.Row {
+  version = 2
+
+  // Version 1's ordered_from can be too early, so none of its readings are taken to be in order.
+  fn upgrade(take old: MeterV1) -> Meter {
+    _ = old.ordered_from
+    Meter {
+      last_call: old.last_call,
+      fault: old.fault,
+      last_complete: old.last_complete,
+      readings: old.readings,
+      energy: old.energy,
+      flags: old.flags,
+      ordered_from: old.readings,
+    }
+  }
+}
+
+data MeterV1 {
+  last_call: Moment,
+  fault: Text? = none,
+  last_complete: Moment? = none,
+  readings: Size = 0,
+  energy: WattHours = 0,
+  flags: Size = 0,
+  ordered_from: Size = 0,
+}
+
+pub MeterV1 is store.Row
+
 // A meter's history is kept in pages, numbered from 0, so that reading it takes few rows however
 // often the meter calls. Only the last page has room.
 data Page { intervals: List<Interval> }

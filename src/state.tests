@@ -80,17 +80,6 @@ test "an old entry keeps its totals, and its wrong ordered_from bills nothing tw
   expect state.fetch("A", ending_at([2, 1, 2, 3])).readings == 1
 }
 
-// This is Meter as version 1 had it.
-data MeterV1 {
-  last_call: Moment,
-  fault: Text? = none,
-  last_complete: Moment? = none,
-  readings: Size = 0,
-  energy: WattHours = 0,
-  flags: Size = 0,
-  ordered_from: Size = 0,
-}
-
 type Quarter = Int where 0 <= it <= 2
 
 test "whatever an old entry says is in order, the next table adds only what isn't stored" (
