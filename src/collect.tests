@@ -268,3 +268,17 @@ test "a table that's held up until a newer one is saved has each of its readings
     expect ann().get("/meters/A").int_at("readings") == 8
   })
 }
+
+test "a meter that redials isn't shown as failed when its dead call times out" {
+  with_server(() => {
+    begin_call("dead")
+    begin_call("redialed")
+    finish_call("redialed", [1, 2])
+    completed = ann().get("/meters/A").body
+
+    since = checkpoint()
+    wait(2m)
+    expect since.was_logged("answer in time")
+    expect ann().get("/meters/A").body == completed
+  })
+}
