@@ -282,3 +282,28 @@ test "a meter that redials isn't shown as failed when its dead call times out" {
     expect ann().get("/meters/A").body == completed
   })
 }
+
+test "in whatever order calls end, staff see the outcome of the one that began last" {
+  with_server(() => {
+    for number in 0..3 { begin_call("call {number}") }
+    var latest = 0, shown = "", stored = 0
+    for number in each([0, 1, 2], [0, 2, 1], [1, 0, 2], [1, 2, 0], [2, 0, 1], [2, 1, 0]) {
+      is_good = each(true, false)
+      if is_good {
+        finish_call("call {number}", [number])
+        stored += 1
+      } else {
+        expect write_bytes("call {number}", from_meter("C4 01 C5 01 0{number}"), 5s).is_closed()
+      }
+
+      if number >= latest {
+        latest = number
+        shown = if is_good { `"complete"` } else { "(data-access-result {number})" }
+      }
+
+      meter = ann().get("/meters/A")
+      expect meter.contains(shown) and meter.int_at("readings") == stored
+      expect meter.contains("last_complete") == (stored > 0)
+    }
+  })
+}
