@@ -18,6 +18,7 @@
 - One row with no usable time or energy fails the whole transfer, and staff are told its number.
 - The server releases the association only once the readings are on disk.
 - A call that fails before the meter gives its name is only logged. One that's ended by a shutdown, a crash or a lack of memory or disk may leave the meter's entry as it was, so `last_complete` is what says how fresh its readings are.
+- If a meter's calls overlap, its last call is the one that began last, of those that have ended. An earlier one that ends later can still store readings and move `last_complete`, but its failure is only logged.
 - A row's time is the end of its interval, and a table is taken to be oldest first. Hundredths of a second are ignored.
 - Times are shown in UTC. If a meter gives no offset, its local time is taken as UTC, so its changes to and from summer time are flagged.
 - There's no tolerance: a reading that's off by a second is flagged. So are readings that a meter missed in a power cut or dropped before it called. A flag is never cleared.

@@ -45,7 +45,7 @@ The numbers are those of the rules in NOTES.md. `stet prove --list-claims` print
 - **Nothing lost or invented (3, 4).** Merging a table leaves every row of it stored, as many times as the table has it. It adds only rows of the table, in the table's order. (src/merge.stet)
 - **Nothing twice (2).** A table whose readings are all stored adds nothing, so no table adds anything when it's fetched again. If a meter only adds rows at the end and drops them from the start, then no reading is stored more often than the meter recorded it, however its calls overlap. (src/merge_series.stet)
 - **The everyday call (2, 3).** Suppose that the stored readings since the last break (NOTES.md says what makes one) are just what the meter recorded, and that its table starts among them and goes on past them. Then just the new rows are added, in order, even those whose exact twin the meter has dropped. That needs the table to have something new and a stored row that's unlike any other, no new row to equal a reading from before the break, and no other call to store readings during this one.
-- **What's saved (3, 4).** A transfer leaves the meter's history as the old one and then the merge's additions, and it reads back as that. It's only refused for lack of room, which changes nothing. A failed call changes only the time and outcome of that meter's last call, and no call changes another meter. (src/state.stet)
+- **What's saved (3, 4).** A transfer leaves the meter's history as the old one and then the merge's additions, and it reads back as that. It's only refused for lack of room, which changes nothing. A failed call changes only the time and outcome of that meter's last call. No call replaces the outcome of one that began after it, or changes another meter. (src/state.stet)
 - **Every change to the store (4),** including any that's added later, keeps each stored reading, and leaves each meter's count, energy and count of flags in agreement with its history. That holds of a new store, and so of all that follow from it.
 - **Flags (5).** A reading is flagged exactly when it doesn't start where the previous one ended. It has one flag, of just the time from the one to the other, and flags are in the order of their readings. Any time that two readings cover is inside an overlap flag. Any time that none covers, between one reading and a later one, is inside a gap flag. (src/flags.stet)
 - **Billing periods (2, 5).** A period's count and total are those of the readings that end in it, so those of two periods that meet add up to those of their joint span. It counts and lists every flag that touches it, and no other. A page of readings or flags is in order, and skips and repeats none up to where the next one starts. (src/reports.stet)

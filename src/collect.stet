@@ -44,8 +44,11 @@ pub fn handle_call(edit connection: Connection, login: Login) {
     return Log.line("an unknown caller was dropped: {fault}")
   }
 
+  call = database.change(rules.no_caller(), (state, _) => state.begin_call(caller.name)) catch e {
+    return Log.line("can't save the readings of {caller.name}: {e}")
+  }
+
   {
-    call = database.change(rules.no_caller(), (state, _) => state.begin_call(caller.name))
     profile =
       tasks.limit_waits(transfer_timeout, () => read_profile(edit connection, edit caller.client))
     added = database.change(
@@ -62,7 +65,7 @@ pub fn handle_call(edit connection: Connection, login: Login) {
     caller.client.release(edit connection)
   } catch e {
     match e {
-      Fault(fault) => report(caller.name, fault)
+      Fault(fault) => report(call, fault)
       error.Error(failure) => Log.line("can't save the readings of {caller.name}: {failure}")
     }
   }
@@ -97,13 +100,13 @@ fn read_profile(edit connection: Connection, edit client: Client) -> Profile {
   objects.decode_buffer(buffer, objects.Layout { columns, scaler, period })
 }
 
-fn report(name: MeterName, fault: Fault) {
-  Log.line("nothing was stored from {name}: {fault}")
+fn report(call: Call, fault: Fault) {
+  Log.line("nothing was stored from {call.name}: {fault}")
   database.change(
     rules.no_caller(),
-    (state, tx) => state.record_fault(name, fault, tx.now),
+    (state, tx) => state.record_fault(call, fault, tx.now),
   ) catch e {
-    Log.line("can't save the failure of {name}: {e}")
+    Log.line("can't save the failure of {call.name}: {e}")
   }
 }
 

@@ -241,13 +241,17 @@ test "a caller is sent the same bytes, whatever is stored under the name that it
 
 // ## Calls that overlap
 
-// Sends a row of 1 Wh for each of these half hours of a day, and has to be released.
-fn finish_call(line: Str, half_hours: [Int]) {
+// Returns a reply with a row of 1 Wh for each of these half hours of a day.
+fn table_of(half_hours: [Int]) -> Text {
   rows = half_hours.map(half => {
     "02 02 09 0C 07EB 01 06 03 {(half / 2).hex(2)} {(half % 2 * 30).hex(2)} 00 00 0000 00 11 0A"
   })
 
-  answer("C4 01 C5 00 01 {rows.size.hex(2)} {rows.join(" ")}", release, line)
+  "C4 01 C5 00 01 {rows.size.hex(2)} {rows.join(" ")}"
+}
+
+fn finish_call(line: Str, half_hours: [Int]) {
+  answer(table_of(half_hours), release, line)
   close(line)
 }
 
@@ -305,5 +309,16 @@ test "in whatever order calls end, staff see the outcome of the one that began l
       expect meter.contains(shown) and meter.int_at("readings") == stored
       expect meter.contains("last_complete") == (stored > 0)
     }
+  })
+}
+
+// ## A full disk
+
+test "a meter isn't released if the disk fills during its call" {
+  with_server(() => {
+    begin_call("meter")
+    scenarios.set_disk_fault(:full)
+    expect_hang_up(from_meter(table_of([1, 2])), "can't save the readings")
+    expect ann().get("/meters").int_at("meters.size") == 0
   })
 }

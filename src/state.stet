@@ -10,8 +10,10 @@ const max_meters = 100_000
 const max_history = 2_000_000  // For one meter. It's 57 years of quarter hours.
 const page_size = 256
 
+// Of the calls that have ended, a meter's last is the one that began last.
 pub data Meter {
-  last_call: Moment,
+  last_call: Moment,  // when it ended
+  last_call_number: Int = 0,
   fault: Text? = none,            // why the last call failed, if it did
   last_complete: Moment? = none,  // when its whole table was last stored
   readings: Size = 0,
@@ -57,6 +59,7 @@ data Page { intervals: List<Interval> }
 pub type State {
   pub readonly meters: store.Table<MeterName, Meter> = store.Table(max_rows: max_meters),
   pages: store.Table<(MeterName, Int), Page, store.OnDisk> = store.Table(),
+  calls_begun: Int = 0,
 }
 
 pub State is store.Tables
@@ -83,6 +86,7 @@ pub State is saved_state.Stored {
     if not tx.skips_proof {
       proved require if before.is_valid() { after.is_valid() }
       proved require if before.is_valid() { after.keeps_histories(before) }
+      proved require after.calls_begun >= before.calls_begun
     }
   }
 }
@@ -120,15 +124,18 @@ pub fn State.history(self, name: MeterName) -> List<Interval> {
 // A call that's under way. Only begin_call makes one.
 pub type Call {
   pub readonly name: MeterName,
+  number: Int,          // higher than that of any call that began earlier
   stored_before: Size,  // how many readings the meter had when the call began
 }
 
 // This has to come before the meter is asked for its table.
-pub fn State.begin_call(self, name: MeterName) -> Call {
-  claim result.name == name
+pub fn State.begin_call(edit self, name: MeterName) -> Call {
+  claim result.name == name and result.number == old @calls_begun + 1
   claim if @is_sound(name) { result.stored_before == @saved_history(name).size }
+  claim identical(self, State { ..old self, calls_begun: result.number })
 
-  Call { name, stored_before: @meters.get(name)?.readings else 0 }
+  @calls_begun += 1
+  Call { name, number: @calls_begun, stored_before: @meters.get(name)?.readings else 0 }
 }
 
 // How many readings and flags a transfer added.
@@ -153,9 +160,9 @@ pub fn State.record_transfer(edit self, call: Call, profile: Profile, now: Momen
   }
 
   claim if succeeds {
+    entry = (old @meters).row(call.name) else Meter { last_call: now }
     @meters.row(call.name) is some(meter)
-      and meter.fault is none
-      and meter.last_call == now
+      and shows_last_call(meter, entry, call, now, has_failed: false)
       and meter.last_complete == now
   }
 
@@ -186,7 +193,7 @@ pub fn State.record_transfer(edit self, call: Call, profile: Profile, now: Momen
 
   @append(name, stored.size, history[stored.size..])
   after = Meter {
-    last_call: now,
+    ..before.after_call(call, none, now),
     last_complete: now,
     readings: history.size,
     energy: history.sum(interval => interval.reading.energy),
@@ -204,22 +211,33 @@ pub fn State.record_transfer(edit self, call: Call, profile: Profile, now: Momen
   Receipt { readings: added.readings.size, flags: after.flags - before.flags }
 }
 
-pub fn State.record_fault(edit self, name: MeterName, fault: Fault, now: Moment) {
-  // Only the time and the outcome of the meter's last call change.
-  claim identical(@pages, old @pages) and @differs_only_for(old self, name)
+pub fn State.record_fault(edit self, call: Call, fault: Fault, now: Moment) {
+  // Only the time and the outcome of the meter's last call can change.
+  claim identical(@pages, old @pages) and @differs_only_for(old self, call.name)
   claim if succeeds {
-    was = (old @meters).row(name) else Meter { last_call: now }
-    @meters.row(name) is some(meter)
-      and meter.fault is not none
-      and meter == Meter { ..was, last_call: now, fault: meter.fault }
+    was = (old @meters).row(call.name) else Meter { last_call: now }
+    @meters.row(call.name) is some(meter)
+      and shows_last_call(meter, was, call, now, has_failed: true)
+      and meter == Meter {
+        ..was,
+        last_call: meter.last_call,
+        last_call_number: meter.last_call_number,
+        fault: meter.fault,
+      }
   }
 
   claim if (old self).is_valid() { @is_valid() and @keeps_histories(old self) }
 
-  claim succeeds == (old self).has_room_for(name)
+  claim succeeds == (old self).has_room_for(call.name)
   claim if fails { identical(self, old self) }
 
-  @meters.put(name, Meter { ..@meter_or_new(name, now), last_call: now, fault: "{fault}" })
+  @meters.put(call.name, @meter_or_new(call.name, now).after_call(call, "{fault}", now))
+}
+
+// A meter whose link drops may dial again before its first call has timed out.
+fn Meter.after_call(self, call: Call, fault: Text?, now: Moment) -> Meter {
+  if call.number < @last_call_number { return self }
+  Meter { ..self, last_call: now, last_call_number: call.number, fault }
 }
 
 fn State.meter_or_new(self, name: MeterName, now: Moment) -> Meter {
@@ -298,6 +316,22 @@ pub spec fn State.is_valid(self) -> Bool {
 // Whether each meter's history begins with the one that it had.
 spec fn State.keeps_histories(self, was: State) -> Bool {
   every name: MeterName { was.saved_history(name).is_prefix_of(@saved_history(name)) }
+}
+
+// Whether an entry shows how this call ended, or else still shows one that began after it.
+spec fn shows_last_call(
+  meter: Meter,
+  was: Meter,
+  call: Call,
+  now: Moment,
+  has_failed: Bool,
+) -> Bool {
+  meter.last_call_number == max(was.last_call_number, call.number)
+    and if meter.last_call_number == call.number {
+      meter.last_call == now and (meter.fault is not none) == has_failed
+    } else {
+      meter.last_call == was.last_call and meter.fault == was.fault
+    }
 }
 
 spec fn readings_in(history: [Interval]) -> [Reading] { history.map(interval => interval.reading) }

@@ -12,7 +12,8 @@ fn first_readings(count: Size) -> Profile {
 
 // Makes a call that overlaps no other.
 fn State.fetch(edit self, name: MeterName, profile: Profile) -> Receipt {
-  @record_transfer(@begin_call(name), profile, now)
+  call = @begin_call(name)
+  @record_transfer(call, profile, now)
 }
 
 test "a history reads back in order, wherever the pages end" {
