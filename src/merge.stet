@@ -156,7 +156,6 @@ proof fn surplus_is_past(stored: [Reading], at: Int, table: [Reading]) {
   claim holds_all(table[shared..], unknown(table, stored))
 
   prove stored == stored[..at] + table[..shared] + stored[at + shared..]
-  prove table == table[..shared] + table[shared..]
 }
 
 // Leaves out one row for each equal reading in `known`, and keeps the rest in order.

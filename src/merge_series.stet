@@ -144,7 +144,6 @@ proof fn surplus_is_recorded(record: [Reading], stored: [Reading], call: Call, s
   )
 
   end = max(seen, call.end)
-  prove record[..end] == record[..seen] + record[seen..end]
   prove record[..end] == record[..call.first] + record[call.first..call.end] + record[call.end..end]
 }
 
@@ -274,9 +273,9 @@ pub proof fn new_rows_follow_on(
   (stored, table) = (older + record[..seen], record[call.first..call.end])
   at = first_fit(stored, table, 0)
   prove lines_up(stored, older.size + call.first, table)
-  equal_rows_are_twins(older + record, at + anchor - call.first, older.size + anchor)
 
   // If the table lined up any earlier, the anchor would have a twin.
+  equal_rows_are_twins(older + record, at + anchor - call.first, older.size + anchor)
   prove at == older.size + call.first
   strangers_are_kept(record[seen..call.end], older)
 }

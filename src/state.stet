@@ -204,7 +204,6 @@ pub fn State.record_transfer(edit self, call: Call, profile: Profile, now: Momen
   @meters.put(name, after)
   prove if was_sound { @saved_history(name) == history } by {
     prove history == was + history[stored.size..]
-    prove are_pages_of(@pages, name, history)
     pages_join_up(@pages, name, history, history.size.ceil_div(page_size))
   }
 
