@@ -47,7 +47,7 @@ The numbers are those of the rules in NOTES.md. `stet prove --list-claims` print
 - **The everyday call (2, 3).** Suppose that the stored readings since the last break (NOTES.md says what makes one) are just what the meter recorded, and that its table starts among them and goes on past them. Then just the new rows are added, in order, even those whose exact twin the meter has dropped. That needs the table to have something new and a stored row that's unlike any other, no new row to equal a reading from before the break, and no other call to store readings during this one.
 - **What's saved (3, 4).** A transfer leaves the meter's history as the old one and then the merge's additions, and it reads back as that. It's only refused for lack of room, which changes nothing. A failed call changes only the time and outcome of that meter's last call. No call replaces the outcome of one that began after it, or changes another meter. (src/state.stet)
 - **Every change to the store (4),** including any that's added later, keeps each stored reading, and leaves each meter's count, energy and count of flags in agreement with its history. That holds of a new store, and so of all that follow from it.
-- **Flags (5).** A reading is flagged exactly when it doesn't start where the previous one ended. It has one flag, of just the time from the one to the other, and flags are in the order of their readings. Any time that two readings cover is inside an overlap flag. Any time that none covers, between one reading and a later one, is inside a gap flag. (src/flags.stet)
+- **Flags (5).** A stored reading is flagged exactly when it doesn't start where the previously stored one ended. It has one flag, of just the time from the one to the other, and flags are in the order of their readings. Any time that two readings cover is inside an overlap flag. Any time that none covers, between one reading and a later one, is inside a gap flag. (src/flags.stet)
 - **Billing periods (2, 5).** A period's count and total are those of the readings that end in it, so those of two periods that meet add up to those of their joint span. It counts and lists every flag that touches it, and no other. A page of readings or flags is in order, and skips and repeats none up to where the next one starts. (src/reports.stet)
 
 **Enforced by the compiler (6):** every HTTP route needs a sign-in. Only those routes read the store, apart from the changes that a call makes.
@@ -59,8 +59,8 @@ The numbers are those of the rules in NOTES.md. `stet prove --list-claims` print
 - That a good call gets as far as being saved, and that a failed one is reported to staff.
 - What the routes pass to the proved reports, the JSON that they send, and the list of meters.
 - Checking staff's tokens, and that no HTTP reply to an outsider, and nothing that a caller is sent, depends on the stored readings. The exception is that a caller isn't released if there's no room for its readings.
-- Overlapping calls, and that a transfer is stored whole or not at all through crashes, power cuts and disk faults. Those are simulated.
-- Meters that overwrite or alter their rows, beyond what's proved of any table.
+- Whole calls that overlap, and that a transfer is stored whole or not at all through crashes, power cuts and disk faults. Those are simulated.
+- Meters that overwrite or alter their rows, and histories that an earlier build began, beyond what's proved of any table.
 - The largest table and history, and 1,001 meters, which test/run.py runs through the built programs.
 
-**Not guaranteed:** rows have no IDs, so a new reading with the same time and energy as a stored one is sometimes taken for a repeat. NOTES.md has these open questions, and the smaller rules.
+**Not guaranteed:** rows have no IDs, so a new reading with the same time and energy as a stored one is sometimes taken for a repeat, and its clock change may then have no flag. A row that the meter alters or restamps counts as another reading. NOTES.md has these open questions, and the smaller rules.
