@@ -1,6 +1,8 @@
 // These tests play a meter byte by byte, with messages that are written out by hand.
 import codec
+import time
 import server/scenarios { checkpoint, close, connect_to, start, wait, write_bytes }
+import /share/axdr
 import /share/hex { hex }
 import ./scenes { ann, call, meter_port, with_server }
 
@@ -41,23 +43,24 @@ fn expect_hang_up(bytes: [u8], reason: Str) {
 }
 
 // Answers the requests for the columns, the unit and the period, up to the one for the rows.
-fn describe_profile(line: Str = "meter") {
+fn describe_profile(line: Str = "meter", scaler: i8 = -1, period: Duration = 30m) {
   columns = """
     01 02
     02 04 12 0008 09 06 0000010000FF 0F 02 12 0000
     02 04 12 0003 09 06 0100011D00FF 0F 02 12 0000
     """
   answer("C4 01 C2 00 {columns}", "C0 01 C3 0003 0100011D00FF 03 00", line)
-  answer("C4 01 C3 00 02 02 0F FF 16 1E", "C0 01 C4 0007 0100630100FF 04 00", line)
-  answer("C4 01 C4 00 06 00000708", "C0 01 C5 0007 0100630100FF 02 00", line)
+  scaler_byte = Int(u8.wrap(scaler)).hex(2)
+  answer("C4 01 C3 00 02 02 0F {scaler_byte} 16 1E", "C0 01 C4 0007 0100630100FF 04 00", line)
+  answer("C4 01 C4 00 06 {period.seconds().hex(8)}", "C0 01 C5 0007 0100630100FF 02 00", line)
 }
 
 // Dials as the meter A, and answers up to the request for its rows.
-fn begin_call(line: Str) {
+fn begin_call(line: Str, scaler: i8 = -1, period: Duration = 30m) {
   _ = dial(line)
   answer(accepted, get_name, line)
   answer("C4 01 C1 00 09 01 41", "C0 01 C2 0007 0100630100FF 03 00", line)
-  describe_profile(line)
+  describe_profile(line, scaler, period)
 }
 
 test "a whole call, in which the name and the load profile come in blocks" {
@@ -145,13 +148,13 @@ const pieces: [Str] = [
 ]
 
 fn block(number: Int, is_last: Bool, bytes: [u8]) -> List<u8> {
-  from_meter("C4 02 C5 0{Int(is_last)} {number.hex(8)} 00 {bytes.size.hex(2)} {codec.hex(bytes)}")
+  from_meter("C4 02 C5 0{Int(is_last)} {number.hex(8)} {codec.hex(axdr.tagged(0, bytes))}")
 }
 
 // Calls as the meter A, and sends these blocks of its rows. Every block but the final one has to be
 // confirmed. Returns whether the server then released the association, and didn't just hang up.
-fn call_with(blocks: [List<u8>]) -> Bool {
-  begin_call("meter")
+fn call_with(blocks: [List<u8>], scaler: i8 = -1, period: Duration = 30m) -> Bool {
+  begin_call("meter", scaler, period)
   for index, bytes in blocks[..blocks.size - 1] {
     expect write_bytes("meter", bytes, 1s).bytes() == to_meter("C0 02 C5 {(index + 1).hex(8)}")
   }
@@ -219,6 +222,56 @@ test "a name that's cut short by an early last block isn't taken for another met
     answer(accepted, get_name)
     expect_hang_up(from_meter("C4 02 C1 01 00000001 00 03 09 04 41"), "logical device name")
     expect ann().get("/meters").int_at("meters.size") == 0
+  })
+}
+
+// ## Rows that can't be used
+
+const unspecified = "09 0C FFFF FF FF FF FF FF FF FF 8000 FF"
+
+// The time that's this many quarters of an hour into 2027.
+fn quarter(count: Int) -> Text {
+  moment = Moment.from_seconds(1_798_761_600) + 15m * count
+  (date, clock) = (time.date(moment), time.time_of_day(moment))
+  fields = [date.month, date.day, 0xff, clock.hour, clock.minute].map(field => u8(field))
+  "09 0C 07EB {codec.hex(fields)} 00 00 0000 00"
+}
+
+fn row(end: Str, energy: Str = "06 00000064") -> Text { "02 02 {end} {energy}" }
+
+// Returns a row of 100 Wh for each of these quarters, and for each 0, one whose time is
+// unspecified.
+fn rows_at(quarters: [Int]) -> List<Text> {
+  quarters.map(count => row(if count == 0 { unspecified } else { quarter(count) }))
+}
+
+fn counting(first: Int, last: Int) -> List<Int> { List.filled_by(last - first + 1, i => first + i) }
+
+fn buffer_of(rows: [Text]) -> List<u8> { hex("01 82 {rows.size.hex(4)} {rows.join(" ")}") }
+
+// Calls with a table of quarter hours in whole watt-hours. Returns whether the meter was released.
+fn send_table(rows: [Text]) -> Bool {
+  whole = buffer_of(rows)
+  blocks = List.filled_by(whole.size.ceil_div(10_000), index => {
+    rest = whole[index * 10_000..]
+    block(index + 1, rest.size <= 10_000, rest.first_items(10_000))
+  })
+
+  call_with(blocks, scaler: 0, period: 15m)
+}
+
+// Returns A's last outcome, and its readings, watt-hours and flags.
+fn entry() -> Text {
+  meter = ann().get("/meters/A")
+  numbers = ["readings", "energy_wh", "flags"].map(name => meter.json_at(name))
+  "{meter.text_at("last_outcome")} {numbers.join(" ")}"
+}
+
+test "one bad row doesn't lose the rest of the month" {
+  with_server(() => {
+    expect send_table(rows_at(counting(1, 96)))
+    expect send_table(rows_at(counting(1, 100) + [0] + counting(102, 2_976)))
+    expect entry() == "complete 2975 297500.000 1"
   })
 }
 
