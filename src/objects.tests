@@ -156,3 +156,52 @@ test "each row is read as it was sent, and no table that's cut short is read at 
   expect decode_buffer(bytes, layout) == Profile { period, readings: expected }
   expect decode_buffer(bytes[..Int(cut) % bytes.size], layout) fails :malformed(_)
 }
+
+// A value is sent in full, as a null, or as one of several that can't be used.
+type Cell = good(Count) | null | bad(u8)
+
+const bad_times: [Str] = [
+  "09 0C FFFF FF FF FF FF FF FF FF 8000 FF",
+  "09 0C 07EB 02 1D FF 00 00 00 00 0000 00",
+  "09 0C 0000 01 01 FF 17 3B 00 00 0000 00",  // It's too early to show, but a period later isn't.
+  "09 00",
+]
+
+const bad_energies: [Str] = ["06 FFFFFFFF", "06 3B9ACA01", "0F FF", "14 7FFFFFFFFFFFFFFF"]
+
+fn Cell.text(self, good: fn(Count) -> Text, bad: [Str]) -> Text {
+  match self {
+    :good(number) => good(number)
+    :null => "00"
+    :bad(kind) => bad[Int(kind) % bad.size]
+  }
+}
+
+// Returns the good value that the last cell goes back to, and how many rows back that is.
+fn source_of(cells: [Cell]) -> (Count, Int)? {
+  at = try cells.find_last_where(cell => cell is not :null)
+  if cells[at] is :good(number) { (number, cells.size - 1 - at) } else { none }
+}
+
+test "whichever rows are bad, just the others are read, and the table fails only if none is left" (
+  earlier: List<(Cell, Cell)>,
+  last: (Cell, Cell),
+) {
+  sent = earlier + [last]
+  (times, energies) = (sent.map(cells => cells.0), sent.map(cells => cells.1))
+  var text = "01 82 {sent.size.hex(4)}", expected = List<Text>()
+  for at in 0..sent.size {
+    text.add("02 03 {times[at].text(minute => time_text(minute, 0), bad_times)} 11 00")
+    text.add(energies[at].text(count => "12 {count.hex(4)}", bad_energies))
+    (minute, back) = source_of(times[..at + 1]) else continue
+    (count, _) = source_of(energies[..at + 1]) else continue
+    expected.push("{Moment.from_seconds(1_801_440_000) + 1m * minute + 15m * back} {count}.000")
+  }
+
+  if expected.is_empty() {
+    expect rows_of(text) fails :bad_row(1, part)
+      and part == if times[0] is :good(_) { "energy" } else { "time" }
+  } else {
+    expect rows_of(text) == expected
+  }
+}
