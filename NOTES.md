@@ -3,7 +3,6 @@
 ## Open questions
 - **When are two rows the same reading?** A load profile has no row numbers, and after a clock is set back, two real readings can have the same time and even the same energy. Both are kept if one table has both, or if a table that has something new shows the second following on from the stored readings, and those run unbroken from the first. A table that doesn't line up with them breaks that run. So does a row that's left out as a repeat, and a call that adds readings after another has done so during it, since either may have the older table. Otherwise the second can't be told from a repeat, and we take it as one, since billing twice is the worse harm. That only arises if the meter dropped the first before we saw the second. If a whole repeated stretch is lost that way, as when a meter with a steady load clears its table as it's set back, there's no flag either. Only the meter's status bits or its event log could show that.
 - **Is overlapping energy billed?** Both readings of a repeated interval are energy that was used, so totals count both, and the overlap is flagged for staff to judge. A meter that alters an old row looks the same, so both of its values count, with an overlap flag, and a false gap flag before the next reading. If it restamps all of its rows, as by showing them in summer time with no offset, its whole table can count twice, under one flag.
-- **Should one bad row hold up the rest?** A row with no usable time or energy fails the whole transfer, and staff are told its number. Every later call then fails too until the meter drops that row, which can take a year, and by then it has dropped the unread rows before it. We could instead store the other rows and flag a gap, but that transfer would look complete with a row missing.
 - **Are the limits on a reply large enough?** We always fetch the whole table, so a meter that holds more than the limits below, such as a year of five-minute rows, can't be read at all. Staff are told why.
 - **Should a mistyped billing period be refused?** An empty `from=` or `to=` leaves that end open, and an unknown name such as `form=` is ignored, as is any period on `/meters/NAME`. So a slip in a billing script gets a total for too long a time, with no error.
 - **Will the meters' port always be private?** Nothing proves who a caller is, and there are no quotas. A stranger could store false readings, or use up the room for meters, and neither can be undone. Each save reads the meter's whole history, so calls under the name of a long one also hold up other meters, by about 0.3 s each at the limit.
@@ -22,7 +21,9 @@
 - The server releases the association only once the readings are on disk.
 - A call that fails before the meter gives its name is only logged. One that's ended by a shutdown, a crash or a lack of memory or disk may leave the meter's entry as it was, so `last_complete` is what says how fresh its readings are.
 - If a meter's calls overlap, its last call is the one that began last, of those that have ended. An earlier one that ends later can still store readings and move `last_complete`, but its failure is only logged.
-- A row's time is the end of its interval, and a table is taken to be oldest first. Hundredths of a second are ignored. A null energy is the previous row's, as the standard says.
+- A row with no usable time or no usable energy is skipped, and the others are stored and flagged as usual. A table that has rows, but no usable one, fails. So does a row of the wrong shape, or a value of the wrong type.
+- A null follows from the previous row's time or energy, even if that row was skipped for its other value. A null is unusable after an unusable value, or in the first row.
+- A row's time is the end of its interval, and a table is taken to be oldest first. Hundredths of a second are ignored.
 - A reading's length is the capture period when it was first fetched. If that's changed, rows that weren't yet fetched get the wrong start, and false flags.
 - Times are shown in UTC. If a meter gives no offset, its local time is taken as UTC, so its changes to and from summer time are flagged.
 - There's no tolerance: a reading that's off by a second is flagged. So are readings that a meter missed in a power cut or dropped before it called. A flag is never cleared.

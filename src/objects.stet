@@ -88,40 +88,59 @@ pub fn decode_period(value: [u8]) -> Period fails Fault {
 
 // ## Its rows
 
-// Fails unless the value has exactly as many rows as it says, and every one of them is usable.
+// Fails unless the value has exactly as many rows as it says, and one of them, if any, is usable.
 pub fn decode_buffer(value: [u8], layout: Layout) -> Profile fails Fault {
   claim if succeeds { result.period == layout.period }
   claim if succeeds {
-    any axdr.array returned count { result.readings.size == count }
+    any axdr.array returned count { result.rows.size == count }
   }
 
-  decode_all("load profile", value, input => {
+  var first_skipped: Fault? = none
+  profile = decode_all("load profile", value, input => {
     count = axdr.array(edit input)
     if count > max_rows { fail Fault.too_long }
-    var rows = List<Reading>()
+    var rows = List<Reading?>(), row = Row {}
     for index in 0..count {
-      rows.push(read_row(edit input, layout, rows.last(), Int(index) + 1))
+      row = read_row(edit input, layout, previous: row)
+      if row.end is some(end) and row.energy is some(energy) {
+        rows.push(Reading { end, energy })
+        continue
+      }
+
+      rows.push(none)
+      if first_skipped is none {
+        first_skipped =
+          Fault.bad_row(Int(index) + 1, if row.end is none { "time" } else { "energy" })
+      }
     }
 
-    Profile { period: layout.period, readings: rows }
+    Profile { period: layout.period, rows }
   })
+
+  if first_skipped is some(fault) and profile.rows.all(row => row is none) { fail fault }
+  profile
 }
+
+// A value is none if it's unusable.
+data Row { end: Moment? = none, energy: Energy? = none }
 
 // To save space, a meter may send a null for a time that's one period after the previous row's, and
 // for a value that's the same as the previous row's.
-fn read_row(edit input: Cursor, layout: Layout, previous: Reading?, number: Int) -> Reading {
-  var end: Moment? = none, energy: Energy? = none
+fn read_row(edit input: Cursor, layout: Layout, previous: Row) -> Row {
+  var row = Row {}
   axdr.structure(edit input, layout.columns.count)
   for column in 0..layout.columns.count {
     if column == layout.columns.time {
       end = if axdr.eat_null(edit input) {
-        previous.map(row => row.end + layout.period)
+        previous.end.map(moment => moment + layout.period)
       } else {
         decode_date_time(axdr.octets(edit input))
       }
+
+      if end is some(moment) and is_printable(moment) { row.end = moment }
     } else if column == layout.columns.energy {
-      energy = if axdr.eat_null(edit input) {
-        previous?.energy
+      row.energy = if axdr.eat_null(edit input) {
+        previous.energy
       } else {
         scaled(axdr.integer(edit input), layout.scaler)
       }
@@ -130,8 +149,7 @@ fn read_row(edit input: Cursor, layout: Layout, previous: Reading?, number: Int)
     }
   }
 
-  if end is not some(moment) or not is_printable(moment) { fail Fault.bad_row(number, "time") }
-  Reading { end: moment, energy: energy else fail Fault.bad_row(number, "energy") }
+  row
 }
 
 // Staff are shown both ends of an interval, with years of four digits.

@@ -8,11 +8,11 @@ const energy_column = "02 04 12 0003 09 06 0100011D00FF 0F 02 12 0000"
 // 10:15 on 6 January 2027, one hour ahead of UTC.
 const quarter_past_ten = "09 0C 07EB 01 06 03 0A 0F 00 00 FFC4 00"
 
-// Reads a buffer whose columns are a time, a status and an energy, and prints its rows.
+// Reads a buffer whose columns are a time, a status and an energy, and prints its readings.
 fn rows_of(buffer_text: Str, scaler: Scaler = 0) -> List<Text> {
   columns = decode_columns(hex("01 03 {clock_column} {status_column} {energy_column}"))
   profile = decode_buffer(hex(buffer_text), Layout { columns, scaler, period: 15m })
-  profile.readings.map(row => "{row.end} {row.energy}")
+  readings.usable(profile.rows).map(row => "{row.end} {row.energy}")
 }
 
 fn time_of(text: Str) -> Text? { decode_date_time(hex(text)).map(moment => "{moment}") }
@@ -75,13 +75,16 @@ test "a null stands for what follows from the previous row" {
     ]
 }
 
-test "a row that can't be used spoils the whole profile" {
+test "a table with no usable row is refused" {
   expect rows_of("01 01 02 03 00 11 00 11 07") fails :bad_row(1, "time")
   expect rows_of("01 01 02 03 {quarter_past_ten} 11 00 00") fails :bad_row(1, "energy")
   expect rows_of("01 01 02 03 {quarter_past_ten} 11 00 0F FF") fails :bad_row(1, "energy")
+}
 
+test "a null time that's past the year 9999 is skipped" {
   end_of_time = "09 0C 270F 0C 1F FF 17 2D 00 00 0000 00"
-  expect rows_of("01 02 02 03 {end_of_time} 00 11 07  02 03 00 00 00") fails :bad_row(2, "time")
+  expect rows_of("01 02 02 03 {end_of_time} 00 11 07  02 03 00 00 00")
+    == ["9999-12-31T23:45:00.000Z 7.000"]
 }
 
 test "a buffer has to have exactly the rows that it says" {
@@ -127,7 +130,7 @@ test "each row is read as it was sent, and no table that's cut short is read at 
     1, 10, 100, 1_000, 10_000, 100_000, 1_000_000, 10_000_000, 100_000_000, 1_000_000_000,
   ][scaler + 3]
   sent = [SentRow { time: (first.0, first.1), count: first.2 }] + later
-  var text = "01 82 {sent.size.hex(4)}", expected = List<Reading>(), end = february, count = 0
+  var text = "01 82 {sent.size.hex(4)}", expected = List<Reading?>(), end = february, count = 0
   for row in sent {
     time_part = row.time.map(((minute, deviation)) => time_text(minute, deviation)) else "00"
     energy_part = row.count.map(value => "12 {value.hex(4)}") else "00"
@@ -153,7 +156,7 @@ test "each row is read as it was sent, and no table that's cut short is read at 
   }
 
   bytes = hex(text)
-  expect decode_buffer(bytes, layout) == Profile { period, readings: expected }
+  expect decode_buffer(bytes, layout) == Profile { period, rows: expected }
   expect decode_buffer(bytes[..Int(cut) % bytes.size], layout) fails :malformed(_)
 }
 

@@ -9,7 +9,7 @@ pub type Energy = WattHours where 0 <= it <= 1_000_000_000
 // The length of an interval.
 pub type Period = Duration where 1s <= it <= 24h
 
-// One row of a load profile. `end` is when the interval ended, by the meter's clock.
+// A usable row of a load profile. `end` is when the interval ended, by the meter's clock.
 pub data Reading { end: Moment, energy: Energy }
 pub Reading is Ordered
 
@@ -18,8 +18,12 @@ pub data Interval { reading: Reading, period: Period }
 
 pub fn Interval.start(self) -> Moment { @reading.end - @period }
 
-// A meter's whole table at one time, in the order that it was recorded.
-pub data Profile { period: Period, readings: List<Reading> }
+// A meter's whole table at one time, in the order that it was recorded. A row is none if it was
+// skipped, for having no usable time or no usable energy.
+pub data Profile { period: Period, rows: List<Reading?> }
+
+// Returns the rows that weren't skipped.
+pub fn usable(rows: [Reading?]) -> List<Reading> { rows.filter_map(row => row) }
 
 const max_device_name_size = 16  // This is the standard's limit.
 

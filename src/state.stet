@@ -4,7 +4,7 @@ import server/store
 import ./fault { Fault }
 import ./flags
 import ./merge
-import ./readings { Interval, MeterName, Period, Profile, Reading, WattHours }
+import ./readings { Interval, MeterName, Period, Profile, Reading, usable, WattHours }
 
 const max_meters = 100_000
 const max_history = 2_000_000  // For one meter. It's 57 years of quarter hours.
@@ -147,7 +147,7 @@ pub fn State.record_transfer(edit self, call: Call, profile: Profile, now: Momen
   spec expected = merge.merged(
     readings_in(was),
     (old self).ordered_from(call.name),
-    profile.readings,
+    usable(profile.rows),
     call.stored_before,
   )
 
@@ -181,7 +181,7 @@ pub fn State.record_transfer(edit self, call: Call, profile: Profile, now: Momen
   before = @meter_or_new(name, now)
   var history = @history(name)
   stored = history.map(interval => interval.reading)
-  added = merge.additions(stored, before.ordered_from, profile.readings, call.stored_before)
+  added = merge.additions(stored, before.ordered_from, usable(profile.rows), call.stored_before)
   if stored.size + added.readings.size > max_history { fail Fault.history_full }
   prove if was_sound { history == was and stored == readings_in(was) }
   for at, reading in added.readings {

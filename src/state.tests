@@ -6,7 +6,7 @@ const now = Moment.epoch()
 fn first_readings(count: Size) -> Profile {
   Profile {
     period: 15m,
-    readings: List.filled_by(count, i => readings.Reading { end: now + 15m * i, energy: 2 }),
+    rows: List.filled_by(count, i => some(Reading { end: now + 15m * i, energy: 2 })),
   }
 }
 
@@ -21,7 +21,8 @@ test "a history reads back in order, wherever the pages end" {
   for count in [0, 1, 255, 256, 257, 1_000, 1_024] {
     _ = state.fetch("A", first_readings(count))
     _ = state.fetch("AB", first_readings(3))
-    expect state.history("A").map(interval => interval.reading) == first_readings(count).readings
+    expect state.history("A").map(interval => interval.reading)
+      == usable(first_readings(count).rows)
     expect state.meters.get("A") is some(meter)
       and meter.readings == count
       and meter.energy == WattHours(2 * count)
@@ -64,7 +65,7 @@ test "the rules let a history grow, and refuse any other change to it" {
 fn ending_at(quarters: [Int]) -> Profile {
   Profile {
     period: 15m,
-    readings: quarters.map(quarter => Reading { end: now + 15m * quarter, energy: 2 }),
+    rows: quarters.map(quarter => some(Reading { end: now + 15m * quarter, energy: 2 })),
   }
 }
 
