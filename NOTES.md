@@ -22,6 +22,7 @@
 - A call that fails before the meter gives its name is only logged. One that's ended by a shutdown, a crash or a lack of memory or disk may leave the meter's entry as it was, so `last_complete` is what says how fresh its readings are.
 - If a meter's calls overlap, its last call is the one that began last, of those that have ended. An earlier one that ends later can still store readings and move `last_complete`, but its failure is only logged.
 - A row with no usable time or no usable energy is skipped, and the others are stored and flagged as usual. A table that has rows, but no usable one, fails. So does a row of the wrong shape, or a value of the wrong type.
+- `skipped_rows` and `first_skipped` are those of the table that was last saved, even if it added nothing, or its call began before another's. A failed call changes neither. A row that lacks both values is said to have no usable time.
 - A null follows from the previous row's time or energy, even if that row was skipped for its other value. A null is unusable after an unusable value, or in the first row.
 - A row's time is the end of its interval, and a table is taken to be oldest first. Hundredths of a second are ignored.
 - A reading's length is the capture period when it was first fetched. If that's changed, rows that weren't yet fetched get the wrong start, and false flags.

@@ -25,7 +25,7 @@ Have a meter call three times. The second call loses a block, so it stores nothi
 ## What staff see
 | GET | JSON |
 |-|-|
-| `/meters` | Each meter's count of readings, total energy and count of flags, how its last call ended and why, and when it last completed one. Pass `next` as `?cursor=` for more |
+| `/meters` | Each meter's count of readings, total energy and count of flags, how its last call ended and why, and when it last completed one. `skipped_rows` is how many rows of the table that was last saved had no usable time or energy, and `first_skipped` names the first. Pass `next` as `?cursor=` for more |
 | `/meters/NAME` | The same for one meter |
 | `/meters/NAME/readings` | The readings in the order that they were stored, with their count, total energy and count of flags |
 | `/meters/NAME/flags` | Each `gap` or `overlap`: the time that was skipped or repeated, and the number of the reading that follows it |

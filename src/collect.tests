@@ -260,10 +260,12 @@ fn send_table(rows: [Text]) -> Bool {
   call_with(blocks, scaler: 0, period: 15m)
 }
 
-// Returns A's last outcome, and its readings, watt-hours and flags.
+// Returns A's last outcome, and its readings, watt-hours, flags and skipped rows.
 fn entry() -> Text {
   meter = ann().get("/meters/A")
-  numbers = ["readings", "energy_wh", "flags"].map(name => meter.json_at(name))
+  expect ann().get("/meters").json_at("meters.0") == meter.body
+  expect meter.contains("first_skipped") == (meter.int_at("skipped_rows") > 0)
+  numbers = ["readings", "energy_wh", "flags", "skipped_rows"].map(name => meter.json_at(name))
   "{meter.text_at("last_outcome")} {numbers.join(" ")}"
 }
 
@@ -271,7 +273,92 @@ test "one bad row doesn't lose the rest of the month" {
   with_server(() => {
     expect send_table(rows_at(counting(1, 96)))
     expect send_table(rows_at(counting(1, 100) + [0] + counting(102, 2_976)))
-    expect entry() == "complete 2975 297500.000 1"
+    expect entry() == "complete 2975 297500.000 1 1"
+  })
+}
+
+fn first_skipped() -> Text { ann().get("/meters/A").text_at("first_skipped") }
+
+// A gap on 1 January 2027, as staff see it.
+fn gap(from: Str, to: Str, before_reading: Int) -> Text {
+  times = "\"from\":\"2027-01-01T{from}:00.000Z\",\"to\":\"2027-01-01T{to}:00.000Z\""
+  "\{\"kind\":\"gap\",{times},\"before_reading\":{before_reading}}"
+}
+
+test "staff see what was skipped in the table that was last saved, and a failed call leaves that" {
+  with_server(() => {
+    expect send_table(rows_at([1, 2, 0, 4, 5, 6]))
+    expect entry() == "complete 5 500.000 1 1"
+    expect first_skipped() == "row 3 of the load profile has no usable time"
+    expect ann().get("/meters/A/flags").json_at("flags") == "[{gap("00:30", "00:45", 3)}]"
+
+    longer = rows_at([1, 2, 0, 4, 5, 6, 7, 8])
+    expect send_table(longer)
+    expect entry() == "complete 7 700.000 1 1"
+
+    whole = buffer_of(longer)
+    expect not call_with([block(1, false, whole[..50]), block(3, true, whole[100..])], 0, 15m)
+    expect entry() == "failed 7 700.000 1 1"
+    scenarios.power_loss()
+    start([])
+    expect entry() == "failed 7 700.000 1 1"
+    expect first_skipped() == "row 3 of the load profile has no usable time"
+
+    expect send_table(rows_at(counting(4, 9)))
+    expect entry() == "complete 8 800.000 1 0"
+  })
+}
+
+test "a null follows from a skipped row's usable value, and not from its other" {
+  with_server(() => {
+    expect send_table([
+      row(quarter(1), "11 64"),
+      row("00", "06 FFFFFFFF"),
+      row("00", "00"),
+      row("00", "11 28"),
+      row(unspecified, "11 32"),
+      row("00", "11 3C"),
+      row(quarter(7), "00"),
+    ])
+
+    expect entry() == "complete 3 200.000 2 4"
+    expect first_skipped() == "row 2 of the load profile has no usable energy"
+    stored = ann().get("/meters/A/readings")
+    for index, (end, energy) in [("00:15", 100), ("01:00", 40), ("01:45", 60)] {
+      expect stored.text_at("readings.{index}.end") == "2027-01-01T{end}:00.000Z"
+      expect stored.json_at("readings.{index}.energy_wh") == "{energy}.000"
+    }
+
+    expect ann().get("/meters/A/flags").json_at("flags")
+      == "[{gap("00:15", "00:45", 2)},{gap("01:00", "01:30", 3)}]"
+  })
+}
+
+test "a table of only bad rows fails, and an empty one doesn't" {
+  with_server(() => {
+    expect not send_table(rows_at([0, 0, 0]))
+    expect entry() == "failed 0 0.000 0 0"
+    expect ann().get("/meters/A").text_at("fault") == "row 1 of the load profile has no usable time"
+
+    expect send_table([])
+    expect entry() == "complete 0 0.000 0 0"
+  })
+}
+
+test "a table that's cut short or malformed isn't taken for one with bad rows" {
+  with_server(() => {
+    rows = rows_at([1, 2, 0, 4, 5, 6])
+    bytes: List<u8> = each(
+      hex("01 06 {rows[..4].join(" ")}"),
+      buffer_of(rows + ["02 01 {quarter(7)}"]),
+      buffer_of(rows + [row("11 07")]),
+      buffer_of(rows + [row(quarter(7), "17 3F800000")]),
+      buffer_of(rows + [row(unspecified, "17 3F800000")]),
+    )
+
+    expect not call_with([block(1, false, bytes[..50]), block(2, true, bytes[50..])], 0, 15m)
+    expect entry() == "failed 0 0.000 0 0"
+    expect ann().get("/meters/A").text_at("fault").contains("load profile is malformed")
   })
 }
 

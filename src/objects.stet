@@ -95,8 +95,17 @@ pub fn decode_buffer(value: [u8], layout: Layout) -> Profile fails Fault {
     any axdr.array returned count { result.rows.size == count }
   }
 
+  // There's a reason to show exactly when a row was skipped, and a table of only those is refused.
+  claim if succeeds {
+    (result.first_skipped is none) == result.rows.all(row => row is not none)
+  }
+
+  claim if succeeds {
+    result.rows.is_empty() or result.rows.any(row => row is not none)
+  }
+
   var first_skipped: Fault? = none
-  profile = decode_all("load profile", value, input => {
+  rows = decode_all("load profile", value, input => {
     count = axdr.array(edit input)
     if count > max_rows { fail Fault.too_long }
     var rows = List<Reading?>(), row = Row {}
@@ -114,11 +123,11 @@ pub fn decode_buffer(value: [u8], layout: Layout) -> Profile fails Fault {
       }
     }
 
-    Profile { period: layout.period, rows }
+    rows
   })
 
-  if first_skipped is some(fault) and profile.rows.all(row => row is none) { fail fault }
-  profile
+  if first_skipped is some(fault) and rows.all(row => row is none) { fail fault }
+  Profile { period: layout.period, rows, first_skipped: first_skipped.map(fault => "{fault}") }
 }
 
 // A value is none if it's unusable.

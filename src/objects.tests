@@ -8,11 +8,14 @@ const energy_column = "02 04 12 0003 09 06 0100011D00FF 0F 02 12 0000"
 // 10:15 on 6 January 2027, one hour ahead of UTC.
 const quarter_past_ten = "09 0C 07EB 01 06 03 0A 0F 00 00 FFC4 00"
 
-// Reads a buffer whose columns are a time, a status and an energy, and prints its readings.
-fn rows_of(buffer_text: Str, scaler: Scaler = 0) -> List<Text> {
+// Reads a buffer whose columns are a time, a status and an energy.
+fn profile_of(buffer_text: Str, scaler: Scaler = 0) -> Profile {
   columns = decode_columns(hex("01 03 {clock_column} {status_column} {energy_column}"))
-  profile = decode_buffer(hex(buffer_text), Layout { columns, scaler, period: 15m })
-  readings.usable(profile.rows).map(row => "{row.end} {row.energy}")
+  decode_buffer(hex(buffer_text), Layout { columns, scaler, period: 15m })
+}
+
+fn rows_of(buffer_text: Str, scaler: Scaler = 0) -> List<Text> {
+  readings.usable(profile_of(buffer_text, scaler).rows).map(row => "{row.end} {row.energy}")
 }
 
 fn time_of(text: Str) -> Text? { decode_date_time(hex(text)).map(moment => "{moment}") }
@@ -192,19 +195,22 @@ test "whichever rows are bad, just the others are read, and the table fails only
 ) {
   sent = earlier + [last]
   (times, energies) = (sent.map(cells => cells.0), sent.map(cells => cells.1))
-  var text = "01 82 {sent.size.hex(4)}", expected = List<Text>()
+  var text = "01 82 {sent.size.hex(4)}", expected = List<Text>(), reasons = List<Text>()
   for at in 0..sent.size {
     text.add("02 03 {times[at].text(minute => time_text(minute, 0), bad_times)} 11 00")
     text.add(energies[at].text(count => "12 {count.hex(4)}", bad_energies))
-    (minute, back) = source_of(times[..at + 1]) else continue
-    (count, _) = source_of(energies[..at + 1]) else continue
-    expected.push("{Moment.from_seconds(1_801_440_000) + 1m * minute + 15m * back} {count}.000")
+    match (source_of(times[..at + 1]), source_of(energies[..at + 1])) {
+      (none, _) => reasons.push("row {at + 1} of the load profile has no usable time")
+      (_, none) => reasons.push("row {at + 1} of the load profile has no usable energy")
+      (some((minute, back)), some((count, _))) =>
+        expected.push("{Moment.from_seconds(1_801_440_000) + 1m * minute + 15m * back} {count}.000")
+    }
   }
 
   if expected.is_empty() {
     expect rows_of(text) fails :bad_row(1, part)
       and part == if times[0] is :good(_) { "energy" } else { "time" }
   } else {
-    expect rows_of(text) == expected
+    expect rows_of(text) == expected and profile_of(text).first_skipped == reasons.first()
   }
 }

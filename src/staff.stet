@@ -37,6 +37,8 @@ data MeterView is Json {
   last_outcome: Outcome,
   fault: Text?,
   last_complete: Moment?,
+  skipped_rows: Size,
+  first_skipped: Text?,
 }
 
 data MeterList is Json { meters: List<MeterView>, next: Text? }
@@ -51,6 +53,8 @@ fn view_of(name: MeterName, meter: Meter) -> MeterView {
     last_outcome: if meter.fault is none { :complete } else { :failed },
     fault: meter.fault,
     last_complete: meter.last_complete,
+    skipped_rows: meter.skipped_rows,
+    first_skipped: meter.first_skipped,
   }
 }
 

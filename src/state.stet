@@ -19,7 +19,9 @@ pub data Meter {
   readings: Size = 0,
   energy: WattHours = 0,
   flags: Size = 0,
-  ordered_from: Size = 0,  // See merge.Additions.
+  skipped_rows: Size = 0,       // in the table that was last saved
+  first_skipped: Text? = none,  // why the first of those was skipped
+  ordered_from: Size = 0,       // See merge.Additions.
 }
 
 pub Meter is store.Row {
@@ -166,6 +168,13 @@ pub fn State.record_transfer(edit self, call: Call, profile: Profile, now: Momen
       and meter.last_complete == now
   }
 
+  // **Each row either goes to the merge as a reading, or is counted as skipped.**
+  claim if succeeds {
+    @meters.row(call.name) is some(meter)
+      and usable(profile.rows).size + meter.skipped_rows == profile.rows.size
+      and meter.first_skipped == profile.first_skipped
+  }
+
   // A transfer is only refused for lack of room, and that changes nothing.
   claim if was_sound {
     succeeds == ((old self).has_room_for(call.name) and expected.readings.size <= 2_000_000)
@@ -198,6 +207,8 @@ pub fn State.record_transfer(edit self, call: Call, profile: Profile, now: Momen
     readings: history.size,
     energy: history.sum(interval => interval.reading.energy),
     flags: flags.find(history).size,
+    skipped_rows: profile.rows.count(row => row is none),
+    first_skipped: profile.first_skipped,
     ordered_from: added.ordered_from,
   }
 

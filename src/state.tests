@@ -77,6 +77,7 @@ test "an old entry keeps its totals, and its wrong ordered_from bills nothing tw
   meter = bytes.read_row<Meter>(saved) else panic("an old entry can be read")
   expect (meter.last_call, meter.fault, meter.last_complete) == (now + 1s, "x", now)
   expect (meter.readings, meter.flags) == (3, 1) and meter.energy == 6
+  expect meter.skipped_rows == 0 and meter.first_skipped is none
 
   state.meters.put("A", meter)
   expect state.fetch("A", ending_at([2, 1, 2, 3])).readings == 1
