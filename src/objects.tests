@@ -84,6 +84,11 @@ test "a table with no usable row is refused" {
   expect rows_of("01 01 02 03 {quarter_past_ten} 11 00 0F FF") fails :bad_row(1, "energy")
 }
 
+test "an energy of all ones is skipped, even in 64 bits" {
+  expect rows_of("01 02 02 03 {quarter_past_ten} 00 15 FFFFFFFFFFFFFFFF  02 03 00 00 11 07")
+    == ["2027-01-06T09:30:00.000Z 7.000"]
+}
+
 test "a null time that's past the year 9999 is skipped" {
   end_of_time = "09 0C 270F 0C 1F FF 17 2D 00 00 0000 00"
   expect rows_of("01 02 02 03 {end_of_time} 00 11 07  02 03 00 00 00")
