@@ -89,6 +89,19 @@ test "an energy of all ones is skipped, even in 64 bits" {
     == ["2027-01-06T09:30:00.000Z 7.000"]
 }
 
+test "an integer of any type and value is an energy if it's in range, and else is skipped" (
+  bytes: [u8; 8],
+) {
+  kind = each(axdr.Integer.all)
+  digits = bytes[..kind.size]
+  energy = "{Int(kind.tag).hex(2)} {codec.hex(digits)}"
+  profile = profile_of("01 02 02 03 {quarter_past_ten} 00 11 07  02 03 00 00 {energy}")
+  number = concat([List.filled(8 - kind.size, u8(0)), digits]).be64(0) else panic("eight bytes")
+  is_usable = number <= 1_000_000_000 and not (kind.is_signed and digits[0] >= 0x80)
+  expect (profile.rows[1] is not none) == is_usable
+  if profile.rows[1] is some(reading) { expect "{reading.energy}" == "{number}.000" }
+}
+
 test "a null time that's past the year 9999 is skipped" {
   end_of_time = "09 0C 270F 0C 1F FF 17 2D 00 00 0000 00"
   expect rows_of("01 02 02 03 {end_of_time} 00 11 07  02 03 00 00 00")
