@@ -29,7 +29,7 @@
 - Times are shown in UTC. If a meter gives no offset, its local time is taken as UTC, so its changes to and from summer time are flagged.
 - There's no tolerance: a reading that's off by a second is flagged. So are readings that a meter missed in a power cut or dropped before it called. A flag is never cleared.
 - A clock change is seen only between two readings, so one before a meter's first stored reading isn't flagged.
-- Energy is exact to a thousandth of a watt-hour, and is from 0 to 1 GWh in an interval. The register has to count in Wh with a scaler from -3 to 6. A capture period is from a second to a day.
+- Energy is exact to a thousandth of a watt-hour, and is from 0 to 1 GWh in an interval. Any other integer is unusable, however large. The register has to count in Wh with a scaler from -3 to 6. A capture period is from a second to a day.
 - A meter is known by its logical device name. Any byte but a letter, a digit, `-` or `_` is shown as `~` and two hexadecimal digits.
 - A meter has a minute for each reply, five minutes to give its name, and an hour for its load profile.
 - A reply may have 4 MiB, 100,000 blocks and 100,000 rows. There's room for 100,000 meters, with 2,000,000 readings each.

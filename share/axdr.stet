@@ -90,13 +90,16 @@ pub fn eat_null(edit input: Cursor) -> Bool {
 }
 
 // Reads an integer of any width.
-pub fn integer(edit input: Cursor) -> Int {
+pub fn integer(edit input: Cursor) -> Int { integer_if_it_fits(edit input) else fail Mismatch {} }
+
+// Does the same, but returns none for one that's too large for an Int.
+pub fn integer_if_it_fits(edit input: Cursor) -> Int? {
   tag = input.u8()
   kind = Integer.all.first_where(each_kind => each_kind.tag == tag) else fail Mismatch {}
   var value = 0
   for index, byte in input.bytes(kind.size) {
     digit = if index == 0 and kind.is_signed and byte >= 0x80 { Int(byte) - 256 } else { Int(byte) }
-    value = value.checked_mul(256)?.checked_add(digit) else fail Mismatch {}
+    value = try value.checked_mul(256)?.checked_add(digit)
   }
 
   value

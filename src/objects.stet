@@ -151,7 +151,7 @@ fn read_row(edit input: Cursor, layout: Layout, previous: Row) -> Row {
       row.energy = if axdr.eat_null(edit input) {
         previous.energy
       } else {
-        scaled(axdr.integer(edit input), layout.scaler)
+        scaled(axdr.integer_if_it_fits(edit input), layout.scaler)
       }
     } else {
       axdr.skip(edit input)
@@ -166,8 +166,8 @@ fn is_printable(end: Moment) -> Bool {
   time.min_millis <= (end - 24h).ms() and end.ms() <= time.max_millis
 }
 
-fn scaled(count: Int, scaler: Scaler) -> Energy? {
-  Energy.of(WattHours.units(try count.checked_mul(Int(10).pow(scaler + 3))))
+fn scaled(count: Int?, scaler: Scaler) -> Energy? {
+  Energy.of(WattHours.units(try count?.checked_mul(Int(10).pow(scaler + 3))))
 }
 
 // A meter sends its local time, and the minutes to add to get UTC. If it leaves those unspecified,
