@@ -334,6 +334,18 @@ test "a null follows from a skipped row's usable value, and not from its other" 
   })
 }
 
+test "a row that's bad in one call and good in another doesn't get its neighbors billed twice" {
+  with_server(() => {
+    // The clock was set back before the third row, which is a twin of the first.
+    (earlier, later) = each(([1, 2, 1], [1, 0, 1, 3]), ([1, 0, 1], [1, 2, 1, 3]))
+    expect send_table(rows_at(earlier))
+    scenarios.power_loss()
+    start([])
+    expect send_table(rows_at(later))
+    expect ann().get("/meters/A").int_at("readings") == 4
+  })
+}
+
 test "a table of only bad rows fails, and an empty one doesn't" {
   with_server(() => {
     expect not send_table(rows_at([0, 0, 0]))
