@@ -106,3 +106,29 @@ test "whatever an old entry says is in order, the next table adds only what isn'
       == max(stored.count(it => it == quarter), table.count(it => it == quarter))
   }
 }
+
+// ## Skipped rows
+
+// What a meter recorded before one call, how many rows it then dropped, and which of the others
+// were bad that time.
+data Visit { recorded: List<Quarter>, dropped: Quarter, bad: u16 }
+
+test "whichever rows are bad at each call, no reading is lost or stored more often than recorded" (
+  visits: List<Visit>,
+) {
+  var state = State {}, record = List<Reading>(), first = 0
+  for visit in visits {
+    record.extend(usable(ending_at(visit.recorded.first_items(3).map(it => Int(it))).rows))
+    first = min(first + visit.dropped, record.size)
+    rows = List.filled_by(record.size - first, at => {
+      if ((visit.bad >> (at % 16)) & 1) == 0 { some(record[first + at]) } else { none }
+    })
+
+    _ = state.fetch("A", Profile { period: 15m, rows })
+    history = state.history("A")
+    for reading in usable(ending_at([0, 1, 2]).rows) {
+      stored = history.count(interval => interval.reading == reading)
+      expect rows.count(row => row == reading) <= stored <= record.count(it => it == reading)
+    }
+  }
+}
