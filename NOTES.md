@@ -1,7 +1,7 @@
 # Notes
 
 ## Open questions
-- **When are two rows the same reading?** A load profile has no row numbers, and after a clock is set back, two real readings can have the same time and even the same energy. Both are kept if one table has both, or if a table that has something new shows the second following on from the stored readings, and those run unbroken from the first. A table that doesn't line up with them breaks that run. So does a row that's left out as a repeat, and a call that adds readings after another has done so during it, since either may have the older table. Otherwise the second can't be told from a repeat, and we take it as one, since billing twice is the worse harm. That only arises if the meter dropped the first before we saw the second. If a whole repeated stretch is lost that way, as when a meter with a steady load clears its table as it's set back, there's no flag either. Only the meter's status bits or its event log could show that.
+- **When are two rows the same reading?** A load profile has no row numbers, and after a clock is set back, two real readings can have the same time and even the same energy. Both are kept if one table has both, or if a table that has something new shows the second following on from the stored readings, and those run unbroken from the first. A table that doesn't line up with them breaks that run. So does a row that's left out as a repeat, and a call that adds readings after another has done so during it, since either may have the older table. So does a table that the previous one could have reached further into, if a skipped row in either could be any reading. That's judged by the previous table's last 100 rows. Otherwise the second can't be told from a repeat, and we take it as one, since billing twice is the worse harm. That only arises if the meter dropped the first before we saw the second. If a whole repeated stretch is lost that way, as when a meter with a steady load clears its table as it's set back, there's no flag either. Only the meter's status bits or its event log could show that.
 - **Is overlapping energy billed?** Both readings of a repeated interval are energy that was used, so totals count both, and the overlap is flagged for staff to judge. A meter that alters an old row looks the same, so both of its values count, with an overlap flag, and a false gap flag before the next reading. If it restamps all of its rows, as by showing them in summer time with no offset, its whole table can count twice, under one flag.
 - **Are the limits on a reply large enough?** We always fetch the whole table, so a meter that holds more than the limits below, such as a year of five-minute rows, can't be read at all. Staff are told why.
 - **Should a mistyped billing period be refused?** An empty `from=` or `to=` leaves that end open, and an unknown name such as `form=` is ignored, as is any period on `/meters/NAME`. So a slip in a billing script gets a total for too long a time, with no error.

@@ -6,20 +6,30 @@ fn readings_of(text: Str) -> List<Reading> {
   })
 }
 
-type Store { readings: List<Reading> = [], ordered_from: Size = 0 }
+// An "x" is a skipped row.
+fn rows_of(text: Str) -> List<Reading?> {
+  text.words().map(word => if word == "x" { none } else { some(readings_of(word)[0]) })
+}
+
+type Store { readings: List<Reading> = [], ordered_from: Size = 0, last_rows: List<Reading?> = [] }
 
 // Makes a call that overlaps no other.
 fn Store.fetch(edit self, table: [Reading]) { @save(table, stored_before: @readings.size) }
+fn Store.fetch_rows(edit self, rows: [Reading?]) { @save_rows(rows, stored_before: @readings.size) }
 
 fn Store.save(edit self, table: [Reading], stored_before: Size) {
-  found = additions(@readings, @ordered_from, table, stored_before)
+  @save_rows(table.map(reading => some(reading)), stored_before)
+}
+
+fn Store.save_rows(edit self, rows: [Reading?], stored_before: Size) {
+  found = additions(@readings, @ordered_from, @last_rows, rows, stored_before)
   @readings.extend(found.readings)
-  @ordered_from = found.ordered_from
+  (@ordered_from, @last_rows) = (found.ordered_from, found.last_rows)
 }
 
 fn stored_after(tables: [Str]) -> List<Reading> {
   var store = Store {}
-  for table in tables { store.fetch(readings_of(table)) }
+  for table in tables { store.fetch_rows(rows_of(table)) }
   store.readings
 }
 
@@ -173,6 +183,61 @@ test "that holds if two calls overlap, whichever has the newer table" {
         store.save(record[other_first..other_end], stored_before: 0)
         expect_none_twice(record, store, max(first, other_first), max(end, other_end), 1)
       }
+    }
+  }
+}
+
+// ## Skipped rows
+
+test "a row that's good in only some calls is stored once, and so are the rows around it" {
+  for (tables, stored) in [
+    (["1a x 3a", "1a 2a 3a 4a", "1a x 3a 4a 5a"], "1a 3a 2a 4a 5a"),
+    (["1a 2a 1a", "1a x 1a 3a"], "1a 2a 1a 3a"),
+    (["1a 2a 1a", "1a 2a x 3a"], "1a 2a 1a 3a"),
+    (["1a x 1a", "1a 2a 1a 3a"], "1a 1a 2a 3a"),
+    (["x 2a 1a", "1a 2a 1a 3a"], "2a 1a 1a 3a"),
+    (["1a x 1a", "x x 1a", "1a 2a 1a 3a"], "1a 1a 2a 3a"),
+  ] {
+    expect stored_after(tables) == readings_of(stored)
+  }
+}
+
+test "a bad row doesn't lose a repeated row whose twin the meter has dropped" {
+  for (tables, stored) in [
+    (["1a 2a 3a", "3a 2a 3a x 5a"], "1a 2a 3a 2a 3a 5a"),
+    (["1a 2a 3a", "x 3a 2a 3a"], "1a 2a 3a 2a 3a"),
+    (["1a 2a 3a", "3a x 2a 3a"], "1a 2a 3a 2a 3a"),
+    (["1a 2a x 4a", "4a 2a 3a 4a"], "1a 2a 4a 2a 3a 4a"),
+    (["1a 2a x 4a", "2a x 4a 1a 2a"], "1a 2a 4a 1a 2a"),
+    (["1a 2a 3a x", "3a x 2a 3a"], "1a 2a 3a 2a 3a"),
+  ] {
+    expect stored_after(tables) == readings_of(stored)
+  }
+}
+
+test "in a long table too, a bad row neither loses a twin nor doubles a reading" {
+  count = each(99, 100, 101, 250)
+  middle = List.filled_by(count - 2, at => "{at + 2}a").join(" ")
+  expect stored_after(["1a {middle} 1a", "1a x {middle.trim_prefix("2a ")} 1a 0a"]).size
+    == count + 1
+  expect stored_after(["1a x {middle} 1a", "1a 0b {middle} 1a 0a"]).size == count + 2
+  expect stored_after(["1a x {middle} 0a", "x {middle} 0a x 1a 2a"]).size == count + 2
+}
+
+test "a meter with rows that are always bad has just its other rows stored, twins and all" (
+  intervals: List<(Interval, Bool)>,
+) {
+  // Every third row is unlike any other, and the one after it may be bad.
+  var record = List<Reading?>(), clock = Moment.epoch(), store = Store {}
+  for index, (interval, is_bad) in intervals {
+    if interval.moved_by is some(steps) { clock += 15m * (steps - 5) }
+    clock += 15m
+    energy = if index % 3 == 0 { 10 + index } else if interval.uses_more { 1 } else { 0 }
+    reading = Reading { end: clock, energy: readings.WattHours(energy) }
+    record.push(if is_bad and index % 3 == 1 { none } else { some(reading) })
+    if index % 3 == 0 {
+      store.fetch_rows(record.last_items(if interval.is_read { 6 } else { 9 }))
+      expect store.readings == usable(record)
     }
   }
 }

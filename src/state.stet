@@ -21,7 +21,8 @@ pub data Meter {
   flags: Size = 0,
   skipped_rows: Size = 0,       // in the table that was last saved
   first_skipped: Text? = none,  // why the first of those was skipped
-  ordered_from: Size = 0,       // See merge.Additions.
+  ordered_from: Size = 0,       // For these two, see merge.Additions.
+  last_rows: List<Reading?> = [],
 }
 
 pub Meter is store.Row {
@@ -146,18 +147,12 @@ pub data Receipt { readings: Size, flags: Int }
 pub fn State.record_transfer(edit self, call: Call, profile: Profile, now: Moment) -> Receipt {
   spec was = (old self).saved_history(call.name)
   spec was_sound = (old self).is_sound(call.name)
-  spec expected = merge.merged(
-    readings_in(was),
-    (old self).ordered_from(call.name),
-    usable(profile.rows),
-    call.stored_before,
-  )
+  spec expected = merge.merged((old self).stored(call.name), profile.rows, call.stored_before)
 
   // The history is the old one and then the merge's additions, and the meter's entry adds it up.
   claim if succeeds and was_sound {
     is_extension(@saved_history(call.name), was, profile.period)
-      and readings_in(@saved_history(call.name)) == expected.readings
-      and @ordered_from(call.name) == expected.ordered_from
+      and @stored(call.name) == expected
       and @is_sound(call.name)
   }
 
@@ -190,7 +185,8 @@ pub fn State.record_transfer(edit self, call: Call, profile: Profile, now: Momen
   before = @meter_or_new(name, now)
   var history = @history(name)
   stored = history.map(interval => interval.reading)
-  added = merge.additions(stored, before.ordered_from, usable(profile.rows), call.stored_before)
+  added =
+    merge.additions(stored, before.ordered_from, before.last_rows, profile.rows, call.stored_before)
   if stored.size + added.readings.size > max_history { fail Fault.history_full }
   prove if was_sound { history == was and stored == readings_in(was) }
   for at, reading in added.readings {
@@ -210,6 +206,7 @@ pub fn State.record_transfer(edit self, call: Call, profile: Profile, now: Momen
     skipped_rows: profile.rows.count(row => row is none),
     first_skipped: profile.first_skipped,
     ordered_from: added.ordered_from,
+    last_rows: added.last_rows,
   }
 
   @meters.put(name, after)
@@ -346,7 +343,12 @@ spec fn shows_last_call(
 
 spec fn readings_in(history: [Interval]) -> [Reading] { history.map(interval => interval.reading) }
 
-spec fn State.ordered_from(self, name: MeterName) -> Int { @meters.row(name)?.ordered_from else 0 }
+// What the merge knows of a meter.
+spec fn State.stored(self, name: MeterName) -> merge.Stored {
+  readings = readings_in(@saved_history(name))
+  meter = @meters.row(name) else return merge.Stored { readings, ordered_from: 0, last_rows: [] }
+  merge.Stored { readings, ordered_from: meter.ordered_from, last_rows: meter.last_rows }
+}
 
 spec fn State.has_room_for(self, name: MeterName) -> Bool {
   @meters.row(name) is not none or @meters.count_in(:all) < 100_000
