@@ -374,6 +374,37 @@ test "a table that's cut short or malformed isn't taken for one with bad rows" {
   })
 }
 
+// ## Billing periods, on readings whose energy is known
+
+test "a slip in a billing script is refused, and doesn't get the total of too long a time" {
+  with_server(() => {
+    expect send_table(rows_at(counting(1, 192)))
+    day = "2027-01-02T00:00:00Z"
+    for (path, name) in [
+      ("/meters/A/readings?form={day}", "form"),
+      ("/meters/A/readings?From={day}", "From"),
+      ("/meters/A/readings?from=", "from"),
+      ("/meters/A/readings?from", "from"),
+      ("/meters/A/flags?to=", "to"),
+      ("/meters/A?from={day}", "from"),
+      ("/meters?to={day}", "to"),
+    ] {
+      refusal = ann().get(path)
+      expect refusal.status() == 400
+      expect refusal.text_at("error") == "bad_request" and refusal.text_at("field") == name
+      expect refusal.text_at("message").starts_with("{name}: ")
+      expect scenarios.anonymous().get(path).status() == 401
+    }
+
+    for (query, count, energy) in [("?from={day}", 96, "9600.000"), ("", 192, "19200.000")] {
+      page = ann().get("/meters/A/readings{query}")
+      expect page.int_at("count") == count and page.json_at("energy_wh") == energy
+    }
+
+    expect ann().get("/meters?cursor=").text_at("meters.0.name") == "A"
+  })
+}
+
 // ## What a caller can learn
 
 // Anyone can call under any name. `call_with` checks each byte after the first message.
