@@ -169,6 +169,49 @@ test "an unknown meter or a bad period is refused" {
   })
 }
 
+test "every route either uses each part of a query, or refuses it by name" {
+  with_server(() => {
+    _ = good_call("--name A --readings 8 --set-clock 4=60")
+    (path, taken) = each(
+      ("/meters", "cursor"),
+      ("/meters/A", ""),
+      ("/meters/A/readings", "from to after"),
+      ("/meters/A/flags", "from to after"),
+    )
+
+    names = ["from", "to", "after", "cursor", "name", "TO", "t", "tos", "to[]", "to.x", "?to", "é"]
+    for name in names {
+      value: Text = match name {
+        "from" => "2027-01-01T02:30:00Z"
+        "after" => "5"
+        "cursor" => ""
+        else => "2027-01-01T00:30:00Z"
+      }
+
+      // Each of the route's other names also goes before and after this one.
+      others = taken.words().filter(other => other != name).map(other => match other {
+        "from" => "from=2027-01-01T00:00:00Z"
+        "to" => "to=2027-01-02T00:00:00Z"
+        "after" => "after=0"
+        else => "cursor="
+      })
+
+      for ending in ["={value}", "=", ""] {
+        part = "{name.percent_encode()}{ending}"
+        for query in [part] + others.flat_map(other => ["{other}&{part}", "{part}&{other}"]) {
+          reply = ann().get("{path}?{query}")
+          if not taken.words().has(name) or (name != "cursor" and ending.size <= 1) {
+            expect reply.status() == 400 and reply.text_at("field") == name
+          } else {
+            expect reply.status() == 200
+            expect (reply.body == ann().get(path).body) == (name == "cursor")
+          }
+        }
+      }
+    }
+  })
+}
+
 // ## Races and failures
 
 test "calls that overlap store each reading once, and keep meters apart" {
