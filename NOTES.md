@@ -4,7 +4,6 @@
 - **When are two rows the same reading?** A load profile has no row numbers, and after a clock is set back, two real readings can have the same time and even the same energy. Both are kept if one table has both, or if a table that has something new shows the second following on from the stored readings, and those run unbroken from the first. A table that doesn't line up with them breaks that run. So does a row that's left out as a repeat, and a call that adds readings after another has done so during it, since either may have the older table. So does a table that the previous one could have reached further into, if a skipped row in either could be any reading. That's judged by the previous table's last 100 rows. Otherwise the second can't be told from a repeat, and we take it as one, since billing twice is the worse harm. That only arises if the meter dropped the first before we saw the second. If a whole repeated stretch is lost that way, as when a meter with a steady load clears its table as it's set back, there's no flag either. Only the meter's status bits or its event log could show that.
 - **Is overlapping energy billed?** Both readings of a repeated interval are energy that was used, so totals count both, and the overlap is flagged for staff to judge. A meter that alters an old row looks the same, so both of its values count, with an overlap flag, and a false gap flag before the next reading. If it restamps all of its rows, as by showing them in summer time with no offset, its whole table can count twice, under one flag.
 - **Are the limits on a reply large enough?** We always fetch the whole table, so a meter that holds more than the limits below, such as a year of five-minute rows, can't be read at all. Staff are told why.
-- **Should a mistyped billing period be refused?** An empty `from=` or `to=` leaves that end open, and an unknown name such as `form=` is ignored, as is any period on `/meters/NAME`. So a slip in a billing script gets a total for too long a time, with no error.
 - **Will the meters' port always be private?** Nothing proves who a caller is, and there are no quotas. A stranger could store false readings, or use up the room for meters, and neither can be undone. Each save reads the meter's whole history, so calls under the name of a long one also hold up other meters, by about 0.3 s each at the limit.
 - **Which way does a meter's UTC offset point?** We add it to local time, as the standard says, so Central European Time is -60. Some makers use the opposite sign, which would shift their readings.
 
@@ -15,6 +14,7 @@
 4. No reading is invented, and a stored one is never changed or removed.
 5. Every gap and every overlap in a meter's timestamps is flagged for billing staff.
 6. Only billing staff can see readings.
+7. A total is only ever given for the period that was asked for.
 
 ## Other rules
 - A failed transfer stores no readings, and isn't retried until the meter calls again. A block that's repeated or out of order fails it too.

@@ -30,7 +30,7 @@ Have a meter call three times. The second call loses a block, so it stores nothi
 | `/meters/NAME/readings` | The readings in the order that they were stored, with their count, total energy and count of flags |
 | `/meters/NAME/flags` | Each `gap` or `overlap`: the time that was skipped or repeated, and the number of the reading that follows it |
 
-The last two take a billing period as `?from=` and `?to=`, and `next` as `?after=` for more. A reading is in the period if it ends after `from` and no later than `to`.
+The last two take a billing period as `?from=` and `?to=`, and `next` as `?after=` for more. A reading is in the period if it ends after `from` and no later than `to`. Leaving either out leaves that end open. A `from` or `to` with no value gets a 400 that names it, and so does any query name that the route doesn't take. Names are case-sensitive.
 
 ## How much of the standard
 It has the TCP wrapper, associations with logical names and no authentication or a password, and GET with block transfer. It reads the logical device name (0-0:42.0.0.255) and load profile 1 (1-0:99.1.0.255), from which it takes the clock and the imported active energy per interval (1-0:1.29.0.255). Those columns may be in any order, and may use nulls to save space.

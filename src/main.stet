@@ -18,6 +18,11 @@ import ./state { database }
 // Readings are only saved by handle_call, whose claims say which.
 claim never uses state.State.record_transfer except [collect.handle_call]
 
+// No route, even one that's added later, reads the store until it has checked its query's names.
+claim before saved_state.Database<state.State>.read(_, _, _) inside http.run_route {
+  staff.refuse_other_names returned _
+}
+
 // Collects load profiles from the meters that dial in, and shows them to billing staff.
 data Options is cli.Cli {
   meters: net.Address,       // where meters dial in

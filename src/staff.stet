@@ -1,6 +1,7 @@
 // The HTTP routes through which billing staff see the results. None of them changes anything.
 import error
 import json { Json }
+import url
 import server/http { Request, SignedIn }
 import server/verbs { Verbs }
 import ./readings { Interval, MeterName, WattHours }
@@ -20,6 +21,17 @@ pub fn add_routes(edit router: http.Router<Text>) {
     group.read("GET /meters/:name/readings", list_readings)
     group.read("GET /meters/:name/flags", list_flags)
   })
+}
+
+// The library ignores a query name that a route doesn't take, so a misspelled `from` would get the
+// total of too long a time.
+pub fn refuse_other_names(request: Request, taken: [Str]) {
+  (_, query) = request.target().cut('?')
+  for param in url.parse_query(query else "") {
+    if not taken.has(param.name) {
+      fail error.with_field(error.bad_request("this route doesn't take it"), param.name)
+    }
+  }
 }
 
 // ## Meters
@@ -59,6 +71,7 @@ fn view_of(name: MeterName, meter: Meter) -> MeterView {
 }
 
 fn list_meters(_: SignedIn<Text>, request: Request, query: Cursor) -> MeterList {
+  refuse_other_names(request, ["cursor"])
   database.read(request, state => {
     page =
       state.meters.all().page(query.cursor, meters_per_page, (name, meter) => view_of(name, meter))
@@ -67,12 +80,16 @@ fn list_meters(_: SignedIn<Text>, request: Request, query: Cursor) -> MeterList 
 }
 
 fn show_meter(_: SignedIn<Text>, request: Request, name: MeterName) -> MeterView {
+  refuse_other_names(request, [])
   database.read(request, state => view_of(name, error.found(state.meters.get(name))))
 }
 
 // ## One meter's history
 
-data Selection is http.Query { from: Moment?, to: Moment?, after: Size = 0 }
+data Selection { from: Moment?, to: Moment?, after: Size = 0 }
+Selection is http.Query { null_is_none = false }  // An empty `from` or `to` is refused.
+
+const selection_names: [Str] = ["from", "to", "after"]
 
 fn Selection.span(self) -> Span {
   if @from is some(from) and @to is some(to) and from > to {
@@ -93,6 +110,7 @@ fn list_readings(
   name: MeterName,
   query: Selection,
 ) -> ReadingPage {
+  refuse_other_names(request, selection_names)
   span = query.span()
   database.read(
     request,
@@ -101,6 +119,7 @@ fn list_readings(
 }
 
 fn list_flags(_: SignedIn<Text>, request: Request, name: MeterName, query: Selection) -> FlagPage {
+  refuse_other_names(request, selection_names)
   span = query.span()
   database.read(
     request,
