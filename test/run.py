@@ -2,6 +2,8 @@
 """Runs the built server and simulated meter at the largest sizes, and with many meters at once."""
 import json
 import os
+import socket
+import struct
 import subprocess
 import time
 import urllib.request
@@ -37,9 +39,50 @@ def call(name, arguments, exit_code=0):
     return int(result.stdout.split()[5])
 
 
+def table_of(count, padding=0):
+    """Returns rows of 10 Wh, five minutes apart, which share this many more bytes in a third column."""
+    rows = []
+    for index in range(count):
+        end = time.gmtime(1_798_761_600 + 300 * (index + 1))
+        extra = padding // count + (index < padding % count)
+        clock = struct.pack(">HBBBBBB4x", *end[:3], 0xFF, *end[3:6])
+        rows.append(b"\2\3\x09\x0c" + clock + b"\x11\x0a\x09\x82" + struct.pack(">H", extra) + bytes(extra))
+    return b"\1\x84" + struct.pack(">I", count) + b"".join(rows)
+
+
+def send_table(name, table, block_size=60_000):
+    """Plays a meter with a table that the simulated one can't have. Returns whether it was released."""
+    accepted = "6129A109060760857405080101A203020100A305A103020100BE10040E0800065F1F040000501F01F40007"
+    columns = "0103" + "".join(
+        f"020412{kind}0906{code}FF0F02120000"
+        for kind, code in [("0008", "0000010000"), ("0003", "0100011D00"), ("0001", "0000600A01")]
+    )
+    values = [f"09{len(name):02X}{name.encode().hex()}", columns, "02020F00161E", "060000012C"]
+    replies = [bytes.fromhex(accepted)]
+    replies += [bytes.fromhex(f"C401C{number}00{value}") for number, value in enumerate(values, 1)]
+    for number, at in enumerate(range(0, len(table), block_size), 1):
+        piece, is_last = table[at : at + block_size], at + block_size >= len(table)
+        replies.append(b"\xc4\2\xc5" + struct.pack(">?IxBH", is_last, number, 0x82, len(piece)) + piece)
+
+    with socket.create_connection(METERS.split(":"), timeout=60) as line, line.makefile("rb") as received:
+        for reply in replies:
+            if not (header := received.read(8)):
+                return False
+            received.read(int.from_bytes(header[6:], "big"))
+            line.sendall(struct.pack(">4H", 1, 1, 16, len(reply)) + reply)
+        return received.read(13)[8:] == bytes.fromhex("6203800100")
+
+
 def summary(name):
     meter = get(f"/meters/{name}")
     return meter["readings"], meter["energy_wh"], meter["flags"]
+
+
+def year_of_five_minutes():
+    for _ in range(2):
+        assert send_table("Y", table_of(105_120)), get("/meters/Y")
+        assert get("/meters/Y")["last_outcome"] == "complete"
+        assert summary("Y") == (105_120, 1_051_200, 0)
 
 
 def largest_table():
@@ -82,7 +125,7 @@ def many_meters():
 
 server = start_server()
 try:
-    for check in (largest_table, longest_history, many_meters):
+    for check in (year_of_five_minutes, largest_table, longest_history, many_meters):
         began = time.monotonic()
         check()
         print(f"{check.__name__}: {time.monotonic() - began:.1f} s", flush=True)
