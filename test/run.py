@@ -85,6 +85,17 @@ def year_of_five_minutes():
         assert summary("Y") == (105_120, 1_051_200, 0)
 
 
+def limits_of_a_reply():
+    """A table is stored if it has up to 200,000 rows and 16 MiB, and if not, none of it is."""
+    for count in (1_000, 200_000, 200_001):
+        plain = len(table_of(count))
+        for size in (plain, 16 << 20, (16 << 20) + 1):
+            name, fits = f"{count}-{size}", count <= 200_000 and size <= 16 << 20
+            assert send_table(name, table_of(count, padding=size - plain)) == fits, name
+            assert summary(name) == ((count, 10 * count, 0) if fits else (0, 0, 0))
+            assert get(f"/meters/{name}").get("fault") == (None if fits else "the meter's reply is too long")
+
+
 def largest_table():
     arguments = "--readings 100000 --capacity 100000 --set-clock 50000=-60"
     energy = call("LARGE", f"{arguments} --block-size 24")  # That's nearly 100,000 blocks.
@@ -125,7 +136,7 @@ def many_meters():
 
 server = start_server()
 try:
-    for check in (year_of_five_minutes, largest_table, longest_history, many_meters):
+    for check in (limits_of_a_reply, year_of_five_minutes, largest_table, longest_history, many_meters):
         began = time.monotonic()
         check()
         print(f"{check.__name__}: {time.monotonic() - began:.1f} s", flush=True)
