@@ -3,7 +3,6 @@
 ## Open questions
 - **When are two rows the same reading?** A load profile has no row numbers, and after a clock is set back, two real readings can have the same time and even the same energy. Both are kept if one table has both, or if a table that has something new shows the second following on from the stored readings, and those run unbroken from the first. A table that doesn't line up with them breaks that run. So does a row that's left out as a repeat, and a call that adds readings after another has done so during it, since either may have the older table. So does a table that the previous one could have reached further into, if a skipped row in either could be any reading. That's judged by the previous table's last 100 rows. Otherwise the second can't be told from a repeat, and we take it as one, since billing twice is the worse harm. That only arises if the meter dropped the first before we saw the second. If a whole repeated stretch is lost that way, as when a meter with a steady load clears its table as it's set back, there's no flag either. Only the meter's status bits or its event log could show that.
 - **Is overlapping energy billed?** Both readings of a repeated interval are energy that was used, so totals count both, and the overlap is flagged for staff to judge. A meter that alters an old row looks the same, so both of its values count, with an overlap flag, and a false gap flag before the next reading. If it restamps all of its rows, as by showing them in summer time with no offset, its whole table can count twice, under one flag.
-- **Are the limits on a reply large enough?** We always fetch the whole table, so a meter that holds more than the limits below, such as a year of five-minute rows, can't be read at all. Staff are told why.
 - **Will the meters' port always be private?** Nothing proves who a caller is, and there are no quotas. A stranger could store false readings, or use up the room for meters, and neither can be undone. Each save reads the meter's whole history, so calls under the name of a long one also hold up other meters, by about 0.3 s each at the limit.
 - **Which way does a meter's UTC offset point?** We add it to local time, as the standard says, so Central European Time is -60. Some makers use the opposite sign, which would shift their readings.
 
@@ -32,6 +31,6 @@
 - Energy is exact to a thousandth of a watt-hour, and is from 0 to 1 GWh in an interval. Any other integer is unusable, however large. The register has to count in Wh with a scaler from -3 to 6. A capture period is from a second to a day.
 - A meter is known by its logical device name. Any byte but a letter, a digit, `-` or `_` is shown as `~` and two hexadecimal digits.
 - A meter has a minute for each reply, five minutes to give its name, and an hour for its load profile.
-- A reply may have 4 MiB, 100,000 blocks and 100,000 rows. There's room for 100,000 meters, with 2,000,000 readings each.
+- A reply may have 16 MiB, 100,000 blocks and 200,000 rows, skipped ones included. There's room for 100,000 meters, with 2,000,000 readings each.
 - A data folder from before version 2 of a meter's entry is upgraded as it's read, which breaks each meter's run. Going back then takes a backup. Readings that an earlier build stored twice stay, under an overlap flag.
 - A page has 1,000 meters, or 10,000 readings or flags.

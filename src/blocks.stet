@@ -3,7 +3,7 @@ must only panic explicitly
 
 import ./fault { Fault }
 
-pub const max_reply_size = 4 << 20
+pub const max_reply_size = 16 << 20
 pub const max_blocks = 100_000
 
 pub data Block { number: u32, is_last: Bool, bytes: List<u8> }

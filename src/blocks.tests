@@ -23,9 +23,9 @@ test "only all of the blocks, in order, make a reply" (numbers: List<Number>) {
   expect (reply is not none) == (numbers == [1, 2, 3, 4])
 }
 
-test "a reply may take 4 MiB and no more" {
+test "a reply may take 16 MiB and no more" {
   var reassembly = Reassembly()
-  reassembly.add(Block { number: 1, is_last: false, bytes: List.filled(4 << 20, u8(0)) })
+  reassembly.add(Block { number: 1, is_last: false, bytes: List.filled(16 << 20, u8(0)) })
   expect reassembly.add(Block { number: 2, is_last: true, bytes: [0] }) fails :too_long
 }
 

@@ -8,7 +8,7 @@ import ./fault { decode_all, Fault }
 import ./get { Attribute }
 import ./readings { Energy, MeterName, Period, Profile, Reading, WattHours }
 
-pub const max_rows = 100_000
+pub const max_rows = 200_000
 
 pub const device_name = Attribute { class: 1, name: [0, 0, 42, 0, 0, 255], index: 2 }
 

@@ -114,7 +114,7 @@ test "a buffer has to have exactly the rows that it says" {
   expect rows_of("01 02 {row}") fails :malformed(_)
   expect rows_of("01 01 {row} {row}") fails :malformed(_)
   expect rows_of("01 01 02 02 {quarter_past_ten} 11 07") fails :malformed(_)
-  expect rows_of("01 83 0186A1 {row}") fails :too_long
+  expect rows_of("01 83 030D41 {row}") fails :too_long
 }
 
 test "a damaged buffer is read or refused, and never panics" (changes: List<(u8, u8)>) {

@@ -97,26 +97,26 @@ def limits_of_a_reply():
 
 
 def largest_table():
-    arguments = "--readings 100000 --capacity 100000 --set-clock 50000=-60"
-    energy = call("LARGE", f"{arguments} --block-size 24")  # That's nearly 100,000 blocks.
+    arguments = "--readings 200000 --capacity 200000 --set-clock 50000=-60"
+    energy = call("LARGE", f"{arguments} --block-size 47")  # That's nearly 100,000 blocks.
     call("LARGE", f"{arguments} --block-size 65000")
-    assert summary("LARGE") == (100_000, energy, 1)
+    assert summary("LARGE") == (200_000, energy, 1)
 
     readings, after = [], 0
     while after is not None:
         page = get(f"/meters/LARGE/readings?after={after}")
         readings += page["readings"]
         after = page.get("next")
-    assert len(readings) == 100_000 and sum(row["energy_wh"] for row in readings) == energy
+    assert len(readings) == 200_000 and sum(row["energy_wh"] for row in readings) == energy
 
-    call("LARGE", "--readings 100001 --capacity 100001 --block-size 65000", exit_code=1)
+    call("LARGE", "--readings 200001 --capacity 200001 --block-size 65000", exit_code=1)
     assert get("/meters/LARGE")["last_outcome"] == "failed"
-    assert summary("LARGE") == (100_000, energy, 1)
+    assert summary("LARGE") == (200_000, energy, 1)
 
 
 def longest_history():
-    arguments = "--capacity 100000 --block-size 65000 --compress"
-    energy = sum(call("OLD", f"--readings {100_000 * i} {arguments}") for i in range(1, 21))
+    arguments = "--capacity 200000 --block-size 65000 --compress"
+    energy = sum(call("OLD", f"--readings {200_000 * i} {arguments}") for i in range(1, 11))
     call("OLD", f"--readings 2000000 {arguments}")
     call("OLD", f"--readings 2000001 {arguments}", exit_code=1)
     assert summary("OLD") == (2_000_000, energy, 0)
