@@ -1,5 +1,5 @@
 # Meter load profile reader
-Electricity meters dial in to this TCP server. It takes the client's role in DLMS/COSEM (IEC 62056), fetches each meter's load profile, stores the readings that are new, and flags the gaps and overlaps that clock changes leave. Billing staff see the results over HTTP. A simulated meter with made-up readings comes with it.
+Electricity meters dial in to this TCP server. It takes the client's role in DLMS/COSEM (IEC 62056), fetches each meter's load profile, stores the readings that are new, skips the rows that have no usable time or energy, and flags the gaps and overlaps that clock changes leave. Billing staff see the results over HTTP. A simulated meter with made-up readings comes with it.
 
 ## Try it
 Build both programs, and start the server:
@@ -37,18 +37,27 @@ It has the TCP wrapper, associations with logical names and no authentication or
 
 It leaves out HDLC, short names, high-level security, ciphering, general block transfer, compact arrays, SET and ACTION (so it never sets a clock), and profiles that only have running totals. It ignores pushed notifications, status bits and the other columns, such as exported energy. It doesn't use selective access, on purpose: asking for rows by time would miss those recorded after a clock was set back. It has only met the simulated meter and hand-written messages, and no real meter.
 
+## Limits
+- **Size.** A reply may have 16 MiB, 100,000 blocks and 200,000 rows, skipped ones included. The whole table is always fetched, so a meter that holds more can't be read, and staff are told why. There's room for 100,000 meters, with 2,000,000 readings each.
+- **Twins.** Rows have no IDs, so a new reading with the same time and energy as a stored one is taken for a repeat if it can't be told from one, in overlapping calls too. That only arises if the table that has the second lacks the first, because it was dropped or skipped. If a whole repeated stretch is lost that way, as when a meter with a steady load clears its table as it's set back, there's no flag either.
+- **Overlaps.** Totals count both passes of an overlap, under its flag. A row that the meter alters looks the same, so both of its values count, with an overlap flag, and a false gap flag before the next reading. If a meter restamps all of its rows, as by showing them in summer time with no offset, its whole table can count twice, under one flag.
+- **Capture period.** A reading's length is the capture period when it was first fetched. If that's changed, rows that weren't yet fetched get the wrong start, and false flags.
+- **No quotas.** The meters' port has to be private. A stranger there could store false readings, or use up the room for meters, and neither can be undone. Each save reads the meter's whole history, so calls under the name of a long one also hold up other meters, by about half a second each at the limit.
+- **UTC offsets.** An offset is added to local time, as the standard says. Some makers use the opposite sign, which would shift their readings.
+
 ## How sure it is
 The numbers are those of the rules in NOTES.md. `stet prove --list-claims` prints the claims themselves. They're about calls that return, and they take the store's word for its tables and for when a change is on disk.
 
 **Proved,** for every input:
-- **Whole transfers (1).** The client returns a value only if it came in one reply, or in every block from the first to the one marked last, and then it's exactly their bytes in order. Reassembly accepts any such series within the size limits. A call saves only the table that it decoded from such a value, under the name that the caller gave, and releases the meter only after that. The table has as many rows as it says. (src/blocks.stet, src/client.stet, src/collect.stet, src/objects.stet)
-- **Nothing lost or invented (3, 4).** Merging a table leaves every row of it stored, as many times as the table has it. It adds only rows of the table, in the table's order. (src/merge.stet)
-- **Nothing twice (2).** A table whose readings are all stored adds nothing, so no table adds anything when it's fetched again. If a meter only adds rows at the end and drops them from the start, then no reading is stored more often than the meter recorded it, however its calls overlap. (src/merge_series.stet)
-- **The everyday call (2, 3).** Suppose that the stored readings since the last break (NOTES.md says what makes one) are just what the meter recorded, and that its table starts among them and goes on past them. Then just the new rows are added, in order, even those whose exact twin the meter has dropped. That needs the table to have something new and a stored row that's unlike any other, no new row to equal a reading from before the break, and no other call to store readings during this one.
-- **What's saved (3, 4).** A transfer leaves the meter's history as the old one and then the merge's additions, and it reads back as that. It's only refused for lack of room, which changes nothing. A failed call changes only the time and outcome of that meter's last call. No call replaces the outcome of one that began after it, or changes another meter. (src/state.stet)
+- **Whole transfers (1).** The client returns a value only if it came in one reply, or in every block from the first to the one marked last, and then it's exactly their bytes in order. Reassembly accepts any such series within the size limits. A call saves only the table that it decoded from such a value, under the name that the caller gave, and releases the meter only after that. The table has as many rows as it says, skipped ones included, and isn't all skipped rows. (src/blocks.stet, src/client.stet, src/collect.stet, src/objects.stet)
+- **Nothing lost or invented (3, 4).** Merging a table leaves every usable row of it stored, as many times as the table has it. It adds only usable rows of the table, in the table's order. (src/merge.stet)
+- **Nothing twice (2).** A table whose readings are all stored adds nothing, so no table adds anything when it's fetched again, even if more of its rows have gone bad. If a meter only adds rows at the end and drops them from the start, then no reading is stored more often than the meter recorded it, however its calls overlap, and whichever rows are skipped at each. (src/merge_series.stet)
+- **The everyday call (2, 3).** Suppose that the stored readings since the last break (NOTES.md says what makes one) are just the usable rows that the meter recorded, and that its table starts among them and goes on past them. Then just the new rows are added, in order, even those whose exact twin the meter has dropped. That needs the table to have something new and a stored row that's unlike any other, no new row to equal a reading from before the break, no skipped row to leave a new one in doubt, and no other call to store readings during this one.
+- **What's saved (3, 4).** A transfer leaves the meter's history as the old one and then the merge's additions, and it reads back as that. Its entry counts as skipped just the rows that didn't go to the merge. It's only refused for lack of room, which changes nothing. A failed call changes only the time and outcome of that meter's last call. No call replaces the outcome of one that began after it, or changes another meter. (src/state.stet)
 - **Every change to the store (4),** including any that's added later, keeps each stored reading, and leaves each meter's count, energy and count of flags in agreement with its history. That holds of a new store, and so of all that follow from it.
 - **Flags (5).** A stored reading is flagged exactly when it doesn't start where the previously stored one ended. It has one flag, of just the time from the one to the other, and flags are in the order of their readings. Any time that two readings cover is inside an overlap flag. Any time that none covers, between one reading and a later one, is inside a gap flag. (src/flags.stet)
 - **Billing periods (2, 5).** A period's count and total are those of the readings that end in it, so those of two periods that meet add up to those of their joint span. It counts and lists every flag that touches it, and no other. A page of readings or flags is in order, and skips and repeats none up to where the next one starts. (src/reports.stet)
+- **Queries (7).** No route reads the store until it has passed a check of its query's names. What that check refuses is only tested. (src/main.stet)
 
 **Enforced by the compiler (6):** every HTTP route needs a sign-in. Only those routes read the store, apart from the changes that a call makes.
 
@@ -56,11 +65,11 @@ The numbers are those of the rules in NOTES.md. `stet prove --list-claims` print
 
 **Only tested:**
 - Reading frames, block numbers, names, times, units and energy from a meter's bytes. That includes refusing a block that's marked as the last too early, which shows only as a value that's cut short.
+- Which rows are unusable, what a null stands for, and the words for the first skipped row.
+- That twins are still kept in tables with bad rows, where those leave no doubt.
 - That a good call gets as far as being saved, and that a failed one is reported to staff.
-- What the routes pass to the proved reports, the JSON that they send, and the list of meters.
+- Which queries the routes refuse, what they pass to the proved reports, the JSON that they send, and the list of meters.
 - Checking staff's tokens, and that no HTTP reply to an outsider, and nothing that a caller is sent, depends on the stored readings. The exception is that a caller isn't released if there's no room for its readings.
 - Whole calls that overlap, and that a transfer is stored whole or not at all through crashes, power cuts and disk faults. Those are simulated.
 - Meters that overwrite or alter their rows, and histories that an earlier build began, beyond what's proved of any table.
-- The largest table and history, and 1,001 meters, which test/run.py runs through the built programs.
-
-**Not guaranteed:** rows have no IDs, so a new reading with the same time and energy as a stored one is sometimes taken for a repeat, and its clock change may then have no flag. A row that the meter alters or restamps counts as another reading. NOTES.md has these open questions, and the smaller rules.
+- A year of five-minute rows, the largest reply and history, and 1,001 meters, which test/run.py runs through the built programs.
