@@ -164,8 +164,6 @@ pub proof fn second_fetch_adds_nothing(
 
   bad_rows_add_nothing(rows, later_rows)
   if not holds_all(before.readings, kept(rows)) { news_adds_a_reading(before, rows, stored_before) }
-  after = merged(before, rows, stored_before).readings
-  prove later.readings == after + later.readings[after.size..]
   prove holds_all(later.readings, kept(later_rows))
 }
 

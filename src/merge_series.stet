@@ -184,7 +184,6 @@ proof fn call_adds_none_twice(record: [Reading], before: Stored, call: Call, see
     surplus_is_recorded(record, stored, call, seen)
     prove stored == stored[..at] + table[..shared]
     added = unknown(table[shared..], stored[..at])
-    prove merged(before, call.rows, stored.size).readings == stored + added
     prove holds_all(unknown(table, stored), added)
   } else if seen <= call.first {
     prove record[seen..call.end] == record[seen..call.first] + record[call.first..call.end]
@@ -220,16 +219,7 @@ proof fn seen_rows_are_shared(record: [Reading], before: Stored, call: Call, see
   } else {
     // The previous table's true end is among the places where it could have ended.
     previous = skips.previous_rows(stored, before.last_rows)
-    most = if previous.size < skips.max_compared {
-      min(previous.size, call.rows.size)
-    } else {
-      call.rows.size
-    }
-
     prove skips.fits_before(previous, call.rows, held)
-    end = skips.reach(previous, call.rows, most)
-    prove held <= end
-    prove call.rows[..end] == call.rows[..held] + call.rows[held..end]
   }
 }
 
@@ -271,7 +261,6 @@ proof fn calls_keep_a_run(record: [Reading], calls: [Call]) {
     before = after_calls(record, earlier)
     if is_part(record, call) and not holds_all(before.readings, kept(call.rows)) {
       kept_rows_are_recorded(record, call.rows, call.end)
-      prove record == record[..call.first] + record[call.first..call.end] + record[call.end..]
       kept_rows_are_a_run(record, call.rows, call.end)
       at_start = after_calls(record, earlier.first_items(max(call.saved_before, 0)))
       call_keeps_a_run(record, before, call.rows, at_start.readings.size)
