@@ -27,7 +27,7 @@ README.md has the limits that follow from the first five.
 - A call that fails before the meter gives its name is only logged. One that's ended by a shutdown, a crash or a lack of memory or disk may leave the meter's entry as it was, so `last_complete` is what says how fresh its readings are.
 - If a meter's calls overlap, its last call is the one that began last, of those that have ended. An earlier one that ends later can still store readings and move `last_complete`, but its failure is only logged.
 - A row with no usable time or no usable energy is skipped, and the others are stored and flagged as usual. A table that has rows, but no usable one, fails. So does a row of the wrong shape, or a value of the wrong type.
-- A row that's skipped in one call and usable in a later one is stored then, after the newer readings. So the gap flag stays, and the row gets an overlap flag. One that's stored and later goes bad stays stored, and is counted as skipped too.
+- A row that's skipped in one call and usable in a later one is stored then, after the newer readings. So its gap flag stays, it gets an overlap flag, and the next reading may get a false gap flag. One that's stored and later goes bad stays stored, and is counted as skipped too.
 - A skipped row leaves a gap flag only if there's a reading on each side of it.
 - `skipped_rows` and `first_skipped` are those of the table that was last saved, even if it added nothing, or its call began before another's. A failed call changes neither. A row that lacks both values is said to have no usable time.
 - A null follows from the previous row's time or energy, even if that row was skipped for its other value. A null is unusable after an unusable value, or in the first row.

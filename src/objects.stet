@@ -88,7 +88,7 @@ pub fn decode_period(value: [u8]) -> Period fails Fault {
 
 // ## Its rows
 
-// Fails unless the value has exactly as many rows as it says, and one of them, if any, is usable.
+// Fails unless the value has exactly as many rows as it says, or if it has only unusable ones.
 pub fn decode_buffer(value: [u8], layout: Layout) -> Profile fails Fault {
   claim if succeeds { result.period == layout.period }
   claim if succeeds {

@@ -19,8 +19,8 @@ pub data Interval { reading: Reading, period: Period }
 pub fn Interval.start(self) -> Moment { @reading.end - @period }
 
 // A meter's whole table at one time, in the order that it was recorded. A row is none if it was
-// skipped, for having no usable time or no usable energy, and `first_skipped` says which of the
-// first.
+// skipped, for having no usable time or no usable energy. `first_skipped` names the first such row,
+// and what it lacks.
 pub data Profile { period: Period, rows: List<Reading?>, first_skipped: Text? = none }
 
 // Returns the rows that weren't skipped.
