@@ -11,6 +11,9 @@ None.
 5. Every gap and every overlap in a meter's timestamps is flagged for billing staff.
 6. Only billing staff can see readings.
 7. A total is only ever given for the period that was asked for.
+8. A meter is `ready` only if every moment of the period is covered by exactly one reading, or lies inside a flag that staff have accepted.
+9. A meter's counts, totals and missing time for two periods that meet add up to those of their joint span.
+10. Only staff change a flag's state, and doing so changes no reading, no total and no other flag.
 
 ## Other rules
 README.md has the limits that follow from the first five.
@@ -33,11 +36,16 @@ README.md has the limits that follow from the first five.
 - A null follows from the previous row's time or energy, even if that row was skipped for its other value. A null is unusable after an unusable value, or in the first row.
 - A row's time is the end of its interval, and a table is taken to be oldest first. Hundredths of a second are ignored.
 - Times are shown in UTC. If a meter gives no offset, its local time is taken as UTC, so its changes to and from summer time are flagged.
-- There's no tolerance: a reading that's off by a second is flagged. So are readings that a meter missed in a power cut or dropped before it called. A flag is never cleared.
+- There's no tolerance: a reading that's off by a second is flagged. So are readings that a meter missed in a power cut or dropped before it called. A flag is never removed, even if it's accepted.
 - A clock change is seen only between two readings, so one before a meter's first stored reading isn't flagged.
 - Energy is exact to a thousandth of a watt-hour, and is from 0 to 1 GWh in an interval. Any other integer is unusable, however large. The register has to count in Wh with a scaler from -3 to 6. A capture period is from a second to a day.
 - A meter is known by its logical device name. Any byte but a letter, a digit, `-` or `_` is shown as `~` and two hexadecimal digits.
 - A meter has a minute for each reply, five minutes to give its name, and an hour for its load profile.
 - An earlier build's data folder opens with `skipped_rows` at 0, and going back then takes a backup. One from before version 2 of a meter's entry is upgraded as it's read, which breaks each meter's run. Readings that an earlier build stored twice stay, under an overlap flag.
-- A query name that a route doesn't take gets its 400 even if the meter is unknown.
-- A page has 1,000 meters, or 10,000 readings or flags.
+- A query name that a route doesn't take, or a bad note, gets its 400 even if the meter or the flag is unknown.
+- A page has 1,000 meters, or 10,000 readings or flags. A billing run's may have fewer, or none, so that long histories can't make it fail. Each page shows the store as it was when that page was asked for.
+- A meter's billing status is the first that applies of `waiting` (no readings, or the one stored last ends before `to`), `flagged` (an open flag touches the period), `partial` (no reading starts at or before `from`) and `ready`. How its last call ended makes no difference.
+- `missing_seconds` is exact, so it may have a fraction if `from` or `to` has one. Time that's covered twice makes up for none that's missing.
+- The count in rule 9 is that of readings. A flag that touches two periods is in the `open_flags` of both.
+- Every flag starts open, even in an earlier build's data folder, or for the same time as an accepted one. Any member of staff may accept or reopen it, for every period that it touches. Only the latest decision is kept.
+- A note's 1 to 200 characters are Unicode code points. Unicode's spaces and zero-width characters count as white space.
