@@ -58,16 +58,17 @@ pub fn find(history: [Interval]) -> List<Flag> {
 
   var flags = List<Flag>()
   for position in 1..history.size {
-    if flag_before(history, position) is some(flag) { flags.push(flag) }
+    if between(history[position - 1], history[position], position) is some(flag) {
+      flags.push(flag)
+    }
   }
 
   flags
 }
 
-fn flag_before(history: [Interval], position: Size) -> Flag? {
-  require 1 <= position < history.size
-
-  (expected, actual) = (history[position - 1].reading.end, history[position].start())
+// Returns the flag, if any, of the reading `next`, which is stored at `position`.
+pub fn between(previous: Interval, next: Interval, position: Size) -> Flag? {
+  (expected, actual) = (previous.reading.end, next.start())
   if actual > expected {
     return Flag { kind: :gap, position, from: expected, to: actual }
   }

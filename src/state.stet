@@ -1,8 +1,9 @@
 // The stored data, and the rules that every change to it has to follow.
 import server/saved_state
 import server/store
+import ./decisions { Decision, state_after }
 import ./fault { Fault }
-import ./flags
+import ./flags { Flag }
 import ./merge
 import ./readings { Interval, MeterName, Period, Profile, Reading, usable, WattHours }
 
@@ -19,6 +20,7 @@ pub data Meter {
   readings: Size = 0,
   energy: WattHours = 0,
   flags: Size = 0,
+  accepted_flags: Size = 0,
   skipped_rows: Size = 0,       // in the table that was last saved
   first_skipped: Text? = none,  // why the first of those was skipped
   ordered_from: Size = 0,       // For these two, see merge.Additions.
@@ -63,6 +65,10 @@ pub type State {
   pub readonly meters: store.Table<MeterName, Meter> = store.Table(max_rows: max_meters),
   pages: store.Table<(MeterName, Int), Page, store.OnDisk> = store.Table(),
   calls_begun: Int = 0,
+
+  // The latest decision on each flag, by the position of its reading. A history only grows, so a
+  // position never comes to mean another flag.
+  decisions: store.Table<(MeterName, Int), Decision, store.OnDisk> = store.Table(),
 }
 
 pub State is store.Tables
@@ -84,6 +90,13 @@ pub State is saved_state.Stored {
     kept_pages_only_grow =
       tx.keeps_rule("a stored reading is never changed or removed", pages_only_grow)
     proved require kept_pages_only_grow
+
+    // A meter's call has no user.
+    staff_decide = after.decisions.all_changes(before.decisions, (_, _, latest) => {
+      latest is some(decision) and decision.by == tx.user_id and tx.user_id != ""
+    })
+
+    tx.guard_rule("only staff change a flag's state, under their own name", staff_decide)
 
     // These are proved of every change, and never run.
     if not tx.skips_proof {
@@ -271,6 +284,41 @@ fn State.append(edit self, name: MeterName, stored: Size, intervals: [Interval])
     @pages.put(key, page)
     done += part.size
   }
+}
+
+// ## Decisions on flags
+
+pub fn State.decision(self, name: MeterName, flag: Flag) -> Decision? {
+  @decisions.get((name, flag.position))
+}
+
+pub type Refusal = no_such_flag | already_in_that_state
+
+// Accepts or reopens the flag of the reading at `position`, and returns that flag.
+pub fn State.decide(edit self, name: MeterName, position: Size, decision: Decision) -> Flag {
+  var meter = @meters.get(name) else fail Refusal.no_such_flag
+  flag = @flag_at(name, position) else fail Refusal.no_such_flag
+  if state_after(@decision(name, flag)) == decision.state { fail Refusal.already_in_that_state }
+
+  match decision.state {
+    :accepted => meter.accepted_flags += 1
+    :open => meter.accepted_flags -= 1
+  }
+
+  @meters.put(name, meter)
+  @decisions.put((name, position), decision)
+  flag
+}
+
+// This doesn't read the whole history, since meters' saves wait while a decision is made.
+fn State.flag_at(self, name: MeterName, position: Size) -> Flag? {
+  if position == 0 { return none }
+  flags.between(try @interval_at(name, position - 1), try @interval_at(name, position), position)
+}
+
+fn State.interval_at(self, name: MeterName, position: Size) -> Interval? {
+  page = try @pages.get((name, position / page_size))
+  page.intervals.get(position % page_size)
 }
 
 // ## The terms of the claims

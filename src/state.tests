@@ -37,10 +37,10 @@ test "a new capture period doesn't make the old rows new, or change them" {
 }
 
 // Returns whether the rules allow this edit of a State in which A has two readings.
-fn is_allowed(make_edit: fn(edit State) fails Fault) -> Bool {
+fn is_allowed(make_edit: fn(edit State) fails Fault, user: Str = "") -> Bool {
   var before = State {}
   _ = before.fetch("A", first_readings(2))
-  var after = copy before, tx = saved_state.fake_tx("", now)
+  var after = copy before, tx = saved_state.fake_tx(user, now)
   make_edit(edit after)
   saved_state.run_rules(before, after, edit tx)
   tx.broken_rule is none
@@ -131,4 +131,75 @@ test "whichever rows are bad at each call, no reading is lost or stored more oft
       expect rows.count(row => row == reading) <= stored <= record.count(it => it == reading)
     }
   }
+}
+
+// ## Decisions on flags
+
+fn by_ann(state: decisions.FlagState) -> Decision {
+  Decision { state, by: "ann", at: now, note: "Power cut" }
+}
+
+test "just the flags that are listed can be accepted, wherever the pages end" {
+  var state = State {}
+  jumps_at = [1, 255, 256, 257, 511]
+  _ = state.fetch("A", ending_at(List.filled_by(512, i => i + jumps_at.count(at => at <= i))))
+  var accepted = List<Flag>()
+  for position in 0..800 {
+    flag = state.decide("A", position, by_ann(:accepted)) catch :no_such_flag { continue }
+    accepted.push(flag)
+  }
+
+  expect accepted.size == 5 and accepted == flags.find(state.history("A"))
+  expect state.decide("B", 1, by_ann(:accepted)) fails :no_such_flag
+}
+
+type Position = Int where 0 <= it <= 3
+type Action = record(Quarter) | fail_a_call | decide(Position, decisions.FlagState)
+
+test "a decision stays with its own flag, and changes nothing else" (steps: List<(Bool, Action)>) {
+  // `undecided` gets the same calls, and none of the decisions.
+  var state = State {}, undecided = State {}, latest = Map<(Text, Int), Decision>()
+  names: [MeterName] = ["A", "AB"]
+  for number, (is_first, action) in steps {
+    name = if is_first { names[0] } else { names[1] }
+    match action {
+      :record(quarter) => {
+        rows = state.history(name).map(it => some(it.reading)) + ending_at([quarter]).rows
+        _ = state.fetch(name, Profile { period: 15m, rows })
+        _ = undecided.fetch(name, Profile { period: 15m, rows })
+      }
+      :fail_a_call => {
+        state.record_fault(state.begin_call(name), :history_full, now)
+        undecided.record_fault(undecided.begin_call(name), :history_full, now)
+      }
+      :decide(position, wanted) => {
+        decision = Decision { ..by_ann(wanted), at: now + 1s * number }
+        if not flags.find(state.history(name)).any(flag => flag.position == position) {
+          expect state.decide(name, position, decision) fails :no_such_flag
+        } else if (latest.get((name, position))?.state else :open) == wanted {
+          expect state.decide(name, position, decision) fails :already_in_that_state
+        } else {
+          expect state.decide(name, position, decision).position == position
+          latest[(name, position)] = decision
+        }
+      }
+    }
+
+    for shown in names {
+      meter = state.meters.get(shown) else continue
+      expect undecided.meters.get(shown) == Meter { ..meter, accepted_flags: 0 }
+      expect undecided.history(shown) == state.history(shown)
+      found = flags.find(state.history(shown))
+      expect found.all(flag => state.decision(shown, flag) == latest.get((shown, flag.position)))
+      expect meter.accepted_flags
+        == found.count(flag => latest.get((shown, flag.position))?.state == :accepted)
+    }
+  }
+}
+
+test "the rules refuse a decision that's made by nobody, or under another's name" {
+  (user, by) = (each("", "ann", "bob"), each("", "ann"))
+  decision = Decision { ..by_ann(:accepted), by }
+  expect is_allowed(state => state.decisions.put(("A", 1), decision), user)
+    == (user == "ann" and by == "ann")
 }
