@@ -282,7 +282,7 @@ fn first_skipped() -> Text { ann().get("/meters/A").text_at("first_skipped") }
 // A gap on 1 January 2027, as staff see it.
 fn gap(from: Str, to: Str, before_reading: Int) -> Text {
   times = "\"from\":\"2027-01-01T{from}:00.000Z\",\"to\":\"2027-01-01T{to}:00.000Z\""
-  "\{\"kind\":\"gap\",{times},\"before_reading\":{before_reading}}"
+  "\{\"kind\":\"gap\",{times},\"before_reading\":{before_reading},\"state\":\"open\"}"
 }
 
 test "staff see what was skipped in the table that was last saved, and a failed call leaves that" {

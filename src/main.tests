@@ -30,6 +30,10 @@ test "nobody but staff can tell that a meter has called" {
       ann().get("/meters/A")
     })
 
+    for outsider in [anonymous(), guesser] {
+      for action in ["accept", "reopen"] { _ = scenes.post_note(outsider, "A/flags/3/{action}") }
+    }
+
     worlds.also_get(["/meters/A", "/meters/A/readings", "/meters/A/flags"])
   })
 }
@@ -114,9 +118,9 @@ test "staff see where the clock was set, and what was used in a period" {
     flags = ann().get("/meters/A/flags")
     expect flags.int_at("flags.size") == 2
     expect flags.json_at("flags.0")
-      == `{"kind":"gap","from":"2027-01-01T01:00:00.000Z","to":"2027-01-01T02:00:00.000Z","before_reading":5}`
+      == `{"kind":"gap","from":"2027-01-01T01:00:00.000Z","to":"2027-01-01T02:00:00.000Z","before_reading":5,"state":"open"}`
     expect flags.json_at("flags.1")
-      == `{"kind":"overlap","from":"2027-01-01T02:30:00.000Z","to":"2027-01-01T03:00:00.000Z","before_reading":9}`
+      == `{"kind":"overlap","from":"2027-01-01T02:30:00.000Z","to":"2027-01-01T03:00:00.000Z","before_reading":9,"state":"open"}`
 
     period = ann().get("/meters/A/readings?from=2027-01-01T02:30:00Z&to=2027-01-01T02:45:00Z")
     expect (period.int_at("count"), period.int_at("flags")) == (2, 1)

@@ -1,5 +1,6 @@
 // What staff are shown of one meter, for a billing period or for all time.
 import json { Json }
+import ./decisions { Decision, FlagState, state_after }
 import ./flags { Flag }
 import ./readings { Interval, WattHours }
 
@@ -27,7 +28,16 @@ fn Span.touches(self, flag: Flag) -> Bool {
 
 // Readings are numbered from 1, in the order that they were stored.
 pub data ReadingView is Json { number: Size, start: Moment, end: Moment, energy_wh: WattHours }
-pub data FlagView is Json { kind: flags.Kind, from: Moment, to: Moment, before_reading: Size }
+pub data DecisionView is Json { by: Text, at: Moment, note: Text }
+
+pub data FlagView is Json {
+  kind: flags.Kind,
+  from: Moment,
+  to: Moment,
+  before_reading: Size,
+  state: FlagState,
+  decision: DecisionView?,
+}
 
 // The first three fields are about the whole span, and not just this page.
 pub data ReadingPage is Json {
@@ -38,7 +48,7 @@ pub data ReadingPage is Json {
   next: Size?,
 }
 
-pub data FlagPage is Json { flags: List<FlagView>, next: Size? }
+pub data FlagPage { flags: List<Flag>, next: Size? }
 
 // `after` is 0 for the first page, and then the previous page's `next`.
 pub fn reading_page(history: [Interval], span: Span, after: Size, page_size: Size) -> ReadingPage {
@@ -99,38 +109,51 @@ pub fn reading_page(history: [Interval], span: Span, after: Size, page_size: Siz
 
 pub fn flag_page(history: [Interval], span: Span, after: Size, page_size: Size) -> FlagPage {
   // It lists flags that touch the span, as they were found, in order and once each.
-  claim every view in result.flags {
-    view.before_reading > after
-      and any flag in flags.find(history) { is_shown(span, flag) and shows_flag(view, flag) }
+  claim every flag in result.flags {
+    flag.position >= after and flags.find(history).has(flag) and is_shown(span, flag)
   }
 
-  claim are_in_order(result.flags.map(view => Int(view.before_reading)))
+  claim flags.are_in_order(result.flags)
 
   // It leaves out none before where the next page starts, and only a full page has a next.
   claim if page_size > 0 {
     every flag in flags.find(history) {
       if after <= flag.position < (result.next else history.size) and is_shown(span, flag) {
-        any view in result.flags { shows_flag(view, flag) }
+        result.flags.has(flag)
       }
     }
   }
 
   claim result.flags.size <= page_size
   claim if result.next is some(next) {
-    result.flags.size == page_size and result.flags.last()?.before_reading == next
+    result.flags.size == page_size
+      and result.flags.last() is some(last)
+      and last.position + 1 == next
   }
 
   remaining = flags_in(history, span).filter(flag => flag.position >= after)
-  views = remaining.first_items(page_size).map(flag => FlagView {
+  listed = remaining.first_items(page_size)
+  FlagPage {
+    next: if remaining.size > page_size and listed.last() is some(last) {
+      last.position + 1
+    } else {
+      none
+    },
+    flags: listed,
+  }
+}
+
+pub fn flag_view(flag: Flag, latest: Decision?) -> FlagView {
+  claim shows_flag(result, flag)
+  claim (result.state == :accepted) == (latest?.state == :accepted)
+
+  FlagView {
     kind: flag.kind,
     from: flag.from,
     to: flag.to,
     before_reading: flag.position + 1,
-  })
-
-  FlagPage {
-    next: if remaining.size > page_size { views.last()?.before_reading } else { none },
-    flags: views,
+    state: state_after(latest),
+    decision: latest.map(it => DecisionView { by: it.by, at: it.at, note: it.note }),
   }
 }
 

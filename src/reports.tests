@@ -36,7 +36,7 @@ test "the pages show every reading and every flag once" (quarters: List<Quarter>
   after = 0
   while after is some(number) {
     page = flag_page(history, all_time, number, 2)
-    for flag in page.flags { flagged.push(flag.before_reading) }
+    for flag in page.flags { flagged.push(flag_view(flag, none).before_reading) }
     after = page.next
   }
 

@@ -1,11 +1,12 @@
-// The HTTP routes through which billing staff see the results. None of them changes anything.
+// The HTTP routes through which billing staff see the results, and decide on flags.
 import error
 import json { Json }
 import url
-import server/http { Request, SignedIn }
+import server/http { Request, Response, SignedIn }
 import server/verbs { Verbs }
+import ./decisions { Decision, FlagState, Note }
 import ./readings { Interval, MeterName, WattHours }
-import ./reports { FlagPage, ReadingPage, Span }
+import ./reports { FlagView, ReadingPage, Span }
 import ./state { database, Meter, State }
 
 const meters_per_page = 1_000
@@ -15,6 +16,8 @@ pub fn add_routes(edit router: http.Router<Text>) {
   router.require_sign_in_everywhere()  // A route that's open to anyone won't build.
   router.read("GET /meters", list_meters)
   router.read("GET /meters/:name", show_meter)
+  router.write("POST /meters/:name/flags/:number/accept", accept_flag)
+  router.write("POST /meters/:name/flags/:number/reopen", reopen_flag)
 
   // These go through a meter's whole history.
   router.with(http.Options { cpu: 5s }, group => {
@@ -45,6 +48,7 @@ data MeterView is Json {
   readings: Size,
   energy_wh: WattHours,
   flags: Size,
+  open_flags: Size,
   last_call: Moment,
   last_outcome: Outcome,
   fault: Text?,
@@ -61,6 +65,7 @@ fn view_of(name: MeterName, meter: Meter) -> MeterView {
     readings: meter.readings,
     energy_wh: meter.energy,
     flags: meter.flags,
+    open_flags: meter.flags - meter.accepted_flags,
     last_call: meter.last_call,
     last_outcome: if meter.fault is none { :complete } else { :failed },
     fault: meter.fault,
@@ -118,11 +123,76 @@ fn list_readings(
   )
 }
 
-fn list_flags(_: SignedIn<Text>, request: Request, name: MeterName, query: Selection) -> FlagPage {
+data FlagList is Json { flags: List<FlagView>, next: Size? }
+
+fn list_flags(_: SignedIn<Text>, request: Request, name: MeterName, query: Selection) -> FlagList {
   refuse_other_names(request, selection_names)
   span = query.span()
-  database.read(
-    request,
-    state => reports.flag_page(history_of(state, name), span, query.after, rows_per_page),
-  )
+  database.read(request, state => {
+    page = reports.flag_page(history_of(state, name), span, query.after, rows_per_page)
+    FlagList {
+      flags: page.flags.map(flag => reports.flag_view(flag, state.decision(name, flag))),
+      next: page.next,
+    }
+  })
+}
+
+// ## Decisions on flags
+
+// A flag goes by the number of the reading that follows it.
+type FlagNumber = Size where it >= 1
+
+data Reason is Json { note: Note }
+
+// The library's own refusal of an empty body wouldn't name the note.
+fn note_in(body: http.Body) -> Note {
+  reason = json.decode<Reason>(body.bytes) catch _ {
+    refusal = error.bad_request("must be sent as JSON, with 1 to 200 characters, and not be blank")
+    fail error.with_field(refusal, "note")
+  }
+
+  reason.note
+}
+
+fn accept_flag(
+  caller: SignedIn<Text>,
+  request: Request,
+  name: MeterName,
+  number: FlagNumber,
+  body: http.Body,
+) -> Response {
+  decide(caller, request, name, number, body, :accepted)
+}
+
+fn reopen_flag(
+  caller: SignedIn<Text>,
+  request: Request,
+  name: MeterName,
+  number: FlagNumber,
+  body: http.Body,
+) -> Response {
+  decide(caller, request, name, number, body, :open)
+}
+
+fn decide(
+  caller: SignedIn<Text>,
+  request: Request,
+  name: MeterName,
+  number: FlagNumber,
+  body: http.Body,
+  wanted: FlagState,
+) -> Response {
+  refuse_other_names(request, [])
+  note = note_in(body)
+  database.write(request, caller, (state, tx) => {
+    decision = Decision { state: wanted, by: tx.user_id, at: tx.now, note }
+    flag = state.decide(name, number - 1, decision) catch refusal {
+      match refusal {
+        :no_such_flag => fail error.not_found()
+        :already_in_that_state => fail error.conflict("the flag is already {wanted}")
+      }
+    }
+
+    http.json_of(200, reports.flag_view(flag, decision))
+  })
 }
