@@ -157,7 +157,7 @@ pub fn flag_view(flag: Flag, latest: Decision?) -> FlagView {
   }
 }
 
-fn flags_in(history: [Interval], span: Span) -> List<Flag> {
+pub fn flags_in(history: [Interval], span: Span) -> List<Flag> {
   flags.find(history).filter(flag => span.touches(flag))
 }
 
