@@ -8,12 +8,14 @@ import ./scenes { ann, call, with_server }
 
 with scenarios
 
+const billing = "/billing?from=2027-01-01T00:00:00Z&to=2027-02-01T00:00:00Z"
+
 test "only staff can see anything" {
   with_server(() => {
     expect ann().get("/meters").body == `{"meters":[]}`
     _ = good_call("--name A")
     guesser = anonymous().with_header("authorization", "Bearer {"x".repeat(32)}")
-    for path in ["/meters", "/meters/A", "/meters/A/readings", "/meters/A/flags"] {
+    for path in ["/meters", "/meters/A", "/meters/A/readings", "/meters/A/flags", billing] {
       expect ann().get(path).status() == 200
       expect anonymous().get(path).status() == 401
       expect guesser.get(path).status() == 401
@@ -34,7 +36,7 @@ test "nobody but staff can tell that a meter has called" {
       for action in ["accept", "reopen"] { _ = scenes.post_note(outsider, "A/flags/3/{action}") }
     }
 
-    worlds.also_get(["/meters/A", "/meters/A/readings", "/meters/A/flags"])
+    worlds.also_get(["/meters/A", "/meters/A/readings", "/meters/A/flags", billing])
   })
 }
 

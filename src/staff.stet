@@ -3,7 +3,9 @@ import error
 import json { Json }
 import url
 import server/http { Request, Response, SignedIn }
+import server/store
 import server/verbs { Verbs }
+import ./billing { BillingPeriod, Status }
 import ./decisions { Decision, FlagState, Note }
 import ./readings { Interval, MeterName, WattHours }
 import ./reports { FlagView, ReadingPage, Span }
@@ -11,6 +13,7 @@ import ./state { database, Meter, State }
 
 const meters_per_page = 1_000
 const rows_per_page = 10_000
+const readings_per_billing_page = 2_000_000  // It's as many as one meter may have.
 
 pub fn add_routes(edit router: http.Router<Text>) {
   router.require_sign_in_everywhere()  // A route that's open to anyone won't build.
@@ -23,6 +26,7 @@ pub fn add_routes(edit router: http.Router<Text>) {
   router.with(http.Options { cpu: 5s }, group => {
     group.read("GET /meters/:name/readings", list_readings)
     group.read("GET /meters/:name/flags", list_flags)
+    group.read("GET /billing", run_billing)
   })
 }
 
@@ -135,6 +139,80 @@ fn list_flags(_: SignedIn<Text>, request: Request, name: MeterName, query: Selec
       next: page.next,
     }
   })
+}
+
+// ## The billing run
+
+data BillingQuery { from: Moment, to: Moment, status: Status?, cursor: Text = "" }
+BillingQuery is http.Query { null_is_none = false }  // An empty `status` is refused.
+
+fn BillingQuery.period(self) -> BillingPeriod {
+  if @from >= @to {
+    fail error.with_field(error.bad_request("must be before to"), "from")
+  }
+
+  BillingPeriod { from: @from, to: @to }
+}
+
+data BillingRow is Json {
+  name: MeterName,
+  status: Status,
+  readings: Size,
+  energy_wh: WattHours,
+  missing_seconds: json.Number,
+  open_flags: Size,
+}
+
+data BillingPage is Json { meters: List<BillingRow>, next: Text? }
+
+fn run_billing(_: SignedIn<Text>, request: Request, query: BillingQuery) -> BillingPage {
+  refuse_other_names(request, ["from", "to", "status", "cursor"])
+  period = query.period()
+  database.read(request, state => {
+    page = names_to_bill(state.meters, query.cursor)
+    rows = page.items.map(name => billing_row(state, name, period))
+    BillingPage {
+      meters: rows.filter(row => query.status is none or query.status == row.status),
+      next: page.next,
+    }
+  })
+}
+
+// A row takes its meter's whole history, even if it's then left out for its status. So a page ends
+// early if the histories are long, to keep within a request's time.
+fn names_to_bill(
+  meters: store.Table<MeterName, Meter>,
+  cursor: Str,
+  max_readings: Size = readings_per_billing_page,
+) -> store.Page<MeterName> {
+  var count = 0, total = 0
+  for size in meters.all().page(cursor, meters_per_page, (_, meter) => meter.readings).items {
+    total += size
+    if count > 0 and total > max_readings { break }
+    count += 1
+  }
+
+  meters.all().page(cursor, count, (name, _) => name)
+}
+
+fn billing_row(state: State, name: MeterName, period: BillingPeriod) -> BillingRow {
+  summary = billing.summarize(state.history(name), state.accepted_flags(name), period)
+  BillingRow {
+    name,
+    status: summary.status,
+    readings: summary.readings,
+    energy_wh: summary.energy,
+    missing_seconds: exact_seconds(summary.missing),
+    open_flags: summary.open_flags,
+  }
+}
+
+type Seconds = Decimal(6)
+
+// A period can end partway through a second, and rounded times wouldn't add up.
+fn exact_seconds(length: Duration) -> json.Number {
+  json.Number.of(Seconds.units(length.micros()).text().without_trailing_zeros())
+    else panic("a decimal is a number")
 }
 
 // ## Decisions on flags

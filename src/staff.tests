@@ -1,7 +1,9 @@
-// Staff accept and reopen flags.
+// Staff accept and reopen flags, and make billing runs.
 import tasks
+import time
 import server/scenarios { anonymous, power_loss, set_disk_fault, start }
-import ./scenes { ann, bob, post_note, rows, send_rows, send_rows_after, with_server }
+import ./meter/recording { Row }
+import ./scenes { ann, at, bob, call, post_note, rows, send_rows, send_rows_after, with_server }
 
 with scenarios
 
@@ -88,6 +90,178 @@ test "a note is kept as it was sent" {
   })
 }
 
+// ## The billing run
+
+fn period_of(from: Str, to: Str) -> Text { "from={at(from)}&to={at(to)}" }
+
+// Returns each meter's name, and its status, readings, watt-hours, missing seconds and open flags.
+fn run(query: Str) -> List<(Text, Text)> {
+  page = ann().get("/billing?{query}")
+  expect not page.contains(`"next"`)
+  List.filled_by(page.int_at("meters.size"), i => {
+    numbers = ["readings", "energy_wh", "missing_seconds", "open_flags"].map(
+      field => copy page.json_at("meters.{i}.{field}").trim_suffix(".000")
+    )
+    (page.text_at("meters.{i}.name"), "{page.text_at("meters.{i}.status")} {numbers.join(" ")}")
+  })
+}
+
+fn row_of(name: Str, from: Str = "00:00", to: Str = "02:00") -> Text {
+  Map.of_pairs(run(period_of(from, to))).get(name) else panic("every meter has a row")
+}
+
+fn set_back_table() -> List<Row> { rows("00:15", "01:00") + rows("00:45", "02:00", 50) }
+
+fn with_six_meters(scene: fn()) {
+  with_a_gap(() => {
+    send_rows("A", rows("00:15", "02:00"))
+    send_rows("B", rows("00:15", "01:00"))
+    send_rows("D", set_back_table())
+    send_rows("E", rows("01:15", "02:00"))
+    for name in ["A", "F"] { expect call("--name {name} --lose-block 2").exit_code == 1 }
+    scene()
+  })
+}
+
+test "a run has a row for every meter, or for those with one status" {
+  with_six_meters(() => {
+    expected: List<(Text, Text)> = [
+      ("A", "ready 8 800 0 0"),
+      ("B", "waiting 4 400 3600 0"),
+      ("C", "flagged 6 600 1800 1"),
+      ("D", "flagged 10 700 0 1"),
+      ("E", "partial 4 400 3600 0"),
+      ("F", "waiting 0 0 7200 0"),
+    ]
+
+    period = period_of("00:00", "02:00")
+    expect run(period) == expected and run("{period}&cursor=") == expected
+    for status in ["waiting", "flagged", "partial", "ready"] {
+      expect run("{period}&status={status}") == expected.filter(row => row.1.starts_with(status))
+    }
+  })
+}
+
+test "a row is of just its period, even if that cuts through a reading" {
+  with_six_meters(() => {
+    expect row_of("C", "00:00", "00:30") == "ready 2 200 0 0"
+    expect row_of("C", "00:30", "02:00") == "flagged 4 400 1800 1"
+    expect row_of("C", "00:40", "01:05") == "flagged 0 0 1200 1"
+    expect row_of("A", "00:05", "00:20") == "ready 1 100 0 0"
+    expect row_of("E", "01:00", "02:00") == "ready 4 400 0 0"
+  })
+}
+
+test "missing time adds up, even if two periods meet partway through a second" {
+  with_a_gap(() => {
+    middle = "2027-01-01T00:40:00.25Z"
+    expect run("from={at("00:00")}&to={middle}")[0].1 == "flagged 2 200 600.25 1"
+    expect run("from={middle}&to={at("02:00")}")[0].1 == "flagged 4 400 1199.75 1"
+    expect run("from=0001-01-01T00:00:00Z&to=9999-12-31T23:59:59.999999Z")[0].1
+      == "waiting 6 600 315537892199.999999 1"
+  })
+}
+
+test "a meter is ready while its flag is accepted, in every period that the flag touches" {
+  with_a_gap(() => {
+    expect post_note(ann(), "C/flags/3/accept").status() == 200
+    expect row_of("C") == "ready 6 600 1800 0"
+    expect row_of("C", "00:00", "00:45") == "ready 2 200 900 0"
+    expect row_of("C", "00:45", "02:00") == "ready 4 400 900 0"
+
+    expect post_note(bob(), "C/flags/3/reopen").status() == 200
+    expect row_of("C") == "flagged 6 600 1800 1"
+  })
+}
+
+test "a new flag is open, and an accepted one stays accepted through later calls" {
+  with_six_meters(() => {
+    expect post_note(ann(), "D/flags/5/accept").status() == 200
+    expect row_of("D") == "ready 10 700 0 0"
+    send_rows("D", set_back_table())
+    expect row_of("D") == "ready 10 700 0 0"
+    send_rows("D", set_back_table() + rows("01:45", "01:45", 70))
+    expect row_of("D") == "waiting 11 770 0 1"
+    send_rows("D", set_back_table() + rows("01:45", "02:00", 70))
+    expect row_of("D") == "flagged 12 840 0 1"
+
+    listed = ann().get("/meters/D/flags")
+    expect listed.text_at("flags.0.state") == "accepted"
+    expect listed.json_at("flags.1")
+      == `{"kind":"overlap","from":"2027-01-01T01:30:00.000Z","to":"2027-01-01T02:00:00.000Z","before_reading":11,"state":"open"}`
+  })
+}
+
+test "a wild timestamp doesn't make a meter ready, even once its flags are accepted" {
+  with_six_meters(() => {
+    wild = Row {
+      end: time.parse("2030-01-01T00:15:00Z") else panic("it's a time"),
+      watt_hours: 100,
+    }
+
+    table = rows("00:15", "00:15") + [wild] + rows("00:45", "00:45")
+    send_rows("G", table)
+    expect row_of("G") == "waiting 2 200 5400 2"
+    for number in [2, 3] {
+      expect post_note(ann(), "G/flags/{number}/accept").status() == 200
+    }
+
+    expect row_of("G") == "waiting 2 200 5400 0"
+    send_rows("G", table + rows("01:00", "02:00"))
+    expect row_of("G") == "ready 7 700 900 0"
+  })
+}
+
+test "a run refuses a bad query by name, and a stranger gets 401 first" {
+  with_a_gap(() => {
+    (from, to) = ("from={at("00:00")}", "to={at("02:00")}")
+    queries: List<(Text, Text)> = [
+      (from, "to"),
+      (to, "from"),
+      ("from=&{to}", "from"),
+      ("{from}&to", "to"),
+      ("from=today&{to}", "from"),
+      ("{from}&to=2027-02-30T00:00:00Z", "to"),
+      (period_of("01:00", "01:00"), "from"),
+      (period_of("02:00", "01:00"), "from"),
+      ("{from}&{to}&from={at("01:00")}", "from"),
+      ("{from}&{to}&status=", "status"),
+      ("{from}&{to}&status=Ready", "status"),
+      ("{from}&{to}&status=ready,flagged", "status"),
+      ("{from}&{to}&status=ready&status=flagged", "status"),
+      ("{from}&{to}&after=1", "after"),
+    ]
+
+    for (query, name) in queries {
+      refusal = ann().get("/billing?{query}")
+      expect refusal.status() == 400 and refusal.text_at("field") == name
+      expect anonymous().get("/billing?{query}").status() == 401
+    }
+  })
+}
+
+type HistorySize = Int where 0 <= it <= 7
+
+test "however long the histories are, a run's pages have each meter once" (
+  sizes: List<HistorySize>,
+) {
+  var meters: store.Table<MeterName, Meter> = store.Table()
+  for number, size in sizes {
+    name = MeterName.of("M{number}") else panic("it's a name")
+    meters.put(name, Meter { last_call: at("02:00"), readings: size })
+  }
+
+  var listed = List<MeterName>(), cursor: Text? = ""
+  while cursor is some(given) {
+    page = names_to_bill(meters, given, max_readings: 5)
+    expect page.items.size == 1 or meters.get_all(page.items).sum(row => row.1.readings) <= 5
+    listed.extend(page.items)
+    cursor = page.next
+  }
+
+  expect listed == meters.all().keys()
+}
+
 // ## Races and failures
 
 test "a decision that's made during the meter's call stays, and the call's own flag is open" {
@@ -110,6 +284,21 @@ test "if two of the staff accept a flag at once, just one of them does" {
     )
     expect replies.map(reply => reply.status()).sorted() == [200, 409]
     expect replies.any(reply => reply.body == listed_flag()) and flag_counts() == (1, 0)
+  })
+}
+
+test "a run, a call and a decision all succeed at once, in any order" {
+  with_server(() => {
+    meter = "--name C --set-clock 2=30 --set-clock 6=-30"
+    expect call("{meter} --readings 4").exit_code == 0
+    replies = simulate(only: [], () => tasks.map([0, 1, 2], actor => match actor {
+      0 => row_of("C", "00:30", "01:00")
+      1 => "{call("{meter} --readings 9").exit_code}"
+      else => "{post_note(bob(), "C/flags/3/accept").status()}"
+    }))
+
+    expect replies[0] is "flagged 0 0 1800 1" | "ready 0 0 1800 0"
+    expect replies[1] == "0" and replies[2] == "200" and flag_counts() == (2, 1)
   })
 }
 

@@ -292,6 +292,16 @@ pub fn State.decision(self, name: MeterName, flag: Flag) -> Decision? {
   @decisions.get((name, flag.position))
 }
 
+// Returns the positions of a meter's accepted flags.
+pub fn State.accepted_flags(self, name: MeterName) -> Set<Int> {
+  var positions = Set<Int>()
+  for row in @decisions.all().under(name) {
+    if row.value().state == :accepted { positions.add(row.key().1) }
+  }
+
+  positions
+}
+
 pub type Refusal = no_such_flag | already_in_that_state
 
 // Accepts or reopens the flag of the reading at `position`, and returns that flag.
