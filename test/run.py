@@ -1,76 +1,9 @@
 #!/usr/bin/env python3
 """Runs the built server and simulated meter at the largest sizes, and with many meters at once."""
-import json
-import os
-import socket
-import struct
-import subprocess
 import time
-import urllib.request
 from concurrent.futures import ThreadPoolExecutor
 
-TOKEN = "0123456789abcdef0123456789abcdef"
-STAFF = f"127.0.0.1:{os.environ['PORT']}"
-METERS = f"127.0.0.1:{int(os.environ['PORT']) + 1}"
-
-
-def start_server():
-    server = subprocess.Popen(
-        [os.environ["PROGRAM"], "--meters", METERS, "--staff", STAFF],
-        env={**os.environ, "STAFF_TOKENS": f"ann:{TOKEN}"},
-        stdout=subprocess.PIPE,
-    )
-    for _ in ("meters", "staff"):
-        assert server.stdout.readline(), "the server didn't start"
-    return server
-
-
-def get(path):
-    request = urllib.request.Request(f"http://{STAFF}{path}", headers={"Authorization": f"Bearer {TOKEN}"})
-    with urllib.request.urlopen(request, timeout=60) as response:
-        return json.load(response)
-
-
-def call(name, arguments, exit_code=0):
-    """Has a meter call, and returns the watt-hours that it holds."""
-    command = [f"{os.environ['BIN']}/meter", "--to", METERS, "--name", name, *arguments.split()]
-    result = subprocess.run(command, capture_output=True, text=True, timeout=120)
-    assert result.returncode == exit_code, result
-    return int(result.stdout.split()[5])
-
-
-def table_of(count, padding=0):
-    """Returns rows of 10 Wh, five minutes apart, which share this many more bytes in a third column."""
-    rows = []
-    for index in range(count):
-        end = time.gmtime(1_798_761_600 + 300 * (index + 1))
-        extra = padding // count + (index < padding % count)
-        clock = struct.pack(">HBBBBBB4x", *end[:3], 0xFF, *end[3:6])
-        rows.append(b"\2\3\x09\x0c" + clock + b"\x11\x0a\x09\x82" + struct.pack(">H", extra) + bytes(extra))
-    return b"\1\x84" + struct.pack(">I", count) + b"".join(rows)
-
-
-def send_table(name, table, block_size=60_000):
-    """Plays a meter with a table that the simulated one can't have. Returns whether it was released."""
-    accepted = "6129A109060760857405080101A203020100A305A103020100BE10040E0800065F1F040000501F01F40007"
-    columns = "0103" + "".join(
-        f"020412{kind}0906{code}FF0F02120000"
-        for kind, code in [("0008", "0000010000"), ("0003", "0100011D00"), ("0001", "0000600A01")]
-    )
-    values = [f"09{len(name):02X}{name.encode().hex()}", columns, "02020F00161E", "060000012C"]
-    replies = [bytes.fromhex(accepted)]
-    replies += [bytes.fromhex(f"C401C{number}00{value}") for number, value in enumerate(values, 1)]
-    for number, at in enumerate(range(0, len(table), block_size), 1):
-        piece, is_last = table[at : at + block_size], at + block_size >= len(table)
-        replies.append(b"\xc4\2\xc5" + struct.pack(">?IxBH", is_last, number, 0x82, len(piece)) + piece)
-
-    with socket.create_connection(METERS.split(":"), timeout=60) as line, line.makefile("rb") as received:
-        for reply in replies:
-            if not (header := received.read(8)):
-                return False
-            received.read(int.from_bytes(header[6:], "big"))
-            line.sendall(struct.pack(">4H", 1, 1, 16, len(reply)) + reply)
-        return received.read(13)[8:] == bytes.fromhex("6203800100")
+from harness import call, get, send_table, start_server, table_of
 
 
 def summary(name):
