@@ -4,20 +4,9 @@ import random
 import time
 from concurrent.futures import ThreadPoolExecutor
 
-from harness import get, post_note, row_of, send_table, start_server, table_with
+from harness import billing_run, get, post_note, row_of, send_table, start_server, table_with
 
 JANUARY = "from=2027-01-01T00:00:00Z&to=2027-02-01T00:00:00Z"
-FIELDS = ("name", "status", "readings", "energy_wh", "missing_seconds", "open_flags")
-
-
-def run(query):
-    rows, cursor = [], ""
-    while cursor is not None:
-        page = get(f"/billing?{query}&cursor={cursor}")
-        assert len(page["meters"]) <= 1_000
-        rows += [tuple(row[field] for field in FIELDS) for row in page["meters"]]
-        cursor = page.get("next")
-    return rows
 
 
 def many_years():
@@ -25,11 +14,11 @@ def many_years():
     year = table_with([row_of(900 * (i + 1), 100) for i in range(35_040)])
     with ThreadPoolExecutor(8) as pool:
         assert all(pool.map(lambda name: send_table(name, table_with([])), names))
-        assert run(JANUARY) == [(name, "waiting", 0, 0, 31 * 86_400, 0) for name in names]
+        assert billing_run(JANUARY) == [(name, "waiting", 0, 0, 31 * 86_400, 0) for name in names]
         assert all(pool.map(lambda name: send_table(name, year, period=900), names))
 
         # A meter keeps calling for as long as these take.
-        runs = [pool.submit(run, query) for query in (JANUARY, f"{JANUARY}&status=waiting")]
+        runs = [pool.submit(billing_run, query) for query in (JANUARY, f"{JANUARY}&status=waiting")]
         while not all(each.done() for each in runs):
             assert send_table("M0500", year, period=900)
 
@@ -49,7 +38,7 @@ def longest_history():
     assert len(get("/meters/LONG/flags")["flags"]) == 10_000
     assert get("/meters/LONG")["open_flags"] == 1_999_998
 
-    rows = run("from=2027-01-01T00:00:00Z&to=2027-03-01T00:00:00Z")
+    rows = billing_run("from=2027-01-01T00:00:00Z&to=2027-03-01T00:00:00Z")
     assert rows[0] == ("LONG", "waiting", 2_000_000, 2_000_000, 59 * 86_400 - 2_000_000, 1_999_998)
     assert len(rows) == 1_002
 

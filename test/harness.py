@@ -37,6 +37,18 @@ def post_note(path, note):
     return ask(path, json.dumps({"note": note}).encode())
 
 
+def billing_run(query):
+    """Follows `next` to the end, and returns each row as a tuple."""
+    fields = ("name", "status", "readings", "energy_wh", "missing_seconds", "open_flags")
+    rows, cursor = [], ""
+    while cursor is not None:
+        page = get(f"/billing?{query}&cursor={cursor}")
+        assert len(page["meters"]) <= 1_000
+        rows += [tuple(row[field] for field in fields) for row in page["meters"]]
+        cursor = page.get("next")
+    return rows
+
+
 def call(name, arguments, exit_code=0):
     """Has a meter call, and returns the watt-hours that it holds."""
     command = [f"{os.environ['BIN']}/meter", "--to", METERS, "--name", name, *arguments.split()]
