@@ -1,4 +1,5 @@
 // Works out whether a meter can be billed for a period.
+import ./flags
 import ./readings { Interval, WattHours }
 import ./reports { Span }
 
@@ -18,13 +19,17 @@ pub data Summary {
 
 // `accepted` has the positions of the flags that staff have accepted.
 pub fn summarize(history: [Interval], accepted: Set<Int>, period: BillingPeriod) -> Summary {
-  totals = reports.reading_page(history, period.span(), after: 0, page_size: 0)
+  span = period.span()
   open_flags =
-    reports.flags_in(history, period.span()).count(flag => not accepted.has(flag.position))
+    flags.find(history).count(flag => span.touches(flag) and not accepted.has(flag.position))
   Summary {
     status: status_of(history, open_flags, period),
-    readings: totals.count,
-    energy: totals.energy_wh,
+    readings: history.count(interval => span.has_end(interval.reading.end)),
+    energy: history.sum(interval => if span.has_end(interval.reading.end) {
+      interval.reading.energy
+    } else {
+      0
+    }),
     missing: missing_time(history, period),
     open_flags,
   }

@@ -22,7 +22,7 @@ pub proof fn periods_split_readings(from: Moment, middle: Moment, to: Moment, en
   claim (in_first or in_second) == (from < end <= to)
 }
 
-fn Span.touches(self, flag: Flag) -> Bool {
+pub fn Span.touches(self, flag: Flag) -> Bool {
   (@from is not some(from) or from < flag.to) and (@to is not some(to) or flag.from < to)
 }
 
@@ -157,7 +157,7 @@ pub fn flag_view(flag: Flag, latest: Decision?) -> FlagView {
   }
 }
 
-pub fn flags_in(history: [Interval], span: Span) -> List<Flag> {
+fn flags_in(history: [Interval], span: Span) -> List<Flag> {
   flags.find(history).filter(flag => span.touches(flag))
 }
 
