@@ -19,6 +19,26 @@ pub data Summary {
 
 // `accepted` has the positions of the flags that staff have accepted.
 pub fn summarize(history: [Interval], accepted: Set<Int>, period: BillingPeriod) -> Summary {
+  // The count and the total are those of the readings that end in the period.
+  claim result.readings == history.count(interval => is_billed(period, interval))
+  claim result.energy == history.sum(interval => billed_energy(period, interval))
+  claim result.missing.micros() == uncovered(history, period.from.micros(), period.to.micros())
+  claim result.open_flags == flags.find(history).count(
+    flag => flag.from < period.to and period.from < flag.to and not accepted.has(flag.position)
+  )
+
+  spec has_caught_up = history.size > 0 and history[history.size - 1].reading.end >= period.to
+  spec began_late = every interval in history {
+    interval.reading.end - interval.period > period.from
+  }
+
+  claim match result.status {
+    :waiting => not has_caught_up
+    :flagged => has_caught_up and result.open_flags > 0
+    :partial => has_caught_up and result.open_flags == 0 and began_late
+    :ready => has_caught_up and result.open_flags == 0 and not began_late
+  }
+
   span = period.span()
   open_flags =
     flags.find(history).count(flag => span.touches(flag) and not accepted.has(flag.position))
@@ -45,15 +65,161 @@ fn status_of(history: [Interval], open_flags: Size, period: BillingPeriod) -> St
 
 // Returns how much of the period no reading covers.
 fn missing_time(history: [Interval], period: BillingPeriod) -> Duration {
+  claim result.micros() == uncovered(history, period.from.micros(), period.to.micros())
+
   var inside =
     history.filter(interval => interval.start() < period.to and period.from < interval.reading.end)
   inside.sort_by_int(interval => interval.start().micros())
 
   var missing = 0s, reached = period.from
-  for interval in inside {
+  for at, interval in inside {
+    invariant period.from <= reached <= period.to
+    invariant missing.micros() == uncovered(history, period.from.micros(), reached.micros())
+    invariant every done in inside[..at] { min(done.reading.end, period.to) <= reached }
+
+    spec start = max(reached, interval.start())
+    spec end = max(reached, min(interval.reading.end, period.to))
+    prove history.has(interval)
+    prove every other in inside {
+      other.reading.end <= reached or start == reached or start <= other.start()
+    }
+
+    proof extend_uncovered(history, period.from.micros(), reached.micros(), start.micros())
+    proof extend_covered(history, interval, period.from.micros(), start.micros(), end.micros())
     if interval.start() > reached { missing += interval.start() - reached }
     reached = max(reached, min(interval.reading.end, period.to))
   }
 
+  proof extend_uncovered(history, period.from.micros(), reached.micros(), period.to.micros())
   missing + (period.to - reached)
+}
+
+// ## What staff rely on
+
+// **A meter is only ready if each moment is covered by exactly one reading, or is inside a flag
+// that staff have accepted.**
+pub proof fn ready_time_is_accounted_for(
+  history: [Interval],
+  accepted: Set<Int>,
+  period: BillingPeriod,
+  moment: Moment,
+) {
+  require period.from <= moment < period.to
+  claim if summarize(history, accepted, period).status == :ready {
+    history.count(interval => flags.covers(interval, moment)) == 1
+      or any flag in flags.find(history) {
+        flag.from <= moment < flag.to and accepted.has(flag.position)
+      }
+  }
+
+  if history.find_where(interval => flags.covers(interval, moment)) is some(first) {
+    if history.find_last_where(interval => flags.covers(interval, moment)) is some(last)
+        and first < last {
+      flags.every_overlap_is_flagged(history, first, last, moment)
+    } else {
+      count_differs_at(history, first, interval => flags.covers(interval, moment), _ => false)
+    }
+  } else if history.find_where(interval => interval.start() <= period.from) is some(early) {
+    if history[history.size - 1].reading.end >= period.to {
+      flags.every_gap_is_flagged(history, early, history.size - 1, moment)
+    }
+  }
+}
+
+// **A row has the count and the total that the meter's readings give for that period.**
+pub proof fn row_agrees_with_readings(
+  history: [Interval],
+  accepted: Set<Int>,
+  period: BillingPeriod,
+  size: Size,
+) {
+  claim {
+    row = summarize(history, accepted, period)
+    page = reports.reading_page(history, Span { from: period.from, to: period.to }, 0, size)
+    row.readings == page.count and row.energy == page.energy_wh
+  }
+}
+
+// **The rows of two periods that meet add up to the row of both.**
+pub proof fn periods_add_up(
+  history: [Interval],
+  accepted: Set<Int>,
+  from: Moment,
+  middle: Moment,
+  to: Moment,
+) {
+  require from < middle < to
+  claim {
+    first = summarize(history, accepted, BillingPeriod { from, to: middle })
+    second = summarize(history, accepted, BillingPeriod { from: middle, to })
+    both = summarize(history, accepted, BillingPeriod { from, to })
+    first.readings + second.readings == both.readings
+      and first.energy + second.energy == both.energy
+      and first.missing + second.missing == both.missing
+  }
+
+  energy_adds_up(history, from, middle, to)
+  uncovered_adds_up(history, from.micros(), middle.micros(), to.micros())
+}
+
+// ## The terms of the claims
+
+spec fn is_billed(period: BillingPeriod, interval: Interval) -> Bool {
+  period.from < interval.reading.end <= period.to
+}
+
+spec fn billed_energy(period: BillingPeriod, interval: Interval) -> WattHours {
+  if is_billed(period, interval) { interval.reading.energy } else { 0 }
+}
+
+proof fn energy_adds_up(history: [Interval], from: Moment, middle: Moment, to: Moment) {
+  require from < middle < to
+  claim history.sum(interval => billed_energy(BillingPeriod { from, to: middle }, interval))
+      + history.sum(interval => billed_energy(BillingPeriod { from: middle, to }, interval))
+    == history.sum(interval => billed_energy(BillingPeriod { from, to }, interval))
+}
+
+// From here on, times are in microseconds.
+spec fn includes(interval: Interval, time: Int) -> Bool {
+  (interval.reading.end - interval.period).micros() <= time < interval.reading.end.micros()
+}
+
+// Counts the microseconds that no reading covers, one by one.
+spec fn uncovered(history: [Interval], from: Int, to: Int) -> Int {
+  claim 0 <= result <= max(to - from, 0)
+  decreases max(to - from, 0)
+
+  if to <= from { return 0 }
+  is_covered = any interval in history { includes(interval, to - 1) }
+  uncovered(history, from, to - 1) + if is_covered { 0 } else { 1 }
+}
+
+proof fn uncovered_adds_up(history: [Interval], from: Int, middle: Int, to: Int) {
+  require from <= middle <= to
+  claim uncovered(history, from, middle) + uncovered(history, middle, to)
+    == uncovered(history, from, to)
+  decreases to - middle
+
+  if to > middle { uncovered_adds_up(history, from, middle, to - 1) }
+}
+
+proof fn extend_uncovered(history: [Interval], from: Int, middle: Int, to: Int) {
+  require from <= middle <= to
+  require middle == to or every interval in history {
+    interval.reading.end.micros() <= middle or to <= interval.start().micros()
+  }
+
+  claim uncovered(history, from, to) == uncovered(history, from, middle) + (to - middle)
+  decreases to - middle
+
+  if to > middle { extend_uncovered(history, from, middle, to - 1) }
+}
+
+proof fn extend_covered(history: [Interval], interval: Interval, from: Int, middle: Int, to: Int) {
+  require from <= middle <= to, history.has(interval)
+  require middle == to or (includes(interval, middle) and includes(interval, to - 1))
+  claim uncovered(history, from, to) == uncovered(history, from, middle)
+  decreases to - middle
+
+  if to > middle { extend_covered(history, interval, from, middle, to - 1) }
 }

@@ -82,7 +82,7 @@ pub fn between(previous: Interval, next: Interval, position: Size) -> Flag? {
 
 // ## What staff rely on
 
-spec fn covers(interval: Interval, moment: Moment) -> Bool {
+pub spec fn covers(interval: Interval, moment: Moment) -> Bool {
   interval.reading.end - interval.period <= moment < interval.reading.end
 }
 
