@@ -14,7 +14,7 @@ spec fn is_flagged(flags: [Flag], kind: Kind, moment: Moment) -> Bool {
 }
 
 // How long after the previous reading's end this one starts. It's negative if it starts earlier.
-spec fn jump_before(history: [Interval], position: Int) -> Duration {
+pub spec fn jump_before(history: [Interval], position: Int) -> Duration {
   require 1 <= position < history.size
 
   history[position].reading.end - history[position].period - history[position - 1].reading.end

@@ -18,8 +18,12 @@ import ./state { database }
 // Readings are only saved by handle_call, whose claims say which.
 claim never uses state.State.record_transfer except [collect.handle_call]
 
-// No route, even one that's added later, reads the store until it has checked its query's names.
+// No route, even one that's added later, uses the store until it has checked its query's names.
 claim before saved_state.Database<state.State>.read(_, _, _) inside http.run_route {
+  staff.refuse_other_names returned _
+}
+
+claim before saved_state.Database<state.State>.write(_, _, _, _) inside http.run_route {
   staff.refuse_other_names returned _
 }
 

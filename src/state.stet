@@ -1,4 +1,6 @@
 // The stored data, and the rules that every change to it has to follow.
+part state_decisions
+
 import server/saved_state
 import server/store
 import ./decisions { Decision, state_after }
@@ -103,11 +105,17 @@ pub State is saved_state.Stored {
       proved require if before.is_valid() { after.is_valid() }
       proved require if before.is_valid() { after.keeps_histories(before) }
       proved require after.calls_begun >= before.calls_begun
+      proved require if before.is_valid() and before.decisions_are_valid() {
+        after.decisions_are_valid()
+      }
+
+      // **A change that no member of staff makes, such as a meter's call, decides nothing.**
+      proved require if tx.user_id == "" { identical(after.decisions, before.decisions) }
     }
   }
 }
 
-pub proof fn new_state_is_valid() { claim State {}.is_valid() }
+pub proof fn new_state_is_valid() { claim State {}.is_valid() and State {}.decisions_are_valid() }
 
 // Returns all of a meter's readings, in the order that they were stored.
 pub fn State.history(self, name: MeterName) -> List<Interval> {
@@ -194,6 +202,13 @@ pub fn State.record_transfer(edit self, call: Call, profile: Profile, now: Momen
     if succeeds { others_stay_valid(old self, self, call.name) }
   }
 
+  claim @keeps_decisions(old self)
+  claim if (old self).is_valid() and (old self).decisions_are_valid() {
+    @decisions_are_valid()
+  } by {
+    decisions_stay_valid(old self, self)
+  }
+
   name = call.name
   before = @meter_or_new(name, now)
   var history = @history(name)
@@ -247,6 +262,12 @@ pub fn State.record_fault(edit self, call: Call, fault: Fault, now: Moment) {
   }
 
   claim if (old self).is_valid() { @is_valid() and @keeps_histories(old self) }
+  claim @keeps_decisions(old self)
+  claim if (old self).is_valid() and (old self).decisions_are_valid() {
+    @decisions_are_valid()
+  } by {
+    decisions_stay_valid(old self, self)
+  }
 
   claim succeeds == (old self).has_room_for(call.name)
   claim if fails { identical(self, old self) }
@@ -271,7 +292,7 @@ fn State.append(edit self, name: MeterName, stored: Size, intervals: [Interval])
   spec was_sound = are_pages_of(old @pages, name, was) and stored == was.size
   claim if was_sound { are_pages_of(@pages, name, was + intervals) }
   claim identical(@meters, old @meters) and @differs_only_for(old self, name)
-  claim only_grew(old @pages, @pages)
+  claim only_grew(old @pages, @pages) and identical(@decisions, old @decisions)
 
   var done = 0
   while done < intervals.size {
@@ -294,8 +315,17 @@ pub fn State.decision(self, name: MeterName, flag: Flag) -> Decision? {
 
 // Returns the positions of a meter's accepted flags.
 pub fn State.accepted_flags(self, name: MeterName) -> Set<Int> {
+  claim every position: Int {
+    result.has(position) == is_accepted(@decisions, name, position)
+  }
+
   var positions = Set<Int>()
   for row in @decisions.all().under(name) {
+    invariant every position: Int {
+      positions.has(position)
+        == (is_accepted(@decisions, name, position) and not _rest.rows_left().has((name, position)))
+    }
+
     if row.value().state == :accepted { positions.add(row.key().1) }
   }
 
@@ -306,6 +336,43 @@ pub type Refusal = no_such_flag | already_in_that_state
 
 // Accepts or reopens the flag of the reading at `position`, and returns that flag.
 pub fn State.decide(edit self, name: MeterName, position: Size, decision: Decision) -> Flag {
+  require decision.by != ""
+
+  spec history = (old self).saved_history(name)
+  spec is_a_change = is_accepted(old @decisions, name, position) != (decision.state == :accepted)
+
+  // Any flag can be put in its other state, and anything else is refused.
+  claim if (old self).is_sound(name) {
+    succeeds == (is_a_change and has_flag(history, position))
+      and if succeeds {
+        result.position == position and flags.is_exact(history, result)
+      }
+  }
+
+  // **A decision changes no reading, no total and no other flag.**
+  claim if succeeds {
+    @decisions.row((name, position)) == decision
+  } else {
+    identical(self, old self)
+  }
+
+  claim every key: (MeterName, Int) {
+    key == (name, position) or @decisions.row(key) == (old @decisions).row(key)
+  }
+
+  claim identical(@pages, old @pages) and @differs_only_for(old self, name)
+  claim if (old @meters).row(name) is some(was) {
+    @meters.row(name) is some(meter)
+      and meter == Meter { ..was, accepted_flags: meter.accepted_flags }
+  }
+
+  claim if (old self).is_valid() { @is_valid() and @keeps_histories(old self) }
+  claim if (old self).is_valid() and (old self).decisions_are_valid() {
+    @decisions_are_valid()
+  } by {
+    if succeeds { one_decision_counts_once(old self, self, name, position) }
+  }
+
   var meter = @meters.get(name) else fail Refusal.no_such_flag
   flag = @flag_at(name, position) else fail Refusal.no_such_flag
   if state_after(@decision(name, flag)) == decision.state { fail Refusal.already_in_that_state }
@@ -327,6 +394,8 @@ fn State.flag_at(self, name: MeterName, position: Size) -> Flag? {
 }
 
 fn State.interval_at(self, name: MeterName, position: Size) -> Interval? {
+  claim if @is_sound(name) { result == @saved_history(name).get(position) }
+
   page = try @pages.get((name, position / page_size))
   page.intervals.get(position % page_size)
 }
