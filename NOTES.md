@@ -43,7 +43,7 @@ README.md has the limits that follow from the first five.
 - A meter has a minute for each reply, five minutes to give its name, and an hour for its load profile.
 - An earlier build's data folder opens with `skipped_rows` at 0, and going back then takes a backup. One from before version 2 of a meter's entry is upgraded as it's read, which breaks each meter's run. Readings that an earlier build stored twice stay, under an overlap flag.
 - A query name that a route doesn't take, or a bad note, gets its 400 even if the meter or the flag is unknown.
-- A page has 1,000 meters, or 10,000 readings or flags. A billing run's may have fewer, or none, so that long histories can't make it fail. Each page shows the store as it was when that page was asked for.
+- A page has 1,000 meters, or 10,000 readings or flags. A billing run's ends early if its meters would hold over 2,000,000 readings, counting those that `status` leaves out. Each page shows the store as it was when that page was asked for.
 - A meter's billing status is the first that applies of `waiting` (no readings, or the one stored last ends before `to`), `flagged` (an open flag touches the period), `partial` (no reading starts at or before `from`) and `ready`. How its last call ended makes no difference.
 - `missing_seconds` is exact, so it may have a fraction if `from` or `to` has one. Time that's covered twice makes up for none that's missing.
 - The count in rule 9 is that of readings. A flag that touches two periods is in the `open_flags` of both.

@@ -1,5 +1,5 @@
 # Meter load profile reader
-Electricity meters dial in to this TCP server. It takes the client's role in DLMS/COSEM (IEC 62056), fetches each meter's load profile, stores the readings that are new, skips the rows that have no usable time or energy, and flags the gaps and overlaps that clock changes leave. Billing staff see the results over HTTP. A simulated meter with made-up readings comes with it.
+Electricity meters dial in to this TCP server. It takes the client's role in DLMS/COSEM (IEC 62056), fetches each meter's load profile, stores the readings that are new, skips the rows that have no usable time or energy, and flags the gaps and overlaps that clock changes leave. Over HTTP, billing staff see the results, find which meters are ready to bill, and accept the flags that they've looked into. A simulated meter with made-up readings comes with it.
 
 ## Try it
 Build both programs, and start the server:
@@ -25,12 +25,36 @@ Have a meter call three times. The second call loses a block, so it stores nothi
 ## What staff see
 | GET | JSON |
 |-|-|
-| `/meters` | Each meter's count of readings, total energy and count of flags, how its last call ended and why, and when it last completed one. `skipped_rows` is how many rows of the table that was last saved had no usable time or energy, and `first_skipped` names the first. Pass `next` as `?cursor=` for more |
+| `/meters` | Each meter's count of readings, total energy, count of `flags` and of `open_flags`, how its last call ended and why, and when it last completed one. `skipped_rows` is how many rows of the table that was last saved had no usable time or energy, and `first_skipped` names the first. Pass `next` as `?cursor=` for more |
 | `/meters/NAME` | The same for one meter |
 | `/meters/NAME/readings` | The readings in the order that they were stored, with their count, total energy and count of flags |
-| `/meters/NAME/flags` | Each `gap` or `overlap`: the time that was skipped or repeated, and the number of the reading that follows it |
+| `/meters/NAME/flags` | Each `gap` or `overlap`: the time that was skipped or repeated, the number of the reading that follows it (`before_reading`), its `state`, and any latest `decision` |
 
 The last two take a billing period as `?from=` and `?to=`, and `next` as `?after=` for more. A reading is in the period if it ends after `from` and no later than `to`. Leaving either out leaves that end open. A `from` or `to` with no value gets a 400 that names it, and so does any query name that the route doesn't take. Names are case-sensitive.
+
+## A month's end
+With the server above, have a meter send all of January, less half an hour. Then make the billing run:
+
+    tmp/meter --to 127.0.0.1:4059 --name HOUSE-7 --readings 2976 --set-clock 1000=30
+    curl -H "Authorization: Bearer $TOKEN" '127.0.0.1:8080/billing?from=2027-01-01T00:00:00Z&to=2027-02-01T00:00:00Z'
+
+Both times are required. Each meter's row has its `readings` and `energy_wh` for the period, the `missing_seconds` that no reading covers, its `open_flags` in the period, and the first `status` that applies:
+
+| Status | Meaning |
+|-|-|
+| `waiting` | It has no readings, or the one that was stored last ends before `to` |
+| `flagged` | An open flag touches the period |
+| `partial` | None of its readings starts at or before `from`, as with a newly fitted meter |
+| `ready` | It can be billed |
+
+Add `&status=flagged` for just those rows. Pass `next` as `&cursor=` until a page has no `next`, since one may be short or empty before the run ends.
+
+SIM-0001 is `waiting`, and HOUSE-7 is `flagged`, with 1,800 seconds missing. Look at its flag, and accept it by its `before_reading`, with a note of 1 to 200 characters:
+
+    curl -H "Authorization: Bearer $TOKEN" '127.0.0.1:8080/meters/HOUSE-7/flags?from=2027-01-01T00:00:00Z&to=2027-02-01T00:00:00Z'
+    curl -H "Authorization: Bearer $TOKEN" -d '{"note": "Power cut"}' 127.0.0.1:8080/meters/HOUSE-7/flags/1001/accept
+
+The flag's `state` is now `accepted`, and its `decision` has `by`, `at` and `note`. The same run gives HOUSE-7 as `ready`, with the same total and missing time. Posting a note to `/meters/HOUSE-7/flags/1001/reopen` makes the flag `open` again. Either gets 409 if the flag is already in that state.
 
 ## How much of the standard
 It has the TCP wrapper, associations with logical names and no authentication or a password, and GET with block transfer. It reads the logical device name (0-0:42.0.0.255) and load profile 1 (1-0:99.1.0.255), from which it takes the clock and the imported active energy per interval (1-0:1.29.0.255). Those columns may be in any order, and may use nulls to save space.
@@ -41,6 +65,8 @@ It leaves out HDLC, short names, high-level security, ciphering, general block t
 - **Size.** A reply may have 16 MiB, 100,000 blocks and 200,000 rows, skipped ones included. The whole table is always fetched, so a meter that holds more can't be read, and staff are told why. There's room for 100,000 meters, with 2,000,000 readings each.
 - **Twins.** Rows have no IDs, so a new reading with the same time and energy as a stored one is taken for a repeat if it can't be told from one, in overlapping calls too. That only arises if the table that has the second lacks the first, because it was dropped or skipped. If a whole repeated stretch is lost that way, as when a meter with a steady load clears its table as it's set back, there's no flag either.
 - **Overlaps.** Totals count both passes of an overlap, under its flag. A row that the meter alters looks the same, so both of its values count, with an overlap flag, and a false gap flag before the next reading. If a meter restamps all of its rows, as by showing them in summer time with no offset, its whole table can count twice, under one flag.
+- **Accepted flags.** A flag is accepted for every period that it touches. One wild timestamp leaves flags that span years, so a meter can be `ready` with time missing inside them. An accepted overlap still bills both passes.
+- **Billing runs.** A run reads every meter's whole history, which takes about 4 seconds for each 1,000 meters with a year of quarter hours. Meters can call meanwhile.
 - **Capture period.** A reading's length is the capture period when it was first fetched. If that's changed, rows that weren't yet fetched get the wrong start, and false flags.
 - **No quotas.** The meters' port has to be private. A stranger there could store false readings, or use up the room for meters, and neither can be undone. Each save reads the meter's whole history, so calls under the name of a long one also hold up other meters, by about half a second each at the limit.
 - **UTC offsets.** An offset is added to local time, as the standard says. Some makers use the opposite sign, which would shift their readings.
@@ -57,11 +83,13 @@ The numbers are those of the rules in NOTES.md. `stet prove --list-claims` print
 - **Every change to the store (4),** including any that's added later, keeps each stored reading, and leaves each meter's count, energy and count of flags in agreement with its history. That holds of a new store, and so of all that follow from it.
 - **Flags (5).** A stored reading is flagged exactly when it doesn't start where the previously stored one ended. It has one flag, of just the time from the one to the other, and flags are in the order of their readings. Any time that two readings cover is inside an overlap flag. Any time that none covers, between one reading and a later one, is inside a gap flag. (src/flags.stet)
 - **Billing periods (2, 5).** A period's count and total are those of the readings that end in it, so those of two periods that meet add up to those of their joint span. It counts and lists every flag that touches it, and no other. A page of readings or flags is in order, and skips and repeats none up to where the next one starts. (src/reports.stet)
-- **Queries (7).** No route reads the store until it has passed a check of its query's names. What that check refuses is only tested. (src/main.stet)
+- **Billing rows (8, 9).** Given a meter's history and its accepted flags, its row has the count and total that its readings give, exactly the time that no reading covers, the count of open flags that touch the period, and the status in the table above. If it's `ready`, every moment is covered by exactly one reading or is inside an accepted flag. The counts of readings, totals and missing time of two periods that meet add up. (src/billing.stet)
+- **Decisions (10).** A decision succeeds just if the flag exists and is in the other state. It changes only that flag's decision and its meter's count of accepted flags, and a refusal changes nothing. A change to the store that has no signed-in user, such as a meter's call, changes no decision. Every change keeps each decision on a flag that exists, so a new flag is open, and keeps each meter's count of accepted flags right. (src/state.stet)
+- **Queries (7).** No route calls the store's `read` or `write` until it has passed a check of its query's names. What that check refuses is only tested. (src/main.stet)
 
-**Enforced by the compiler (6):** every HTTP route needs a sign-in. Only those routes read the store, apart from the changes that a call makes.
+**Enforced by the compiler (6):** every HTTP route needs a sign-in. Only those routes read the store, apart from the changes that a call makes, and only they decide on a flag.
 
-**Also checked on every save:** a stored reading is never changed or removed, and a meter is never forgotten.
+**Also checked on every save:** a stored reading is never changed or removed, a meter is never forgotten, and a decision bears the name of the signed-in user.
 
 **Only tested:**
 - Reading frames, block numbers, names, times, units and energy from a meter's bytes. That includes refusing a block that's marked as the last too early, which shows only as a value that's cut short.
@@ -69,7 +97,9 @@ The numbers are those of the rules in NOTES.md. `stet prove --list-claims` print
 - That twins are still kept in tables with bad rows, where those leave no doubt.
 - That a good call gets as far as being saved, and that a failed one is reported to staff.
 - Which queries the routes refuse, what they pass to the proved reports, the JSON that they send, and the list of meters.
+- That a billing run's pages have each meter once, its filter by status, and which notes are refused.
+- Decisions that race with each other or with a call, or meet a crash, which are simulated, and opening the last build's data folder (test/old_data.py).
 - Checking staff's tokens, and that no HTTP reply to an outsider, and nothing that a caller is sent, depends on the stored readings. The exception is that a caller isn't released if there's no room for its readings.
 - Whole calls that overlap, and that a transfer is stored whole or not at all through crashes, power cuts and disk faults. Those are simulated.
 - Meters that overwrite or alter their rows, and histories that an earlier build began, beyond what's proved of any table.
-- A year of five-minute rows, the largest reply and history, and 1,001 meters, which test/run.py runs through the built programs.
+- A year of five-minute rows, the largest reply and history, and 1,001 meters, which test/run.py and test/billing.py run through the built programs.
