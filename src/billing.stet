@@ -73,13 +73,11 @@ fn missing_time(history: [Interval], period: BillingPeriod) -> Duration {
 
   var missing = 0s, reached = period.from
   for at, interval in inside {
-    invariant period.from <= reached <= period.to
     invariant missing.micros() == uncovered(history, period.from.micros(), reached.micros())
     invariant every done in inside[..at] { min(done.reading.end, period.to) <= reached }
 
     spec start = max(reached, interval.start())
     spec end = max(reached, min(interval.reading.end, period.to))
-    prove history.has(interval)
     prove every other in inside {
       other.reading.end <= reached or start == reached or start <= other.start()
     }

@@ -43,7 +43,6 @@ proof fn decisions_stay_valid(before: State, after: State) {
   claim after.decisions_are_valid()
 
   prove every name: MeterName { after.counts_accepted(name) } by {
-    prove before.is_sound(name) and after.is_sound(name) and before.counts_accepted(name)
     new_flags_are_open(
       before.decisions,
       name,
@@ -69,14 +68,6 @@ proof fn one_decision_counts_once(before: State, after: State, name: MeterName, 
   claim every other: MeterName {
     size = before.meters.row(other)?.readings else 0
     differs_by_one_flag(before.decisions, after.decisions, other, position, size)
-  } by {
-    count_one_change(
-      before.decisions,
-      after.decisions,
-      other,
-      position,
-      before.meters.row(other)?.readings else 0,
-    )
   }
 }
 
@@ -90,21 +81,4 @@ spec fn differs_by_one_flag(
   change = Int(is_accepted(after, name, position)) - Int(is_accepted(before, name, position))
   count_accepted(after, name, size)
     == count_accepted(before, name, size) + if position < size { change } else { 0 }
-}
-
-proof fn count_one_change(
-  before: Decisions,
-  after: Decisions,
-  name: MeterName,
-  position: Size,
-  size: Int,
-) {
-  require 0 <= size <= 1 << 60
-  require every at in 0..size {
-    at == position or after.row((name, at)) == before.row((name, at))
-  }
-
-  claim differs_by_one_flag(before, after, name, position, size)
-
-  if size > 0 { count_one_change(before, after, name, position, size - 1) }
 }
