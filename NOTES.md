@@ -1,7 +1,7 @@
 # Notes
 
 ## Open questions
-None.
+- **Should `energy_kwh` add up across periods, or be each row's `energy_wh` rounded by itself?** It can't do both. The ticket "Whole kWh in the billing run" asks for the period's total, rounded, and doesn't mention rule 9. But two months of 1,500 Wh would then be invoiced as 2 + 2 kWh, where their joint span has 3. Rule 9 was kept, so they get 2 + 1, and a row can be 1 kWh above or below what rounding it by hand gives. All of the ticket's cases come out the same either way. If rule 9 is only meant for watt-hours, say so there, and have `billing.summarize` round the period's own energy.
 
 ## Rules that must always hold
 1. A transfer with a missing block is never stored as complete.
@@ -14,6 +14,8 @@ None.
 8. A meter is `ready` only if every moment of the period is covered by exactly one reading, or lies inside a flag that staff have accepted.
 9. A meter's counts, totals and missing time for two periods that meet add up to those of their joint span.
 10. Only staff change a flag's state, and doing so changes no reading, no total and no other flag.
+11. `energy_kwh` is a whole number, is never negative, and is less than 1 kWh from its row's `energy_wh`.
+12. The same readings and the same period always give the same `energy_kwh`.
 
 ## Other rules
 README.md has the limits that follow from the first five.
@@ -46,6 +48,7 @@ README.md has the limits that follow from the first five.
 - A page has 1,000 meters, or 10,000 readings or flags. A billing run's ends early if its meters would hold over 2,000,000 readings, counting those that `status` leaves out. Each page shows the store as it was when that page was asked for.
 - A meter's billing status is the first that applies of `waiting` (no readings, or the one stored last ends before `to`), `flagged` (an open flag touches the period), `partial` (no reading starts at or before `from`) and `ready`. How its last call ended makes no difference.
 - `missing_seconds` is exact, so it may have a fraction if `from` or `to` has one. Time that's covered twice makes up for none that's missing.
-- The count in rule 9 is that of readings. A flag that touches two periods is in the `open_flags` of both.
+- `energy_kwh` is the meter's running total at `to`, rounded to whole kWh, less its running total at `from`, rounded likewise. A half rounds up. A running total is the energy of all the readings that end by that time, whenever they were stored. So the readings in rule 12 include those before the period, and one of those that's stored late can move a period's `energy_kwh` by 1.
+- The totals in rule 9 are `energy_wh` and `energy_kwh`, and its count is that of readings. A flag that touches two periods is in the `open_flags` of both.
 - Every flag starts open, even in an earlier build's data folder, or for the same time as an accepted one. Any member of staff may accept or reopen it, for every period that it touches. Only the latest decision is kept.
 - A note's 1 to 200 characters are Unicode code points. Unicode's spaces and zero-width characters count as white space.
