@@ -13,6 +13,7 @@ pub data Summary {
   status: Status,
   readings: Size,
   energy: WattHours,
+  energy_kwh: Int,
   missing: Duration,
   open_flags: Size,
 }
@@ -42,18 +43,38 @@ pub fn summarize(history: [Interval], accepted: Set<Int>, period: BillingPeriod)
   span = period.span()
   open_flags =
     flags.find(history).count(flag => span.touches(flag) and not accepted.has(flag.position))
+  energy = energy_in(history, span)
   Summary {
     status: status_of(history, open_flags, period),
     readings: history.count(interval => span.has_end(interval.reading.end)),
-    energy: history.sum(interval => if span.has_end(interval.reading.end) {
-      interval.reading.energy
-    } else {
-      0
-    }),
+    energy,
+    energy_kwh: whole_kwh(energy, earlier: energy_in(history, Span {
+      from: none,
+      to: period.from,
+    })),
     missing: missing_time(history, period),
     open_flags,
   }
 }
+
+fn energy_in(history: [Interval], span: Span) -> WattHours {
+  history.sum(interval => if span.has_end(interval.reading.end) {
+    interval.reading.energy
+  } else {
+    0
+  })
+}
+
+// Periods that were each rounded by themselves wouldn't add up. So this rounds the meter's running
+// total at each end of the period, where `earlier` is the total at its start.
+fn whole_kwh(energy: WattHours, earlier: WattHours) -> Int {
+  nearest_kwh(earlier + energy) - nearest_kwh(earlier)
+}
+
+const one_kwh: WattHours = 1_000
+
+// A half rounds up.
+fn nearest_kwh(energy: WattHours) -> Int { (energy.units + one_kwh.units / 2) / one_kwh.units }
 
 fn status_of(history: [Interval], open_flags: Size, period: BillingPeriod) -> Status {
   // This goes by the last reading and not the latest, which could have a wild timestamp.

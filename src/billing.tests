@@ -1,11 +1,11 @@
 fn minute(number: Int) -> Moment { Moment.epoch() + 1m * number }
 
-// A reading of 1 Wh, in minutes.
-data Stretch { start: Int, end: Int }
+// A reading, in minutes.
+data Stretch { start: Int, end: Int, energy: readings.Energy = 300 }
 
 fn summary_of(stretches: [Stretch], accepted: [Int], from: Int, to: Int) -> Summary {
   history = stretches.map(it => Interval {
-    reading: readings.Reading { end: minute(it.end), energy: 1 },
+    reading: readings.Reading { end: minute(it.end), energy: it.energy },
     period: 1m * (it.end - it.start),
   })
 
@@ -29,6 +29,28 @@ test "a short reading inside a long one doesn't uncover the rest of it" {
   expect summary_of(stretches_of([(0, 60), (10, 15), (50, 55)]), [], 5, 70).missing == 10m
 }
 
+// Returns the whole kWh from one minute to another, of a meter that has a reading each minute.
+fn kwh_of(energies: [readings.Energy], from: Int, to: Int) -> Int {
+  history =
+    List.filled_by(energies.size, i => Stretch { start: i, end: i + 1, energy: energies[i] })
+  summary_of(history, [], from, to).energy_kwh
+}
+
+test "what's rounded up in one period isn't billed again in the next" {
+  expect (kwh_of([1_500, 1_500], 0, 1), kwh_of([1_500, 1_500], 1, 2)) == (2, 1)
+  expect kwh_of([1_500, 1_500], 0, 2) == 3
+}
+
+test "what's rounded down is billed once it comes to half a kWh" {
+  expect List.filled_by(5, i => kwh_of([400, 400, 400, 400, 400], i, i + 1)) == [0, 1, 0, 1, 0]
+  expect (kwh_of([499.999, 0.001], 0, 1), kwh_of([499.999, 0.001], 1, 2)) == (0, 1)
+}
+
+test "a period of whole kWh, or of no readings, takes nothing from earlier ones" {
+  earlier: readings.Energy = each(0, 499.999, 500, 999.999)
+  expect kwh_of([earlier, 8_000], 1, 2) == 8 and kwh_of([earlier, 8_000], 2, 3) == 0
+}
+
 // ## A slow model, from the ticket's words
 
 fn modeled(stretches: [Stretch], accepted: [Int], from: Int, to: Int) -> Summary {
@@ -46,11 +68,22 @@ fn modeled(stretches: [Stretch], accepted: [Int], from: Int, to: Int) -> Summary
     (:partial, stretches.all(it => it.start > from)),
   ]
 
-  count = stretches.count(it => from < it.end <= to)
+  // The nth kWh is billed in the period in which the meter's total reaches n - 1/2 kWh.
+  var total: WattHours = 0, next_half: WattHours = 500, energy_kwh = 0
+  for stretch in stretches.sorted_by(it => it.end) {
+    total += stretch.energy
+    while total >= next_half {
+      next_half += 1_000
+      if from < stretch.end <= to { energy_kwh += 1 }
+    }
+  }
+
+  billed = stretches.filter(it => from < it.end <= to)
   Summary {
     status: applying.first_where(it => it.1).map(it => it.0) else :ready,
-    readings: count,
-    energy: WattHours(count),
+    readings: billed.size,
+    energy: billed.sum(it => WattHours(it.energy)),
+    energy_kwh,
     missing: 1m * minutes.count(at => not stretches.any(it => it.start <= at < it.end)),
     open_flags,
   }
@@ -79,15 +112,16 @@ test "every small history agrees with the model, in every period" {
 
 type Jump = Int where -6 <= it <= 4
 type Length = Int where 1 <= it <= 4
+type SmallEnergy = WattHours where 0 <= it <= 2_500
 
 // The next reading, and whether staff accept its flag if it has one.
-data Step { jump: Jump?, length: Length, is_accepted: Bool }
+data Step { jump: Jump?, length: Length, energy: SmallEnergy, is_accepted: Bool }
 
 test "a longer history agrees with the model too" (steps: List<Step>, first: u8, length: u8) {
   var history = List<Stretch>(), accepted = List<Int>()
   for position, step in steps {
     start = (history.last()?.end else 0) + (step.jump else 0)
-    history.push(Stretch { start, end: start + step.length })
+    history.push(Stretch { start, end: start + step.length, energy: step.energy })
     if step.is_accepted { accepted.push(position) }
   }
 

@@ -159,6 +159,7 @@ data BillingRow is Json {
   status: Status,
   readings: Size,
   energy_wh: WattHours,
+  energy_kwh: Int,
   missing_seconds: json.Number,
   open_flags: Size,
 }
@@ -202,6 +203,7 @@ fn billing_row(state: State, name: MeterName, period: BillingPeriod) -> BillingR
     status: summary.status,
     readings: summary.readings,
     energy_wh: summary.energy,
+    energy_kwh: summary.energy_kwh,
     missing_seconds: exact_seconds(summary.missing),
     open_flags: summary.open_flags,
   }

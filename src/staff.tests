@@ -262,6 +262,74 @@ test "however long the histories are, a run's pages have each meter once" (
   expect listed == meters.all().keys()
 }
 
+// ## Whole kWh
+
+// Returns the first row's status, watt-hours and kWh.
+fn kwh_row(from: Str, to: Str, filter: Str = "") -> Text {
+  page = ann().get("/billing?{period_of(from, to)}{filter}")
+  watt_hours = copy page.json_at("meters.0.energy_wh").trim_suffix(".000")
+  "{page.text_at("meters.0.status")} {watt_hours} {page.json_at("meters.0.energy_kwh")}"
+}
+
+test "a row has its kWh as a JSON integer, which is 0 if the period has no readings" {
+  with_server(() => {
+    send_rows("A", rows("00:15", "02:00", 1_000))
+    expect ann().get("/billing?{period_of("00:00", "02:00")}").body
+      == `{"meters":[{"name":"A","status":"ready","readings":8,"energy_wh":8000.000,"energy_kwh":8,"missing_seconds":0,"open_flags":0}]}`
+    expect kwh_row("02:00", "03:00") == "waiting 0 0"
+  })
+}
+
+test "a meter whose only call lost a block has 0 kWh" {
+  with_server(() => {
+    expect call("--name D --lose-block 2").exit_code == 1
+    expect kwh_row("00:00", "02:00") == "waiting 0 0"
+  })
+}
+
+test "a row's kWh are those of just its period" {
+  with_server(() => {
+    send_rows(
+      "B",
+      rows("00:15", "00:15", 1_000)
+        + rows("00:30", "00:30", 2_000)
+        + rows("00:45", "00:45", 700)
+        + rows("01:00", "01:00", 900),
+    )
+    expect kwh_row("00:00", "01:00") == "ready 4600 5"
+    expect kwh_row("00:30", "01:00") == "ready 1600 2"
+  })
+}
+
+test "kWh count both passes of an overlap, through a decision, a repeat and a restart" {
+  with_server(() => {
+    table = rows("00:15", "01:00", 400) + rows("00:45", "02:00", 200)
+    send_rows("C", table)
+    expect kwh_row("00:00", "02:00") == "flagged 2800 3"
+    expect kwh_row("00:00", "02:00", "&status=flagged") == "flagged 2800 3"
+
+    expect post_note(ann(), "C/flags/5/accept").status() == 200
+    expect kwh_row("00:00", "02:00") == "ready 2800 3"
+    send_rows("C", table)
+    expect kwh_row("00:00", "02:00") == "ready 2800 3"
+    power_loss()
+    start([])
+    expect kwh_row("00:00", "02:00") == "ready 2800 3"
+  })
+}
+
+test "the kWh of periods that meet add up, whichever is asked for first" {
+  with_server(() => {
+    send_rows("A", rows("00:15", "00:30", 1_500))
+    expect kwh_row("00:15", "00:30") == "ready 1500 1"
+    expect kwh_row("00:00", "00:15") == "ready 1500 2"
+    expect kwh_row("00:00", "00:30") == "ready 3000 3"
+
+    send_rows("A", rows("00:15", "00:45", 1_500))
+    expect kwh_row("00:15", "00:30") == "ready 1500 1"
+  })
+}
+
 // ## Races and failures
 
 test "a decision that's made during the meter's call stays, and the call's own flag is open" {
