@@ -37,9 +37,8 @@ def post_note(path, note):
     return ask(path, json.dumps({"note": note}).encode())
 
 
-def billing_run(query):
+def billing_run(query, fields=("name", "status", "readings", "energy_wh", "missing_seconds", "open_flags")):
     """Follows `next` to the end, and returns each row as a tuple."""
-    fields = ("name", "status", "readings", "energy_wh", "missing_seconds", "open_flags")
     rows, cursor = [], ""
     while cursor is not None:
         page = get(f"/billing?{query}&cursor={cursor}")
@@ -57,11 +56,12 @@ def call(name, arguments, exit_code=0):
     return int(result.stdout.split()[5])
 
 
-def row_of(seconds, watt_hours, padding=0):
+def row_of(seconds, energy, padding=0):
     """Returns a row that ends this long into 2027, with some bytes in a third column."""
     end = time.gmtime(1_798_761_600 + seconds)
     clock = struct.pack(">HBBBBBB4x", *end[:3], 0xFF, *end[3:6])
-    return b"\2\3\x09\x0c" + clock + struct.pack(">4BH", 0x11, watt_hours, 0x09, 0x82, padding) + bytes(padding)
+    value = struct.pack(">BB", 0x11, energy) if energy < 256 else struct.pack(">BI", 0x06, energy)
+    return b"\2\3\x09\x0c" + clock + value + struct.pack(">BBH", 0x09, 0x82, padding) + bytes(padding)
 
 
 def table_with(rows):
@@ -74,14 +74,14 @@ def table_of(count, padding=0):
     return table_with([row_of(300 * (index + 1), 10, extra[index]) for index in range(count)])
 
 
-def send_table(name, table, block_size=60_000, period=300):
+def send_table(name, table, block_size=60_000, period=300, scaler=0):
     """Plays a meter with a table that the simulated one can't have. Returns whether it was released."""
     accepted = "6129A109060760857405080101A203020100A305A103020100BE10040E0800065F1F040000501F01F40007"
     columns = "0103" + "".join(
         f"020412{kind}0906{code}FF0F02120000"
         for kind, code in [("0008", "0000010000"), ("0003", "0100011D00"), ("0001", "0000600A01")]
     )
-    values = [f"09{len(name):02X}{name.encode().hex()}", columns, "02020F00161E", f"06{period:08X}"]
+    values = [f"09{len(name):02X}{name.encode().hex()}", columns, f"02020F{scaler & 0xFF:02X}161E", f"06{period:08X}"]
     replies = [bytes.fromhex(accepted)]
     replies += [bytes.fromhex(f"C401C{number}00{value}") for number, value in enumerate(values, 1)]
     for number, at in enumerate(range(0, len(table), block_size), 1):

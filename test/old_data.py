@@ -17,6 +17,7 @@ server = start_server()
 try:
     assert [meter["open_flags"] for meter in get("/meters")["meters"]] == [1, 1]
     assert billing_run(PERIOD) == [("C", "flagged", 6, 600, 1800, 1), ("D", "flagged", 10, 700, 0, 1)]
+    assert billing_run(PERIOD, ("name", "energy_kwh")) == [("C", 1), ("D", 1)]
 
     for flag in ("C/flags/3", "D/flags/5"):
         assert post_note(f"/meters/{flag}/accept", "Looked into")["state"] == "accepted"
