@@ -28,6 +28,15 @@ pub fn summarize(history: [Interval], accepted: Set<Int>, period: BillingPeriod)
     flag => flag.from < period.to and period.from < flag.to and not accepted.has(flag.position)
   )
 
+  // The whole kWh are what the period adds to the meter's running total, once that's rounded.
+  claim result.energy_kwh
+    == rounded_kwh(running_total(history, period.to))
+      - rounded_kwh(running_total(history, period.from))
+
+  // They're never negative, and are less than 1 kWh from the exact total.
+  claim result.energy_kwh >= 0
+  claim -1_000_000 < result.energy_kwh * 1_000_000 - result.energy.units < 1_000_000
+
   spec has_caught_up = history.size > 0 and history[history.size - 1].reading.end >= period.to
   spec began_late = every interval in history {
     interval.reading.end - interval.period > period.from
@@ -44,14 +53,12 @@ pub fn summarize(history: [Interval], accepted: Set<Int>, period: BillingPeriod)
   open_flags =
     flags.find(history).count(flag => span.touches(flag) and not accepted.has(flag.position))
   energy = energy_in(history, span)
+  earlier = energy_in(history, Span { from: none, to: period.from })
   Summary {
     status: status_of(history, open_flags, period),
     readings: history.count(interval => span.has_end(interval.reading.end)),
     energy,
-    energy_kwh: whole_kwh(energy, earlier: energy_in(history, Span {
-      from: none,
-      to: period.from,
-    })),
+    energy_kwh: whole_kwh(energy, earlier),
     missing: missing_time(history, period),
     open_flags,
   }
@@ -174,6 +181,7 @@ pub proof fn periods_add_up(
     both = summarize(history, accepted, BillingPeriod { from, to })
     first.readings + second.readings == both.readings
       and first.energy + second.energy == both.energy
+      and first.energy_kwh + second.energy_kwh == both.energy_kwh
       and first.missing + second.missing == both.missing
   }
 
@@ -196,6 +204,19 @@ proof fn energy_adds_up(history: [Interval], from: Moment, middle: Moment, to: M
   claim history.sum(interval => billed_energy(BillingPeriod { from, to: middle }, interval))
       + history.sum(interval => billed_energy(BillingPeriod { from: middle, to }, interval))
     == history.sum(interval => billed_energy(BillingPeriod { from, to }, interval))
+}
+
+// Returns the thousandths of a watt-hour in the readings that end by this time.
+spec fn running_total(history: [Interval], time: Moment) -> Int {
+  history.sum(interval => if interval.reading.end <= time {
+    interval.reading.energy.units
+  } else {
+    0
+  })
+}
+
+spec fn rounded_kwh(thousandths: Int) -> Int {
+  thousandths.floor_div(1_000_000) + if thousandths.floor_mod(1_000_000) >= 500_000 { 1 } else { 0 }
 }
 
 // From here on, times are in microseconds.
