@@ -38,7 +38,7 @@ With the server above, have a meter send all of January, less half an hour. Then
     tmp/meter --to 127.0.0.1:4059 --name HOUSE-7 --readings 2976 --set-clock 1000=30
     curl -H "Authorization: Bearer $TOKEN" '127.0.0.1:8080/billing?from=2027-01-01T00:00:00Z&to=2027-02-01T00:00:00Z'
 
-Both times are required. Each meter's row has its `readings` and `energy_wh` for the period, the `missing_seconds` that no reading covers, its `open_flags` in the period, and the first `status` that applies:
+Both times are required. Each meter's row has its `readings`, `energy_wh` and `energy_kwh` for the period, the `missing_seconds` that no reading covers, its `open_flags` in the period, and the first `status` that applies:
 
 | Status | Meaning |
 |-|-|
@@ -49,7 +49,9 @@ Both times are required. Each meter's row has its `readings` and `energy_wh` for
 
 Add `&status=flagged` for just those rows. Pass `next` as `&cursor=` until a page has no `next`, since one may be short or empty before the run ends.
 
-SIM-0001 is `waiting`, and HOUSE-7 is `flagged`, with 1,800 seconds missing. Look at its flag, and accept it by its `before_reading`, with a note of 1 to 200 characters:
+`energy_wh` is exact, and `energy_kwh` is the same energy in whole kWh, as a JSON integer for invoices. It's the meter's running total at `to`, rounded, less its running total at `from`, rounded. A half rounds up. So what one month rounds off carries into the next, and the months add up to the year: two months of 1,500 Wh are 2 kWh and then 1. A row can therefore be 1 kWh above or below what rounding its `energy_wh` by hand gives, but it's always less than 1 kWh from `energy_wh` itself.
+
+SIM-0001 is `waiting`, and HOUSE-7 is `flagged`, with 405 kWh and 1,800 seconds missing. Look at its flag, and accept it by its `before_reading`, with a note of 1 to 200 characters:
 
     curl -H "Authorization: Bearer $TOKEN" '127.0.0.1:8080/meters/HOUSE-7/flags?from=2027-01-01T00:00:00Z&to=2027-02-01T00:00:00Z'
     curl -H "Authorization: Bearer $TOKEN" -d '{"note": "Power cut"}' 127.0.0.1:8080/meters/HOUSE-7/flags/1001/accept
@@ -66,6 +68,7 @@ It leaves out HDLC, short names, high-level security, ciphering, general block t
 - **Twins.** Rows have no IDs, so a new reading with the same time and energy as a stored one is taken for a repeat if it can't be told from one, in overlapping calls too. That only arises if the table that has the second lacks the first, because it was dropped or skipped. If a whole repeated stretch is lost that way, as when a meter with a steady load clears its table as it's set back, there's no flag either.
 - **Overlaps.** Totals count both passes of an overlap, under its flag. A row that the meter alters looks the same, so both of its values count, with an overlap flag, and a false gap flag before the next reading. If a meter restamps all of its rows, as by showing them in summer time with no offset, its whole table can count twice, under one flag.
 - **Accepted flags.** A flag is accepted for every period that it touches. One wild timestamp leaves flags that span years, so a meter can be `ready` with time missing inside them. An accepted overlap still bills both passes.
+- **Whole kWh.** A reading that's stored late, with a time before a period, changes the running total. So it can move that period's `energy_kwh` by 1, though its `energy_wh` stays the same.
 - **Billing runs.** A run reads every meter's whole history, which takes about 4 seconds for each 1,000 meters with a year of quarter hours. Meters can call meanwhile.
 - **Capture period.** A reading's length is the capture period when it was first fetched. If that's changed, rows that weren't yet fetched get the wrong start, and false flags.
 - **No quotas.** The meters' port has to be private. A stranger there could store false readings, or use up the room for meters, and neither can be undone. Each save reads the meter's whole history, so calls under the name of a long one also hold up other meters, by about half a second each at the limit.
@@ -84,6 +87,7 @@ The numbers are those of the rules in NOTES.md. `stet prove --list-claims` print
 - **Flags (5).** A stored reading is flagged exactly when it doesn't start where the previously stored one ended. It has one flag, of just the time from the one to the other, and flags are in the order of their readings. Any time that two readings cover is inside an overlap flag. Any time that none covers, between one reading and a later one, is inside a gap flag. (src/flags.stet)
 - **Billing periods (2, 5).** A period's count and total are those of the readings that end in it, so those of two periods that meet add up to those of their joint span. It counts and lists every flag that touches it, and no other. A page of readings or flags is in order, and skips and repeats none up to where the next one starts. (src/reports.stet)
 - **Billing rows (8, 9).** Given a meter's history and its accepted flags, its row has the count and total that its readings give, exactly the time that no reading covers, the count of open flags that touch the period, and the status in the table above. If it's `ready`, every moment is covered by exactly one reading or is inside an accepted flag. The counts of readings, totals and missing time of two periods that meet add up. (src/billing.stet)
+- **Whole kWh (9, 11, 12).** A row's `energy_kwh` is the difference of the two rounded running totals, so it depends only on the meter's readings and the period. It's never negative, is less than 1 kWh from the row's exact total, and adds up for two periods that meet. Putting it in the JSON is only tested. (src/billing.stet)
 - **Decisions (10).** A decision succeeds just if the flag exists and is in the other state. It changes only that flag's decision and its meter's count of accepted flags, and a refusal changes nothing. A change to the store that has no signed-in user, such as a meter's call, changes no decision. Every change keeps each decision on a flag that exists, so a new flag is open, and keeps each meter's count of accepted flags right. (src/state.stet)
 - **Queries (7).** No route calls the store's `read` or `write` until it has passed a check of its query's names. What that check refuses is only tested. (src/main.stet)
 
@@ -102,4 +106,4 @@ The numbers are those of the rules in NOTES.md. `stet prove --list-claims` print
 - Checking staff's tokens, and that no HTTP reply to an outsider, and nothing that a caller is sent, depends on the stored readings. The exception is that a caller isn't released if there's no room for its readings.
 - Whole calls that overlap, and that a transfer is stored whole or not at all through crashes, power cuts and disk faults. Those are simulated.
 - Meters that overwrite or alter their rows, and histories that an earlier build began, beyond what's proved of any table.
-- A year of five-minute rows, the largest reply and history, and 1,001 meters, which test/run.py and test/billing.py run through the built programs.
+- A year of five-minute rows, the largest reply and history, 1,001 meters, and a year of the largest readings, which test/run.py, test/billing.py and test/whole_kwh.py run through the built programs.
