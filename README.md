@@ -77,19 +77,26 @@ It leaves out HDLC, short names, high-level security, ciphering, general block t
 ## How sure it is
 The numbers are those of the rules in NOTES.md. `stet prove --list-claims` prints the claims themselves. They're about calls that return, and they take the store's word for its tables and for when a change is on disk.
 
+In all of them, a reading is known only by its time and energy. So a row counts again if it comes back with another time or energy. That happens if the meter alters it, if the scaler changes, or if its time is null and the capture period changes.
+
 **Proved,** for every input:
-- **Whole transfers (1).** The client returns a value only if it came in one reply, or in every block from the first to the one marked last, and then it's exactly their bytes in order. Reassembly accepts any such series within the size limits. A call saves only the table that it decoded from such a value, under the name that the caller gave, and releases the meter only after that. The table has as many rows as it says, skipped ones included, and isn't all skipped rows. (src/blocks.stet, src/client.stet, src/collect.stet, src/objects.stet)
-- **Nothing lost or invented (3, 4).** Merging a table leaves every usable row of it stored, as many times as the table has it. It adds only usable rows of the table, in the table's order. (src/merge.stet)
-- **Nothing twice (2).** A table whose readings are all stored adds nothing, so no table adds anything when it's fetched again, even if more of its rows have gone bad. If a meter only adds rows at the end and drops them from the start, then no reading is stored more often than the meter recorded it, however its calls overlap, and whichever rows are skipped at each. (src/merge_series.stet)
-- **The everyday call (2, 3).** Suppose that the stored readings since the last break (NOTES.md says what makes one) are just the usable rows that the meter recorded, and that its table starts among them and goes on past them. Then just the new rows are added, in order, even those whose exact twin the meter has dropped. That needs the table to have something new and a stored row that's unlike any other, no new row to equal a reading from before the break, no skipped row to leave a new one in doubt, and no other call to store readings during this one.
-- **What's saved (3, 4).** A transfer leaves the meter's history as the old one and then the merge's additions, and it reads back as that. Its entry counts as skipped just the rows that didn't go to the merge. It's only refused for lack of room, which changes nothing. A failed call changes only the time and outcome of that meter's last call. No call replaces the outcome of one that began after it, or changes another meter. (src/state.stet)
+- **Whole transfers (1).** The server uses a meter's reply only if it came in one piece, or in every block from the first to the one marked last. It's then exactly their bytes, in order. Any such series of blocks is put together if it's within the size limits. A call saves only the table that it read from such a reply, under the name that the caller gave, and releases the meter only after that. The table has as many rows as it says, skipped ones included, and isn't all skipped rows. (src/blocks.stet, src/client.stet, src/collect.stet, src/objects.stet)
+- **Every row kept, and none invented (3, 4).** Once a table is saved, each of its usable rows is stored at least as many times as the table has it. Only its usable rows are added, in the table's order. A new row can still be lost if it has a stored twin, which is a reading with the same time and energy. "The everyday call" says when it's sure to be kept. (src/merge.stet)
+- **Nothing twice (2).** A table whose readings are all stored adds nothing. So fetching the same readings again adds nothing, even if some have since gone bad. If a meter only adds rows at the end and drops them from the start, then no reading is stored more often than the meter recorded it, however its calls overlap, and whichever rows are skipped at each. (src/merge_series.stet)
+- **The everyday call (2, 3).** If a table starts among the stored readings and goes on past them, just its new rows are added, in order, twins included. That's proved when all of these hold (src/merge_series.stet):
+  - The readings stored since the last break are just the usable rows that the meter recorded, and the table starts among those. NOTES.md says what makes a break.
+  - No row has gone bad or become usable since it was last fetched, and no skipped row leaves in doubt where the new rows start.
+  - The table has some reading more often than the store does, and has a stored row with no twin.
+  - No new row has a twin from before the break.
+  - No other call stores readings for that meter during this one.
+- **What's saved (3, 4).** Saving a table puts its new readings after the meter's old ones, and they read back that way. `skipped_rows` counts just its unusable rows. A save is only refused for lack of room, which changes nothing. A failed call changes only the time and outcome of that meter's last call. No call replaces the outcome of one that began after it, or changes another meter. (src/state.stet)
 - **Every change to the store (4),** including any that's added later, keeps each stored reading, and leaves each meter's count, energy and count of flags in agreement with its history. That holds of a new store, and so of all that follow from it.
-- **Flags (5).** A stored reading is flagged exactly when it doesn't start where the previously stored one ended. It has one flag, of just the time from the one to the other, and flags are in the order of their readings. Any time that two readings cover is inside an overlap flag. Any time that none covers, between one reading and a later one, is inside a gap flag. (src/flags.stet)
+- **Flags (5).** A stored reading is flagged exactly when it doesn't start where the previously stored one ended. It has one flag, of just the time from the one to the other, and flags are in the order of their readings. Any time that two readings cover is inside an overlap flag. Any time that none covers is inside a gap flag, if it's after one reading and before another that was stored later. Flags go by the stored readings alone, so a set-back that shows only in skipped rows or lost twins has no flag, and the meter can be `ready`. (src/flags.stet)
 - **Billing periods (2, 5).** A period's count and total are those of the readings that end in it, so those of two periods that meet add up to those of their joint span. It counts and lists every flag that touches it, and no other. A page of readings or flags is in order, and skips and repeats none up to where the next one starts. (src/reports.stet)
 - **Billing rows (8, 9).** Given a meter's history and its accepted flags, its row has the count and total that its readings give, exactly the time that no reading covers, the count of open flags that touch the period, and the status in the table above. If it's `ready`, every moment is covered by exactly one reading or is inside an accepted flag. The counts of readings, totals and missing time of two periods that meet add up. (src/billing.stet)
-- **Whole kWh (9, 11, 12).** A row's `energy_kwh` is the difference of the two rounded running totals, so it depends only on the meter's readings and the period. It's never negative, is less than 1 kWh from the row's exact total, and adds up for two periods that meet. Putting it in the JSON is only tested. (src/billing.stet)
+- **Whole kWh (9, 11, 12).** A row's `energy_kwh` is the difference of the two rounded running totals, so it depends only on the period and the meter's readings, including those before the period. It's never negative, is less than 1 kWh from the row's exact total, and adds up for two periods that meet. Putting it in the JSON is only tested. (src/billing.stet)
 - **Decisions (10).** A decision succeeds just if the flag exists and is in the other state. It changes only that flag's decision and its meter's count of accepted flags, and a refusal changes nothing. A change to the store that has no signed-in user, such as a meter's call, changes no decision. Every change keeps each decision on a flag that exists, so a new flag is open, and keeps each meter's count of accepted flags right. (src/state.stet)
-- **Queries (7).** No route calls the store's `read` or `write` until it has passed a check of its query's names. What that check refuses is only tested. (src/main.stet)
+- **Queries (7).** No route reads or changes the store until the names in its query have passed a check. The rest of rule 7 is only tested: what that check refuses, and that the period which is totaled is the one in the query. (src/main.stet)
 
 **Enforced by the compiler (6):** every HTTP route needs a sign-in. Only those routes read the store, apart from the changes that a call makes, and only they decide on a flag.
 
@@ -98,9 +105,10 @@ The numbers are those of the rules in NOTES.md. `stet prove --list-claims` print
 **Only tested:**
 - Reading frames, block numbers, names, times, units and energy from a meter's bytes. That includes refusing a block that's marked as the last too early, which shows only as a value that's cut short.
 - Which rows are unusable, what a null stands for, and the words for the first skipped row.
-- That twins are still kept in tables with bad rows, where those leave no doubt.
+- That twins are still kept in other tables with bad rows, where those leave no doubt. That's known to fail if a row goes bad after it was stored (REVIEWS.md).
 - That a good call gets as far as being saved, and that a failed one is reported to staff.
 - Which queries the routes refuse, what they pass to the proved reports, the JSON that they send, and the list of meters.
+- That a post to `accept` or `reopen` makes that decision, on the flag that it names.
 - That a billing run's pages have each meter once, its filter by status, and which notes are refused.
 - Decisions that race with each other or with a call, or meet a crash, which are simulated, and opening the last build's data folder (test/old_data.py).
 - Checking staff's tokens, and that no HTTP reply to an outsider, and nothing that a caller is sent, depends on the stored readings. The exception is that a caller isn't released if there's no room for its readings.
