@@ -249,15 +249,15 @@ fn counting(first: Int, last: Int) -> List<Int> { List.filled_by(last - first + 
 
 fn buffer_of(rows: [Text]) -> List<u8> { hex("01 82 {rows.size.hex(4)} {rows.join(" ")}") }
 
-// Calls with a table of quarter hours in whole watt-hours. Returns whether the meter was released.
-fn send_table(rows: [Text]) -> Bool {
+// Calls with a table of quarter hours. Returns whether the meter was released.
+fn send_table(rows: [Text], scaler: i8 = 0) -> Bool {
   whole = buffer_of(rows)
   blocks = List.filled_by(whole.size.ceil_div(10_000), index => {
     rest = whole[index * 10_000..]
     block(index + 1, rest.size <= 10_000, rest.first_items(10_000))
   })
 
-  call_with(blocks, scaler: 0, period: 15m)
+  call_with(blocks, scaler, period: 15m)
 }
 
 // Returns A's last outcome, and its readings, watt-hours, flags and skipped rows.
@@ -306,6 +306,35 @@ test "staff see what was skipped in the table that was last saved, and a failed 
 
     expect send_table(rows_at(counting(4, 9)))
     expect entry() == "complete 8 800.000 1 0"
+  })
+}
+
+test "a meter's mark for a bad row isn't billed, at any scaler" {
+  with_server(() => {
+    (scaler, mark, total) = each(
+      (i8(-1), "06 FFFFFFFF", "20.000"),
+      (i8(-3), "06 FFFFFFFF", "0.200"),
+      (i8(0), "12 FFFF", "200.000"),
+    )
+
+    expect send_table([row(quarter(1)), row(quarter(2), mark), row(quarter(3))], scaler)
+    expect entry() == "complete 2 {total} 1 1"
+    expect ann().get("/meters/A/flags").json_at("flags") == "[{gap("00:15", "00:30", 2)}]"
+    run = ann().get("/billing?from=2027-01-01T00:00:00Z&to=2027-01-01T00:45:00Z")
+    expect run.text_at("meters.0.status") == "flagged"
+    expect run.int_at("meters.0.missing_seconds") == 900
+  })
+}
+
+test "a value that's only like that mark is billed" {
+  with_server(() => {
+    expect send_table([
+      row(quarter(1), "12 FFFE"),
+      row(quarter(2), "06 0000FFFF"),
+      row(quarter(3), "11 FF"),
+    ])
+
+    expect entry() == "complete 3 131324.000 0 0"
   })
 }
 
