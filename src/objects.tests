@@ -89,17 +89,22 @@ test "an energy of all ones is skipped, even in 64 bits" {
     == ["2027-01-06T09:30:00.000Z 7.000"]
 }
 
-test "an integer of any type and value is an energy if it's in range, and else is skipped" (
-  bytes: [u8; 8],
+// A byte that's none has every bit set, which random bytes would seldom have in a row.
+test "an integer of any type, value and scaler is an energy, unless it's out of range or a mark" (
+  bytes: [u8?; 8],
+  scaler: Scaler,
 ) {
   kind = each(axdr.Integer.all)
-  digits = bytes[..kind.size]
+  digits = bytes[..kind.size].map(byte => byte else 0xff)
   energy = "{Int(kind.tag).hex(2)} {codec.hex(digits)}"
-  profile = profile_of("01 02 02 03 {quarter_past_ten} 00 11 07  02 03 00 00 {energy}")
+  profile = profile_of("01 02 02 03 {quarter_past_ten} 00 11 07  02 03 00 00 {energy}", scaler)
   number = concat([List.filled(8 - kind.size, u8(0)), digits]).be64(0) else panic("eight bytes")
-  is_usable = number <= 1_000_000_000 and not (kind.is_signed and digits[0] >= 0x80)
+  thousandths = i128(number) * Int(10).pow(scaler + 3)
+  is_negative = kind.is_signed and digits[0] >= 0x80
+  is_mark = codec.hex(digits) is "ffff" | "ffffffff" | "ffffffffffffffff"
+  is_usable = thousandths <= 1_000_000_000_000 and not is_negative and not is_mark
   expect (profile.rows[1] is not none) == is_usable
-  if profile.rows[1] is some(reading) { expect "{reading.energy}" == "{number}.000" }
+  if profile.rows[1] is some(reading) { expect reading.energy.units == thousandths }
 }
 
 test "a null time that's past the year 9999 is skipped" {
@@ -191,7 +196,13 @@ const bad_times: [Str] = [
   "09 00",
 ]
 
-const bad_energies: [Str] = ["06 FFFFFFFF", "06 3B9ACA01", "0F FF", "14 7FFFFFFFFFFFFFFF"]
+const bad_energies: [Str] = [
+  "06 FFFFFFFF",
+  "12 FFFF",
+  "06 3B9ACA01",
+  "0F FF",
+  "14 7FFFFFFFFFFFFFFF",
+]
 
 fn Cell.text(self, good: fn(Count) -> Text, bad: [Str]) -> Text {
   match self {
