@@ -40,7 +40,7 @@ README.md has the limits that follow from the first five.
 - Times are shown in UTC. If a meter gives no offset, its local time is taken as UTC, so its changes to and from summer time are flagged.
 - There's no tolerance: a reading that's off by a second is flagged. So are readings that a meter missed in a power cut or dropped before it called. A flag is never removed, even if it's accepted.
 - A clock change is seen only between two readings, so one before a meter's first stored reading isn't flagged.
-- Energy is exact to a thousandth of a watt-hour, and is from 0 to 1 GWh in an interval. Any other integer is unusable, however large. The register has to count in Wh with a scaler from -3 to 6. A capture period is from a second to a day.
+- Energy is exact to a thousandth of a watt-hour, and is from 0 to 1 GWh in an interval. Any other integer is unusable, however large. So is an unsigned one of 16, 32 or 64 bits with every bit set, at any scaler, since that's a meter's mark for a bad row. The register has to count in Wh with a scaler from -3 to 6. A capture period is from a second to a day.
 - A meter is known by its logical device name. Any byte but a letter, a digit, `-` or `_` is shown as `~` and two hexadecimal digits.
 - A meter has a minute for each reply, five minutes to give its name, and an hour for its load profile.
 - An earlier build's data folder opens with `skipped_rows` at 0, and going back then takes a backup. One from before version 2 of a meter's entry is upgraded as it's read, which breaks each meter's run. Readings that an earlier build stored twice stay, under an overlap flag.

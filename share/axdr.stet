@@ -90,14 +90,28 @@ pub fn eat_null(edit input: Cursor) -> Bool {
 }
 
 // Reads an integer of any width.
-pub fn integer(edit input: Cursor) -> Int { integer_if_it_fits(edit input) else fail Mismatch {} }
+pub fn integer(edit input: Cursor) -> Int {
+  kind = integer_kind(edit input)
+  value_of(kind, input.bytes(kind.size)) else fail Mismatch {}
+}
 
-// Does the same, but returns none for one that's too large for an Int.
-pub fn integer_if_it_fits(edit input: Cursor) -> Int? {
+// Reads an integer that a meter has measured. Returns none if it's too large for an Int, or if it's
+// the mark for a bad value, which is an unsigned integer of 16 bits or more with every bit set.
+pub fn measurement(edit input: Cursor) -> Int? {
+  kind = integer_kind(edit input)
+  bytes = input.bytes(kind.size)
+  if not kind.is_signed and kind.size >= 2 and bytes.all(byte => byte == 0xff) { return none }
+  value_of(kind, bytes)
+}
+
+fn integer_kind(edit input: Cursor) -> Integer {
   tag = input.u8()
-  kind = Integer.all.first_where(each_kind => each_kind.tag == tag) else fail Mismatch {}
+  Integer.all.first_where(kind => kind.tag == tag) else fail Mismatch {}
+}
+
+fn value_of(kind: Integer, bytes: [u8]) -> Int? {
   var value = 0
-  for index, byte in input.bytes(kind.size) {
+  for index, byte in bytes {
     digit = if index == 0 and kind.is_signed and byte >= 0x80 { Int(byte) - 256 } else { Int(byte) }
     value = try value.checked_mul(256)?.checked_add(digit)
   }

@@ -151,7 +151,7 @@ fn read_row(edit input: Cursor, layout: Layout, previous: Row) -> Row {
       row.energy = if axdr.eat_null(edit input) {
         previous.energy
       } else {
-        scaled(axdr.integer_if_it_fits(edit input), layout.scaler)
+        scaled(axdr.measurement(edit input), layout.scaler)
       }
     } else {
       axdr.skip(edit input)
