@@ -330,6 +330,83 @@ test "the kWh of periods that meet add up, whichever is asked for first" {
   })
 }
 
+// ## Set-backs that the stored readings don't show
+
+const bad: u32 = 4_294_967_295
+
+// Returns rows that end at each quarter of an hour from `first` on, with these watt-hours.
+fn rows_from(first: Str, energies: [u32]) -> List<Row> {
+  List.filled_by(energies.size, i => Row { end: at(first) + 15m * i, watt_hours: energies[i] })
+}
+
+// Returns a meter's readings, watt-hours and skipped rows, and then each of its flags.
+fn held_by(name: Str) -> Text {
+  (entry, listed) = (ann().get("/meters/{name}"), ann().get("/meters/{name}/flags"))
+  numbers = ["readings", "energy_wh", "skipped_rows"].map(
+    field => copy entry.json_at(field).trim_suffix(".000")
+  )
+  flags = List.filled_by(listed.int_at("flags.size"), i => {
+    times = ["from", "to"].map(field => copy listed.text_at("flags.{i}.{field}")[11..16])
+    "{listed.text_at("flags.{i}.state")} {listed.text_at("flags.{i}.kind")} {times.join(" to ")}"
+  })
+
+  expect entry.int_at("flags") == flags.size
+  expect entry.int_at("open_flags") == flags.count(flag => flag.starts_with("open"))
+  expect ann().get("/meters/{name}/readings").int_at("flags") == flags.size
+  ([numbers.join(" ")] + flags).join(", ")
+}
+
+fn hidden_set_back() -> List<Row> {
+  rows("00:15", "01:00") + rows("00:45", "01:00", bad) + rows("01:15", "02:00")
+}
+
+test "a set-back among skipped rows is flagged once, and its flag is like any other" {
+  with_server(() => {
+    send_rows("B", hidden_set_back())
+    expect held_by("B") == "8 800 2, open overlap 00:30 to 01:00"
+    expect row_of("B") == "flagged 8 800 0 1" and row_of("B", "01:15") == "ready 3 300 0 0"
+
+    flag = "B/flags/{ann().get("/meters/B/flags").int_at("flags.0.before_reading")}"
+    accepted = post_note(ann(), "{flag}/accept")
+    expect accepted.body == ann().get("/meters/B/flags").json_at("flags.0")
+    expect post_note(bob(), "{flag}/accept").status() == 409
+    expect row_of("B") == "ready 8 800 0 0" and row_of("B", "01:15") == "ready 3 300 0 0"
+
+    send_rows("B", hidden_set_back())
+    expect held_by("B") == "8 800 2, accepted overlap 00:30 to 01:00"
+    send_rows("B", rows("01:45", "02:15"))
+    expect held_by("B") == "9 900 0, accepted overlap 00:30 to 01:00"
+    power_loss()
+    start([])
+    expect held_by("B") == "9 900 0, accepted overlap 00:30 to 01:00"
+
+    expect post_note(bob(), "{flag}/reopen").status() == 200
+    expect row_of("B") == "flagged 8 800 0 1"
+  })
+}
+
+test "a set-back is flagged even if its table adds no reading" {
+  with_server(() => {
+    send_rows("C", rows("00:15", "02:00"))
+    send_rows("C", rows("01:45", "02:00") + rows("00:45", "01:00"))
+    expect held_by("C") == "8 800 0, open overlap 00:30 to 02:00"
+    expect row_of("C") == "flagged 8 800 0 1"
+    send_rows("C", rows("00:45", "02:30"))
+    expect held_by("C") == "10 1000 0, open overlap 00:30 to 02:00"
+  })
+}
+
+test "a set-back among rows that are taken for repeats is flagged" {
+  with_server(() => {
+    send_rows("D", rows_from("00:15", [100, 200, 300, 400]))
+    send_rows(
+      "D",
+      rows_from("01:15", [500]) + rows_from("00:45", [300, 400]) + rows_from("01:30", [600]),
+    )
+    expect held_by("D") == "6 2100 0, open overlap 00:30 to 01:15"
+  })
+}
+
 // ## Races and failures
 
 test "a decision that's made during the meter's call stays, and the call's own flag is open" {
