@@ -407,6 +407,47 @@ test "a set-back among rows that are taken for repeats is flagged" {
   })
 }
 
+type Quarter = Int where 1 <= it <= 6
+type Energy = Int where 0 <= it <= 2
+
+fn listed_flags(name: Str) -> List<Text> {
+  listed = ann().get("/meters/{name}/flags")
+  List.filled_by(listed.int_at("flags.size"), i => listed.json_at("flags.{i}"))
+}
+
+test "whatever becomes of a table's rows, each time that it goes back over is flagged, once" (
+  tables: List<List<(Quarter, Energy)>>,
+) {
+  with_server(() => {
+    var known = List<Text>()
+    for drawn in tables.first_items(4) {
+      table = drawn.first_items(6).map(((quarter, energy)) => Row {
+        end: at("00:00") + 15m * quarter,
+        watt_hours: if energy == 0 { bad } else { u32(energy) },
+      })
+
+      if table.all(row => row.watt_hours == bad) { continue }
+      send_rows("A", table)
+      for later in 1..table.size {
+        var start = table[later].end - 15m
+        while start < table[later - 1].end {
+          query = "from={start}&to={start + 15m}"
+          expect ann().get("/meters/A/flags?{query}").contains(`"overlap"`)
+          expect ann().get("/billing?{query}").int_at("meters.0.open_flags") > 0
+          start += 15m
+        }
+      }
+
+      // The earlier flags keep their numbers, and fetching the table again adds none.
+      listed = listed_flags("A")
+      expect known.all(flag => listed.has(flag))
+      send_rows("A", table)
+      expect listed_flags("A") == listed
+      known = listed
+    }
+  })
+}
+
 // ## Races and failures
 
 test "a decision that's made during the meter's call stays, and the call's own flag is open" {
