@@ -8,7 +8,7 @@
 2. Nobody is billed twice for a reading that was fetched twice, with or without bad rows.
 3. Every row of a complete transfer is either kept as a reading, even if the clock gave it the time of another, or counted as skipped.
 4. No reading is invented, a skipped row never adds energy, and a stored reading is never changed or removed.
-5. Every gap and every overlap in a meter's timestamps is flagged for billing staff.
+5. Every gap and every overlap in a meter's timestamps is flagged for billing staff. A set-back that a saved table's times show is inside overlap flags, whatever becomes of its rows.
 6. Only billing staff can see readings.
 7. A total is only ever given for the period that was asked for.
 8. A meter is `ready` only if every moment of the period is covered by exactly one reading, or lies inside a flag that staff have accepted.
@@ -39,7 +39,7 @@ README.md has the limits that follow from the first five.
 - A row's time is the end of its interval, and a table is taken to be oldest first. Hundredths of a second are ignored.
 - Times are shown in UTC. If a meter gives no offset, its local time is taken as UTC, so its changes to and from summer time are flagged.
 - There's no tolerance: a reading that's off by a second is flagged. So are readings that a meter missed in a power cut or dropped before it called. A flag is never removed, even if it's accepted.
-- A clock change is seen only between two readings, so one before a meter's first stored reading isn't flagged.
+- A table shows a set-back where a row that has a usable time ends no later than the last such row before it. The time from its start to that row's end gets a flag of its own, unless overlap flags already cover all of it, open or accepted. A row that equals a stored reading has that reading's length. Any other clock change is seen only between two stored readings.
 - Energy is exact to a thousandth of a watt-hour, and is from 0 to 1 GWh in an interval. Any other integer is unusable, however large. So is an unsigned one of 16, 32 or 64 bits with every bit set, at any scaler, since that's a meter's mark for a bad row. The register has to count in Wh with a scaler from -3 to 6. A capture period is from a second to a day.
 - A meter is known by its logical device name. Any byte but a letter, a digit, `-` or `_` is shown as `~` and two hexadecimal digits.
 - A meter has a minute for each reply, five minutes to give its name, and an hour for its load profile.

@@ -1,5 +1,5 @@
 // Works out whether a meter can be billed for a period.
-import ./flags
+import ./flags { SetBack }
 import ./readings { Interval, WattHours }
 import ./reports { Span }
 
@@ -19,12 +19,17 @@ pub data Summary {
 }
 
 // `accepted` has the positions of the flags that staff have accepted.
-pub fn summarize(history: [Interval], accepted: Set<Int>, period: BillingPeriod) -> Summary {
+pub fn summarize(
+  history: [Interval],
+  set_backs: [SetBack],
+  accepted: Set<Int>,
+  period: BillingPeriod,
+) -> Summary {
   // The count and the total are those of the readings that end in the period.
   claim result.readings == history.count(interval => is_billed(period, interval))
   claim result.energy == history.sum(interval => billed_energy(period, interval))
   claim result.missing.micros() == uncovered(history, period.from.micros(), period.to.micros())
-  claim result.open_flags == flags.find(history).count(
+  claim result.open_flags == flags.all(history, set_backs).count(
     flag => flag.from < period.to and period.from < flag.to and not accepted.has(flag.position)
   )
 
@@ -50,8 +55,8 @@ pub fn summarize(history: [Interval], accepted: Set<Int>, period: BillingPeriod)
   }
 
   span = period.span()
-  open_flags =
-    flags.find(history).count(flag => span.touches(flag) and not accepted.has(flag.position))
+  open_flags = flags.all(history, set_backs)
+    .count(flag => span.touches(flag) and not accepted.has(flag.position))
   energy = energy_in(history, span)
   earlier = energy_in(history, Span { from: none, to: period.from })
   Summary {
@@ -126,14 +131,15 @@ fn missing_time(history: [Interval], period: BillingPeriod) -> Duration {
 // that staff have accepted.**
 pub proof fn ready_time_is_accounted_for(
   history: [Interval],
+  set_backs: [SetBack],
   accepted: Set<Int>,
   period: BillingPeriod,
   moment: Moment,
 ) {
   require period.from <= moment < period.to
-  claim if summarize(history, accepted, period).status == :ready {
+  claim if summarize(history, set_backs, accepted, period).status == :ready {
     history.count(interval => flags.covers(interval, moment)) == 1
-      or any flag in flags.find(history) {
+      or any flag in flags.all(history, set_backs) {
         flag.from <= moment < flag.to and accepted.has(flag.position)
       }
   }
@@ -155,13 +161,15 @@ pub proof fn ready_time_is_accounted_for(
 // **A row has the count and the total that the meter's readings give for that period.**
 pub proof fn row_agrees_with_readings(
   history: [Interval],
+  set_backs: [SetBack],
   accepted: Set<Int>,
   period: BillingPeriod,
   size: Size,
 ) {
   claim {
-    row = summarize(history, accepted, period)
-    page = reports.reading_page(history, Span { from: period.from, to: period.to }, 0, size)
+    row = summarize(history, set_backs, accepted, period)
+    page =
+      reports.reading_page(history, set_backs, Span { from: period.from, to: period.to }, 0, size)
     row.readings == page.count and row.energy == page.energy_wh
   }
 }
@@ -169,6 +177,7 @@ pub proof fn row_agrees_with_readings(
 // **The rows of two periods that meet add up to the row of both.**
 pub proof fn periods_add_up(
   history: [Interval],
+  set_backs: [SetBack],
   accepted: Set<Int>,
   from: Moment,
   middle: Moment,
@@ -176,9 +185,9 @@ pub proof fn periods_add_up(
 ) {
   require from < middle < to
   claim {
-    first = summarize(history, accepted, BillingPeriod { from, to: middle })
-    second = summarize(history, accepted, BillingPeriod { from: middle, to })
-    both = summarize(history, accepted, BillingPeriod { from, to })
+    first = summarize(history, set_backs, accepted, BillingPeriod { from, to: middle })
+    second = summarize(history, set_backs, accepted, BillingPeriod { from: middle, to })
+    both = summarize(history, set_backs, accepted, BillingPeriod { from, to })
     first.readings + second.readings == both.readings
       and first.energy + second.energy == both.energy
       and first.energy_kwh + second.energy_kwh == both.energy_kwh

@@ -3,13 +3,23 @@ fn minute(number: Int) -> Moment { Moment.epoch() + 1m * number }
 // A reading, in minutes.
 data Stretch { start: Int, end: Int, energy: readings.Energy = 300 }
 
-fn summary_of(stretches: [Stretch], accepted: [Int], from: Int, to: Int) -> Summary {
+fn summary_of(
+  stretches: [Stretch],
+  accepted: [Int],
+  from: Int,
+  to: Int,
+  set_backs: [(Int, Int)] = [],
+) -> Summary {
   history = stretches.map(it => Interval {
     reading: readings.Reading { end: minute(it.end), energy: it.energy },
     period: 1m * (it.end - it.start),
   })
 
-  summarize(history, Set.of(accepted), BillingPeriod { from: minute(from), to: minute(to) })
+  flagged = set_backs.map(((start, end)) => SetBack { from: minute(start), to: minute(end) })
+  summarize(history, flagged, Set.of(accepted), BillingPeriod {
+    from: minute(from),
+    to: minute(to),
+  })
 }
 
 fn stretches_of(pairs: [(Int, Int)]) -> List<Stretch> {
@@ -53,13 +63,24 @@ test "a period of whole kWh, or of no readings, takes nothing from earlier ones"
 
 // ## A slow model, from the ticket's words
 
-fn modeled(stretches: [Stretch], accepted: [Int], from: Int, to: Int) -> Summary {
+fn modeled(
+  stretches: [Stretch],
+  accepted: [Int],
+  from: Int,
+  to: Int,
+  set_backs: [(Int, Int)] = [],
+) -> Summary {
   minutes = List.filled_by(to - from, i => from + i)
   var open_flags = 0
   for position in 1..stretches.size {
     (ended, began) = (stretches[position - 1].end, stretches[position].start)
     is_listed = minutes.any(at => min(ended, began) <= at < max(ended, began))
     if is_listed and not accepted.has(position) { open_flags += 1 }
+  }
+
+  for index, (start, end) in set_backs {
+    is_listed = minutes.any(at => start <= at < end)
+    if is_listed and not accepted.has(1_000_000_000 + index) { open_flags += 1 }
   }
 
   applying: List<(Status, Bool)> = [
@@ -117,7 +138,12 @@ type SmallEnergy = WattHours where 0 <= it <= 2_500
 // The next reading, and whether staff accept its flag if it has one.
 data Step { jump: Jump?, length: Length, energy: SmallEnergy, is_accepted: Bool }
 
-test "a longer history agrees with the model too" (steps: List<Step>, first: u8, length: u8) {
+test "a longer history agrees with the model too" (
+  steps: List<Step>,
+  hidden: List<(u8, Length, Bool)>,
+  first: u8,
+  length: u8,
+) {
   var history = List<Stretch>(), accepted = List<Int>()
   for position, step in steps {
     start = (history.last()?.end else 0) + (step.jump else 0)
@@ -125,7 +151,14 @@ test "a longer history agrees with the model too" (steps: List<Step>, first: u8,
     if step.is_accepted { accepted.push(position) }
   }
 
+  var set_backs = List<(Int, Int)>()
+  for index, (start, size, is_accepted) in hidden {
+    set_backs.push((Int(start) % 60, Int(start) % 60 + size))
+    if is_accepted { accepted.push(1_000_000_000 + index) }
+  }
+
   from = Int(first) % 20 - 4
   to = from + 1 + Int(length) % 20
-  expect summary_of(history, accepted, from, to) == modeled(history, accepted, from, to)
+  expect summary_of(history, accepted, from, to, set_backs)
+    == modeled(history, accepted, from, to, set_backs)
 }

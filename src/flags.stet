@@ -6,8 +6,15 @@ import ./readings { Interval }
 
 pub type Kind = gap | overlap
 
-// The time from `from` to `to` was skipped or repeated, just before the reading at `position`.
+// The time from `from` to `to` was skipped or repeated, just before the reading at `position`. The
+// flag of a SetBack has no reading, and its position is past that of any reading.
 pub data Flag { kind: Kind, position: Size, from: Moment, to: Moment }
+
+// Time that a table went back over, where the stored readings don't show it (set_backs.stet).
+pub data SetBack { from: Moment, to: Moment }
+
+// The position of a meter's first SetBack. Decisions are saved by position, so this can't change.
+pub const first_set_back = 1_000_000_000
 
 spec fn is_flagged(flags: [Flag], kind: Kind, moment: Moment) -> Bool {
   any flag in flags { flag.kind == kind and flag.from <= moment < flag.to }
@@ -30,6 +37,14 @@ pub spec fn is_exact(history: [Interval], flag: Flag) -> Bool {
   }
 }
 
+// Whether the flag is that of one of these set-backs.
+pub spec fn is_set_back(set_backs: [SetBack], flag: Flag) -> Bool {
+  set_backs.get(flag.position - first_set_back) is some(set_back)
+    and flag.kind == :overlap
+    and flag.from == set_back.from
+    and flag.to == set_back.to
+}
+
 // How many readings don't start where the previous one ended.
 pub spec fn jumps(history: [Interval]) -> Int {
   range_list(1, history.size).count(position => jump_before(history, position) != 0s)
@@ -40,6 +55,18 @@ pub spec fn are_in_order(flags: [Flag]) -> Bool {
   every later in 0..flags.size {
     every earlier in 0..later { flags[earlier].position < flags[later].position }
   }
+}
+
+// Returns the flags of a meter's readings, and then those of its set-backs.
+pub fn all(history: [Interval], set_backs: [SetBack]) -> List<Flag> {
+  var flags = find(history)
+  for index, set_back in set_backs { flags.push(set_back.flag(index)) }
+  flags
+}
+
+// Returns the flag of the meter's set-back that has this index.
+pub fn SetBack.flag(self, index: Size) -> Flag {
+  Flag { kind: :overlap, position: first_set_back + index, from: @from, to: @to }
 }
 
 pub fn find(history: [Interval]) -> List<Flag> {

@@ -6,7 +6,7 @@ import time
 import /share/axdr
 import ./fault { decode_all, Fault }
 import ./get { Attribute }
-import ./readings { Energy, MeterName, Period, Profile, Reading, WattHours }
+import ./readings { Energy, MeterName, Period, Profile, Reading, TimedRow, WattHours }
 
 pub const max_rows = 200_000
 
@@ -104,13 +104,14 @@ pub fn decode_buffer(value: [u8], layout: Layout) -> Profile fails Fault {
     result.rows.is_empty() or result.rows.any(row => row is not none)
   }
 
-  var first_skipped: Fault? = none
+  var first_skipped: Fault? = none, timed_rows = List<TimedRow>()
   rows = decode_all("load profile", value, input => {
     count = axdr.array(edit input)
     if count > max_rows { fail Fault.too_long }
     var rows = List<Reading?>(), row = Row {}
     for index in 0..count {
       row = read_row(edit input, layout, previous: row)
+      if row.end is some(end) { timed_rows.push(TimedRow { end, energy: row.energy }) }
       if row.end is some(end) and row.energy is some(energy) {
         rows.push(Reading { end, energy })
         continue
@@ -127,7 +128,12 @@ pub fn decode_buffer(value: [u8], layout: Layout) -> Profile fails Fault {
   })
 
   if first_skipped is some(fault) and rows.all(row => row is none) { fail fault }
-  Profile { period: layout.period, rows, first_skipped: first_skipped.map(fault => "{fault}") }
+  Profile {
+    period: layout.period,
+    rows,
+    timed_rows,
+    first_skipped: first_skipped.map(fault => "{fault}"),
+  }
 }
 
 // A value is none if it's unusable.

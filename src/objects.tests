@@ -182,7 +182,8 @@ test "each row is read as it was sent, and no table that's cut short is read at 
   }
 
   bytes = hex(text)
-  expect decode_buffer(bytes, layout) == Profile { period, rows: expected }
+  timed_rows = readings.usable(expected).map(row => TimedRow { end: row.end, energy: row.energy })
+  expect decode_buffer(bytes, layout) == Profile { period, rows: expected, timed_rows }
   expect decode_buffer(bytes[..Int(cut) % bytes.size], layout) fails :malformed(_)
 }
 
@@ -225,9 +226,14 @@ test "whichever rows are bad, just the others are read, and the table fails only
   sent = earlier + [last]
   (times, energies) = (sent.map(cells => cells.0), sent.map(cells => cells.1))
   var text = "01 82 {sent.size.hex(4)}", expected = List<Text>(), reasons = List<Text>()
+  var ends = List<Moment>()
   for at in 0..sent.size {
     text.add("02 03 {times[at].text(minute => time_text(minute, 0), bad_times)} 11 00")
     text.add(energies[at].text(count => "12 {count.hex(4)}", bad_energies))
+    if source_of(times[..at + 1]) is some((minute, back)) {
+      ends.push(Moment.from_seconds(1_801_440_000) + 1m * minute + 15m * back)
+    }
+
     match (source_of(times[..at + 1]), source_of(energies[..at + 1])) {
       (none, _) => reasons.push("row {at + 1} of the load profile has no usable time")
       (_, none) => reasons.push("row {at + 1} of the load profile has no usable energy")
@@ -241,5 +247,6 @@ test "whichever rows are bad, just the others are read, and the table fails only
       and part == if times[0] is :good(_) { "energy" } else { "time" }
   } else {
     expect rows_of(text) == expected and profile_of(text).first_skipped == reasons.first()
+    expect profile_of(text).timed_rows.map(row => row.end) == ends
   }
 }

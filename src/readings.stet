@@ -18,10 +18,16 @@ pub data Interval { reading: Reading, period: Period }
 
 pub fn Interval.start(self) -> Moment { @reading.end - @period }
 
-// A meter's whole table at one time, in the order that it was recorded. A row is none if it was
-// skipped, for having no usable time or no usable energy. `first_skipped` names the first such row,
-// and what it lacks.
-pub data Profile { period: Period, rows: List<Reading?>, first_skipped: Text? = none }
+// A row that has a usable time, and may have a usable energy too.
+pub data TimedRow { end: Moment, energy: Energy? }
+
+// A meter's whole table at one time, in the order that it was recorded.
+pub data Profile {
+  period: Period,
+  rows: List<Reading?>,         // none if it was skipped, for having no usable time or energy
+  timed_rows: List<TimedRow>,   // those that have a usable time, even if they were skipped
+  first_skipped: Text? = none,  // which row was skipped first, and what it lacks
+}
 
 // Returns the rows that weren't skipped.
 pub fn usable(rows: [Reading?]) -> List<Reading> { rows.filter_map(row => row) }

@@ -121,10 +121,10 @@ fn list_readings(
 ) -> ReadingPage {
   refuse_other_names(request, selection_names)
   span = query.span()
-  database.read(
-    request,
-    state => reports.reading_page(history_of(state, name), span, query.after, rows_per_page),
-  )
+  database.read(request, state => {
+    (history, set_backs) = (history_of(state, name), state.set_backs_of(name))
+    reports.reading_page(history, set_backs, span, query.after, rows_per_page)
+  })
 }
 
 data FlagList is Json { flags: List<FlagView>, next: Size? }
@@ -133,7 +133,8 @@ fn list_flags(_: SignedIn<Text>, request: Request, name: MeterName, query: Selec
   refuse_other_names(request, selection_names)
   span = query.span()
   database.read(request, state => {
-    page = reports.flag_page(history_of(state, name), span, query.after, rows_per_page)
+    (history, set_backs) = (history_of(state, name), state.set_backs_of(name))
+    page = reports.flag_page(history, set_backs, span, query.after, rows_per_page)
     FlagList {
       flags: page.flags.map(flag => reports.flag_view(flag, state.decision(name, flag))),
       next: page.next,
@@ -197,7 +198,8 @@ fn names_to_bill(
 }
 
 fn billing_row(state: State, name: MeterName, period: BillingPeriod) -> BillingRow {
-  summary = billing.summarize(state.history(name), state.accepted_flags(name), period)
+  (history, set_backs) = (state.history(name), state.set_backs_of(name))
+  summary = billing.summarize(history, set_backs, state.accepted_flags(name), period)
   BillingRow {
     name,
     status: summary.status,
@@ -219,7 +221,7 @@ fn exact_seconds(length: Duration) -> json.Number {
 
 // ## Decisions on flags
 
-// A flag goes by the number of the reading that follows it.
+// A flag goes by its `before_reading`.
 type FlagNumber = Size where it >= 1
 
 data Reason is Json { note: Note }

@@ -5,9 +5,10 @@ import server/saved_state
 import server/store
 import ./decisions { Decision, state_after }
 import ./fault { Fault }
-import ./flags { Flag }
+import ./flags { first_set_back, Flag, SetBack }
 import ./merge
 import ./readings { Interval, MeterName, Period, Profile, Reading, usable, WattHours }
+import ./set_backs
 
 const max_meters = 100_000
 const max_history = 2_000_000  // For one meter. It's 57 years of quarter hours.
@@ -63,13 +64,17 @@ pub MeterV1 is store.Row
 // often the meter calls. Only the last page has room.
 data Page { intervals: List<Interval> }
 
+// A meter's set-backs that have flags of their own, in the order that they were found.
+data SetBacks { found: List<SetBack> }
+
 pub type State {
   pub readonly meters: store.Table<MeterName, Meter> = store.Table(max_rows: max_meters),
   pages: store.Table<(MeterName, Int), Page, store.OnDisk> = store.Table(),
+  set_backs: store.Table<MeterName, SetBacks, store.OnDisk> = store.Table(),
   calls_begun: Int = 0,
 
-  // The latest decision on each flag, by the position of its reading. A history only grows, so a
-  // position never comes to mean another flag.
+  // The latest decision on each flag, by its position. A meter's history and its set-backs only
+  // grow, so a position never comes to mean another flag.
   decisions: store.Table<(MeterName, Int), Decision, store.OnDisk> = store.Table(),
 }
 
@@ -143,6 +148,13 @@ pub fn State.history(self, name: MeterName) -> List<Interval> {
   }
 
   history
+}
+
+pub fn State.set_backs_of(self, name: MeterName) -> List<SetBack> {
+  claim result == @saved_set_backs(name)
+
+  row = @set_backs.get(name) else return []
+  row.found
 }
 
 // A call that's under way. Only begin_call makes one.
@@ -225,12 +237,16 @@ pub fn State.record_transfer(edit self, call: Call, profile: Profile, now: Momen
   }
 
   @append(name, stored.size, history[stored.size..])
+  known = @set_backs_of(name)
+  found = set_backs.unflagged(profile, history, known)
+  if not found.is_empty() { @set_backs.put(name, SetBacks { found: known + found }) }
+
   after = Meter {
     ..before.after_call(call, none, now),
     last_complete: now,
     readings: history.size,
     energy: history.sum(interval => interval.reading.energy),
-    flags: flags.find(history).size,
+    flags: flags.find(history).size + known.size + found.size,
     skipped_rows: profile.rows.count(row => row is none),
     first_skipped: profile.first_skipped,
     ordered_from: added.ordered_from,
@@ -248,7 +264,8 @@ pub fn State.record_transfer(edit self, call: Call, profile: Profile, now: Momen
 
 pub fn State.record_fault(edit self, call: Call, fault: Fault, now: Moment) {
   // Only the time and the outcome of the meter's last call can change.
-  claim identical(@pages, old @pages) and @differs_only_for(old self, call.name)
+  claim identical(@pages, old @pages) and identical(@set_backs, old @set_backs)
+  claim @differs_only_for(old self, call.name)
   claim if succeeds {
     was = (old @meters).row(call.name) else Meter { last_call: now }
     @meters.row(call.name) is some(meter)
@@ -293,6 +310,7 @@ fn State.append(edit self, name: MeterName, stored: Size, intervals: [Interval])
   claim if was_sound { are_pages_of(@pages, name, was + intervals) }
   claim identical(@meters, old @meters) and @differs_only_for(old self, name)
   claim only_grew(old @pages, @pages) and identical(@decisions, old @decisions)
+  claim identical(@set_backs, old @set_backs)
 
   var done = 0
   while done < intervals.size {
@@ -334,18 +352,17 @@ pub fn State.accepted_flags(self, name: MeterName) -> Set<Int> {
 
 pub type Refusal = no_such_flag | already_in_that_state
 
-// Accepts or reopens the flag of the reading at `position`, and returns that flag.
+// Accepts or reopens the flag at `position`, and returns that flag.
 pub fn State.decide(edit self, name: MeterName, position: Size, decision: Decision) -> Flag {
   require decision.by != ""
 
-  spec history = (old self).saved_history(name)
   spec is_a_change = is_accepted(old @decisions, name, position) != (decision.state == :accepted)
 
   // Any flag can be put in its other state, and anything else is refused.
   claim if (old self).is_sound(name) {
-    succeeds == (is_a_change and has_flag(history, position))
+    succeeds == (is_a_change and (old self).has_flag(name, position))
       and if succeeds {
-        result.position == position and flags.is_exact(history, result)
+        result.position == position and (old self).is_exact(name, result)
       }
   }
 
@@ -360,7 +377,8 @@ pub fn State.decide(edit self, name: MeterName, position: Size, decision: Decisi
     key == (name, position) or @decisions.row(key) == (old @decisions).row(key)
   }
 
-  claim identical(@pages, old @pages) and @differs_only_for(old self, name)
+  claim identical(@pages, old @pages) and identical(@set_backs, old @set_backs)
+  claim @differs_only_for(old self, name)
   claim if (old @meters).row(name) is some(was) {
     @meters.row(name) is some(meter)
       and meter == Meter { ..was, accepted_flags: meter.accepted_flags }
@@ -389,6 +407,11 @@ pub fn State.decide(edit self, name: MeterName, position: Size, decision: Decisi
 
 // This doesn't read the whole history, since meters' saves wait while a decision is made.
 fn State.flag_at(self, name: MeterName, position: Size) -> Flag? {
+  if position >= first_set_back {
+    index = position - first_set_back
+    return @set_backs_of(name).get(index)?.flag(index)
+  }
+
   if position == 0 { return none }
   flags.between(try @interval_at(name, position - 1), try @interval_at(name, position), position)
 }
@@ -417,6 +440,10 @@ pub spec fn State.saved_history(self, name: MeterName) -> [Interval] {
   joined(@pages, name, meter.readings.ceil_div(page_size))
 }
 
+pub spec fn State.saved_set_backs(self, name: MeterName) -> [SetBack] {
+  if @set_backs.row(name) is some(row) { row.found } else { [] }
+}
+
 // Whether a meter's pages are just this history, cut into full pages and one more for the rest.
 spec fn are_pages_of(pages: Pages, name: MeterName, history: [Interval]) -> Bool {
   every number: Int {
@@ -430,16 +457,17 @@ spec fn are_pages_of(pages: Pages, name: MeterName, history: [Interval]) -> Bool
   }
 }
 
-// Whether a meter's pages hold its history and nothing else, and its entry adds that history up.
+// Whether a meter's pages hold its history and nothing else, and its entry adds that history up
+// and counts its flags.
 pub spec fn State.is_sound(self, name: MeterName) -> Bool {
   history = @saved_history(name)
   are_pages_of(@pages, name, history)
     and if @meters.row(name) is some(meter) {
-      meter.readings == history.size
+      meter.readings == history.size <= max_history
         and meter.energy == history.sum(interval => interval.reading.energy)
-        and meter.flags == flags.jumps(history)
+        and meter.flags == flags.jumps(history) + @saved_set_backs(name).size
     } else {
-      true
+      @saved_set_backs(name).is_empty()
     }
 }
 
@@ -447,9 +475,12 @@ pub spec fn State.is_valid(self) -> Bool {
   every name: MeterName { @is_sound(name) }
 }
 
-// Whether each meter's history begins with the one that it had.
+// Whether each meter's history begins with the one that it had, and so do its set-backs.
 spec fn State.keeps_histories(self, was: State) -> Bool {
-  every name: MeterName { was.saved_history(name).is_prefix_of(@saved_history(name)) }
+  every name: MeterName {
+    was.saved_history(name).is_prefix_of(@saved_history(name))
+      and was.saved_set_backs(name).is_prefix_of(@saved_set_backs(name))
+  }
 }
 
 // Whether an entry shows how this call ended, or else still shows one that began after it.
@@ -495,9 +526,12 @@ spec fn only_grew(before: Pages, after: Pages) -> Bool {
   }
 }
 
-// Whether every other meter has the entry and the pages that it had.
+// Whether every other meter has the entry, the set-backs and the pages that it had.
 spec fn State.differs_only_for(self, was: State, name: MeterName) -> Bool {
   (every other: MeterName { other == name or @meters.row(other) == was.meters.row(other) })
+    and (every other: MeterName {
+      other == name or @set_backs.row(other) == was.set_backs.row(other)
+    })
     and every key: (MeterName, Int) { key.0 == name or @pages.row(key) == was.pages.row(key) }
 }
 

@@ -3,11 +3,14 @@ import /share/hex { hex }
 
 const now = Moment.epoch()
 
+// A skipped row has no usable time.
+fn profile_of(rows: [Reading?]) -> Profile {
+  timed_rows = usable(rows).map(row => readings.TimedRow { end: row.end, energy: row.energy })
+  Profile { period: 15m, rows, timed_rows }
+}
+
 fn first_readings(count: Size) -> Profile {
-  Profile {
-    period: 15m,
-    rows: List.filled_by(count, i => some(Reading { end: now + 15m * i, energy: 2 })),
-  }
+  profile_of(List.filled_by(count, i => some(Reading { end: now + 15m * i, energy: 2 })))
 }
 
 // Makes a call that overlaps no other.
@@ -63,10 +66,7 @@ test "the rules let a history grow, and refuse any other change to it" {
 // ## Entries that were saved in version 1
 
 fn ending_at(quarters: [Int]) -> Profile {
-  Profile {
-    period: 15m,
-    rows: quarters.map(quarter => some(Reading { end: now + 15m * quarter, energy: 2 })),
-  }
+  profile_of(quarters.map(quarter => some(Reading { end: now + 15m * quarter, energy: 2 })))
 }
 
 test "an old entry keeps its totals, and its wrong ordered_from bills nothing twice" {
@@ -124,7 +124,7 @@ test "whichever rows are bad at each call, no reading is lost or stored more oft
       if ((visit.bad >> (at % 16)) & 1) == 0 { some(record[first + at]) } else { none }
     })
 
-    _ = state.fetch("A", Profile { period: 15m, rows })
+    _ = state.fetch("A", profile_of(rows))
     history = state.history("A")
     for reading in usable(ending_at([0, 1, 2]).rows) {
       stored = history.count(interval => interval.reading == reading)
@@ -153,6 +153,18 @@ test "just the flags that are listed can be accepted, wherever the pages end" {
   expect state.decide("B", 1, by_ann(:accepted)) fails :no_such_flag
 }
 
+test "a set-back's flag keeps its number and its decision as readings and set-backs are added" {
+  var state = State {}
+  for quarters in [[1, 2, 3, 4], [2, 1]] { _ = state.fetch("A", ending_at(quarters)) }
+  accepted = state.decide("A", first_set_back, by_ann(:accepted))
+  expect state.decide("A", first_set_back + 1, by_ann(:accepted)) fails :no_such_flag
+
+  expect state.fetch("A", ending_at([3, 2, 9])) == Receipt { readings: 1, flags: 2 }
+  listed = flags.all(state.history("A"), state.set_backs_of("A"))
+  expect listed.map(flag => flag.position) == [4, first_set_back, first_set_back + 1]
+  expect listed.filter(flag => state.decision("A", flag) is not none) == [accepted]
+}
+
 type Position = Int where 0 <= it <= 3
 type Action = record(Quarter) | fail_a_call | decide(Position, decisions.FlagState)
 
@@ -165,8 +177,8 @@ test "a decision stays with its own flag, and changes nothing else" (steps: List
     match action {
       :record(quarter) => {
         rows = state.history(name).map(it => some(it.reading)) + ending_at([quarter]).rows
-        _ = state.fetch(name, Profile { period: 15m, rows })
-        _ = undecided.fetch(name, Profile { period: 15m, rows })
+        _ = state.fetch(name, profile_of(rows))
+        _ = undecided.fetch(name, profile_of(rows))
       }
       :fail_a_call => {
         state.record_fault(state.begin_call(name), :history_full, now)

@@ -7,27 +7,38 @@ spec fn is_accepted(decided: Decisions, name: MeterName, position: Int) -> Bool 
   decided.row((name, position)) is some(decision) and decision.state == :accepted
 }
 
-// How many of a meter's first readings have an accepted flag.
+// How many of a meter's first positions have an accepted flag.
 spec fn count_accepted(decided: Decisions, name: MeterName, size: Int) -> Int {
   if size <= 0 or size > 1 << 60 { return 0 }
   count_accepted(decided, name, size - 1) + Int(is_accepted(decided, name, size - 1))
 }
 
-spec fn has_flag(history: [Interval], position: Int) -> Bool {
-  1 <= position < history.size and flags.jump_before(history, position) != 0s
+// A position that's past those of all of a meter's flags.
+spec fn State.end_of_flags(self, name: MeterName) -> Int {
+  first_set_back + @saved_set_backs(name).size
+}
+
+spec fn State.has_flag(self, name: MeterName, position: Int) -> Bool {
+  history = @saved_history(name)
+  first_set_back <= position < @end_of_flags(name)
+    or (1 <= position < history.size and flags.jump_before(history, position) != 0s)
+}
+
+// Whether the flag is of just the time of the set-back or the jump at its position.
+spec fn State.is_exact(self, name: MeterName, flag: Flag) -> Bool {
+  flags.is_exact(@saved_history(name), flag) or flags.is_set_back(@saved_set_backs(name), flag)
 }
 
 // Whether each decision is on a flag that exists, so that a new flag has none, and each meter's
 // entry counts its accepted flags.
 spec fn State.decisions_are_valid(self) -> Bool {
-  (every key: (MeterName, Int) {
-    @decisions.row(key) is none or has_flag(@saved_history(key.0), key.1)
-  }) and every name: MeterName { @counts_accepted(name) }
+  (every key: (MeterName, Int) { @decisions.row(key) is none or @has_flag(key.0, key.1) })
+    and every name: MeterName { @counts_accepted(name) }
 }
 
 spec fn State.counts_accepted(self, name: MeterName) -> Bool {
   meter = @meters.row(name) else return true
-  meter.accepted_flags == count_accepted(@decisions, name, meter.readings)
+  meter.accepted_flags == count_accepted(@decisions, name, @end_of_flags(name))
 }
 
 spec fn State.keeps_decisions(self, was: State) -> Bool {
@@ -43,12 +54,11 @@ proof fn decisions_stay_valid(before: State, after: State) {
   claim after.decisions_are_valid()
 
   prove every name: MeterName { after.counts_accepted(name) } by {
-    new_flags_are_open(
-      before.decisions,
-      name,
-      before.saved_history(name).size,
-      after.saved_history(name).size,
-    )
+    if before.meters.row(name) is none {
+      new_flags_are_open(before.decisions, name, 0, before.end_of_flags(name))
+    }
+
+    new_flags_are_open(before.decisions, name, before.end_of_flags(name), after.end_of_flags(name))
   }
 }
 
@@ -66,7 +76,7 @@ proof fn one_decision_counts_once(before: State, after: State, name: MeterName, 
   }
 
   claim every other: MeterName {
-    size = before.meters.row(other)?.readings else 0
+    size = before.end_of_flags(other)
     differs_by_one_flag(before.decisions, after.decisions, other, position, size)
   }
 }
