@@ -375,6 +375,19 @@ test "a row that's bad in one call and good in another doesn't get its neighbors
   })
 }
 
+test "a stored row whose time goes bad doesn't lose a later twin" {
+  with_server(() => {
+    recorded = counting(1, 6).map(count => row(quarter(count), "12 {(100 * count).hex(4)}"))
+    expect send_table(recorded)
+    gone_bad = row(unspecified, "12 0190")
+    later = [recorded[2], gone_bad, recorded[4], recorded[5], recorded[1], row(quarter(3), "11 32")]
+    for _ in 0..2 {
+      expect send_table(later)
+      expect entry() == "complete 8 2350.000 1 1"
+    }
+  })
+}
+
 test "a table of only bad rows fails, and an empty one doesn't" {
   with_server(() => {
     expect not send_table(rows_at([0, 0, 0]))

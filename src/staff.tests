@@ -448,6 +448,29 @@ test "whatever becomes of a table's rows, each time that it goes back over is fl
   })
 }
 
+// ## Stored rows that go bad
+
+test "a stored row that goes bad doesn't lose a twin that the meter records later" {
+  with_server(() => {
+    send_rows("E", rows_from("00:15", [100, 200, 300, 400, 500, 600]))
+    for _ in 0..2 {
+      send_rows("E", rows_from("00:45", [300, bad, 500, 600]) + rows_from("00:30", [200, 50]))
+      expect held_by("E") == "8 2350 1, open overlap 00:15 to 01:30"
+    }
+  })
+}
+
+test "nor does it lose its own twin" {
+  with_server(() => {
+    send_rows("F", rows_from("00:15", [100, 200, 300, 400]))
+    for _ in 0..2 {
+      send_rows("F", rows_from("00:15", [100, 200, 300, bad]) + rows_from("01:00", [400, 500]))
+      expect held_by("F") == "6 1900 1, open overlap 00:45 to 01:00"
+      expect row_of("F", "00:00", "01:15") == "flagged 6 1900 0 1"
+    }
+  })
+}
+
 // ## Races and failures
 
 test "a decision that's made during the meter's call stays, and the call's own flag is open" {
