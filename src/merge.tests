@@ -241,3 +241,68 @@ test "a meter with rows that are always bad has just its other rows stored, twin
     }
   }
 }
+
+// ## Stored rows that go bad
+
+// Returns the table with each row skipped whose bit is set in `bad`.
+fn with_bad_rows(table: [Reading], bad: Int) -> List<Reading?> {
+  List.filled_by(table.size, at => if ((bad >> at) & 1) == 0 { some(table[at]) } else { none })
+}
+
+test "beside a stored row that's unlike any other, bad rows make no difference to what's added" {
+  kinds = readings_of("1a 2a")
+  for digits in 0..32 {
+    var record = List.filled_by(5, place => kinds[(digits >> place) & 1])
+    for anchor in 0..5 {
+      record.insert(anchor, readings_of("9z")[0])
+      for (first, end) in parts_of(record) {
+        if first > anchor { continue }
+        for seen in anchor + 1..=end {
+          var before = Store {}
+          before.fetch(record[..seen])
+          var good = copy before
+          good.fetch(record[first..end])
+          for bad in 0..1 << (seen - first) {
+            rows = with_bad_rows(record[first..end], bad)
+            if rows[anchor - first] is none { continue }
+            var store = copy before
+            store.fetch_rows(rows)
+            expect store.readings == good.readings
+          }
+        }
+      }
+
+      _ = record.remove(anchor)
+    }
+  }
+}
+
+// A row that isn't always bad is good until it's stored, and then bad in the calls that are set.
+type Health = always_bad | bad_in(calls: u8)
+
+test "a meter whose stored rows go bad, for good or for a while, still has its exact record stored" (
+  intervals: List<(Interval, Health)>,
+) {
+  // Every third row is unlike any other, and is always good.
+  var record = List<Reading?>(), clock = Moment.epoch(), store = Store {}
+  for index, (interval, health) in intervals {
+    if interval.moved_by is some(steps) { clock += 15m * (steps - 5) }
+    clock += 15m
+    energy = if index % 3 == 0 { 10 + index } else if interval.uses_more { 1 } else { 0 }
+    reading = Reading { end: clock, energy: readings.WattHours(energy) }
+    record.push(if health is :always_bad and index % 3 == 1 { none } else { some(reading) })
+    if index % 3 != 0 { continue }
+
+    var rows = copy record
+    for at in 0..index - 2 {
+      if at % 3 != 0
+          and intervals[at].1 is :bad_in(calls)
+          and ((calls >> (index / 3 % 8)) & 1) == 1 {
+        rows[at] = none
+      }
+    }
+
+    store.fetch_rows(rows.last_items(if interval.is_read { 6 } else { 9 }))
+    expect store.readings == usable(record)
+  }
+}
