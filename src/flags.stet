@@ -66,6 +66,8 @@ pub fn all(history: [Interval], set_backs: [SetBack]) -> List<Flag> {
 
 // Returns the flag of the meter's set-back that has this index.
 pub fn SetBack.flag(self, index: Size) -> Flag {
+  proved require index <= 1 << 48
+
   Flag { kind: :overlap, position: first_set_back + index, from: @from, to: @to }
 }
 

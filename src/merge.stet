@@ -7,19 +7,27 @@
 // those that are known to have been recorded earlier. That's only known of readings that were
 // stored before the table was asked for. If a meter's calls overlap, the later save may have the
 // older table. And where rows were skipped, it's only known if the previous table can't have
-// reached any further into this one (skips.stet).
+// reached any further into this one (skips.stet). A skipped row that's known to be a stored reading
+// is taken for that reading (merge_mending.stet).
 must only panic explicitly
 
-part merge_series
+part merge_mending, merge_series
 
 import ./alignment { first_fit, lines_up }
 import ./readings { Reading, usable }
-import ./skips { doubtful, kept, remembered }
+import ./skips { doubtful, kept, remembered, was }
 
 // The stored readings from `ordered_from` on are known to be in the order that they were recorded,
 // with none left out but skipped rows. `last_rows` is how the last table that added any readings
-// ended, if it had a skipped row.
-pub data Additions { readings: List<Reading>, ordered_from: Size, last_rows: List<Reading?> }
+// ended, unless the stored readings show that. `last_size` is how many rows it had, or 0 if it may
+// not have been the newest table.
+pub data Additions {
+  readings: List<Reading>,
+  ordered_from: Size,
+  last_rows: List<Reading?>,
+  last_size: Size,
+  mending: Mending?,  // which skipped rows were taken for stored readings
+}
 
 pub spec fn copies(readings: [Reading], reading: Reading) -> Int {
   readings.count(each_one => each_one == reading)
@@ -43,18 +51,61 @@ spec fn unknown(rows: [Reading], known: [Reading]) -> [Reading] {
   unknown(earlier, known) + if copies(earlier, last) >= copies(known, last) { [last] } else { [] }
 }
 
-pub spec data Stored { readings: List<Reading>, ordered_from: Int, last_rows: List<Reading?> }
+pub spec data Stored {
+  readings: List<Reading>,
+  ordered_from: Int,
+  last_rows: List<Reading?>,
+  last_size: Int,
+}
+
+// The readings that a table is taken to have.
+spec fn readings_in(rows: [Reading?], mending: Mending?) -> [Reading] {
+  if mending is some(first) and first.rows.size <= rows.size {
+    first.readings + kept(rows[first.rows.size..])
+  } else {
+    kept(rows)
+  }
+}
+
+// How many of those the previous table could have reached.
+spec fn in_doubt(before: Stored, rows: [Reading?], mending: Mending?) -> Int {
+  if mending is some(first) {
+    first.readings.size
+  } else {
+    doubtful(before.readings, before.last_rows, rows)
+  }
+}
+
+// Whether a table may be merged with this mending, which it always may with none.
+pub spec fn allows(
+  before: Stored,
+  rows: [Reading?],
+  stored_before: Int,
+  mending: Mending?,
+) -> Bool {
+  mending is not some(first) or is_safe(first, before, rows, stored_before != before.readings.size)
+}
 
 // What's stored after a table is merged. `stored_before` is how many readings were stored when its
 // call began.
-pub spec fn merged(before: Stored, rows: [Reading?], stored_before: Int) -> Stored {
-  (stored, table, last_rows) = (before.readings, kept(rows), remembered(rows))
+pub spec fn merged(
+  before: Stored,
+  rows: [Reading?],
+  stored_before: Int,
+  mending: Mending?,
+) -> Stored {
+  (stored, table) = (before.readings, readings_in(rows, mending))
   if holds_all(stored, table) { return before }
   at = first_fit(stored, table, 0)
   shared = min(stored.size - at, table.size)
-  if stored_before != stored.size or shared < doubtful(stored, before.last_rows, rows) {
+  if stored_before != stored.size or shared < in_doubt(before, rows, mending) {
     readings = stored + unknown(table, stored)
-    return Stored { readings, ordered_from: readings.size, last_rows }
+    return Stored {
+      readings,
+      ordered_from: readings.size,
+      last_rows: remembered(rows, false),
+      last_size: if stored_before != stored.size { 0 } else { rows.size },
+    }
   }
 
   rest = table[shared..]
@@ -63,7 +114,8 @@ pub spec fn merged(before: Stored, rows: [Reading?], stored_before: Int) -> Stor
   Stored {
     readings: stored + added,
     ordered_from: if added.size == rest.size { run_start } else { stored.size + added.size },
-    last_rows,
+    last_rows: remembered(rows, added.size == rest.size),
+    last_size: rows.size,
   }
 }
 
@@ -71,15 +123,20 @@ pub fn additions(
   stored: [Reading],
   ordered_from: Size,
   last_rows: [Reading?],
+  last_size: Size,
   rows: [Reading?],
   stored_before: Size,
 ) -> Additions {
-  // This says exactly which rows are added, and in what order. merge_series.stet has what that
-  // means for a meter's calls.
-  spec before = Stored { readings: stored, ordered_from, last_rows }
-  spec after = merged(before, rows, stored_before)
-  claim stored + result.readings == after.readings
-  claim result.ordered_from == after.ordered_from and result.last_rows == after.last_rows
+  // This says exactly which rows are added, and in what order, given the mending.
+  // merge_series.stet has what that means for a meter's calls.
+  spec before = Stored { readings: stored, ordered_from, last_rows, last_size }
+  claim allows(before, rows, stored_before, result.mending)
+  claim merged(before, rows, stored_before, result.mending) == Stored {
+    readings: stored + result.readings,
+    ordered_from: result.ordered_from,
+    last_rows: result.last_rows,
+    last_size: result.last_size,
+  }
 
   // **Nothing is lost.**
   claim holds_all(stored + result.readings, kept(rows))
@@ -88,44 +145,67 @@ pub fn additions(
   claim holds_all(kept(rows), result.readings)
 
   // **Nothing is counted twice.** Readings that are all stored add nothing, in whatever order.
-  claim if holds_all(stored, kept(rows)) { result.readings.is_empty() }
+  claim if holds_all(stored, readings_in(rows, result.mending)) { result.readings.is_empty() }
 
   // If a table lines up with the stored readings, only the rows that reach past them can be added.
   claim every at in 0..=stored.size {
-    if lines_up(stored, at, kept(rows)) {
-      holds_all(kept(rows)[min(stored.size - at, kept(rows).size)..], result.readings)
+    table = readings_in(rows, result.mending)
+    if lines_up(stored, at, table) {
+      holds_all(table[min(stored.size - at, table.size)..], result.readings)
     }
   } by {
-    if lines_up(stored, at, kept(rows)) {
-      only_the_rest_is_added(before, rows, stored_before, at)
-      prove result.readings == after.readings[stored.size..]
+    if lines_up(stored, at, readings_in(rows, result.mending)) {
+      only_the_rest_is_added(before, rows, stored_before, result.mending, at)
+      prove result.readings
+        == merged(before, rows, stored_before, result.mending).readings[stored.size..]
     }
   }
 
   // If it doesn't, a row is only added if the table has it more often than the store does.
-  claim if every at in 0..stored.size { not lines_up(stored, at, kept(rows)) } {
-    every reading: Reading {
-      copies(result.readings, reading)
-        == max(copies(kept(rows), reading) - copies(stored, reading), 0)
+  claim {
+    table = readings_in(rows, result.mending)
+    if every at in 0..stored.size { not lines_up(stored, at, table) } {
+      every reading: Reading {
+        copies(result.readings, reading) == max(copies(table, reading) - copies(stored, reading), 0)
+      }
     }
   }
 
-  table = usable(rows)
+  // If another call has stored readings in the meantime, we can't tell which table is the newer.
+  is_overtaken = stored_before != stored.size
+  mending = mend(stored, ordered_from, last_rows, last_size, rows, is_overtaken)
+  table = if mending is some(first) {
+    first.readings + usable(rows[first.rows.size..])
+  } else {
+    usable(rows)
+  }
+
+  prove holds_all(table, kept(rows)) and holds_all(kept(rows), unknown(table, stored)) by {
+    if mending is some(first) {
+      prove rows == rows[..first.rows.size] + rows[first.rows.size..]
+    }
+  }
+
   surplus = without(table, stored)
-  if surplus.is_empty() { return Additions { readings: [], ordered_from, last_rows } }
+  if surplus.is_empty() {
+    return Additions { readings: [], ordered_from, last_rows, last_size, mending }
+  }
+
   prove copies(surplus, surplus[0]) > 0
 
-  // If another call has stored readings in the meantime, we can't tell which table is the newer.
-  // And skipped rows may leave it open where the new rows start.
+  // Skipped rows may also leave it open where the new rows start.
   at = alignment.find(stored, table)
   shared = min(stored.size - at, table.size)
   prove at == first_fit(stored, table, 0)
   proof fit_reaches_the_end(stored, table)
-  if stored_before != stored.size or shared < skips.count_doubtful(stored, last_rows, rows) {
+  doubt = mending?.readings.size else skips.count_doubtful(stored, last_rows, rows)
+  if is_overtaken or shared < doubt {
     return Additions {
       readings: surplus,
       ordered_from: stored.size + surplus.size,
-      last_rows: skips.last_rows_of(rows),
+      last_rows: skips.last_rows_of(rows, is_whole: false),
+      last_size: if is_overtaken { 0 } else { rows.size },
+      mending,
     }
   }
 
@@ -136,39 +216,56 @@ pub fn additions(
     prove table == table[..shared] + table[shared..]
   }
 
+  prove holds_all(kept(rows), readings) by {
+    if mending is some(first) {
+      prove kept(rows) == kept(rows[..first.rows.size]) + kept(rows[first.rows.size..])
+      prove kept(rows[first.rows.size..]) == table[doubt..shared] + table[shared..]
+    }
+  }
+
   // If a row was left out, the stored readings no longer end as this table does. The next table
   // could then line up in the wrong place, so it has to be compared with all of them.
   is_whole = shared + readings.size == table.size
   Additions {
     readings,
     ordered_from: if is_whole { compared } else { stored.size + readings.size },
-    last_rows: skips.last_rows_of(rows),
+    last_rows: skips.last_rows_of(rows, is_whole),
+    last_size: rows.size,
+    mending,
   }
 }
 
 // **Fetching a table again adds nothing,** whatever else has been stored in between, and even if
-// more of its rows have gone bad.
+// more of its rows have gone bad, unless the previous table shows those to be other readings.
 pub proof fn second_fetch_adds_nothing(
   before: Stored,
   rows: [Reading?],
   stored_before: Size,
+  mending: Mending?,
   later: Stored,
   later_rows: [Reading?],
   later_stored_before: Size,
 ) {
-  require merged(before, rows, stored_before).readings.is_prefix_of(later.readings)
-  require before.ordered_from >= 0
-  require later_rows.size == rows.size,
-    every at, row in later_rows { row is none or row == rows[at] }
-  claim merged(later, later_rows, later_stored_before) == later
+  require allows(before, rows, stored_before, mending), before.ordered_from >= 0
+  require merged(before, rows, stored_before, mending).readings.is_prefix_of(later.readings)
+  require is_no_better(later_rows, rows)
+  claim merged(later, later_rows, later_stored_before, none) == later
 
   bad_rows_add_nothing(rows, later_rows)
-  if not holds_all(before.readings, kept(rows)) { news_adds_a_reading(before, rows, stored_before) }
+  if not holds_all(before.readings, readings_in(rows, mending)) {
+    news_adds_a_reading(before, rows, stored_before, mending)
+  }
+
   prove holds_all(later.readings, kept(later_rows))
 }
 
+// Whether these are the same rows, apart from any more that are skipped.
+spec fn is_no_better(worse: [Reading?], rows: [Reading?]) -> Bool {
+  worse.size == rows.size and every at, row in worse { row is none or row == rows[at] }
+}
+
 proof fn bad_rows_add_nothing(rows: [Reading?], worse: [Reading?]) {
-  require worse.size == rows.size, every at, row in worse { row is none or row == rows[at] }
+  require is_no_better(worse, rows)
   claim holds_all(kept(rows), kept(worse))
 
   if rows.size > 0 {
@@ -176,13 +273,22 @@ proof fn bad_rows_add_nothing(rows: [Reading?], worse: [Reading?]) {
   }
 }
 
-proof fn only_the_rest_is_added(before: Stored, rows: [Reading?], stored_before: Int, at: Int) {
-  require lines_up(before.readings, at, kept(rows))
+proof fn only_the_rest_is_added(
+  before: Stored,
+  rows: [Reading?],
+  stored_before: Int,
+  mending: Mending?,
+  at: Int,
+) {
+  require lines_up(before.readings, at, readings_in(rows, mending))
 
   spec stored = before.readings
-  spec table = kept(rows)
+  spec table = readings_in(rows, mending)
   spec shared = min(stored.size - at, table.size)
-  claim holds_all(table[shared..], merged(before, rows, stored_before).readings[stored.size..])
+  claim holds_all(
+    table[shared..],
+    merged(before, rows, stored_before, mending).readings[stored.size..],
+  )
 
   surplus_is_past(stored, at, table)
   most_shared = min(stored.size - first_fit(stored, table, 0), table.size)
@@ -202,17 +308,7 @@ proof fn surplus_is_past(stored: [Reading], at: Int, table: [Reading]) {
 fn without(rows: [Reading], known: [Reading]) -> List<Reading> {
   claim result == unknown(rows, known)
 
-  // Only these rows are counted, since `known` can be many years long.
-  var unmatched = Map<Reading, Int>()
-  for row in rows { unmatched[row] = 0 }
-  for at, reading in known {
-    invariant every row: Reading {
-      unmatched.get(row) == if rows.has(row) { some(copies(known[..at], row)) } else { none }
-    }
-
-    if unmatched.has(reading) { unmatched.increment(reading) }
-  }
-
+  var unmatched = count_copies(rows, known)
   var kept = List<Reading>()
   for at, row in rows {
     invariant kept == unknown(rows[..at], known)
@@ -227,4 +323,24 @@ fn without(rows: [Reading], known: [Reading]) -> List<Reading> {
   }
 
   kept
+}
+
+// Returns how often `known` has each of these rows. It counts no others, since it can be many years
+// long.
+fn count_copies(rows: [Reading], known: [Reading]) -> Map<Reading, Int> {
+  claim every row: Reading {
+    result.get(row) == if rows.has(row) { some(copies(known, row)) } else { none }
+  }
+
+  var counts = Map<Reading, Int>()
+  for row in rows { counts[row] = 0 }
+  for at, reading in known {
+    invariant every row: Reading {
+      counts.get(row) == if rows.has(row) { some(copies(known[..at], row)) } else { none }
+    }
+
+    if counts.has(reading) { counts.increment(reading) }
+  }
+
+  counts
 }

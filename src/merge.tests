@@ -11,7 +11,12 @@ fn rows_of(text: Str) -> List<Reading?> {
   text.words().map(word => if word == "x" { none } else { some(readings_of(word)[0]) })
 }
 
-type Store { readings: List<Reading> = [], ordered_from: Size = 0, last_rows: List<Reading?> = [] }
+type Store {
+  readings: List<Reading> = [],
+  ordered_from: Size = 0,
+  last_rows: List<Reading?> = [],
+  last_size: Size = 0,
+}
 
 // Makes a call that overlaps no other.
 fn Store.fetch(edit self, table: [Reading]) { @save(table, stored_before: @readings.size) }
@@ -22,9 +27,9 @@ fn Store.save(edit self, table: [Reading], stored_before: Size) {
 }
 
 fn Store.save_rows(edit self, rows: [Reading?], stored_before: Size) {
-  found = additions(@readings, @ordered_from, @last_rows, rows, stored_before)
+  found = additions(@readings, @ordered_from, @last_rows, @last_size, rows, stored_before)
   @readings.extend(found.readings)
-  (@ordered_from, @last_rows) = (found.ordered_from, found.last_rows)
+  (@ordered_from, @last_rows, @last_size) = (found.ordered_from, found.last_rows, found.last_size)
 }
 
 fn stored_after(tables: [Str]) -> List<Reading> {
@@ -304,5 +309,79 @@ test "a meter whose stored rows go bad, for good or for a while, still has its e
 
     store.fetch_rows(rows.last_items(if interval.is_read { 6 } else { 9 }))
     expect store.readings == usable(record)
+  }
+}
+
+test "a row that's gone bad is known wherever it is in a long table, and while it stays bad" {
+  // The load is steady, and the clock is set back from row 300 to row 50.
+  first_pass = readings_of(List.filled_by(300, at => "{at + 1}a").join(" "))
+  record = first_pass + first_pass[49..] + readings_of("301a")
+  (from, to) = each((100, 101), (150, 151), (299, 300), (110, 300))
+  bad_calls: List<Int> = each([1], [0, 1])
+  var store = Store {}
+  store.fetch(first_pass)
+  for call, end in [if bad_calls.size == 2 { 301 } else { 300 }, record.size] {
+    rows = List.filled_by(end - 99, at => {
+      if bad_calls.has(call) and from <= 99 + at < to { none } else { some(record[99 + at]) }
+    })
+
+    store.fetch_rows(rows)
+  }
+
+  expect store.readings == record
+}
+
+test "twins that are both stored can take turns to be bad" {
+  expect stored_after(["0a 1a 2a", "0a x 2a 1a 3a", "1a 2a x 3a 0a 4a"])
+    == readings_of("0a 1a 2a 1a 3a 0a 4a")
+}
+
+test "a row that's gone bad is known after a break in the run too" {
+  expect stored_after(["1a x 3a", "1a 2a 3a 4a", "1a 2a 3a x 4a 5a"])
+    == readings_of("1a 3a 2a 4a 4a 5a")
+}
+
+test "it's known in a call that another overtakes, or in the next one" {
+  var store = Store {}
+  store.fetch(readings_of("1a 2a 3a"))
+  store.save(readings_of("1a 2a 3a 4a"), stored_before: each(0, 3))
+  store.save_rows(rows_of("1a 2a 3a x 4a 5a"), stored_before: each(0, 4))
+  expect store.readings == readings_of("1a 2a 3a 4a 4a 5a")
+}
+
+test "a twin is a repeat where the other rows leave doubt about a bad one" {
+  for (tables, stored) in [
+    (["1a 2a 3a 4a", "x 4a 5a"], "1a 2a 3a 4a 5a"),
+    (["1a 2a 3a 4a", "x x x x 4a 5a"], "1a 2a 3a 4a 5a"),
+    (["1a 2a 3a x 4a", "1a 2a 3a x 4a 5a"], "1a 2a 3a 4a 5a"),
+    (["1a x 2a", "1a 2a x 3a"], "1a 2a 3a"),
+  ] {
+    expect stored_after(tables) == readings_of(stored)
+  }
+}
+
+test "an old table that's fetched again adds nothing, though its bad rows could be later readings" {
+  expect stored_after(["3a x x 4a", "4a 5a", "3a x x 4a"]) == readings_of("3a 4a 5a")
+  expect stored_after(["1a 2a 3a 4a 3a", "1a 2a 3a 4a 3a 4a", "x x 3a x 3a"])
+    == readings_of("1a 2a 3a 4a 3a 4a")
+}
+
+test "the first of two tables adds nothing when it's fetched again, whichever rows are bad" {
+  kinds = readings_of("1a 2a 3a")
+  for digits in 0..Int(3).pow(5) {
+    record = List.filled_by(5, place => kinds[digits / Int(3).pow(place) % 3])
+    for (first, end) in parts_of(record) {
+      for (later_first, later_end) in parts_of(record) {
+        if later_first < first or later_end < end { continue }
+        var before = Store {}
+        before.fetch(record[first..end])
+        before.fetch(record[later_first..later_end])
+        for bad in 1..1 << (end - first) {
+          var store = copy before
+          store.fetch_rows(with_bad_rows(record[first..end], bad))
+          expect store.readings == before.readings
+        }
+      }
+    }
   }
 }

@@ -4,8 +4,14 @@ part of merge
 
 // At this call, the meter's table was `record[first..end]`, and it arrived as `rows`, in which any
 // of them may be skipped. Calls are listed in the order that they're saved, and the first
-// `saved_before` of them had been saved when this one began.
-pub spec data Call { first: Int, end: Int, rows: List<Reading?>, saved_before: Int }
+// `saved_before` of them had been saved when this one began. `mending` is used if it's allowed.
+pub spec data Call {
+  first: Int,
+  end: Int,
+  rows: List<Reading?>,
+  saved_before: Int,
+  mending: Mending?,
+}
 
 spec fn is_part(record: [Reading], call: Call) -> Bool {
   call.first == call.end - call.rows.size and ends_at(record, call.rows, call.end)
@@ -21,18 +27,89 @@ spec fn ends_at(record: [Reading], rows: [Reading?], end: Int) -> Bool {
 spec fn after_calls(record: [Reading], calls: [Call]) -> Stored {
   claim 0 <= result.ordered_from <= result.readings.size
 
-  call = calls.last() else return Stored { readings: [], ordered_from: 0, last_rows: [] }
+  call = calls.last()
+    else return Stored { readings: [], ordered_from: 0, last_rows: [], last_size: 0 }
   earlier = calls[..calls.size - 1]
   before = after_calls(record, earlier)
   if not is_part(record, call) { return before }
-  at_start = after_calls(record, earlier.first_items(max(call.saved_before, 0)))
-  merged(before, call.rows, at_start.readings.size)
+  at_start = after_calls(record, earlier.first_items(max(call.saved_before, 0))).readings.size
+  merged(before, call.rows, at_start, mending_of(before, call, at_start))
+}
+
+spec fn mending_of(before: Stored, call: Call, stored_before: Int) -> Mending? {
+  if allows(before, call.rows, stored_before, call.mending) { call.mending } else { none }
+}
+
+// How many readings were stored when a call began.
+spec fn stored_at_start(record: [Reading], earlier: [Call], call: Call) -> Int {
+  after_calls(record, earlier.first_items(max(call.saved_before, 0))).readings.size
 }
 
 // Whether any readings were stored between the start of a call and its save.
 spec fn is_overtaken(record: [Reading], earlier: [Call], call: Call) -> Bool {
-  at_start = after_calls(record, earlier.first_items(max(call.saved_before, 0)))
-  at_start.readings.size != after_calls(record, earlier).readings.size
+  stored_at_start(record, earlier, call) != after_calls(record, earlier).readings.size
+}
+
+spec fn has_news(record: [Reading], earlier: [Call], call: Call) -> Bool {
+  before = after_calls(record, earlier)
+  mending = mending_of(before, call, stored_at_start(record, earlier, call))
+  is_part(record, call) and not holds_all(before.readings, readings_in(call.rows, mending))
+}
+
+// Where the last table that had something new ended.
+spec fn ended_after(record: [Reading], calls: [Call]) -> Int {
+  call = calls.last() else return 0
+  earlier = calls[..calls.size - 1]
+  if has_news(record, earlier, call) { call.end } else { ended_after(record, earlier) }
+}
+
+// Whether what's kept of the previous table is the record's rows just before `end`.
+spec fn remembers(record: [Reading], stored: Stored, end: Int) -> Bool {
+  (size, last_size) = (stored.readings.size, stored.last_size)
+  0 <= last_size <= end <= record.size
+    and if stored.last_rows.is_empty() {
+      last_size <= size and stored.readings[size - last_size..] == record[end - last_size..end]
+    } else {
+      ends_at(record, stored.last_rows, end)
+    }
+}
+
+proof fn calls_are_remembered(record: [Reading], calls: [Call]) {
+  claim remembers(record, after_calls(record, calls), ended_after(record, calls))
+
+  if calls.last() is some(call) {
+    earlier = calls[..calls.size - 1]
+    calls_are_remembered(record, earlier)
+    if has_news(record, earlier, call) {
+      (before, at_start) = (after_calls(record, earlier), stored_at_start(record, earlier, call))
+      call_is_remembered(record, before, call, at_start, mending_of(before, call, at_start))
+    }
+  }
+}
+
+proof fn call_is_remembered(
+  record: [Reading],
+  before: Stored,
+  call: Call,
+  stored_before: Int,
+  mending: Mending?,
+) {
+  require is_part(record, call), allows(before, call.rows, stored_before, mending)
+  require not holds_all(before.readings, readings_in(call.rows, mending))
+  claim remembers(record, merged(before, call.rows, stored_before, mending), call.end)
+
+  fit_reaches_the_end(before.readings, readings_in(call.rows, mending))
+  kept_rows_are_recorded(record, call.rows, call.end)
+}
+
+proof fn previous_rows_are_recorded(
+  record: [Reading],
+  stored: Stored,
+  end: Int,
+  is_overtaken: Bool,
+) {
+  require remembers(record, stored, end)
+  claim ends_at(record, previous_rows(stored, is_overtaken), end)
 }
 
 // ## A meter that adds rows at the end, and drops them from the start
@@ -49,6 +126,7 @@ pub proof fn none_is_billed_twice(record: [Reading], calls: [Call]) {
     end: record.size,
     rows: [],
     saved_before: 0,
+    mending: none,
   })
 }
 
@@ -70,10 +148,8 @@ spec fn is_newest(call: Call, others: [Call]) -> Bool {
 spec fn seen_after(record: [Reading], calls: [Call]) -> Int {
   call = calls.last() else return 0
   earlier = calls[..calls.size - 1]
-  has_news =
-    is_part(record, call) and not holds_all(after_calls(record, earlier).readings, kept(call.rows))
   seen = seen_after(record, earlier)
-  if not has_news { return seen }
+  if not has_news(record, earlier, call) { return seen }
   if is_overtaken(record, earlier, call) { max(seen, call.end) } else { call.end }
 }
 
@@ -95,28 +171,66 @@ spec fn keeps_up(record: [Reading], stored: Stored, dropped: Int, seen: Int) -> 
       })
 }
 
+// The previous table ended within those rows. Unless it may not have been the newest, it ended with
+// them, and had all of them that the meter hasn't dropped.
+spec fn ended_within(stored: Stored, dropped: Int, seen: Int, ended: Int) -> Bool {
+  ended <= seen
+    and (stored.last_size == 0 or (ended == seen and seen - dropped <= stored.last_size))
+    and (stored.last_size > 0 or stored.ordered_from == stored.readings.size)
+}
+
 // `next` is any call that begins once these have been saved.
 proof fn calls_keep_up(record: [Reading], calls: [Call], next: Call) {
   require are_possible(record, calls), is_part(record, next), is_newest(next, calls)
   decreases calls.size
+
+  spec after = after_calls(record, calls)
   claim seen_after(record, calls) <= next.end
-  claim keeps_up(record, after_calls(record, calls), next.first, seen_after(record, calls))
+  claim keeps_up(record, after, next.first, seen_after(record, calls))
+  claim ended_within(after, next.first, seen_after(record, calls), ended_after(record, calls))
 
   if calls.last() is some(call) {
     earlier = calls[..calls.size - 1]
     calls_keep_up(record, earlier, next)
-    (before, seen) = (after_calls(record, earlier), seen_after(record, earlier))
-    if not holds_all(before.readings, kept(call.rows)) {
+    if has_news(record, earlier, call) {
+      (before, at_start) = (after_calls(record, earlier), stored_at_start(record, earlier, call))
+      (seen, ended) = (seen_after(record, earlier), ended_after(record, earlier))
+      mending = mending_of(before, call, at_start)
+      calls_are_remembered(record, earlier)
       if is_overtaken(record, earlier, call) {
-        surplus_is_recorded(record, before.readings, call, seen)
+        surplus_is_recorded(record, before, call, at_start, mending, seen, ended)
+        prove after.readings
+          == before.readings + unknown(readings_in(call.rows, mending), before.readings)
       } else {
         // It's as if the calls that were saved during this one had never been made.
         only_news_counts(record, earlier, call.saved_before)
         calls_keep_up(record, earlier[..call.saved_before], call)
-        call_adds_none_twice(record, before, call, seen)
+        call_adds_none_twice(record, before, call, mending, seen, ended)
+        call_keeps_up(record, before, call, mending, next.first)
       }
     }
   }
+}
+
+proof fn call_keeps_up(
+  record: [Reading],
+  before: Stored,
+  call: Call,
+  mending: Mending?,
+  dropped: Int,
+) {
+  require is_part(record, call), allows(before, call.rows, before.readings.size, mending)
+  require not holds_all(before.readings, readings_in(call.rows, mending)), call.first <= dropped
+
+  spec after = merged(before, call.rows, before.readings.size, mending)
+
+  require holds_all(record[..call.end], after.readings)
+
+  claim keeps_up(record, after, dropped, call.end)
+    and ended_within(after, dropped, call.end, call.end)
+
+  call_is_remembered(record, before, call, before.readings.size, mending)
+  prove call.rows.size > 0 and after.last_size == call.rows.size
 }
 
 // Calls that add no reading change nothing else either.
@@ -127,25 +241,32 @@ proof fn only_news_counts(record: [Reading], calls: [Call], count: Int) {
   spec after = after_calls(record, calls)
   claim before.readings.size <= after.readings.size
   claim if before.readings.size == after.readings.size {
-    before == after and seen_after(record, calls[..count]) == seen_after(record, calls)
+    before == after
+      and seen_after(record, calls[..count]) == seen_after(record, calls)
+      and ended_after(record, calls[..count]) == ended_after(record, calls)
   }
 
   if count < calls.size {
     (earlier, call) = (calls[..calls.size - 1], calls[calls.size - 1])
     only_news_counts(record, earlier, count)
-    stored = after_calls(record, earlier)
-    if is_part(record, call) and not holds_all(stored.readings, kept(call.rows)) {
-      at_start = after_calls(record, earlier.first_items(max(call.saved_before, 0)))
-      news_adds_a_reading(stored, call.rows, at_start.readings.size)
+    if has_news(record, earlier, call) {
+      (stored, at_start) = (after_calls(record, earlier), stored_at_start(record, earlier, call))
+      news_adds_a_reading(stored, call.rows, at_start, mending_of(stored, call, at_start))
     }
   }
 }
 
-proof fn news_adds_a_reading(stored: Stored, rows: [Reading?], stored_before: Int) {
-  require not holds_all(stored.readings, kept(rows)), stored.ordered_from >= 0
+proof fn news_adds_a_reading(
+  stored: Stored,
+  rows: [Reading?],
+  stored_before: Int,
+  mending: Mending?,
+) {
+  spec table = readings_in(rows, mending)
 
-  spec table = kept(rows)
-  spec after = merged(stored, rows, stored_before)
+  require not holds_all(stored.readings, table), stored.ordered_from >= 0
+
+  spec after = merged(stored, rows, stored_before, mending)
   claim after.readings.size > stored.readings.size and holds_all(after.readings, table)
 
   (readings, at) = (stored.readings, first_fit(stored.readings, table, 0))
@@ -156,35 +277,159 @@ proof fn news_adds_a_reading(stored: Stored, rows: [Reading?], stored_before: In
   prove holds_all(after.readings, table)
 }
 
-proof fn surplus_is_recorded(record: [Reading], stored: [Reading], call: Call, seen: Int) {
-  require is_part(record, call), 0 <= seen <= record.size, holds_all(record[..seen], stored)
-  claim holds_all(record[..max(seen, call.end)], stored + unknown(kept(call.rows), stored))
+// Comparing a table with all of the stored readings adds none twice, even if it's been mended.
+proof fn surplus_is_recorded(
+  record: [Reading],
+  before: Stored,
+  call: Call,
+  stored_before: Int,
+  mending: Mending?,
+  seen: Int,
+  ended: Int,
+) {
+  require is_part(record, call), allows(before, call.rows, stored_before, mending)
+  require remembers(record, before, ended), ended <= seen <= record.size
+  require holds_all(record[..seen], before.readings)
 
-  end = max(seen, call.end)
-  kept_rows_are_recorded(record, call.rows, call.end)
-  prove record[..end] == record[..call.first] + record[call.first..call.end] + record[call.end..end]
+  spec is_overtaken = stored_before != before.readings.size
+
+  require is_overtaken or (seen <= call.end and ended_within(before, call.first, seen, ended))
+
+  spec table = readings_in(call.rows, mending)
+  spec end = max(seen, call.end)
+  claim holds_all(record[..end], before.readings + unknown(table, before.readings))
+
+  prove holds_all(record[..end], before.readings) by { parts_are_held(record, 0, seen, end) }
+  if mending is some(first) {
+    if is_newer(before, is_overtaken) {
+      newer_table_is_recorded(record, before, call, first, seen)
+    } else {
+      any_table_is_recorded(record, before, call, first, is_overtaken, ended)
+      parts_are_held(record, 0, max(ended, call.end), end)
+    }
+  } else {
+    kept_rows_are_recorded(record, call.rows, call.end)
+    parts_are_held(record, call.first, call.end, end)
+  }
+
+  prove holds_all(record[..end], table)
 }
 
-proof fn call_adds_none_twice(record: [Reading], before: Stored, call: Call, seen: Int) {
-  require is_part(record, call), seen <= call.end, keeps_up(record, before, call.first, seen)
-  require not holds_all(before.readings, kept(call.rows))
-  claim holds_all(record[..call.end], merged(before, call.rows, before.readings.size).readings)
+// What a newer table's first rows are taken for was all recorded before its other rows.
+proof fn newer_table_is_recorded(
+  record: [Reading],
+  before: Stored,
+  call: Call,
+  mending: Mending,
+  seen: Int,
+) {
+  require is_part(record, call), is_safe(mending, before, call.rows, false), before.last_size > 0
+  require remembers(record, before, seen), seen <= call.end, seen - call.first <= before.last_size
+  require holds_all(record[..seen], before.readings)
 
-  (stored, table) = (before.readings, kept(call.rows))
+  spec count = mending.rows.size
+  claim seen <= call.first + count <= call.end
+  claim holds_all(record[..call.end], readings_in(call.rows, mending))
+
+  previous_rows_are_recorded(record, before, seen, false)
+  true_end_fits(record, previous_rows(before, false), seen, call.rows, call.end)
+  prove seen <= call.first + count
+  parts_are_held(record, 0, seen, call.first + count)
+  rest_is_recorded(record, call, count, mending.readings, before.readings)
+}
+
+// If it may be the older, then either that's so of it too, or it has none of the previous rows.
+proof fn any_table_is_recorded(
+  record: [Reading],
+  before: Stored,
+  call: Call,
+  mending: Mending,
+  is_overtaken: Bool,
+  ended: Int,
+) {
+  require is_part(record, call), is_safe(mending, before, call.rows, is_overtaken)
+  require not is_newer(before, is_overtaken), remembers(record, before, ended)
+  claim holds_all(record[..max(ended, call.end)], readings_in(call.rows, mending))
+
+  (previous, count) = (previous_rows(before, is_overtaken), mending.rows.size)
+  previous_rows_are_recorded(record, before, ended, is_overtaken)
+  kept_rows_are_recorded(record, previous, ended)
+  began = ended - previous.size
+  if ended <= call.end {
+    true_end_fits(record, previous, ended, call.rows, call.end)
+    prove ended <= call.first + count
+    parts_are_held(record, began, ended, call.first + count)
+    rest_is_recorded(record, call, count, mending.readings, kept(previous))
+  } else {
+    true_end_fits(record, call.rows, call.end, previous, ended)
+    prove call.end <= began
+    kept_rows_are_recorded(record, call.rows, call.end)
+    parts_are_held(record, call.first, call.end, began)
+    prove call.rows == call.rows[..count] + call.rows[count..]
+    prove kept(call.rows) == kept(call.rows[..count]) + kept(call.rows[count..])
+    prove record[..ended] == record[..began] + record[began..ended]
+  }
+}
+
+proof fn rest_is_recorded(
+  record: [Reading],
+  call: Call,
+  count: Int,
+  readings: [Reading],
+  known: [Reading],
+) {
+  require is_part(record, call), 0 <= count <= call.rows.size
+  require holds_all(record[..call.first + count], known)
+  require is_within(readings, known, kept(call.rows[..count]))
+  claim holds_all(record[..call.end], readings + kept(call.rows[count..]))
+
+  middle = call.first + count
+  kept_rows_are_recorded(record, call.rows[..count], middle)
+  parts_are_held(record, call.first, middle, middle)
+  kept_rows_are_recorded(record, call.rows[count..], call.end)
+  prove record[..call.end] == record[..middle] + record[middle..call.end]
+}
+
+proof fn call_adds_none_twice(
+  record: [Reading],
+  before: Stored,
+  call: Call,
+  mending: Mending?,
+  seen: Int,
+  ended: Int,
+) {
+  require is_part(record, call), seen <= call.end, keeps_up(record, before, call.first, seen)
+  require remembers(record, before, ended), ended_within(before, call.first, seen, ended)
+
+  spec stored = before.readings
+  spec table = readings_in(call.rows, mending)
+
+  require allows(before, call.rows, stored.size, mending), not holds_all(stored, table)
+
+  claim holds_all(record[..call.end], merged(before, call.rows, stored.size, mending).readings)
+
   at = first_fit(stored, table, 0)
   fit_reaches_the_end(stored, table)
   shared = stored.size - at
   kept_rows_are_recorded(record, call.rows, call.end)
   prove record[..call.end] == record[..seen] + record[seen..call.end]
   prove table == table[..shared] + table[shared..]
-  if shared < doubtful(stored, before.last_rows, call.rows) {
-    surplus_is_recorded(record, stored, call, seen)
+  if shared < in_doubt(before, call.rows, mending) {
+    surplus_is_recorded(record, before, call, stored.size, mending, seen, ended)
   } else if before.ordered_from == stored.size {
     // That comes to comparing the table with all of the stored readings.
-    surplus_is_recorded(record, stored, call, seen)
+    surplus_is_recorded(record, before, call, stored.size, mending, seen, ended)
     prove stored == stored[..at] + table[..shared]
     added = unknown(table[shared..], stored[..at])
     prove holds_all(unknown(table, stored), added)
+  } else if mending is some(first) {
+    // The rows that were seen before are all among those that were mended.
+    newer_table_is_recorded(record, before, call, first, seen)
+    (middle, new_part) = (call.first + first.rows.size, kept(call.rows[first.rows.size..]))
+    kept_rows_are_recorded(record, call.rows[first.rows.size..], call.end)
+    prove record[seen..call.end] == record[seen..middle] + record[middle..call.end]
+    prove new_part == table[first.readings.size..shared] + table[shared..]
+    prove holds_all(record[seen..call.end], table[shared..])
   } else if seen <= call.first {
     prove record[seen..call.end] == record[seen..call.first] + record[call.first..call.end]
   } else {
@@ -249,36 +494,97 @@ spec fn is_run(record: [Reading], readings: [Reading]) -> Bool {
   }
 }
 
+// Whether no reading is stored twice, and the run is in order and was recorded before `end`.
+spec fn has_a_run(record: [Reading], stored: Stored, end: Int) -> Bool {
+  0 <= stored.ordered_from <= stored.readings.size
+    and has_no_twins(stored.readings)
+    and is_run_before(record, stored.readings[stored.ordered_from..], end)
+}
+
+spec fn is_run_before(record: [Reading], readings: [Reading], end: Int) -> Bool {
+  is_run(record, readings) and every reading in readings { place(record, reading) < end }
+}
+
 proof fn calls_keep_a_run(record: [Reading], calls: [Call]) {
   require has_no_twins(record)
-
-  spec after = after_calls(record, calls)
-  claim has_no_twins(after.readings) and is_run(record, after.readings[after.ordered_from..])
+  claim has_a_run(record, after_calls(record, calls), ended_after(record, calls))
 
   if calls.last() is some(call) {
     earlier = calls[..calls.size - 1]
     calls_keep_a_run(record, earlier)
-    before = after_calls(record, earlier)
-    if is_part(record, call) and not holds_all(before.readings, kept(call.rows)) {
-      kept_rows_are_recorded(record, call.rows, call.end)
-      kept_rows_are_a_run(record, call.rows, call.end)
-      at_start = after_calls(record, earlier.first_items(max(call.saved_before, 0)))
-      call_keeps_a_run(record, before, call.rows, at_start.readings.size)
+    if has_news(record, earlier, call) {
+      (before, at_start) = (after_calls(record, earlier), stored_at_start(record, earlier, call))
+      mending = mending_of(before, call, at_start)
+      if mending is some(first) {
+        calls_are_remembered(record, earlier)
+        ended = ended_after(record, earlier)
+        mended_table_is_a_run(
+          record,
+          before,
+          call,
+          first,
+          is_overtaken(record, earlier, call),
+          ended,
+        )
+      } else {
+        kept_rows_are_a_run(record, call.rows, call.end)
+      }
+
+      call_keeps_a_run(record, before, call, at_start, mending, ended_after(record, earlier))
     }
   }
 }
 
-proof fn call_keeps_a_run(record: [Reading], before: Stored, rows: [Reading?], stored_before: Int) {
-  require 0 <= before.ordered_from <= before.readings.size
-  require has_no_twins(before.readings), is_run(record, before.readings[before.ordered_from..])
-  require has_no_twins(kept(rows)), is_run(record, kept(rows))
-  require not holds_all(before.readings, kept(rows))
+// With no twins, a usable row that both tables have shows where the previous one really ended.
+proof fn mended_table_is_a_run(
+  record: [Reading],
+  before: Stored,
+  call: Call,
+  mending: Mending,
+  is_overtaken: Bool,
+  ended: Int,
+) {
+  require has_no_twins(record),
+    is_part(record, call),
+    is_safe(mending, before, call.rows, is_overtaken)
+  require remembers(record, before, ended), has_a_run(record, before, ended)
+  claim is_run_before(record, readings_in(call.rows, mending), call.end)
 
-  spec after = merged(before, rows, stored_before)
-  claim has_no_twins(after.readings)
-  claim is_run(record, after.readings[after.ordered_from..])
+  (previous, count) = (previous_rows(before, is_overtaken), mending.rows.size)
+  previous_rows_are_recorded(record, before, ended, is_overtaken)
+  prove every at in 0..count {
+    if call.rows[at] is not none and call.rows[at] == was(previous, count, at) {
+      call.first + count == ended
+    }
+  } by {
+    if call.rows[at] is not none and call.rows[at] == was(previous, count, at) {
+      equal_rows_are_twins(record, call.first + at, ended - count + at)
+    }
+  }
 
-  (stored, table) = (before.readings, kept(rows))
+  prove call.first + count == ended
+  kept_rows_are_a_run(record, mending.rows, ended)
+  prove is_run_before(record, mending.readings, ended)
+  kept_rows_are_a_run(record, call.rows[count..], call.end)
+}
+
+proof fn call_keeps_a_run(
+  record: [Reading],
+  before: Stored,
+  call: Call,
+  stored_before: Int,
+  mending: Mending?,
+  ended: Int,
+) {
+  spec table = readings_in(call.rows, mending)
+
+  require has_a_run(record, before, ended), is_run_before(record, table, call.end)
+  require not holds_all(before.readings, table)
+
+  claim has_a_run(record, merged(before, call.rows, stored_before, mending), call.end)
+
+  stored = before.readings
+  runs_have_no_twins(record, table)
   at = first_fit(stored, table, 0)
   fit_reaches_the_end(stored, table)
   shared = stored.size - at
@@ -290,7 +596,8 @@ proof fn call_keeps_a_run(record: [Reading], before: Stored, rows: [Reading?], s
     every other in rest { place(record, one) < place(record, other) }
   }
 
-  prove is_run(record, run + rest)
+  prove every one in run { place(record, one) < place(record, rest[0]) }
+  prove is_run_before(record, run + rest, call.end)
   prove every reading: Reading { copies(run, reading) == 0 or copies(rest, reading) == 0 }
   prove stored == stored[..run_start] + run
   prove table == table[..shared] + rest
@@ -306,14 +613,24 @@ pub proof fn new_rows_follow_on(
   record: [Reading],
   seen: Int,
   last_rows: [Reading?],
+  last_size: Int,
   call: Call,
   anchor: Int,
 ) {
   require 0 <= call.first <= anchor < seen <= call.end <= record.size
-  require kept(call.rows) == record[call.first..call.end]
 
-  // No skipped row leaves any new one in doubt. That always holds if none is skipped.
-  require doubtful(older + record[..seen], last_rows, call.rows) <= seen - call.first
+  // The table has those readings, as usable rows or as stored ones that were put back.
+  require readings_in(call.rows, call.mending) == record[call.first..call.end]
+
+  // No skipped row leaves any new one in doubt.
+  spec before = Stored {
+    readings: older + record[..seen],
+    ordered_from: older.size,
+    last_rows,
+    last_size,
+  }
+
+  require in_doubt(before, call.rows, call.mending) <= seen - call.first
 
   // The table has something new, and also a stored row that's unlike any other, to fix its place.
   require not holds_all(older + record[..seen], record[call.first..call.end])
@@ -322,8 +639,7 @@ pub proof fn new_rows_follow_on(
   // A twin of an older reading would be taken for a repeat.
   require every row in record[seen..call.end] { not older.has(row) }
 
-  spec before = Stored { readings: older + record[..seen], ordered_from: older.size, last_rows }
-  spec after = merged(before, call.rows, older.size + seen)
+  spec after = merged(before, call.rows, older.size + seen, call.mending)
   claim after.readings == older + record[..call.end] and after.ordered_from == older.size
 
   (stored, table) = (older + record[..seen], record[call.first..call.end])
@@ -344,6 +660,32 @@ proof fn fit_reaches_the_end(stored: [Reading], table: [Reading]) {
 
   spec at = first_fit(stored, table, 0)
   claim stored.size - at < table.size and stored[at..] == table[..stored.size - at]
+}
+
+proof fn parts_are_held(record: [Reading], from: Int, to: Int, end: Int) {
+  require 0 <= from <= to <= end <= record.size
+  claim holds_all(record[..end], record[from..to])
+
+  prove record[..end] == record[..from] + record[from..to] + record[to..end]
+}
+
+// Where one table really ends inside another, it fits.
+proof fn true_end_fits(
+  record: [Reading],
+  previous: [Reading?],
+  ended: Int,
+  rows: [Reading?],
+  end: Int,
+) {
+  require ends_at(record, previous, ended), ends_at(record, rows, end), ended <= end
+  claim ended <= end - rows.size or skips.fits_before(previous, rows, rows.size - (end - ended))
+}
+
+proof fn runs_have_no_twins(record: [Reading], readings: [Reading]) {
+  require is_run(record, readings)
+  claim has_no_twins(readings)
+
+  if readings.size > 0 { runs_have_no_twins(record, readings[..readings.size - 1]) }
 }
 
 proof fn equal_rows_are_twins(record: [Reading], one: Int, other: Int) {
@@ -370,7 +712,8 @@ proof fn kept_rows_are_recorded(record: [Reading], rows: [Reading?], end: Int) {
 
 proof fn kept_rows_are_a_run(record: [Reading], rows: [Reading?], end: Int) {
   require has_no_twins(record), ends_at(record, rows, end)
-  claim is_run(record, kept(rows)) and every reading in kept(rows) { place(record, reading) < end }
+  claim is_run(record, kept(rows))
+  claim every reading in kept(rows) { end - rows.size <= place(record, reading) < end }
 
   if rows.size > 0 {
     kept_rows_are_a_run(record, rows[..rows.size - 1], end - 1)

@@ -11,16 +11,16 @@ import ./readings { Reading, usable }
 // of a meter's entry. More could only rule out more places, so no value risks a double count.
 pub const max_compared = 100
 
-// Returns what the next call needs to know of a table. If no row was skipped that's nothing, since
-// the stored readings then show how it ended.
-pub fn last_rows_of(rows: [Reading?]) -> List<Reading?> {
-  claim result == remembered(rows)
+// Returns what the next call needs to know of a table. That's nothing if no row was skipped and the
+// stored readings end with the table, since they then show how it ended.
+pub fn last_rows_of(rows: [Reading?], is_whole: Bool) -> List<Reading?> {
+  claim result == remembered(rows, is_whole)
 
-  if rows.has(none) { rows.last_items(max_compared) } else { [] }
+  if rows.has(none) or not is_whole { rows.last_items(max_compared) } else { [] }
 }
 
 // Returns how many of a table's first readings the previous table could have reached, or 0 if
-// neither has a skipped row.
+// this one has no skipped row and that one left no `last_rows`.
 pub fn count_doubtful(stored: [Reading], last_rows: [Reading?], rows: [Reading?]) -> Size {
   claim result == doubtful(stored, last_rows, rows)
 
@@ -32,15 +32,68 @@ pub fn count_doubtful(stored: [Reading], last_rows: [Reading?], rows: [Reading?]
   }
 
   // If that's the whole of the previous table, then this one can't have begun any earlier.
-  var end = if previous.size < max_compared { min(previous.size, rows.size) } else { rows.size }
-  spec most = end
+  most = if previous.size < max_compared { min(previous.size, rows.size) } else { rows.size }
+  usable(rows[..last_end(previous, rows, most)]).size
+}
+
+// Returns a limit on how many of a table's first rows an older one had. `previous` is the last of
+// that one's `size` rows.
+pub fn most_shared(previous: [Reading?], size: Size, rows: [Reading?]) -> Size {
+  claim result <= rows.size
+  claim every end in result + 1..=size { not fits_before(previous, rows, end) }
+
+  most = min(size, rows.size)
+  if previous.size != size { return most }
+
+  // Under a steady load, the last rows alone would also fit the second pass of a long overlap.
+  first = rows.find_where(row => row is not none) else return most
+  earliest = previous.find_where(row => row is none or row == rows[first]) else size
+  min(most, first + size - earliest)
+}
+
+// Returns how many of a table's first rows the previous one could have had, up to `most`. That's
+// none if the two only agree there in the last `max_compared`.
+pub fn count_shared(previous: [Reading?], rows: [Reading?], most: Size) -> Size? {
+  require most <= rows.size
+  claim if result is some(count) {
+    fits_before(previous, rows, count)
+      and every end in count + 1..=most { not fits_before(previous, rows, end) }
+  }
+
+  end = last_end(previous.last_items(max_compared), rows, most)
+  if could_end_at(previous, rows, end) { end } else { none }
+}
+
+// Whether the table could be an older one, whose last row is among the previous table's.
+pub fn could_end_inside(previous: [Reading?], rows: [Reading?]) -> Bool {
+  claim result == any end in 1..previous.size { fits_before(rows, previous, end) }
+
+  for end in 1..previous.size {
+    if could_end_at(rows, previous, end) { return true }
+  }
+
+  false
+}
+
+// Returns what the previous table had for this table's row `at`, if it ended just before `end`.
+pub fn row_at(previous: [Reading?], end: Size, at: Size) -> Reading? {
+  claim result == was(previous, end, at)
+
+  if 0 < end - at <= previous.size { previous[previous.size - (end - at)] } else { none }
+}
+
+fn last_end(previous: [Reading?], rows: [Reading?], most: Size) -> Size {
+  require most <= rows.size
+  claim result == reach(previous, rows, most)
+
+  var end = most
   while not could_end_at(previous, rows, end) {
     invariant 0 <= end <= most and reach(previous, rows, end) == reach(previous, rows, most)
 
     end -= 1
   }
 
-  usable(rows[..end]).size
+  end
 }
 
 fn could_end_at(previous: [Reading?], rows: [Reading?], end: Size) -> Bool {
@@ -59,8 +112,8 @@ fn could_end_at(previous: [Reading?], rows: [Reading?], end: Size) -> Bool {
 
 pub spec fn kept(rows: [Reading?]) -> [Reading] { rows.filter_map(row => row) }
 
-pub spec fn remembered(rows: [Reading?]) -> [Reading?] {
-  if rows.has(none) { rows.last_items(max_compared) } else { [] }
+pub spec fn remembered(rows: [Reading?], is_whole: Bool) -> [Reading?] {
+  if rows.has(none) or not is_whole { rows.last_items(max_compared) } else { [] }
 }
 
 // Whether the previous table's last rows could be the same ones as this table's rows before `end`.
@@ -72,7 +125,11 @@ pub spec fn fits_before(previous: [Reading?], rows: [Reading?], end: Int) -> Boo
   }
 }
 
-// The last such place, up to `most`.
+pub spec fn was(previous: [Reading?], end: Int, at: Int) -> Reading? {
+  if 0 < end - at <= previous.size { previous[previous.size - (end - at)] } else { none }
+}
+
+// The last place that fits, up to `most`.
 pub spec fn reach(previous: [Reading?], rows: [Reading?], most: Int) -> Int {
   claim 0 <= result <= rows.size
   claim every end in result + 1..=most { not fits_before(previous, rows, end) }

@@ -7,8 +7,10 @@ import ./decisions { Decision, state_after }
 import ./fault { Fault }
 import ./flags { first_set_back, Flag, SetBack }
 import ./merge
+import ./objects
 import ./readings { Interval, MeterName, Period, Profile, Reading, usable, WattHours }
 import ./set_backs
+import ./skips
 
 const max_meters = 100_000
 const max_history = 2_000_000  // For one meter. It's 57 years of quarter hours.
@@ -26,8 +28,9 @@ pub data Meter {
   accepted_flags: Size = 0,
   skipped_rows: Size = 0,       // in the table that was last saved
   first_skipped: Text? = none,  // why the first of those was skipped
-  ordered_from: Size = 0,       // For these two, see merge.Additions.
+  ordered_from: Size = 0,       // For these three, see merge.Additions.
   last_rows: List<Reading?> = [],
+  last_size: Size? = none,
 }
 
 pub Meter is store.Row {
@@ -180,13 +183,16 @@ pub data Receipt { readings: Size, flags: Int }
 pub fn State.record_transfer(edit self, call: Call, profile: Profile, now: Moment) -> Receipt {
   spec was = (old self).saved_history(call.name)
   spec was_sound = (old self).is_sound(call.name)
-  spec expected = merge.merged((old self).stored(call.name), profile.rows, call.stored_before)
+  spec had = (old self).stored(call.name)
 
   // The history is the old one and then the merge's additions, and the meter's entry adds it up.
   claim if succeeds and was_sound {
     is_extension(@saved_history(call.name), was, profile.period)
-      and @stored(call.name) == expected
       and @is_sound(call.name)
+      and any mending: merge.Mending? {
+        merge.allows(had, profile.rows, call.stored_before, mending)
+          and @stored(call.name) == merge.merged(had, profile.rows, call.stored_before, mending)
+      }
   }
 
   claim if succeeds {
@@ -204,8 +210,13 @@ pub fn State.record_transfer(edit self, call: Call, profile: Profile, now: Momen
   }
 
   // A transfer is only refused for lack of room, and that changes nothing.
-  claim if was_sound {
-    succeeds == ((old self).has_room_for(call.name) and expected.readings.size <= 2_000_000)
+  claim if succeeds {
+    (old self).has_room_for(call.name)
+  } else if was_sound and (old self).has_room_for(call.name) {
+    any mending: merge.Mending? {
+      merge.allows(had, profile.rows, call.stored_before, mending)
+        and merge.merged(had, profile.rows, call.stored_before, mending).readings.size > 2_000_000
+    }
   }
 
   claim if fails { identical(self, old self) }
@@ -225,8 +236,14 @@ pub fn State.record_transfer(edit self, call: Call, profile: Profile, now: Momen
   before = @meter_or_new(name, now)
   var history = @history(name)
   stored = history.map(interval => interval.reading)
-  added =
-    merge.additions(stored, before.ordered_from, before.last_rows, profile.rows, call.stored_before)
+  added = merge.additions(
+    stored,
+    before.ordered_from,
+    before.last_rows,
+    before.last_table_size(),
+    profile.rows,
+    call.stored_before,
+  )
   if stored.size + added.readings.size > max_history { fail Fault.history_full }
   prove if was_sound { history == was and stored == readings_in(was) }
   for at, reading in added.readings {
@@ -251,6 +268,7 @@ pub fn State.record_transfer(edit self, call: Call, profile: Profile, now: Momen
     first_skipped: profile.first_skipped,
     ordered_from: added.ordered_from,
     last_rows: added.last_rows,
+    last_size: added.last_size,
   }
 
   @meters.put(name, after)
@@ -290,6 +308,15 @@ pub fn State.record_fault(edit self, call: Call, fault: Fault, now: Moment) {
   claim if fails { identical(self, old self) }
 
   @meters.put(call.name, @meter_or_new(call.name, now).after_call(call, "{fault}", now))
+}
+
+// Earlier builds didn't save this, so for their entries it's the most that it could be. If the run
+// is unbroken, then the last table was the newest, and its readings are all in the run.
+fn Meter.last_table_size(self) -> Size {
+  if @last_size is some(size) { return size }
+  if @ordered_from >= @readings { return 0 }
+  if @last_rows.is_empty() { return @readings - @ordered_from }
+  if @last_rows.size < skips.max_compared { @last_rows.size } else { objects.max_rows }
 }
 
 // A meter whose link drops may dial again before its first call has timed out.
@@ -463,7 +490,7 @@ pub spec fn State.is_sound(self, name: MeterName) -> Bool {
   history = @saved_history(name)
   are_pages_of(@pages, name, history)
     and if @meters.row(name) is some(meter) {
-      meter.readings == history.size <= max_history
+      meter.readings == history.size <= 2_000_000
         and meter.energy == history.sum(interval => interval.reading.energy)
         and meter.flags == flags.jumps(history) + @saved_set_backs(name).size
     } else {
@@ -504,8 +531,13 @@ spec fn readings_in(history: [Interval]) -> [Reading] { history.map(interval => 
 // What the merge knows of a meter.
 spec fn State.stored(self, name: MeterName) -> merge.Stored {
   readings = readings_in(@saved_history(name))
-  meter = @meters.row(name) else return merge.Stored { readings, ordered_from: 0, last_rows: [] }
-  merge.Stored { readings, ordered_from: meter.ordered_from, last_rows: meter.last_rows }
+  meter = @meters.row(name) else Meter { last_call: Moment.epoch() }
+  merge.Stored {
+    readings,
+    ordered_from: meter.ordered_from,
+    last_rows: meter.last_rows,
+    last_size: meter.last_table_size(),
+  }
 }
 
 spec fn State.has_room_for(self, name: MeterName) -> Bool {

@@ -107,6 +107,23 @@ test "whatever an old entry says is in order, the next table adds only what isn'
   }
 }
 
+test "an entry with no last_size still has a row that goes bad known, and none counted twice" {
+  (first, later, count) = each(
+    ([1, 2, 3, 4], [1, 2, 3, 0, 4, 5], 6),
+    ([1, 0, 3, 4], [1, 0, 3, 0, 4, 5], 5),
+    ([1, 2, 0, 4], [1, 2, 0, 4, 5, 6], 5),
+  )
+
+  var state = State {}
+  for quarters in [first[..], later[..]] {
+    rows = ending_at(quarters).rows.map(row => if row?.end == now { none } else { row })
+    _ = state.fetch("A", profile_of(rows))
+    _ = state.meters.update("A", meter => { meter.last_size = none })
+  }
+
+  expect state.history("A").size == count
+}
+
 // ## Skipped rows
 
 // What a meter recorded before one call, how many rows it then dropped, and which of the others
