@@ -262,6 +262,23 @@ test "however long the histories are, a run's pages have each meter once" (
   expect listed == meters.all().keys()
 }
 
+// ## Cursors
+
+fn listings() -> List<Text> { ["/meters?", "/billing?{period_of("00:00", "02:00")}&"] }
+
+test "a damaged cursor is refused by name, and a stranger gets 401 first" {
+  with_a_gap(() => {
+    for listing in listings() {
+      expect ann().get("{listing}cursor=").text_at("meters.0.name") == "C"
+      for cursor in ["zz", "null", "C", "%22%22", "%20", "%00"] {
+        refusal = ann().get("{listing}cursor={cursor}")
+        expect refusal.status() == 400 and refusal.text_at("field") == "cursor"
+        expect anonymous().get("{listing}cursor={cursor}").status() == 401
+      }
+    }
+  })
+}
+
 // ## Whole kWh
 
 // Returns the first row's status, watt-hours and kWh.
