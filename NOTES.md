@@ -16,6 +16,7 @@
 10. Only staff change a flag's state, and doing so changes no reading, no total and no other flag.
 11. `energy_kwh` is a whole number, is never negative, and is less than 1 kWh from its row's `energy_wh`.
 12. The same readings and the same period always give the same `energy_kwh`.
+13. Following cursors never lists a meter twice.
 
 ## Other rules
 README.md has the limits that follow from the first five.

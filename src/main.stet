@@ -10,6 +10,7 @@ import server/http
 import server/listener
 import server/saved_state
 import server/saved_state_disk
+import server/store
 import ./client { Login }
 import ./collect
 import ./staff
@@ -26,6 +27,9 @@ claim before saved_state.Database<state.State>.read(_, _, _) inside http.run_rou
 claim before saved_state.Database<state.State>.write(_, _, _, _) inside http.run_route {
   staff.refuse_other_names returned _
 }
+
+// No route, even one that's added later, makes a page without checking its cursor.
+claim never uses store.Iter.page except [staff.page_of]
 
 // Collects load profiles from the meters that dial in, and shows them to billing staff.
 data Options is cli.Cli {

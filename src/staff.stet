@@ -79,11 +79,32 @@ fn view_of(name: MeterName, meter: Meter) -> MeterView {
   }
 }
 
+// The library would answer a cursor that it didn't make with the first page.
+pub fn page_of<Item: Owned>(
+  meters: store.Table<MeterName, Meter>,
+  cursor: Str,
+  size: Int,
+  to_item: fn(MeterName, Meter) -> Item,
+) -> store.Page<Item> {
+  // No meter is ever forgotten, so a real cursor is the one for the meter just before its page.
+  if cursor != "" {
+    first = meters.all().page(cursor, 1, (name, _) => name).items.first() else fail bad_cursor()
+    last = meters.all().before(first).reversed().limit(1).keys().first() else fail bad_cursor()
+    if meters.all().from(last).page("", 1, (name, _) => name).next != cursor { fail bad_cursor() }
+  }
+
+  meters.all().page(cursor, size, (name, meter) => to_item(name, meter))
+}
+
+fn bad_cursor() -> error.Error {
+  error.with_field(error.bad_request("must be the next of an earlier page"), "cursor")
+}
+
 fn list_meters(_: SignedIn<Text>, request: Request, query: Cursor) -> MeterList {
   refuse_other_names(request, ["cursor"])
   database.read(request, state => {
     page =
-      state.meters.all().page(query.cursor, meters_per_page, (name, meter) => view_of(name, meter))
+      page_of(state.meters, query.cursor, meters_per_page, (name, meter) => view_of(name, meter))
     MeterList { meters: page.items, next: page.next }
   })
 }
@@ -188,13 +209,13 @@ fn names_to_bill(
   max_readings: Size = readings_per_billing_page,
 ) -> store.Page<MeterName> {
   var count = 0, total = 0
-  for size in meters.all().page(cursor, meters_per_page, (_, meter) => meter.readings).items {
+  for size in page_of(meters, cursor, meters_per_page, (_, meter) => meter.readings).items {
     total += size
     if count > 0 and total > max_readings { break }
     count += 1
   }
 
-  meters.all().page(cursor, count, (name, _) => name)
+  page_of(meters, cursor, count, (name, _) => name)
 }
 
 fn billing_row(state: State, name: MeterName, period: BillingPeriod) -> BillingRow {
