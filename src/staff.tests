@@ -526,6 +526,29 @@ test "nor does it lose its own twin" {
   })
 }
 
+// ## Padded names
+
+fn listed_names() -> List<Text> { run(period_of("00:00", "01:00")).map(row => row.0) }
+
+test "a meter is the same one however it pads its name, and keeps the name that it first gave" {
+  with_server(() => {
+    for name in ["PAD", "PAD\u{0}", "BOX ", "BOX"] { send_rows(name, rows("00:15", "01:00")) }
+    send_rows("PAD  ", rows("00:15", "01:15"))
+    expect listed_names() == ["BOX~20", "PAD"]
+    expect held_by("PAD") == "5 500 0" and held_by("BOX~20") == "4 400 0"
+
+    for name in ["PAD 1", " PAD", "PAD~20"] { send_rows(name, rows("00:15", "01:00")) }
+    expect listed_names() == ["BOX~20", "PAD", "PAD~201", "PAD~7e20", "~20PAD"]
+  })
+}
+
+test "that holds if its first two calls overlap" {
+  with_server(() => {
+    send_rows_after("PAD ", rows("00:15", "01:15"), () => send_rows("PAD", rows("00:15", "01:00")))
+    expect listed_names() == ["PAD"] and held_by("PAD") == "5 500 0"
+  })
+}
+
 // ## Races and failures
 
 test "a decision that's made during the meter's call stays, and the call's own flag is open" {
