@@ -150,6 +150,58 @@ test "whichever rows are bad at each call, no reading is lost or stored more oft
   }
 }
 
+// ## Padded names
+
+const stems: [Str] = ["", "A", "A 1", "A0", " A", "A~20"]
+
+type Stem = Int where 0 <= it < 6
+type Turn = begin(Stem, padding: List<Bool>) | save(which: u8) | fail(which: u8)
+
+fn name_of(text: Str) -> MeterName { readings.meter_name(text) else panic("it's a name") }
+
+test "however names are padded and calls overlap, each meter is listed once, with each reading once" (
+  turns: List<Turn>,
+) {
+  // A meter's table gains a row at each turn. `ended` has its first name and its longest table.
+  var state = State {}, open = List<(Stem, MeterName, Size, Call)>()
+  var ended = Map<Int, (MeterName, Size)>()
+  for number, turn in turns {
+    match turn {
+      :begin(stem, padding) => {
+        ending = padding.first_items(3).map(is_space => if is_space { " " } else { "\u{0}" })
+        name = readings.meter_name(stems[stem] + ending.join("")) else continue
+        open.push((stem, name, number, state.begin_call(name)))
+      }
+      :save(which) | :fail(which) => {
+        if open.is_empty() { continue }
+        (stem, name, size, call) = open.remove(Int(which) % open.size)
+        edit entry = ended.get_or_insert(stem, (name, 0))
+        if turn is :save(_) {
+          _ = state.record_transfer(call, first_readings(size), now)
+          entry.1 = max(entry.1, size)
+        } else {
+          state.record_fault(call, :history_full, now)
+        }
+      }
+    }
+
+    listed = state.meters.all().to_list().map(((name, meter)) => (name, meter.readings))
+    expect listed == ended.values().sorted()
+  }
+}
+
+test "meters that an earlier build held apart stay apart, and a new spelling is the first of them" {
+  var state = State {}
+  for name in ["A ", "A\u{0}1", "A\u{0} "] {
+    state.meters.put(name_of(name), Meter { last_call: now })
+  }
+
+  _ = state.fetch(name_of("A "), first_readings(1))
+  _ = state.fetch(name_of(each("A", "A  ")), first_readings(2))
+  expect state.meters.all().map(row => "{row.key()} {row.value().readings}")
+    == ["A~001 0", "A~00~20 2", "A~20 1"]
+}
+
 // ## Decisions on flags
 
 fn by_ann(state: decisions.FlagState) -> Decision {
