@@ -5,7 +5,7 @@
 
 ## Rules that must always hold
 1. A transfer with a missing block is never stored as complete.
-2. Nobody is billed twice for a reading that was fetched twice, with or without bad rows.
+2. Nobody is billed twice for a reading that was fetched twice, whichever rows go bad and however its meter's name is padded.
 3. Every row of a complete transfer is either kept as a reading, even if the clock gave it the time of another, or counted as skipped.
 4. No reading is invented, a skipped row never adds energy, and a stored reading is never changed or removed.
 5. Every gap and every overlap in a meter's timestamps is flagged for billing staff. A set-back that a saved table's times show is inside overlap flags, whatever becomes of its rows.
@@ -43,6 +43,7 @@ README.md has the limits that follow from the first five.
 - A table shows a set-back where a row that has a usable time ends no later than the last such row before it. The time from its start to that row's end gets a flag of its own, unless overlap flags already cover all of it, open or accepted. A row that equals a stored reading has that reading's length. Any other clock change is seen only between two stored readings.
 - Energy is exact to a thousandth of a watt-hour, and is from 0 to 1 GWh in an interval. Any other integer is unusable, however large. So is an unsigned one of 16, 32 or 64 bits with every bit set, at any scaler, since that's a meter's mark for a bad row. The register has to count in Wh with a scaler from -3 to 6. A capture period is from a second to a day.
 - A meter is known by its logical device name. Any byte but a letter, a digit, `-` or `_` is shown as `~` and two hexadecimal digits.
+- A caller whose exact name is unknown, but differs from a known meter's only in spaces or zero bytes at the end, is that meter. If several match, as in an earlier build's data folder, it's the first that `/meters` lists. A meter keeps the name of its first call to end, and staff's routes take only that spelling. Padding counts toward a name's 16 bytes.
 - A meter has a minute for each reply, five minutes to give its name, and an hour for its load profile.
 - An earlier build's data folder opens with `skipped_rows` at 0, and going back then takes a backup. One from before version 2 of a meter's entry is upgraded as it's read, which breaks each meter's run. Readings that an earlier build stored twice stay, under an overlap flag.
 - A query name that a route doesn't take, or a bad note, gets its 400 even if the meter or the flag is unknown.

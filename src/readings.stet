@@ -50,6 +50,14 @@ pub fn meter_name(device_name: [u8]) -> MeterName? {
   MeterName.of(name)
 }
 
+// Returns the name without the spaces and zero bytes at its end.
+pub fn unpadded(name: Str) -> Str {
+  var rest = name
+  while (rest.strip_suffix("~20") else rest.strip_suffix("~00")) is some(shorter) { rest = shorter }
+  rest
+}
+
+expect unpadded("~20A~201~20~00~20") == "~20A~201"
 expect meter_name("SIM-0001") == "SIM-0001"
 expect meter_name(['A', 0, '/', '~', 0xff]) == "A~00~2f~7e~ff"
 expect meter_name("") is none

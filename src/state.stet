@@ -8,7 +8,7 @@ import ./fault { Fault }
 import ./flags { first_set_back, Flag, SetBack }
 import ./merge
 import ./objects
-import ./readings { Interval, MeterName, Period, Profile, Reading, usable, WattHours }
+import ./readings { Interval, MeterName, Period, Profile, Reading, unpadded, usable, WattHours }
 import ./set_backs
 import ./skips
 
@@ -160,59 +160,80 @@ pub fn State.set_backs_of(self, name: MeterName) -> List<SetBack> {
   row.found
 }
 
+// Returns the name under which a caller's meter is listed, or would be. That can change during its
+// call, if the meter is new and another of its calls ends first.
+fn State.listed_name(self, given: MeterName) -> MeterName {
+  claim unpadded(result) == unpadded(given)
+  claim result == given or (@meters.row(given) is none and @meters.row(result) is not none)
+
+  if @meters.has(given) { return given }
+  stem = unpadded(given)
+  for row in @meters.all().with_prefix(stem) {
+    if unpadded(row.key()) == stem { return row.key() }
+  }
+
+  given
+}
+
 // A call that's under way. Only begin_call makes one.
 pub type Call {
-  pub readonly name: MeterName,
-  number: Int,          // higher than that of any call that began earlier
-  stored_before: Size,  // how many readings the meter had when the call began
+  pub readonly name: MeterName,  // as the caller gave it
+  number: Int,                   // higher than that of any call that began earlier
+  stored_before: Size,           // how many readings the meter had when the call began
 }
 
 // This has to come before the meter is asked for its table.
 pub fn State.begin_call(edit self, name: MeterName) -> Call {
   claim result.name == name and result.number == old @calls_begun + 1
-  claim if @is_sound(name) { result.stored_before == @saved_history(name).size }
+  claim {
+    listed = (old self).listed_name(name)
+    if @is_sound(listed) { result.stored_before == @saved_history(listed).size }
+  }
+
   claim identical(self, State { ..old self, calls_begun: result.number })
 
+  stored_before = @meters.get(@listed_name(name))?.readings else 0
   @calls_begun += 1
-  Call { name, number: @calls_begun, stored_before: @meters.get(name)?.readings else 0 }
+  Call { name, number: @calls_begun, stored_before }
 }
 
 // How many readings and flags a transfer added.
 pub data Receipt { readings: Size, flags: Int }
 
 pub fn State.record_transfer(edit self, call: Call, profile: Profile, now: Moment) -> Receipt {
-  spec was = (old self).saved_history(call.name)
-  spec was_sound = (old self).is_sound(call.name)
-  spec had = (old self).stored(call.name)
+  spec listed = (old self).listed_name(call.name)
+  spec was = (old self).saved_history(listed)
+  spec was_sound = (old self).is_sound(listed)
+  spec had = (old self).stored(listed)
 
   // The history is the old one and then the merge's additions, and the meter's entry adds it up.
   claim if succeeds and was_sound {
-    is_extension(@saved_history(call.name), was, profile.period)
-      and @is_sound(call.name)
+    is_extension(@saved_history(listed), was, profile.period)
+      and @is_sound(listed)
       and any mending: merge.Mending? {
         merge.allows(had, profile.rows, call.stored_before, mending)
-          and @stored(call.name) == merge.merged(had, profile.rows, call.stored_before, mending)
+          and @stored(listed) == merge.merged(had, profile.rows, call.stored_before, mending)
       }
   }
 
   claim if succeeds {
-    entry = (old @meters).row(call.name) else Meter { last_call: now }
-    @meters.row(call.name) is some(meter)
+    entry = (old @meters).row(listed) else Meter { last_call: now }
+    @meters.row(listed) is some(meter)
       and shows_last_call(meter, entry, call, now, has_failed: false)
       and meter.last_complete == now
   }
 
   // **Each row either goes to the merge as a reading, or is counted as skipped.**
   claim if succeeds {
-    @meters.row(call.name) is some(meter)
+    @meters.row(listed) is some(meter)
       and usable(profile.rows).size + meter.skipped_rows == profile.rows.size
       and meter.first_skipped == profile.first_skipped
   }
 
   // A transfer is only refused for lack of room, and that changes nothing.
   claim if succeeds {
-    (old self).has_room_for(call.name)
-  } else if was_sound and (old self).has_room_for(call.name) {
+    (old self).has_room_for(listed)
+  } else if was_sound and (old self).has_room_for(listed) {
     any mending: merge.Mending? {
       merge.allows(had, profile.rows, call.stored_before, mending)
         and merge.merged(had, profile.rows, call.stored_before, mending).readings.size > 2_000_000
@@ -220,9 +241,9 @@ pub fn State.record_transfer(edit self, call: Call, profile: Profile, now: Momen
   }
 
   claim if fails { identical(self, old self) }
-  claim @differs_only_for(old self, call.name) and only_grew(old @pages, @pages)
+  claim @differs_only_for(old self, listed) and only_grew(old @pages, @pages)
   claim if (old self).is_valid() { @is_valid() and @keeps_histories(old self) } by {
-    if succeeds { others_stay_valid(old self, self, call.name) }
+    if succeeds { others_stay_valid(old self, self, listed) }
   }
 
   claim @keeps_decisions(old self)
@@ -232,7 +253,7 @@ pub fn State.record_transfer(edit self, call: Call, profile: Profile, now: Momen
     decisions_stay_valid(old self, self)
   }
 
-  name = call.name
+  name = @listed_name(call.name)
   before = @meter_or_new(name, now)
   var history = @history(name)
   stored = history.map(interval => interval.reading)
@@ -281,12 +302,14 @@ pub fn State.record_transfer(edit self, call: Call, profile: Profile, now: Momen
 }
 
 pub fn State.record_fault(edit self, call: Call, fault: Fault, now: Moment) {
+  spec listed = (old self).listed_name(call.name)
+
   // Only the time and the outcome of the meter's last call can change.
   claim identical(@pages, old @pages) and identical(@set_backs, old @set_backs)
-  claim @differs_only_for(old self, call.name)
+  claim @differs_only_for(old self, listed)
   claim if succeeds {
-    was = (old @meters).row(call.name) else Meter { last_call: now }
-    @meters.row(call.name) is some(meter)
+    was = (old @meters).row(listed) else Meter { last_call: now }
+    @meters.row(listed) is some(meter)
       and shows_last_call(meter, was, call, now, has_failed: true)
       and meter == Meter {
         ..was,
@@ -304,10 +327,11 @@ pub fn State.record_fault(edit self, call: Call, fault: Fault, now: Moment) {
     decisions_stay_valid(old self, self)
   }
 
-  claim succeeds == (old self).has_room_for(call.name)
+  claim succeeds == (old self).has_room_for(listed)
   claim if fails { identical(self, old self) }
 
-  @meters.put(call.name, @meter_or_new(call.name, now).after_call(call, "{fault}", now))
+  name = @listed_name(call.name)
+  @meters.put(name, @meter_or_new(name, now).after_call(call, "{fault}", now))
 }
 
 // Earlier builds didn't save this, so for their entries it's the most that it could be. If the run
