@@ -59,9 +59,15 @@ pub spec fn are_in_order(flags: [Flag]) -> Bool {
 
 // Returns the flags of a meter's readings, and then those of its set-backs.
 pub fn all(history: [Interval], set_backs: [SetBack]) -> List<Flag> {
-  var flags = find(history)
-  for index, set_back in set_backs { flags.push(set_back.flag(index)) }
-  flags
+  claim result.size == find(history).size + set_backs.size and find(history).is_prefix_of(result)
+  claim every index, flag in result[find(history).size..] {
+    flag.position == first_set_back + index and is_set_back(set_backs, flag)
+  }
+
+  // Paging relies on this.
+  claim if history.size <= first_set_back { are_in_order(result) }
+
+  find(history) + List.filled_by(set_backs.size, index => set_backs[index].flag(index))
 }
 
 // Returns the flag of the meter's set-back that has this index.

@@ -93,6 +93,14 @@ pub fn reading_page(
   }
 
   for position, interval in history {
+    invariant if page_size > 0 {
+      every earlier in after..min(position, page.next else position) {
+        if is_billed(span, history[earlier]) {
+          any view in page.readings { view.number == earlier + 1 }
+        }
+      }
+    }
+
     if not span.has_end(interval.reading.end) { continue }
     page.count += 1
     page.energy_wh += interval.reading.energy
