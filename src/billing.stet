@@ -158,6 +158,25 @@ pub proof fn ready_time_is_accounted_for(
   }
 }
 
+// **A meter isn't ready if its clock went back over any of the period,** unless staff have accepted
+// a flag for that time.
+pub proof fn ready_time_has_no_open_overlap(
+  history: [Interval],
+  set_backs: [SetBack],
+  accepted: Set<Int>,
+  period: BillingPeriod,
+  moment: Moment,
+) {
+  require period.from <= moment < period.to, flags.is_overlapped(history, set_backs, moment)
+  claim if summarize(history, set_backs, accepted, period).status == :ready {
+    any flag in flags.all(history, set_backs) {
+      flag.from <= moment < flag.to and accepted.has(flag.position)
+    }
+  }
+
+  flags.overlaps_are_listed(history, set_backs, moment)
+}
+
 // **A row has the count and the total that the meter's readings give for that period.**
 pub proof fn row_agrees_with_readings(
   history: [Interval],

@@ -16,7 +16,7 @@ pub data SetBack { from: Moment, to: Moment }
 // The position of a meter's first SetBack. Decisions are saved by position, so this can't change.
 pub const first_set_back = 1_000_000_000
 
-spec fn is_flagged(flags: [Flag], kind: Kind, moment: Moment) -> Bool {
+pub spec fn is_flagged(flags: [Flag], kind: Kind, moment: Moment) -> Bool {
   any flag in flags { flag.kind == kind and flag.from <= moment < flag.to }
 }
 
@@ -43,6 +43,15 @@ pub spec fn is_set_back(set_backs: [SetBack], flag: Flag) -> Bool {
     and flag.kind == :overlap
     and flag.from == set_back.from
     and flag.to == set_back.to
+}
+
+// Whether the readings or the set-backs go back over this moment.
+pub spec fn is_overlapped(history: [Interval], set_backs: [SetBack], moment: Moment) -> Bool {
+  (any position in 1..history.size {
+    history[position].reading.end - history[position].period
+      <= moment
+      < history[position - 1].reading.end
+  }) or any set_back in set_backs { set_back.from <= moment < set_back.to }
 }
 
 // How many readings don't start where the previous one ended.
@@ -145,6 +154,16 @@ pub proof fn every_gap_is_flagged(history: [Interval], first: Int, second: Int, 
 
   if history[second - 1].reading.end > moment {
     every_gap_is_flagged(history, first, second - 1, moment)
+  }
+}
+
+// **The overlap flags that staff see cover just the time that was gone back over.**
+pub proof fn overlaps_are_listed(history: [Interval], set_backs: [SetBack], moment: Moment) {
+  claim is_flagged(all(history, set_backs), :overlap, moment)
+    == is_overlapped(history, set_backs, moment)
+
+  if set_backs.find_where(it => it.from <= moment < it.to) is some(index) {
+    prove is_set_back(set_backs, all(history, set_backs)[find(history).size + index])
   }
 }
 

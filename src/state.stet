@@ -230,6 +230,11 @@ pub fn State.record_transfer(edit self, call: Call, profile: Profile, now: Momen
       and meter.first_skipped == profile.first_skipped
   }
 
+  // **Each set-back that the table shows is inside overlap flags,** whatever became of its rows.
+  claim if succeeds and was_sound {
+    set_backs.are_flagged(profile, @saved_history(listed), @saved_set_backs(listed))
+  }
+
   // A transfer is only refused for lack of room, and that changes nothing.
   claim if succeeds {
     (old self).has_room_for(listed)
