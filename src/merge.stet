@@ -259,6 +259,49 @@ pub proof fn second_fetch_adds_nothing(
   prove holds_all(later.readings, kept(later_rows))
 }
 
+// **That holds of any rows that go bad, if the table is the last that added readings.**
+pub proof fn next_fetch_adds_nothing(
+  before: Stored,
+  rows: [Reading?],
+  mending: Mending?,
+  later_rows: [Reading?],
+  later_mending: Mending?,
+) {
+  require allows(before, rows, before.readings.size, mending), before.ordered_from >= 0
+  require not holds_all(before.readings, readings_in(rows, mending)), is_no_better(later_rows, rows)
+
+  spec after = merged(before, rows, before.readings.size, mending)
+
+  require allows(after, later_rows, after.readings.size, later_mending)
+
+  claim merged(after, later_rows, after.readings.size, later_mending) == after
+
+  news_adds_a_reading(before, rows, before.readings.size, mending)
+  bad_rows_add_nothing(rows, later_rows)
+  prove holds_all(readings_in(rows, mending), kept(rows)) by {
+    if mending is some(first) {
+      prove rows == rows[..first.rows.size] + rows[first.rows.size..]
+    }
+  }
+
+  if later_mending is some(first) {
+    // The previous table reaches to this one's end.
+    fit_reaches_the_end(before.readings, readings_in(rows, mending))
+    if not rows.has(none) { good_rows_are_kept(rows) }
+    prove skips.fits_before(previous_rows(after, false), later_rows, rows.size)
+    prove first.rows.size == rows.size
+  }
+
+  prove holds_all(after.readings, readings_in(later_rows, later_mending))
+}
+
+proof fn good_rows_are_kept(rows: [Reading?]) {
+  require not rows.has(none)
+  claim kept(rows).size == rows.size and every at, row in rows { row == kept(rows)[at] }
+
+  if rows.size > 0 { good_rows_are_kept(rows[..rows.size - 1]) }
+}
+
 // Whether these are the same rows, apart from any more that are skipped.
 spec fn is_no_better(worse: [Reading?], rows: [Reading?]) -> Bool {
   worse.size == rows.size and every at, row in worse { row is none or row == rows[at] }
