@@ -52,6 +52,8 @@ pub fn meter_name(device_name: [u8]) -> MeterName? {
 
 // Returns the name without the spaces and zero bytes at its end.
 pub fn unpadded(name: Str) -> Str {
+  claim name.starts_with(result)
+
   var rest = name
   while (rest.strip_suffix("~20") else rest.strip_suffix("~00")) is some(shorter) { rest = shorter }
   rest

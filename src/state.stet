@@ -166,6 +166,13 @@ fn State.listed_name(self, given: MeterName) -> MeterName {
   claim unpadded(result) == unpadded(given)
   claim result == given or (@meters.row(given) is none and @meters.row(result) is not none)
 
+  // **A caller is only taken for a new meter if no known one has its name, however padded.**
+  claim if @meters.row(result) is none {
+    every known: MeterName {
+      @meters.row(known) is none or unpadded(known) != unpadded(given)
+    }
+  }
+
   if @meters.has(given) { return given }
   stem = unpadded(given)
   for row in @meters.all().with_prefix(stem) {
