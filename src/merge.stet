@@ -26,7 +26,7 @@ pub data Additions {
   ordered_from: Size,
   last_rows: List<Reading?>,
   last_size: Size,
-  mending: Mending?,  // which skipped rows were taken for stored readings
+  mending: Mending?,  // what skipped rows were taken for, which the claims speak of
 }
 
 pub spec fn copies(readings: [Reading], reading: Reading) -> Int {

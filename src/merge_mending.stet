@@ -23,6 +23,8 @@ fn mend(
   claim if result is some(mending) { is_safe(mending, before, rows, is_overtaken) }
 
   if not rows.has(none) { return none }
+
+  // If calls overlapped, either table may be the newer, and only the last rows are compared.
   is_newer = not is_overtaken and last_size > 0
   size = if is_newer { last_size } else { min(last_size, skips.max_compared) }
   previous: List<Reading?> = if last_rows.is_empty() {
@@ -31,6 +33,7 @@ fn mend(
     copy last_rows
   }
 
+  // Find where the previous table ended. That takes a row that's usable in both.
   if not is_newer and skips.could_end_inside(previous, rows) { return none }
   most = if is_newer { skips.most_shared(previous, last_size, rows) } else { rows.size }
   seen = try skips.count_shared(previous, rows, most)
