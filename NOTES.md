@@ -1,7 +1,7 @@
 # Notes
 
 ## Open questions
-- **Should `energy_kwh` add up across periods, or be each row's `energy_wh` rounded by itself?** It can't do both. The ticket "Whole kWh in the billing run" asks for the period's total, rounded, and doesn't mention rule 9. But two months of 1,500 Wh would then be invoiced as 2 + 2 kWh, where their joint span has 3. Rule 9 was kept, so they get 2 + 1, and a row can be 1 kWh above or below what rounding it by hand gives. All of the ticket's cases come out the same either way. If rule 9 is only meant for watt-hours, say so there, and have `billing.summarize` round the period's own energy.
+None.
 
 ## Rules that must always hold
 1. A transfer with a missing block is never stored as complete.
@@ -19,11 +19,17 @@
 13. Following cursors never lists a meter twice.
 
 ## Other rules
-README.md has the limits that follow from the first five.
+README.md has the limits that follow from these.
 - A twin that can't be told from a repeat is a repeat, in overlapping calls too. Twins are two real readings with the same time and energy, as after a clock is set back. Both are kept if one table has both, or if a table that has something new shows the second following on from the stored readings, and those run unbroken from the first. That run is broken by:
   - a table that doesn't line up with the stored readings, or a row that's left out as a repeat
   - a call that adds readings after another has done so during it, since either may have the older table
-  - a table whose new rows could start later than they seem to, if a skipped row of it or of the previous table could be any reading. That's judged by the previous table's last 100 rows. A skipped row doesn't otherwise break the run.
+  - a table whose new rows could start later than they seem to, if a skipped row of it or of the previous table could be any reading. That's judged by the previous table's last 100 rows. A skipped row doesn't otherwise break the run, unless it's a stored reading and there's doubt which.
+- A skipped row is taken for a stored reading if the rows around it leave no doubt which, and its table then adds what it would have with that row good. It's still counted as skipped. Its own time and energy aren't looked at. There's doubt, so that a twin is a repeat, if:
+  - the table has no usable row in common with the previous one, which is the last that added readings, when it's laid as far along that one as it fits
+  - the table has nothing else that's new, and each of those rows has a stored twin
+  - the row's twin has never been stored, and is usable now among the rows that were fetched before
+  - calls overlapped, and the table could also end inside the previous one
+  - the row was bad in the previous table too, or is before that table's last 100 rows, and it isn't in an unbroken run after a usable row. Rows that far back are still known if the previous table had no skipped row and ended the run, and no calls overlapped.
 - Both passes of an overlap count, as do altered or restamped rows, under their flag.
 - A reading's length is the capture period when it was first fetched.
 - The meters' port is always private, so there are no quotas.
@@ -41,11 +47,13 @@ README.md has the limits that follow from the first five.
 - Times are shown in UTC. If a meter gives no offset, its local time is taken as UTC, so its changes to and from summer time are flagged.
 - There's no tolerance: a reading that's off by a second is flagged. So are readings that a meter missed in a power cut or dropped before it called. A flag is never removed, even if it's accepted.
 - A table shows a set-back where a row that has a usable time ends no later than the last such row before it. The time from its start to that row's end gets a flag of its own, unless overlap flags already cover all of it, open or accepted. A row that equals a stored reading has that reading's length. Any other clock change is seen only between two stored readings.
+- A set-back's own flag is of all of that time, and stays if a reading that's stored later is flagged for it too. A meter's are numbered from 1,000,000,001 as they're found, and are listed after its other flags.
 - Energy is exact to a thousandth of a watt-hour, and is from 0 to 1 GWh in an interval. Any other integer is unusable, however large. So is an unsigned one of 16, 32 or 64 bits with every bit set, at any scaler, since that's a meter's mark for a bad row. The register has to count in Wh with a scaler from -3 to 6. A capture period is from a second to a day.
 - A meter is known by its logical device name. Any byte but a letter, a digit, `-` or `_` is shown as `~` and two hexadecimal digits.
 - A caller whose exact name is unknown, but differs from a known meter's only in spaces or zero bytes at the end, is that meter. If several match, as in an earlier build's data folder, it's the first that `/meters` lists. A meter keeps the name of its first call to end, and staff's routes take only that spelling. Padding counts toward a name's 16 bytes.
 - A meter has a minute for each reply, five minutes to give its name, and an hour for its load profile.
-- An earlier build's data folder opens with `skipped_rows` at 0, and going back then takes a backup. One from before version 2 of a meter's entry is upgraded as it's read, which breaks each meter's run. Readings that an earlier build stored twice stay, under an overlap flag.
+- An earlier build's data folder opens with `skipped_rows` at 0, and going back then takes a backup. One from before version 2 of a meter's entry is upgraded as it's read, which breaks each meter's run. Readings that an earlier build stored twice stay, under an overlap flag. So does a mark for a bad row that it stored, with no flag. A set-back that it didn't flag is flagged if a table shows it again.
+- A cursor has to be exactly a `next` that `/meters` or `/billing` gave. Either route takes the other's.
 - A query name that a route doesn't take, or a bad note, gets its 400 even if the meter or the flag is unknown.
 - A page has 1,000 meters, or 10,000 readings or flags. A billing run's ends early if its meters would hold over 2,000,000 readings, counting those that `status` leaves out. Each page shows the store as it was when that page was asked for.
 - A meter's billing status is the first that applies of `waiting` (no readings, or the one stored last ends before `to`), `flagged` (an open flag touches the period), `partial` (no reading starts at or before `from`) and `ready`. How its last call ended makes no difference.
