@@ -161,10 +161,6 @@ pub proof fn every_gap_is_flagged(history: [Interval], first: Int, second: Int, 
 pub proof fn overlaps_are_listed(history: [Interval], set_backs: [SetBack], moment: Moment) {
   claim is_flagged(all(history, set_backs), :overlap, moment)
     == is_overlapped(history, set_backs, moment)
-
-  if set_backs.find_where(it => it.from <= moment < it.to) is some(index) {
-    prove is_set_back(set_backs, all(history, set_backs)[find(history).size + index])
-  }
 }
 
 proof fn going_back_is_flagged(history: [Interval], first: Int, second: Int, moment: Moment) {

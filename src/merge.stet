@@ -291,8 +291,6 @@ pub proof fn next_fetch_adds_nothing(
     prove skips.fits_before(previous_rows(after, false), later_rows, rows.size)
     prove first.rows.size == rows.size
   }
-
-  prove holds_all(after.readings, readings_in(later_rows, later_mending))
 }
 
 proof fn good_rows_are_kept(rows: [Reading?]) {
@@ -377,11 +375,7 @@ fn count_copies(rows: [Reading], known: [Reading]) -> Map<Reading, Int> {
 
   var counts = Map<Reading, Int>()
   for row in rows { counts[row] = 0 }
-  for at, reading in known {
-    invariant every row: Reading {
-      counts.get(row) == if rows.has(row) { some(copies(known[..at], row)) } else { none }
-    }
-
+  for reading in known {
     if counts.has(reading) { counts.increment(reading) }
   }
 

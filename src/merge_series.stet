@@ -199,8 +199,6 @@ proof fn calls_keep_up(record: [Reading], calls: [Call], next: Call) {
       calls_are_remembered(record, earlier)
       if is_overtaken(record, earlier, call) {
         surplus_is_recorded(record, before, call, at_start, mending, seen, ended)
-        prove after.readings
-          == before.readings + unknown(readings_in(call.rows, mending), before.readings)
       } else {
         // It's as if the calls that were saved during this one had never been made.
         only_news_counts(record, earlier, call.saved_before)
@@ -230,7 +228,6 @@ proof fn call_keeps_up(
     and ended_within(after, dropped, call.end, call.end)
 
   call_is_remembered(record, before, call, before.readings.size, mending)
-  prove call.rows.size > 0 and after.last_size == call.rows.size
 }
 
 // Calls that add no reading change nothing else either.
@@ -299,7 +296,6 @@ proof fn surplus_is_recorded(
   spec end = max(seen, call.end)
   claim holds_all(record[..end], before.readings + unknown(table, before.readings))
 
-  prove holds_all(record[..end], before.readings) by { parts_are_held(record, 0, seen, end) }
   if mending is some(first) {
     if is_newer(before, is_overtaken) {
       newer_table_is_recorded(record, before, call, first, seen)
@@ -311,8 +307,6 @@ proof fn surplus_is_recorded(
     kept_rows_are_recorded(record, call.rows, call.end)
     parts_are_held(record, call.first, call.end, end)
   }
-
-  prove holds_all(record[..end], table)
 }
 
 // What a newer table's first rows are taken for was all recorded before its other rows.
@@ -331,10 +325,7 @@ proof fn newer_table_is_recorded(
   claim seen <= call.first + count <= call.end
   claim holds_all(record[..call.end], readings_in(call.rows, mending))
 
-  previous_rows_are_recorded(record, before, seen, false)
   true_end_fits(record, previous_rows(before, false), seen, call.rows, call.end)
-  prove seen <= call.first + count
-  parts_are_held(record, 0, seen, call.first + count)
   rest_is_recorded(record, call, count, mending.readings, before.readings)
 }
 
@@ -352,21 +343,17 @@ proof fn any_table_is_recorded(
   claim holds_all(record[..max(ended, call.end)], readings_in(call.rows, mending))
 
   (previous, count) = (previous_rows(before, is_overtaken), mending.rows.size)
-  previous_rows_are_recorded(record, before, ended, is_overtaken)
   kept_rows_are_recorded(record, previous, ended)
   began = ended - previous.size
   if ended <= call.end {
     true_end_fits(record, previous, ended, call.rows, call.end)
-    prove ended <= call.first + count
-    parts_are_held(record, began, ended, call.first + count)
     rest_is_recorded(record, call, count, mending.readings, kept(previous))
   } else {
+    // It doesn't end inside the previous table, so it ends before that begins.
     true_end_fits(record, call.rows, call.end, previous, ended)
     prove call.end <= began
     kept_rows_are_recorded(record, call.rows, call.end)
     parts_are_held(record, call.first, call.end, began)
-    prove call.rows == call.rows[..count] + call.rows[count..]
-    prove kept(call.rows) == kept(call.rows[..count]) + kept(call.rows[count..])
     prove record[..ended] == record[..began] + record[began..ended]
   }
 }
@@ -385,9 +372,7 @@ proof fn rest_is_recorded(
 
   middle = call.first + count
   kept_rows_are_recorded(record, call.rows[..count], middle)
-  parts_are_held(record, call.first, middle, middle)
   kept_rows_are_recorded(record, call.rows[count..], call.end)
-  prove record[..call.end] == record[..middle] + record[middle..call.end]
 }
 
 proof fn call_adds_none_twice(
@@ -436,7 +421,6 @@ proof fn call_adds_none_twice(
     // The rows that were seen before are all in the part that lines up.
     held = seen - call.first
     seen_rows_are_shared(record, before, call, seen)
-    prove call.rows == call.rows[..held] + call.rows[held..]
     (old_part, new_part) = (kept(call.rows[..held]), kept(call.rows[held..]))
     prove table == old_part + new_part
 
@@ -556,15 +540,9 @@ proof fn mended_table_is_a_run(
     if call.rows[at] is not none and call.rows[at] == was(previous, count, at) {
       call.first + count == ended
     }
-  } by {
-    if call.rows[at] is not none and call.rows[at] == was(previous, count, at) {
-      equal_rows_are_twins(record, call.first + at, ended - count + at)
-    }
   }
 
-  prove call.first + count == ended
   kept_rows_are_a_run(record, mending.rows, ended)
-  prove is_run_before(record, mending.readings, ended)
   kept_rows_are_a_run(record, call.rows[count..], call.end)
 }
 
@@ -596,11 +574,8 @@ proof fn call_keeps_a_run(
     every other in rest { place(record, one) < place(record, other) }
   }
 
-  prove every one in run { place(record, one) < place(record, rest[0]) }
   prove is_run_before(record, run + rest, call.end)
   prove every reading: Reading { copies(run, reading) == 0 or copies(rest, reading) == 0 }
-  prove stored == stored[..run_start] + run
-  prove table == table[..shared] + rest
 }
 
 // ## The everyday call
@@ -665,8 +640,6 @@ proof fn fit_reaches_the_end(stored: [Reading], table: [Reading]) {
 proof fn parts_are_held(record: [Reading], from: Int, to: Int, end: Int) {
   require 0 <= from <= to <= end <= record.size
   claim holds_all(record[..end], record[from..to])
-
-  prove record[..end] == record[..from] + record[from..to] + record[to..end]
 }
 
 // Where one table really ends inside another, it fits.

@@ -15,25 +15,12 @@ pub fn unflagged(profile: Profile, history: [Interval], known: [SetBack]) -> Lis
   if shown.is_empty() { return [] }
 
   var flagged = Times {}
-  listed = flags.all(history, known)
-  prove every moment: Moment {
-    if flags.is_flagged(listed, :overlap, moment) { is_overlapped(history, known, moment) }
-  } by {
-    flags.overlaps_are_listed(history, known, moment)
-  }
-
-  for flag in listed {
-    invariant flagged.stretches.is_valid()
-    invariant every moment: Moment {
-      if flagged.has(moment) { is_overlapped(history, known, moment) }
-    }
-
+  for flag in flags.all(history, known) {
     if flag.kind == :overlap { flagged.add(flag.from, flag.to) }
   }
 
   var found = List<SetBack>()
   for at, set_back in shown {
-    invariant flagged.stretches.is_valid()
     invariant every moment: Moment {
       if flagged.has(moment) { is_overlapped(history, known + found, moment) }
     }
@@ -117,7 +104,6 @@ fn Times.add(edit self, from: Moment, to: Moment) {
 
   var start = from, end = to
   while @last_starting_by(end) is some((other_start, other_end)) and start <= other_end {
-    invariant @stretches.is_valid()
     invariant every moment: Moment {
       if @has(moment) or start <= moment < end { (old self).has(moment) or from <= moment < to }
     }

@@ -87,11 +87,7 @@ fn last_end(previous: [Reading?], rows: [Reading?], most: Size) -> Size {
   claim result == reach(previous, rows, most)
 
   var end = most
-  while not could_end_at(previous, rows, end) {
-    invariant 0 <= end <= most and reach(previous, rows, end) == reach(previous, rows, most)
-
-    end -= 1
-  }
+  while not could_end_at(previous, rows, end) { end -= 1 }
 
   end
 }

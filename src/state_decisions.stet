@@ -53,6 +53,7 @@ proof fn decisions_stay_valid(before: State, after: State) {
   require after.is_valid(), after.keeps_histories(before), after.keeps_decisions(before)
   claim after.decisions_are_valid()
 
+  // No decision is on a flag that's new, or on a new meter's, so the counts stay as they were.
   prove every name: MeterName { after.counts_accepted(name) } by {
     if before.meters.row(name) is none {
       new_flags_are_open(before.decisions, name, 0, before.end_of_flags(name))
