@@ -65,7 +65,7 @@ It leaves out HDLC, short names, high-level security, ciphering, general block t
 
 ## Limits
 - **Size.** A reply may have 16 MiB, 100,000 blocks and 200,000 rows, skipped ones included. The whole table is always fetched, so a meter that holds more can't be read, and staff are told why. There's room for 100,000 meters, with 2,000,000 readings each.
-- **Twins.** Rows have no IDs, so a new reading with the same time and energy as a stored one is taken for a repeat if it can't be told from one, in overlapping calls too. That only arises if the table that has the second lacks the first, because it was dropped or skipped. It's always so if the table shares no row with the previous one, as with a meter that clears its table once it's read. A stored row that goes bad is known by the rows around it, and NOTES.md says when those leave doubt. A lost twin isn't counted as skipped.
+- **Twins.** Rows have no IDs, so a new reading with the same time and energy as a stored one is taken for a repeat if it can't be told from one, in overlapping calls too. That only arises if the table that has the second lacks the first, because it was dropped or skipped. Such a twin is always lost if its table shares no row with the previous one, as when a meter clears its table once it's read. A stored row that goes bad is known by the rows around it, and NOTES.md says when those leave doubt. A lost twin isn't counted as skipped.
 - **Set-backs.** A set-back's flag doesn't bring back the energy of its skipped rows or lost twins. One that leaves no trace in the stored readings has no flag if it falls between two tables, is among rows with no usable time, or is shorter than an interval.
 - **Marks for bad rows.** An unsigned energy of 16, 32 or 64 bits with every bit set is skipped, even if it's a real 65,535. Any other mark that's in range is billed, as is a row whose status says that it's invalid, and a mark that an earlier build stored.
 - **Names.** Two meters whose names differ only in spaces or zero bytes at the end are taken for one. Those that an earlier build held apart stay apart, and are both billed.

@@ -236,7 +236,7 @@ pub fn additions(
 }
 
 // **Fetching a table again adds nothing,** whatever else has been stored in between, and even if
-// more of its rows have gone bad, unless the previous table shows those to be other readings.
+// more of its rows have gone bad, so long as none of those is taken for a stored reading.
 pub proof fn second_fetch_adds_nothing(
   before: Stored,
   rows: [Reading?],
