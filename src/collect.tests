@@ -388,6 +388,19 @@ test "a stored row whose time goes bad doesn't lose a later twin" {
   })
 }
 
+test "an older table that comes again after a restart, with times gone bad, adds no energy" {
+  with_server(() => {
+    energies = [100, 200, 300, 4_000, 500].map(watt_hours => "12 {watt_hours.hex(4)}")
+    recorded = counting(1, 5).map(count => row(quarter(count), energies[count - 1]))
+    expect send_table([recorded[0], row(quarter(2), "06 FFFFFFFF")])
+    expect send_table(recorded[..4])
+    expect send_table([recorded[3], recorded[4], recorded[2]])
+    start([])
+    expect send_table(energies[..2].map(energy => row(unspecified, energy)) + recorded[2..4])
+    expect entry() == "complete 5 5100.000 1 2"
+  })
+}
+
 test "a table of only bad rows fails, and an empty one doesn't" {
   with_server(() => {
     expect not send_table(rows_at([0, 0, 0]))

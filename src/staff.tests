@@ -526,6 +526,64 @@ test "nor does it lose its own twin" {
   })
 }
 
+// ## Tables that have nothing new
+
+test "an older table that comes again with rows gone bad adds no energy" {
+  with_server(() => {
+    send_rows("A", rows_from("00:15", [100, bad]))
+    send_rows("A", rows_from("00:15", [100, 200, 300, 4_000]))
+    send_rows("A", rows_from("01:00", [4_000, 500]) + rows_from("00:45", [300]))
+    expect held_by("A") == "5 5100 0, open overlap 00:30 to 01:15"
+    for _ in 0..2 {
+      send_rows("A", rows_from("00:15", [bad, bad, 300, 4_000]))
+      expect held_by("A") == "5 5100 2, open overlap 00:30 to 01:15"
+      expect ann().get("/meters/A").text_at("last_outcome") == "complete"
+    }
+
+    send_rows("A", rows_from("01:15", [500]) + rows_from("00:45", [300, 60, 70]))
+    expect held_by("A").starts_with("7 5230 0,")
+  })
+}
+
+fn twin_of_a_bad_row() -> List<Row> {
+  rows_from("00:15", [100, 200, 300, bad]) + rows_from("01:00", [400])
+}
+
+test "a bad row's twin is a repeat, under a flag, until a table has something else new" {
+  with_server(() => {
+    overlap = "open overlap 00:45 to 01:00"
+    send_rows("C", rows_from("00:15", [100, 200, 300, 400]))
+    send_rows("C", twin_of_a_bad_row())
+    expect held_by("C") == "4 1000 1, {overlap}"
+    expect row_of("C", "00:00", "01:00") == "flagged 4 1000 0 1"
+    for _ in 0..2 {
+      send_rows("C", twin_of_a_bad_row() + rows_from("01:15", [500]))
+      expect held_by("C") == "6 1900 1, {overlap}, {overlap}"
+    }
+  })
+}
+
+test "a row that a table has more often than the store is new, and stays stored once" {
+  with_server(() => {
+    first = rows_from("00:15", [100, 200, 300, 400])
+    send_rows("D", first)
+    send_rows("D", first + rows_from("01:00", [400]))
+    expect held_by("D") == "5 1400 0, open overlap 00:45 to 01:00"
+    send_rows("D", twin_of_a_bad_row())
+    expect held_by("D") == "5 1400 1, open overlap 00:45 to 01:00"
+  })
+}
+
+test "a table adds nothing again once a later one has added twins of its rows" {
+  with_server(() => {
+    send_rows("E", rows_from("00:15", [100, 200, 300, 400, 500, 600]))
+    send_rows("E", rows_from("00:45", [300, bad, 500, 600]) + rows_from("00:30", [200, 50]))
+    expect held_by("E") == "8 2350 1, open overlap 00:15 to 01:30"
+    send_rows("E", rows_from("00:15", [bad, 200, bad, 400, bad, 600]))
+    expect held_by("E") == "8 2350 3, open overlap 00:15 to 01:30"
+  })
+}
+
 // ## Padded names
 
 fn listed_names() -> List<Text> { run(period_of("00:00", "01:00")).map(row => row.0) }
