@@ -34,7 +34,7 @@ pub spec fn copies(readings: [Reading], reading: Reading) -> Int {
 }
 
 // Whether every row is stored, as many times as the table has it.
-spec fn holds_all(stored: [Reading], table: [Reading]) -> Bool {
+pub spec fn holds_all(stored: [Reading], table: [Reading]) -> Bool {
   every reading: Reading { copies(stored, reading) >= copies(table, reading) }
 }
 
@@ -144,8 +144,9 @@ pub fn additions(
   // **Nothing is invented,** and a skipped row adds nothing.
   claim holds_all(kept(rows), result.readings)
 
-  // **Nothing is counted twice.** Readings that are all stored add nothing, in whatever order.
-  claim if holds_all(stored, readings_in(rows, result.mending)) { result.readings.is_empty() }
+  // **Nothing is counted twice.** Usable rows that are all stored add nothing, in whatever order,
+  // and whatever the skipped rows may have been.
+  claim if holds_all(stored, kept(rows)) { result.readings.is_empty() }
 
   // If a table lines up with the stored readings, only the rows that reach past them can be added.
   claim every at in 0..=stored.size {
@@ -235,8 +236,8 @@ pub fn additions(
   }
 }
 
-// **Fetching a table again adds nothing,** whatever else has been stored in between, and even if
-// more of its rows have gone bad, so long as none of those is taken for a stored reading.
+// **Fetching a table again adds nothing,** whatever else has been stored in between, whichever of
+// its rows have gone bad, and whatever those are taken for.
 pub proof fn second_fetch_adds_nothing(
   before: Stored,
   rows: [Reading?],
@@ -245,11 +246,13 @@ pub proof fn second_fetch_adds_nothing(
   later: Stored,
   later_rows: [Reading?],
   later_stored_before: Size,
+  later_mending: Mending?,
 ) {
   require allows(before, rows, stored_before, mending), before.ordered_from >= 0
   require merged(before, rows, stored_before, mending).readings.is_prefix_of(later.readings)
   require is_no_better(later_rows, rows)
-  claim merged(later, later_rows, later_stored_before, none) == later
+  require allows(later, later_rows, later_stored_before, later_mending)
+  claim merged(later, later_rows, later_stored_before, later_mending) == later
 
   bad_rows_add_nothing(rows, later_rows)
   if not holds_all(before.readings, readings_in(rows, mending)) {
@@ -257,47 +260,6 @@ pub proof fn second_fetch_adds_nothing(
   }
 
   prove holds_all(later.readings, kept(later_rows))
-}
-
-// **That holds of any rows that go bad, if the table is the last that added readings.**
-pub proof fn next_fetch_adds_nothing(
-  before: Stored,
-  rows: [Reading?],
-  mending: Mending?,
-  later_rows: [Reading?],
-  later_mending: Mending?,
-) {
-  require allows(before, rows, before.readings.size, mending), before.ordered_from >= 0
-  require not holds_all(before.readings, readings_in(rows, mending)), is_no_better(later_rows, rows)
-
-  spec after = merged(before, rows, before.readings.size, mending)
-
-  require allows(after, later_rows, after.readings.size, later_mending)
-
-  claim merged(after, later_rows, after.readings.size, later_mending) == after
-
-  news_adds_a_reading(before, rows, before.readings.size, mending)
-  bad_rows_add_nothing(rows, later_rows)
-  prove holds_all(readings_in(rows, mending), kept(rows)) by {
-    if mending is some(first) {
-      prove rows == rows[..first.rows.size] + rows[first.rows.size..]
-    }
-  }
-
-  if later_mending is some(first) {
-    // The previous table reaches to this one's end.
-    fit_reaches_the_end(before.readings, readings_in(rows, mending))
-    if not rows.has(none) { good_rows_are_kept(rows) }
-    prove skips.fits_before(previous_rows(after, false), later_rows, rows.size)
-    prove first.rows.size == rows.size
-  }
-}
-
-proof fn good_rows_are_kept(rows: [Reading?]) {
-  require not rows.has(none)
-  claim kept(rows).size == rows.size and every at, row in rows { row == kept(rows)[at] }
-
-  if rows.size > 0 { good_rows_are_kept(rows[..rows.size - 1]) }
 }
 
 // Whether these are the same rows, apart from any more that are skipped.

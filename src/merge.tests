@@ -1,3 +1,5 @@
+import random
+
 // A word such as "3b" is a reading at the third quarter of an hour, whose energy is the letter's.
 fn readings_of(text: Str) -> List<Reading> {
   text.words().map(word => Reading {
@@ -383,5 +385,50 @@ test "the first of two tables adds nothing when it's fetched again, whichever ro
         }
       }
     }
+  }
+}
+
+// ## Tables that have nothing new
+
+// Returns up to five rows of any kinds, in any order. Few are skipped, so that tables often share
+// several rows.
+fn any_table(edit rng: random.Rng) -> List<Reading?> {
+  kinds = rows_of("1a 2a 3a 4a 5a x")
+  List.filled_by(1 + rng.below(5), _ => kinds[rng.below(kinds.size)])
+}
+
+// One call in four began before anything was stored.
+fn Store.save_at_random(edit self, rows: [Reading?], edit rng: random.Rng) {
+  @save_rows(rows, stored_before: if rng.below(4) == 0 { 0 } else { @readings.size })
+}
+
+test "no table adds anything again, whatever was stored since and whichever rows have gone bad" (
+  seed: u64,
+) {
+  var rng = random.new(seed), store = Store {}, tables = List<List<Reading?>>()
+  for _ in 0..5 {
+    tables.push(any_table(edit rng))
+    store.save_at_random(tables[tables.size - 1], edit rng)
+    for table in tables {
+      for bad in 0..1 << table.size {
+        rows =
+          List.filled_by(table.size, at => if ((bad >> at) & 1) == 0 { table[at] } else { none })
+        var again = copy store
+        again.save_at_random(rows, edit rng)
+        expect again == store
+      }
+    }
+  }
+}
+
+test "a table adds readings just if it has a usable row more often than the store does" (
+  seed: u64,
+) {
+  var rng = random.new(seed), store = Store {}
+  for _ in 0..10 {
+    (rows, before) = (any_table(edit rng), copy store.readings)
+    store.save_at_random(rows, edit rng)
+    has_news = usable(rows).any(row => rows.count(it => it == row) > before.count(it => it == row))
+    expect (store.readings != before) == has_news
   }
 }

@@ -223,6 +223,16 @@ pub fn State.record_transfer(edit self, call: Call, profile: Profile, now: Momen
       }
   }
 
+  // **A table whose usable rows are all stored is saved, and adds no reading and no energy.**
+  claim if was_sound and merge.holds_all(had.readings, skips.kept(profile.rows)) {
+    if (old @meters).row(listed) is some(entry) {
+      succeeds
+        and @saved_history(listed) == was
+        and @meters.row(listed) is some(meter)
+        and meter.energy == entry.energy
+    }
+  }
+
   claim if succeeds {
     entry = (old @meters).row(listed) else Meter { last_call: now }
     @meters.row(listed) is some(meter)
