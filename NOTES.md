@@ -5,7 +5,7 @@ None.
 
 ## Rules that must always hold
 1. A transfer with a missing block is never stored as complete.
-2. Nobody is billed twice for a reading that was fetched twice, whichever rows go bad and however its meter's name is padded.
+2. Nobody is billed twice for a reading that was fetched twice, whichever rows go bad and however its meter's name is padded. Fetching a table again adds no reading, whatever has been stored since, and a table whose usable rows are all stored adds no energy.
 3. Every row of a complete transfer is either kept as a reading, even if the clock gave it the time of another, or counted as skipped.
 4. No reading is invented, a skipped row never adds energy, and a stored reading is never changed or removed.
 5. Every gap and every overlap in a meter's timestamps is flagged for billing staff. A set-back that a saved table's times show is inside overlap flags, whatever becomes of its rows.
@@ -20,13 +20,13 @@ None.
 
 ## Other rules
 README.md has the limits that follow from these.
+- A table has nothing new if each of its usable rows is already stored, at least as many times as the table has it. It then adds no reading, whatever its skipped rows once were, since rule 2 outranks keeping a twin. It's still saved: the call is `complete`, its skipped rows are counted, and its set-backs are flagged.
 - A twin that can't be told from a repeat is a repeat, in overlapping calls too. Twins are two real readings with the same time and energy, as after a clock is set back. Both are kept if one table has both, or if a table that has something new shows the second following on from the stored readings, and those run unbroken from the first. That run is broken by:
   - a table that doesn't line up with the stored readings, or a row that's left out as a repeat
   - a call that adds readings after another has done so during it, since either may have the older table
   - a table whose new rows could start later than they seem to, if a skipped row of it or of the previous table could be any reading. That's judged by the previous table's last 100 rows. A skipped row doesn't otherwise break the run, unless it's a stored reading and there's doubt which.
-- A skipped row is taken for a stored reading if the rows around it leave no doubt which, and its table then adds what it would have with that row good. It's still counted as skipped. Its own time and energy aren't looked at. There's doubt, so that a twin is a repeat, if:
+- In a table that has something new, a skipped row is taken for a stored reading if the rows around it leave no doubt which, and its table then adds what it would have with that row good. It's still counted as skipped. Its own time and energy aren't looked at. There's doubt, so that a twin is a repeat, if:
   - the table has no usable row in common with the previous one, which is the last that added readings, when it's laid as far along that one as it fits
-  - the table has nothing else that's new, and each of those rows has a stored twin
   - the row's twin has never been stored, and is usable now among the rows that were fetched before
   - calls overlapped, and the table could also end inside the previous one
   - the row was bad in the previous table too, or is before that table's last 100 rows, and it isn't in an unbroken run after a usable row. Rows that far back are still known if the previous table had no skipped row and ended the run, and no calls overlapped.

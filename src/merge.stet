@@ -8,7 +8,7 @@
 // stored before the table was asked for. If a meter's calls overlap, the later save may have the
 // older table. And where rows were skipped, it's only known if the previous table can't have
 // reached any further into this one (skips.stet). A skipped row that's known to be a stored reading
-// is taken for that reading (merge_mending.stet).
+// is taken for that reading, but only if a usable row is new (merge_mending.stet).
 must only panic explicitly
 
 part merge_mending, merge_series

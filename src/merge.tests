@@ -256,7 +256,12 @@ fn with_bad_rows(table: [Reading], bad: Int) -> List<Reading?> {
   List.filled_by(table.size, at => if ((bad >> at) & 1) == 0 { some(table[at]) } else { none })
 }
 
-test "beside a stored row that's unlike any other, bad rows make no difference to what's added" {
+// Whether the table has a usable row more often than the store does.
+fn Store.lacks_any(self, rows: [Reading?]) -> Bool {
+  usable(rows).any(row => rows.count(it => it == row) > @readings.count(it => it == row))
+}
+
+test "beside a stored row that's unlike any other, bad rows make no difference if a row is new" {
   kinds = readings_of("1a 2a")
   for digits in 0..32 {
     var record = List.filled_by(5, place => kinds[(digits >> place) & 1])
@@ -274,7 +279,8 @@ test "beside a stored row that's unlike any other, bad rows make no difference t
             if rows[anchor - first] is none { continue }
             var store = copy before
             store.fetch_rows(rows)
-            expect store.readings == good.readings
+            expect store.readings
+              == if before.lacks_any(rows) { good.readings } else { before.readings }
           }
         }
       }
@@ -390,6 +396,16 @@ test "the first of two tables adds nothing when it's fetched again, whichever ro
 
 // ## Tables that have nothing new
 
+test "usable rows that are all stored add nothing, though one could be a bad row's twin" {
+  expect stored_after(["2a 1a", "x 1a 2a"]) == readings_of("2a 1a")
+  expect stored_after(["3a 1a 2a", "4a 2a 1a", "x 1a 2a"]) == readings_of("3a 1a 2a 4a")
+}
+
+test "such a twin is added by a later table that has something new, unless that leaves doubt" {
+  expect stored_after(["1a 2a", "1a x 2a", "1a x 2a 3a"]) == readings_of("1a 2a 2a 3a")
+  expect stored_after(["1a 2a", "1a x 2a", "x 2a 3a"]) == readings_of("1a 2a 3a")
+}
+
 // Returns up to five rows of any kinds, in any order. Few are skipped, so that tables often share
 // several rows.
 fn any_table(edit rng: random.Rng) -> List<Reading?> {
@@ -426,9 +442,8 @@ test "a table adds readings just if it has a usable row more often than the stor
 ) {
   var rng = random.new(seed), store = Store {}
   for _ in 0..10 {
-    (rows, before) = (any_table(edit rng), copy store.readings)
+    (rows, before) = (any_table(edit rng), copy store)
     store.save_at_random(rows, edit rng)
-    has_news = usable(rows).any(row => rows.count(it => it == row) > before.count(it => it == row))
-    expect (store.readings != before) == has_news
+    expect (store.readings != before.readings) == before.lacks_any(rows)
   }
 }

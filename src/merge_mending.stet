@@ -3,14 +3,16 @@
 //
 // The table is laid over the previous one as far as that could reach, so its later rows aren't the
 // previous table's, wherever it really belongs. A reading that's put back may let one of those be
-// told from its twin, but is never added itself.
+// told from its twin, but is never added itself. A table that has nothing new isn't mended, since
+// it may be an old one again, which only fits there by its twins.
 part of merge
 
 // `rows` is the table's first rows, which the previous table may have had too, with that table's
 // readings in place of those that are skipped. `readings` is what they're all taken to be.
 pub data Mending { rows: List<Reading?>, readings: List<Reading> }
 
-// Returns none if no skipped row is a stored reading, or if the other rows leave that in doubt.
+// Returns none if no skipped row is a stored reading, if the other rows leave that in doubt, or if
+// they're all stored.
 fn mend(
   stored: [Reading],
   ordered_from: Size,
@@ -38,8 +40,7 @@ fn mend(
   most = if is_newer { skips.most_shared(previous, last_size, rows) } else { rows.size }
   seen = try skips.count_shared(previous, rows, most)
   were = List.filled_by(seen, at => skips.row_at(previous, seen, at))
-  landmarks = usable_in_both(rows[..seen], were)
-  if landmarks.is_empty() { return none }
+  if not have_a_usable_row_in_common(rows[..seen], were) { return none }
 
   filled = List.filled_by(seen, at => rows[at] else were[at])
   run = if is_newer and ordered_from < stored.size { stored[ordered_from..] } else { [] }
@@ -50,27 +51,25 @@ fn mend(
   if not adds_only(stored, readings, good) { return none }
   if not is_newer and not adds_only(usable(previous), readings, good) { return none }
 
-  // If the table has nothing new, it may be an old one again, which only fits here by its twins.
-  if not has_one_of_a_kind(landmarks, stored) and without(usable(rows), stored).is_empty() {
-    return none
-  }
+  // Never counting energy twice outranks keeping a twin.
+  news = without(usable(rows), stored)
+  if news.is_empty() { return none }
 
+  prove not holds_all(stored, kept(rows)) by { prove copies(news, news[0]) > 0 }
   prove previous == previous_rows(before, is_overtaken)
   prove holds_all(kept(filled), good) by { bad_rows_add_nothing(filled, rows[..seen]) }
   Mending { rows: filled, readings }
 }
 
-fn usable_in_both(rows: [Reading?], were: [Reading?]) -> List<Reading> {
+fn have_a_usable_row_in_common(rows: [Reading?], were: [Reading?]) -> Bool {
   require rows.size == were.size
-  claim result.is_empty()
-    or any at in 0..rows.size { rows[at] is not none and rows[at] == were[at] }
+  claim result == any at in 0..rows.size { rows[at] is not none and rows[at] == were[at] }
 
-  var readings = List<Reading>()
   for at, row in rows {
-    if row is some(reading) and row == were[at] { readings.push(reading) }
+    if row is not none and row == were[at] { return true }
   }
 
-  readings
+  false
 }
 
 // Returns the readings of rows that end where the stored run does. The previous table can't say
@@ -97,11 +96,6 @@ fn adds_only(known: [Reading], mended: [Reading], good: [Reading]) -> Bool {
   without(mended, known) == without(good, known)
 }
 
-fn has_one_of_a_kind(rows: [Reading], stored: [Reading]) -> Bool {
-  counts = count_copies(rows, stored)
-  rows.any(row => counts.get(row) == 1)
-}
-
 // ## The terms of the claims
 
 // Whether the table is known to be no older than the previous one.
@@ -121,7 +115,7 @@ spec fn previous_rows(before: Stored, is_overtaken: Bool) -> [Reading?] {
   before.readings.last_items(max(size, 0)).map(reading => some(reading))
 }
 
-// What merge_series.stet relies on. The claims there hold of any mending that meets this.
+// What the proofs rely on. Their claims hold of any mending that meets this.
 spec fn is_safe(mending: Mending, before: Stored, rows: [Reading?], is_overtaken: Bool) -> Bool {
   (previous, seen) = (previous_rows(before, is_overtaken), mending.rows.size)
   if not rows.has(none) or not skips.fits_before(previous, rows, seen) { return false }
@@ -141,7 +135,8 @@ spec fn is_safe(mending: Mending, before: Stored, rows: [Reading?], is_overtaken
     and 0 <= before.ordered_from < stored.size
     and ends_with(stored[before.ordered_from..], mending.readings)
 
-  is_placed
+  not holds_all(stored, kept(rows))
+    and is_placed
     and is_filled
     and (mending.readings == kept(mending.rows) or is_end_of_run)
     and holds_all(mending.readings, good)
