@@ -43,6 +43,16 @@ def most_bad_rows():
         assert (readings, flags) == (200_000, 1)
 
 
+def nothing_new():
+    """The last 1,000 stored rows go bad, and their twins follow. Those wait for a row that's new."""
+    first_pass = [(end, 1) for end in range(1, 199_000)]
+    assert send("SAME", first_pass) == (198_999, 0, 0)
+
+    table = first_pass[:-1_000] + [(end, BAD) for end, _ in first_pass[-1_000:]] + first_pass[-1_000:]
+    assert send("SAME", table) == (198_999, 1_000, 1)
+    assert send("SAME", table + [(199_000, 1)]) == (200_000, 1_000, 2)
+
+
 def stuck_clock():
     assert send("STUCK", [(1, 1)] * 100_000) == (100_000, 0, 99_999)
     for _ in range(2):
@@ -51,7 +61,7 @@ def stuck_clock():
 
 server = start_server()
 try:
-    for check in (most_set_backs, most_bad_rows, stuck_clock):
+    for check in (most_set_backs, most_bad_rows, nothing_new, stuck_clock):
         began = time.monotonic()
         check()
         print(f"{check.__name__}: {time.monotonic() - began:.1f} s", flush=True)
