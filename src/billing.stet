@@ -111,9 +111,6 @@ fn missing_time(history: [Interval], period: BillingPeriod) -> Duration {
 
     spec start = max(reached, interval.start())
     spec end = max(reached, min(interval.reading.end, period.to))
-    prove every other in inside {
-      other.reading.end <= reached or start == reached or start <= other.start()
-    }
 
     proof extend_uncovered(history, period.from.micros(), reached.micros(), start.micros())
     proof extend_covered(history, interval, period.from.micros(), start.micros(), end.micros())

@@ -204,30 +204,9 @@ proof fn calls_keep_up(record: [Reading], calls: [Call], next: Call) {
         only_news_counts(record, earlier, call.saved_before)
         calls_keep_up(record, earlier[..call.saved_before], call)
         call_adds_none_twice(record, before, call, mending, seen, ended)
-        call_keeps_up(record, before, call, mending, next.first)
       }
     }
   }
-}
-
-proof fn call_keeps_up(
-  record: [Reading],
-  before: Stored,
-  call: Call,
-  mending: Mending?,
-  dropped: Int,
-) {
-  require is_part(record, call), allows(before, call.rows, before.readings.size, mending)
-  require not holds_all(before.readings, readings_in(call.rows, mending)), call.first <= dropped
-
-  spec after = merged(before, call.rows, before.readings.size, mending)
-
-  require holds_all(record[..call.end], after.readings)
-
-  claim keeps_up(record, after, dropped, call.end)
-    and ended_within(after, dropped, call.end, call.end)
-
-  call_is_remembered(record, before, call, before.readings.size, mending)
 }
 
 // Calls that add no reading change nothing else either.
@@ -349,8 +328,9 @@ proof fn any_table_is_recorded(
     true_end_fits(record, previous, ended, call.rows, call.end)
     rest_is_recorded(record, call, count, mending.readings, kept(previous))
   } else {
-    // It doesn't end inside the previous table, so it ends before that begins.
     true_end_fits(record, call.rows, call.end, previous, ended)
+
+    // It doesn't end inside the previous table, so it ends before that begins.
     prove call.end <= began
     kept_rows_are_recorded(record, call.rows, call.end)
     parts_are_held(record, call.first, call.end, began)
@@ -442,8 +422,9 @@ proof fn seen_rows_are_shared(record: [Reading], before: Stored, call: Call, see
   )
 
   if before.last_rows.is_empty() and not call.rows.has(none) {
-    // The table lines up in its true place, if not before.
     kept_rows_are_recorded(record, call.rows, call.end)
+
+    // The table lines up in its true place, if not before.
     prove lines_up(stored, stored.size - held, kept(call.rows))
   } else {
     // The previous table's true end is among the places where it could have ended.
@@ -621,8 +602,9 @@ pub proof fn new_rows_follow_on(
   at = first_fit(stored, table, 0)
   prove lines_up(stored, older.size + call.first, table)
 
-  // If the table lined up any earlier, the anchor would have a twin.
   equal_rows_are_twins(older + record, at + anchor - call.first, older.size + anchor)
+
+  // If the table lined up any earlier, the anchor would have a twin.
   prove at == older.size + call.first
   strangers_are_kept(record[seen..call.end], older)
 }

@@ -54,21 +54,7 @@ proof fn decisions_stay_valid(before: State, after: State) {
   claim after.decisions_are_valid()
 
   // No decision is on a flag that's new, or on a new meter's, so the counts stay as they were.
-  prove every name: MeterName { after.counts_accepted(name) } by {
-    if before.meters.row(name) is none {
-      new_flags_are_open(before.decisions, name, 0, before.end_of_flags(name))
-    }
-
-    new_flags_are_open(before.decisions, name, before.end_of_flags(name), after.end_of_flags(name))
-  }
-}
-
-proof fn new_flags_are_open(decided: Decisions, name: MeterName, old_size: Int, size: Int) {
-  require 0 <= old_size <= size <= 1 << 60
-  require every position in old_size..size { decided.row((name, position)) is none }
-  claim count_accepted(decided, name, size) == count_accepted(decided, name, old_size)
-
-  if size > old_size { new_flags_are_open(decided, name, old_size, size - 1) }
+  prove every name: MeterName { after.counts_accepted(name) }
 }
 
 proof fn one_decision_counts_once(before: State, after: State, name: MeterName, position: Size) {
