@@ -1,7 +1,12 @@
 # Notes
 
 ## Open questions
-None.
+Should rule 2 also outrank a twin in a table that has something new? It doesn't today, since the owner has said that such a table adds what it did before. That can count a reading twice if a meter goes back to an older table. Say that it sends these, with each row as its end and its Wh:
+- (00:15, 100), (00:30, 200), (00:45, 300), (01:00, 4,000), (01:15, bad)
+- (01:00, 4,000), (01:15, bad), (01:30, 600), (00:45, 300)
+- the first again, with its first two rows bad, and its last usable as (01:15, 500)
+
+The 4,000 Wh is then stored twice, under an overlap flag. A meter that went on from the second table, and really recorded that twin, could send the very same rows.
 
 ## Rules that must always hold
 1. A transfer with a missing block is never stored as complete.

@@ -67,6 +67,7 @@ It leaves out HDLC, short names, high-level security, ciphering, general block t
 - **Size.** A reply may have 16 MiB, 100,000 blocks and 200,000 rows, skipped ones included. The whole table is always fetched, so a meter that holds more can't be read, and staff are told why. There's room for 100,000 meters, with 2,000,000 readings each.
 - **Twins.** Rows have no IDs, so a new reading with the same time and energy as a stored one is taken for a repeat if it can't be told from one, in overlapping calls too. That only arises if the table that has the second lacks the first, because it was dropped or skipped. Such a twin is always lost if its table shares no row with the previous one, as when a meter clears its table once it's read. A stored row that goes bad is known by the rows around it, and NOTES.md says when those leave doubt. A lost twin isn't counted as skipped.
 - **Twins of bad rows.** A table adds no reading if each of its usable rows is already stored, at least as many times as the table has it. So where its only new rows are twins of rows that have gone bad, they're taken for repeats, though a set-back that it shows is flagged. A later table that has something else new still adds them, if its rows leave no doubt. That raises their period's total, and can flag the same overlap a second time.
+- **Older tables with something new.** If a meter goes back to an older table, and a row that was skipped in it is usable now, that table can look like the newest. A stored reading in it can then be taken for a twin and count twice, under an overlap flag. NOTES.md has an example.
 - **Set-backs.** A set-back's flag doesn't bring back the energy of its skipped rows or lost twins. One that leaves no trace in the stored readings has no flag if it falls between two tables, is among rows with no usable time, or is shorter than an interval.
 - **Marks for bad rows.** An unsigned energy of 16, 32 or 64 bits with every bit set is skipped, even if it's a real 65,535. Any other mark that's in range is billed, as is a row whose status says that it's invalid, and a mark that an earlier build stored.
 - **Names.** Two meters whose names differ only in spaces or zero bytes at the end are taken for one. Those that an earlier build held apart stay apart, and are both billed.
@@ -89,7 +90,7 @@ In all of them, a reading is known only by its time and energy. So a row counts 
 **Proved,** for every input:
 - **Whole transfers (1).** The server uses a meter's reply only if it came in one piece, or in every block from the first to the one marked last. It's then exactly their bytes, in order. Any such series of blocks is put together if it's within the size limits. A call saves only the table that it read from such a reply, for the meter that the caller named, and releases the meter only after that. The table has as many rows as it says, skipped ones included, and isn't all skipped rows. (src/blocks.stet, src/client.stet, src/collect.stet, src/objects.stet)
 - **Every row kept, and none invented (3, 4).** Once a table is saved, each of its usable rows is stored at least as many times as the table has it. Only its usable rows are added, in the table's order. A new row can still be lost if it has a stored twin, which is a reading with the same time and energy. "The everyday call" says when it's sure to be kept. (src/merge.stet)
-- **Nothing twice (2).** Fetching a table again adds no reading, whatever has been stored since, whichever of its rows have gone bad, and however the calls overlap. Any table from a known meter whose usable rows are all stored, at least as many times as it has them, is saved and adds no reading or energy. If a meter only adds rows at the end and drops them from the start, then no reading is stored more often than the meter recorded it, however its calls overlap, and whichever rows are skipped at each. If it has no twins, that holds of its tables in any order. (src/merge.stet, src/merge_series.stet, src/state.stet)
+- **Nothing twice (2).** Fetching a table again adds no reading, whatever has been stored since, whichever of its rows have gone bad, and however the calls overlap. It isn't the same table if a row that was skipped is usable now. Any table from a known meter whose usable rows are all stored, at least as many times as it has them, is saved and adds no reading or energy. If a meter only adds rows at the end and drops them from the start, then no reading is stored more often than the meter recorded it, however its calls overlap, and whichever rows are skipped at each. If it has no twins, that holds of its tables in any order. (src/merge.stet, src/merge_series.stet, src/state.stet)
 - **Padded names (2).** A call goes to the meter that has its exact name, or else to one whose name is the same without padding. It only makes a new meter if there's neither. What counts as padding, and which of several it is, are only tested. (src/state.stet)
 - **The everyday call (2, 3).** If a table starts among the stored readings and goes on past them, just its new rows are added, in order, twins included. That's proved when all of these hold (src/merge_series.stet):
   - The readings stored since the last break are just the usable rows that the meter recorded, and the table starts among those. NOTES.md says what makes a break.
