@@ -1,16 +1,8 @@
 # Notes
 
-## Open questions
-Should rule 2 also outrank a twin in a table that has something new? It doesn't today, since the owner has said that such a table adds what it did before. That can count a reading twice if a meter goes back to an older table. Say that it sends these, with each row as its end and its Wh:
-- (00:15, 100), (00:30, 200), (00:45, 300), (01:00, 4,000), (01:15, bad)
-- (01:00, 4,000), (01:15, bad), (01:30, 600), (00:45, 300)
-- the first again, with its first two rows bad, and its last usable as (01:15, 500)
-
-The 4,000 Wh is then stored twice, under an overlap flag. A meter that went on from the second table, and really recorded that twin, could send the very same rows.
-
 ## Rules that must always hold
 1. A transfer with a missing block is never stored as complete.
-2. Nobody is billed twice for a reading that was fetched twice, whichever rows go bad and however its meter's name is padded. Fetching a table again adds no reading, whatever has been stored since, and a table whose usable rows are all stored adds no energy.
+2. A table whose usable rows are all stored, at least as many times as it has them, adds no reading and no energy, however its meter's name is padded. So fetching a table again adds nothing, whatever has been stored since and whichever of its rows have gone bad. An older table that comes back with something new isn't covered, and README.md has that limit.
 3. Every row of a complete transfer is either kept as a reading, even if the clock gave it the time of another, or counted as skipped.
 4. No reading is invented, a skipped row never adds energy, and a stored reading is never changed or removed.
 5. Every gap and every overlap in a meter's timestamps is flagged for billing staff. A set-back that a saved table's times show is inside overlap flags, whatever becomes of its rows.

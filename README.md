@@ -67,7 +67,10 @@ It leaves out HDLC, short names, high-level security, ciphering, general block t
 - **Size.** A reply may have 16 MiB, 100,000 blocks and 200,000 rows, skipped ones included. The whole table is always fetched, so a meter that holds more can't be read, and staff are told why. There's room for 100,000 meters, with 2,000,000 readings each.
 - **Twins.** Rows have no IDs, so a new reading with the same time and energy as a stored one is taken for a repeat if it can't be told from one, in overlapping calls too. That only arises if the table that has the second lacks the first, because it was dropped or skipped. Such a twin is always lost if its table shares no row with the previous one, as when a meter clears its table once it's read. A stored row that goes bad is known by the rows around it, and NOTES.md says when those leave doubt. A lost twin isn't counted as skipped.
 - **Twins of bad rows.** A table adds no reading if each of its usable rows is already stored, at least as many times as the table has it. So where its only new rows are twins of rows that have gone bad, they're taken for repeats, though a set-back that it shows is flagged. A later table that has something else new still adds them, if its rows leave no doubt. That raises their period's total, and can flag the same overlap a second time.
-- **Older tables with something new.** If a meter goes back to an older table, and a row that was skipped in it is usable now, that table can look like the newest. A stored reading in it can then be taken for a twin and count twice, under an overlap flag. NOTES.md has an example.
+- **Older tables with something new.** If a meter goes back to an older table, and a row that was skipped in it is usable now, that table can look like the newest. A stored reading in it can then be taken for a twin and count twice, under an overlap flag, since a meter that really recorded that twin could send the same rows. These three tables, in which each row is its end and its Wh, store the 4,000 Wh twice:
+  1. (00:15, 100), (00:30, 200), (00:45, 300), (01:00, 4,000), (01:15, bad)
+  2. (01:00, 4,000), (01:15, bad), (01:30, 600), (00:45, 300)
+  3. (00:15, bad), (00:30, bad), (00:45, 300), (01:00, 4,000), (01:15, 500)
 - **Set-backs.** A set-back's flag doesn't bring back the energy of its skipped rows or lost twins. One that leaves no trace in the stored readings has no flag if it falls between two tables, is among rows with no usable time, or is shorter than an interval.
 - **Marks for bad rows.** An unsigned energy of 16, 32 or 64 bits with every bit set is skipped, even if it's a real 65,535. Any other mark that's in range is billed, as is a row whose status says that it's invalid, and a mark that an earlier build stored.
 - **Names.** Two meters whose names differ only in spaces or zero bytes at the end are taken for one. Those that an earlier build held apart stay apart, and are both billed.
