@@ -1,5 +1,5 @@
 // With so few different readings, there are many partial matches.
-fn rows(bits: [Bool]) -> List<Reading> {
+fn two_kinds(bits: [Bool]) -> List<Reading> {
   bits.map(bit => Reading { end: Moment.epoch(), energy: if bit { 1 } else { 0 } })
 }
 
@@ -13,11 +13,12 @@ fn find_slowly(stored: [Reading], table: [Reading]) -> Int {
 }
 
 test "the search agrees with a plain one" (stored: List<Bool>, table: List<Bool>) {
-  expect find(rows(stored), rows(table)) == find_slowly(rows(stored), rows(table))
+  expect find(two_kinds(stored), two_kinds(table))
+    == find_slowly(two_kinds(stored), two_kinds(table))
 }
 
 test "a long run of equal rows doesn't make it slow" {
-  stored = rows(List.filled(200_000, false))
-  table = rows(List.filled(50_000, false) + [true])
+  stored = two_kinds(List.filled(200_000, false))
+  table = two_kinds(List.filled(50_000, false) + [true])
   expect find(stored, table) == 150_000
 }

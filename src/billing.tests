@@ -1,4 +1,4 @@
-fn minute(number: Int) -> Moment { Moment.epoch() + 1m * number }
+import ./helpers/samples { minute }
 
 // A reading, in minutes.
 data Stretch { start: Int, end: Int, energy: readings.Energy = 300 }
@@ -61,7 +61,7 @@ test "a period of whole kWh, or of no readings, takes nothing from earlier ones"
   expect kwh_of([earlier, 8_000], 1, 2) == 8 and kwh_of([earlier, 8_000], 2, 3) == 0
 }
 
-// ## A slow model, from the ticket's words
+// ## A slow model, which goes minute by minute and shares no code with billing.stet
 
 fn modeled(
   stretches: [Stretch],

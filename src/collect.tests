@@ -480,7 +480,7 @@ test "a caller is sent the same bytes, whatever is stored under the name that it
 // ## Calls that overlap
 
 // Returns a reply with a row of 1 Wh for each of these half hours of a day.
-fn table_of(half_hours: [Int]) -> Text {
+fn half_hour_reply(half_hours: [Int]) -> Text {
   rows = half_hours.map(half => {
     "02 02 09 0C 07EB 01 06 03 {(half / 2).hex(2)} {(half % 2 * 30).hex(2)} 00 00 0000 00 11 0A"
   })
@@ -489,7 +489,7 @@ fn table_of(half_hours: [Int]) -> Text {
 }
 
 fn finish_call(line: Str, half_hours: [Int]) {
-  answer(table_of(half_hours), release, line)
+  answer(half_hour_reply(half_hours), release, line)
   close(line)
 }
 
@@ -556,7 +556,7 @@ test "a meter isn't released if the disk fills during its call" {
   with_server(() => {
     begin_call("meter")
     scenarios.set_disk_fault(:full)
-    expect_hang_up(from_meter(table_of([1, 2])), "can't save the readings")
+    expect_hang_up(from_meter(half_hour_reply([1, 2])), "can't save the readings")
     expect ann().get("/meters").int_at("meters.size") == 0
   })
 }

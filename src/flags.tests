@@ -1,13 +1,8 @@
-fn interval(end_minute: Int, period: readings.Period = 15m) -> Interval {
-  Interval {
-    reading: readings.Reading { end: Moment.epoch() + 1m * end_minute, energy: 1 },
-    period,
-  }
-}
+import ./helpers/samples { interval_to }
 
 // Describes the flags of readings that end at these minutes.
 fn flags_of(ends: [Int]) -> List<Text> {
-  find(ends.map(end => interval(end))).map(flag => {
+  find(ends.map(end => interval_to(end))).map(flag => {
     "{flag.kind.name} {flag.from.seconds() / 60} to {flag.to.seconds() / 60} at {flag.position}"
   })
 }
@@ -29,5 +24,5 @@ test "one wild timestamp is flagged on both sides, and doesn't taint later readi
 }
 
 test "each reading is judged by its own period" {
-  expect find([interval(15), interval(45, 30m), interval(50, 5m)]) == []
+  expect find([interval_to(15), interval_to(45, 30m), interval_to(50, 5m)]) == []
 }

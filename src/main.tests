@@ -41,7 +41,7 @@ test "nobody but staff can tell that a meter has called" {
 }
 
 // Returns what staff see of the first meter, in the words that the simulated meter prints.
-fn stored() -> Text {
+fn holdings() -> Text {
   listing = ann().get("/meters")
   (name, count) = (listing.text_at("meters.0.name"), listing.int_at("meters.0.readings"))
   "{name} holds {count} readings, of {listing.json_at("meters.0.energy_wh").trim_suffix(".000")} Wh in all\n"
@@ -58,7 +58,7 @@ test "a meter's readings are stored, whatever the size of its blocks" {
   with_server(() => {
     held =
       good_call("--readings 20 --block-size {each(16, 461, 462, 463)} {each("", "--compress")}")
-    expect stored() == held
+    expect holdings() == held
     expect ann().get("/meters").text_at("meters.0.last_outcome") == "complete"
   })
 }
@@ -68,12 +68,12 @@ test "calling again adds only the new readings" {
     first = good_call("--readings 50")
     for arguments in ["--readings 50", "--readings 50 --compress", "--readings 20"] {
       _ = good_call(arguments)
-      expect stored() == first
+      expect holdings() == first
     }
 
     _ = good_call("--readings 70 --capacity 30")
-    total = stored()
-    expect good_call("--readings 70") == total and stored() == total
+    total = holdings()
+    expect good_call("--readings 70") == total and holdings() == total
   })
 }
 
@@ -86,10 +86,10 @@ test "a transfer with any block missing stores nothing, and staff are told" {
     fault: Text = each("--lose-block {block}", "--hang-up-after {block - 1}")
     expect call("--readings 10 --block-size 50 {fault}").exit_code == 1
     expect becomes_true(5s, () => ann().get("/meters").text_at("meters.0.last_outcome") == "failed")
-    expect stored() == before
+    expect holdings() == before
 
     held = good_call("--readings 10 --block-size 50")
-    expect stored() == held
+    expect holdings() == held
     expect ann().get("/meters").text_at("meters.0.last_outcome") == "complete"
   })
 }
@@ -109,7 +109,7 @@ test "a clock change is flagged once, and every reading is kept, wherever the ca
     _ = good_call("{meter} --readings {each(7, 8, 9)}")
     _ = good_call("{meter} --readings 12 --capacity 5")
     held = good_call("{meter} --readings 16")
-    expect stored() == held
+    expect holdings() == held
     expect ann().get("/meters").int_at("meters.0.flags") == 1
   })
 }
@@ -232,7 +232,7 @@ test "calls that overlap store each reading once, and keep meters apart" {
       only: [],
       () => tasks.map(calls, arguments => good_call("{arguments} --set-clock 6=-30")),
     )
-    expect stored() == held[0]
+    expect holdings() == held[0]
     expect ann().get("/meters/A/readings").int_at("count") == 12
     expect ann().get("/meters/A").int_at("flags") == 1
     expect ann().get("/meters/B/readings").int_at("count") == 5
@@ -248,7 +248,7 @@ fn expect_whole_or_nothing(replay: Str) {
 
     // The simulation starts the server again after any fault but a power cut that follows a crash.
     if not scenarios.program_is_running() { start([]) }
-    (summary, count) = (stored(), ann().get("/meters/A/readings").int_at("count"))
+    (summary, count) = (holdings(), ann().get("/meters/A/readings").int_at("count"))
 
     held = good_call(meter)
     was_saved = summary == held and count == 260
@@ -257,7 +257,7 @@ fn expect_whole_or_nothing(replay: Str) {
 
     power_loss()
     start([])
-    expect stored() == held
+    expect holdings() == held
     readings = ann().get("/meters/A/readings")
     expect (readings.int_at("count"), readings.int_at("flags")) == (260, 1)
   })
@@ -282,11 +282,11 @@ test "a full disk doesn't pass for a complete transfer" {
     set_disk_fault(:full)
     expect call("--readings 8").exit_code == 1
     expect since.was_logged("can't save the readings")
-    expect stored() == before
+    expect holdings() == before
 
     set_disk_fault(:ok)
     held = good_call("--readings 8")
-    expect stored() == held
+    expect holdings() == held
   })
 }
 

@@ -9,13 +9,13 @@ const energy_column = "02 04 12 0003 09 06 0100011D00FF 0F 02 12 0000"
 const quarter_past_ten = "09 0C 07EB 01 06 03 0A 0F 00 00 FFC4 00"
 
 // Reads a buffer whose columns are a time, a status and an energy.
-fn profile_of(buffer_text: Str, scaler: Scaler = 0) -> Profile {
+fn decoded(buffer_text: Str, scaler: Scaler = 0) -> Profile {
   columns = decode_columns(hex("01 03 {clock_column} {status_column} {energy_column}"))
   decode_buffer(hex(buffer_text), Layout { columns, scaler, period: 15m })
 }
 
-fn rows_of(buffer_text: Str, scaler: Scaler = 0) -> List<Text> {
-  readings.usable(profile_of(buffer_text, scaler).rows).map(row => "{row.end} {row.energy}")
+fn usable_rows(buffer_text: Str, scaler: Scaler = 0) -> List<Text> {
+  readings.usable(decoded(buffer_text, scaler).rows).map(row => "{row.end} {row.energy}")
 }
 
 fn time_of(text: Str) -> Text? { decode_date_time(hex(text)).map(moment => "{moment}") }
@@ -64,13 +64,15 @@ test "a time that isn't one isn't guessed" {
 
 test "energy is scaled exactly" {
   one_row = "01 01 02 03 {quarter_past_ten} 11 00 06 000004D2"
-  expect rows_of(one_row, scaler: -3) == ["2027-01-06T09:15:00.000Z 1.234"]
-  expect rows_of(one_row, scaler: 3) == ["2027-01-06T09:15:00.000Z 1234000.000"]
-  expect rows_of(one_row, scaler: 6) fails :bad_row(1, "energy")
+  expect usable_rows(one_row, scaler: -3) == ["2027-01-06T09:15:00.000Z 1.234"]
+  expect usable_rows(one_row, scaler: 3) == ["2027-01-06T09:15:00.000Z 1234000.000"]
+  expect usable_rows(one_row, scaler: 6) fails :bad_row(1, "energy")
 }
 
 test "a null stands for what follows from the previous row" {
-  expect rows_of("01 03  02 03 {quarter_past_ten} 11 00 11 07  02 03 00 00 11 08  02 03 00 00 00")
+  expect usable_rows(
+    "01 03  02 03 {quarter_past_ten} 11 00 11 07  02 03 00 00 11 08  02 03 00 00 00"
+  )
     == [
       "2027-01-06T09:15:00.000Z 7.000",
       "2027-01-06T09:30:00.000Z 8.000",
@@ -79,13 +81,13 @@ test "a null stands for what follows from the previous row" {
 }
 
 test "a table with no usable row is refused" {
-  expect rows_of("01 01 02 03 00 11 00 11 07") fails :bad_row(1, "time")
-  expect rows_of("01 01 02 03 {quarter_past_ten} 11 00 00") fails :bad_row(1, "energy")
-  expect rows_of("01 01 02 03 {quarter_past_ten} 11 00 0F FF") fails :bad_row(1, "energy")
+  expect usable_rows("01 01 02 03 00 11 00 11 07") fails :bad_row(1, "time")
+  expect usable_rows("01 01 02 03 {quarter_past_ten} 11 00 00") fails :bad_row(1, "energy")
+  expect usable_rows("01 01 02 03 {quarter_past_ten} 11 00 0F FF") fails :bad_row(1, "energy")
 }
 
 test "an energy of all ones is skipped, even in 64 bits" {
-  expect rows_of("01 02 02 03 {quarter_past_ten} 00 15 FFFFFFFFFFFFFFFF  02 03 00 00 11 07")
+  expect usable_rows("01 02 02 03 {quarter_past_ten} 00 15 FFFFFFFFFFFFFFFF  02 03 00 00 11 07")
     == ["2027-01-06T09:30:00.000Z 7.000"]
 }
 
@@ -97,7 +99,7 @@ test "an integer of any type, value and scaler is an energy, unless it's out of 
   kind = each(axdr.Integer.all)
   digits = bytes[..kind.size].map(byte => byte else 0xff)
   energy = "{Int(kind.tag).hex(2)} {codec.hex(digits)}"
-  profile = profile_of("01 02 02 03 {quarter_past_ten} 00 11 07  02 03 00 00 {energy}", scaler)
+  profile = decoded("01 02 02 03 {quarter_past_ten} 00 11 07  02 03 00 00 {energy}", scaler)
   number = concat([List.filled(8 - kind.size, u8(0)), digits]).be64(0) else panic("eight bytes")
   thousandths = i128(number) * Int(10).pow(scaler + 3)
   is_negative = kind.is_signed and digits[0] >= 0x80
@@ -109,17 +111,17 @@ test "an integer of any type, value and scaler is an energy, unless it's out of 
 
 test "a null time that's past the year 9999 is skipped" {
   end_of_time = "09 0C 270F 0C 1F FF 17 2D 00 00 0000 00"
-  expect rows_of("01 02 02 03 {end_of_time} 00 11 07  02 03 00 00 00")
+  expect usable_rows("01 02 02 03 {end_of_time} 00 11 07  02 03 00 00 00")
     == ["9999-12-31T23:45:00.000Z 7.000"]
 }
 
 test "a buffer has to have exactly the rows that it says" {
   row = "02 03 {quarter_past_ten} 11 00 11 07"
-  expect rows_of("01 00") == []
-  expect rows_of("01 02 {row}") fails :malformed(_)
-  expect rows_of("01 01 {row} {row}") fails :malformed(_)
-  expect rows_of("01 01 02 02 {quarter_past_ten} 11 07") fails :malformed(_)
-  expect rows_of("01 83 030D41 {row}") fails :too_long
+  expect usable_rows("01 00") == []
+  expect usable_rows("01 02 {row}") fails :malformed(_)
+  expect usable_rows("01 01 {row} {row}") fails :malformed(_)
+  expect usable_rows("01 01 02 02 {quarter_past_ten} 11 07") fails :malformed(_)
+  expect usable_rows("01 83 030D41 {row}") fails :too_long
 }
 
 test "a damaged buffer is read or refused, and never panics" (changes: List<(u8, u8)>) {
@@ -243,10 +245,10 @@ test "whichever rows are bad, just the others are read, and the table fails only
   }
 
   if expected.is_empty() {
-    expect rows_of(text) fails :bad_row(1, part)
+    expect usable_rows(text) fails :bad_row(1, part)
       and part == if times[0] is :good(_) { "energy" } else { "time" }
   } else {
-    expect rows_of(text) == expected and profile_of(text).first_skipped == reasons.first()
-    expect profile_of(text).timed_rows.map(row => row.end) == ends
+    expect usable_rows(text) == expected and decoded(text).first_skipped == reasons.first()
+    expect decoded(text).timed_rows.map(row => row.end) == ends
   }
 }

@@ -1,24 +1,19 @@
+import ./helpers/samples { interval_to, minute }
+
 const all_time = Span { from: none, to: none }
 
-fn minute(number: Int) -> Moment { Moment.epoch() + 1m * number }
-
-// Each reading is of 1 Wh, and ends at one of these minutes.
-fn history_of(ends: [Int]) -> List<Interval> {
-  ends.map(end => Interval {
-    reading: readings.Reading { end: minute(end), energy: 1 },
-    period: 15m,
-  })
-}
+fn history_ending_at(minutes: [Int]) -> List<Interval> { minutes.map(end => interval_to(end)) }
 
 test "a period has both passes of a repeated interval, and only its own flags" {
-  history = history_of([15, 30, 45, 30, 45, 60, 120])
+  history = history_ending_at([15, 30, 45, 30, 45, 60, 120])
   page = reading_page(history, [], Span { from: minute(15), to: minute(60) }, 0, 2)
   expect (page.count, page.flags, page.next) == (5, 1, 3) and page.energy_wh == 5
   expect page.readings.map(reading => reading.number) == [2, 3]
 }
 
 test "a period that's all inside a gap is flagged, though it has no readings" {
-  page = reading_page(history_of([15, 600]), [], Span { from: minute(60), to: minute(120) }, 0, 9)
+  page =
+    reading_page(history_ending_at([15, 600]), [], Span { from: minute(60), to: minute(120) }, 0, 9)
   expect (page.count, page.flags) == (0, 1)
 }
 
@@ -28,7 +23,7 @@ test "the pages show every reading and every flag once" (
   quarters: List<Quarter>,
   set_back_to: List<Quarter>,
 ) {
-  history = history_of(quarters.map(quarter => 15 * quarter))
+  history = history_ending_at(quarters.map(quarter => 15 * quarter))
   set_backs = set_back_to.map(quarter => SetBack { from: minute(15 * quarter), to: minute(90) })
   var numbers = List<Int>(), flagged = List<Int>(), after: Size? = 0
   while after is some(number) {

@@ -1,16 +1,8 @@
-fn minute(number: Int) -> Moment { Moment.epoch() + 1m * number }
-
-fn stored(end: Int, period: Period) -> Interval {
-  Interval { reading: Reading { end: minute(end), energy: 1 }, period }
-}
+import ./helpers/samples { interval_to, minute, profile_of }
 
 // Each row has 1 Wh, and ends at one of these minutes.
 fn table_of(ends: [Int], period: Period) -> Profile {
-  Profile {
-    period,
-    rows: ends.map(end => some(stored(end, period).reading)),
-    timed_rows: ends.map(end => TimedRow { end: minute(end), energy: some(1) }),
-  }
+  profile_of(ends.map(end => some(interval_to(end).reading)), period)
 }
 
 test "a row that starts early, but ends later than the one before it, is no set-back" {
@@ -18,7 +10,7 @@ test "a row that starts early, but ends later than the one before it, is no set-
 }
 
 test "a new capture period doesn't flag a stored set-back again" {
-  history = [15, 30, 15].map(end => stored(end, 15m))
+  history = [15, 30, 15].map(end => interval_to(end, 15m))
   expect unflagged(table_of([15, 30, 15], 30m), history, []) == []
   expect unflagged(table_of([15, 30, 10], 30m), history, [])
     == [SetBack { from: minute(-20), to: minute(30) }]
@@ -39,7 +31,7 @@ test "a set-back gets a flag just if one of its minutes is in no overlap flag" (
   table_ends: (Minute, List<Jump>),
   length: Length,
 ) {
-  history = ends_after(stored_ends.0, stored_ends.1).map(end => stored(end, 1m * length))
+  history = ends_after(stored_ends.0, stored_ends.1).map(end => interval_to(end, 1m * length))
   known = earlier.map(((from, size)) => SetBack { from: minute(from), to: minute(from + size) })
   ends = ends_after(table_ends.0, table_ends.1)
 

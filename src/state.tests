@@ -1,13 +1,8 @@
 import bytes
 import /share/hex { hex }
+import ./helpers/samples { profile_of }
 
 const now = Moment.epoch()
-
-// A skipped row has no usable time.
-fn profile_of(rows: [Reading?]) -> Profile {
-  timed_rows = usable(rows).map(row => readings.TimedRow { end: row.end, energy: row.energy })
-  Profile { period: 15m, rows, timed_rows }
-}
 
 fn first_readings(count: Size) -> Profile {
   profile_of(List.filled_by(count, i => some(Reading { end: now + 15m * i, energy: 2 })))
