@@ -88,26 +88,34 @@ test "whichever parts of a meter's record arrive, in any order, each row is stor
 }
 
 // The meter records one interval, and may first have its clock moved, or afterward be read.
-data Interval { moved_by: Small?, uses_more: Bool, is_read: Bool }
+data Step { moved_by: Small?, uses_more: Bool, is_read: Bool }
 
-test "a meter that's read before its memory fills has its exact record stored" (
-  intervals: List<Interval>,
-) {
-  // Every third row is unlike any other, so each table has a stored row that fixes its place.
-  capacity = 6
-  var record = List<Reading>(), clock = Moment.epoch(), store = Store {}
-  for index, interval in intervals {
-    if interval.moved_by is some(steps) { clock += 15m * (steps - 5) }
+// Returns a reading for each step. Every third is unlike any other, and the rest often have twins.
+fn record_of(steps: [Step]) -> List<Reading> {
+  var record = List<Reading>(), clock = Moment.epoch()
+  for index, step in steps {
+    if step.moved_by is some(quarters) { clock += 15m * (quarters - 5) }
     clock += 15m
-    energy = if index % 3 == 0 { 10 + index } else if interval.uses_more { 1 } else { 0 }
+    energy = if index % 3 == 0 { 10 + index } else if step.uses_more { 1 } else { 0 }
     record.push(Reading { end: clock, energy: readings.WattHours(energy) })
-    if interval.is_read or record.size - store.readings.size == 3 {
+  }
+
+  record
+}
+
+test "a meter that's read before its memory fills has its exact record stored" (steps: List<Step>) {
+  // Each table has a stored row that's unlike any other, which fixes its place.
+  (whole, capacity) = (record_of(steps), 6)
+  var store = Store {}
+  for index, step in steps {
+    record = whole[..index + 1]
+    if step.is_read or record.size - store.readings.size == 3 {
       (table, before) = (record.last_items(capacity), copy store.readings)
       store.fetch(table)
 
       // A table of nothing but twins could be a repeat, so its rows wait for a later call.
       has_news = table.any(row => table.count(it => it == row) > before.count(it => it == row))
-      expect store.readings == if has_news { record } else { before }
+      expect store.readings == if has_news { record } else { before[..] }
     }
   }
 }
@@ -145,6 +153,14 @@ test "twins are kept again once a whole table has lined up after that" {
     == readings_of("1a 2a 3a 2b 3b 2b 4a")
 }
 
+// Returns every record that has five rows of three kinds.
+fn small_records() -> List<List<Reading>> {
+  kinds = readings_of("1a 2a 3a")
+  List.filled_by(Int(3).pow(5), digits => {
+    List.filled_by(5, place => kinds[digits / Int(3).pow(place) % 3])
+  })
+}
+
 // Tries every series of calls in which neither end of the table moves back.
 fn expect_none_twice(record: [Reading], store: Store, dropped: Size, recorded: Size, calls: Size) {
   expect store.readings.all(row => {
@@ -162,11 +178,7 @@ fn expect_none_twice(record: [Reading], store: Store, dropped: Size, recorded: S
 }
 
 test "however its rows repeat, no reading is stored more often than the meter recorded it" {
-  kinds = readings_of("1a 2a 3a")
-  for digits in 0..Int(3).pow(5) {
-    record = List.filled_by(5, place => kinds[digits / Int(3).pow(place) % 3])
-    expect_none_twice(record, Store {}, 0, 0, 3)
-  }
+  for record in small_records() { expect_none_twice(record, Store {}, 0, 0, 3) }
 }
 
 // Returns each part of a record that could be a meter's table, as its two ends.
@@ -180,9 +192,7 @@ fn parts_of(record: [Reading]) -> List<(Size, Size)> {
 }
 
 test "that holds if two calls overlap, whichever has the newer table" {
-  kinds = readings_of("1a 2a 3a")
-  for digits in 0..Int(3).pow(5) {
-    record = List.filled_by(5, place => kinds[digits / Int(3).pow(place) % 3])
+  for record in small_records() {
     for (first, end) in parts_of(record) {
       for (other_first, other_end) in parts_of(record) {
         var store = Store {}
@@ -232,18 +242,15 @@ test "in a long table too, a bad row neither loses a twin nor doubles a reading"
 }
 
 test "a meter with rows that are always bad has just its other rows stored, twins and all" (
-  intervals: List<(Interval, Bool)>,
+  steps: List<(Step, Bool)>,
 ) {
-  // Every third row is unlike any other, and the one after it may be bad.
-  var record = List<Reading?>(), clock = Moment.epoch(), store = Store {}
-  for index, (interval, is_bad) in intervals {
-    if interval.moved_by is some(steps) { clock += 15m * (steps - 5) }
-    clock += 15m
-    energy = if index % 3 == 0 { 10 + index } else if interval.uses_more { 1 } else { 0 }
-    reading = Reading { end: clock, energy: readings.WattHours(energy) }
-    record.push(if is_bad and index % 3 == 1 { none } else { some(reading) })
+  // The row after each one that's unlike any other may be bad.
+  whole = record_of(steps.map(it => it.0))
+  var record = List<Reading?>(), store = Store {}
+  for index, (step, is_bad) in steps {
+    record.push(if is_bad and index % 3 == 1 { none } else { some(whole[index]) })
     if index % 3 == 0 {
-      store.fetch_rows(record.last_items(if interval.is_read { 6 } else { 9 }))
+      store.fetch_rows(record.last_items(if step.is_read { 6 } else { 9 }))
       expect store.readings == usable(record)
     }
   }
@@ -294,28 +301,23 @@ test "beside a stored row that's unlike any other, bad rows make no difference i
 type Health = always_bad | bad_in(calls: u8)
 
 test "a meter whose stored rows go bad, for good or for a while, still has its exact record stored" (
-  intervals: List<(Interval, Health)>,
+  steps: List<(Step, Health)>,
 ) {
-  // Every third row is unlike any other, and is always good.
-  var record = List<Reading?>(), clock = Moment.epoch(), store = Store {}
-  for index, (interval, health) in intervals {
-    if interval.moved_by is some(steps) { clock += 15m * (steps - 5) }
-    clock += 15m
-    energy = if index % 3 == 0 { 10 + index } else if interval.uses_more { 1 } else { 0 }
-    reading = Reading { end: clock, energy: readings.WattHours(energy) }
-    record.push(if health is :always_bad and index % 3 == 1 { none } else { some(reading) })
+  // A row that's unlike any other is always good.
+  whole = record_of(steps.map(it => it.0))
+  var record = List<Reading?>(), store = Store {}
+  for index, (step, health) in steps {
+    record.push(if health is :always_bad and index % 3 == 1 { none } else { some(whole[index]) })
     if index % 3 != 0 { continue }
 
     var rows = copy record
     for at in 0..index - 2 {
-      if at % 3 != 0
-          and intervals[at].1 is :bad_in(calls)
-          and ((calls >> (index / 3 % 8)) & 1) == 1 {
+      if at % 3 != 0 and steps[at].1 is :bad_in(calls) and ((calls >> (index / 3 % 8)) & 1) == 1 {
         rows[at] = none
       }
     }
 
-    store.fetch_rows(rows.last_items(if interval.is_read { 6 } else { 9 }))
+    store.fetch_rows(rows.last_items(if step.is_read { 6 } else { 9 }))
     expect store.readings == usable(record)
   }
 }
@@ -375,9 +377,7 @@ test "an old table that's fetched again adds nothing, though its bad rows could 
 }
 
 test "the first of two tables adds nothing when it's fetched again, whichever rows are bad" {
-  kinds = readings_of("1a 2a 3a")
-  for digits in 0..Int(3).pow(5) {
-    record = List.filled_by(5, place => kinds[digits / Int(3).pow(place) % 3])
+  for record in small_records() {
     for (first, end) in parts_of(record) {
       for (later_first, later_end) in parts_of(record) {
         if later_first < first or later_end < end { continue }
