@@ -4,7 +4,8 @@ import server/scenarios {
   anonymous, becomes_true, checkpoint, power_loss, send_sigterm, set_disk_fault, start,
 }
 import server/two_worlds
-import ./scenes { ann, call, with_server }
+import ./helpers/desk { holdings, post_note }
+import ./helpers/server { ann, call, good_call, meter_port, with_server }
 
 with scenarios
 
@@ -33,25 +34,11 @@ test "nobody but staff can tell that a meter has called" {
     })
 
     for outsider in [anonymous(), guesser] {
-      for action in ["accept", "reopen"] { _ = scenes.post_note(outsider, "A/flags/3/{action}") }
+      for action in ["accept", "reopen"] { _ = post_note(outsider, "A/flags/3/{action}") }
     }
 
     worlds.also_get(["/meters/A", "/meters/A/readings", "/meters/A/flags", billing])
   })
-}
-
-// Returns what staff see of the first meter, in the words that the simulated meter prints.
-fn holdings() -> Text {
-  listing = ann().get("/meters")
-  (name, count) = (listing.text_at("meters.0.name"), listing.int_at("meters.0.readings"))
-  "{name} holds {count} readings, of {listing.json_at("meters.0.energy_wh").trim_suffix(".000")} Wh in all\n"
-}
-
-// Makes a call that has to succeed, and returns what the meter says that it holds.
-fn good_call(arguments: Str) -> Text {
-  result = call(arguments)
-  expect result.exit_code == 0
-  result.stdout
 }
 
 test "a meter's readings are stored, whatever the size of its blocks" {
@@ -292,7 +279,7 @@ test "a full disk doesn't pass for a complete transfer" {
 
 test "a shutdown doesn't wait long for a silent meter" {
   with_server(() => {
-    scenarios.connect_to("meter", scenes.meter_port)
+    scenarios.connect_to("meter", meter_port)
     _ = scenarios.write_bytes("meter", [], 1s)
     since = checkpoint()
     send_sigterm()

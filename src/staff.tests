@@ -3,17 +3,11 @@ import tasks
 import time
 import server/scenarios { anonymous, power_loss, set_disk_fault, start }
 import ./meter/recording { Row }
-import ./scenes { ann, at, bob, call, post_note, rows, send_rows, send_rows_after, with_server }
+import ./helpers/desk { billing_row_of, billing_run, held_by, period_of, post_note }
+import ./helpers/server { ann, bob, call, with_server }
+import ./helpers/tables { at, bad, rows, rows_from, send_rows, send_rows_after, with_a_gap }
 
 with scenarios
-
-// C's flag 3 is a gap from 00:30 to 01:00.
-fn with_a_gap(scene: fn()) {
-  with_server(() => {
-    send_rows("C", rows("00:15", "00:30") + rows("01:15", "02:00"))
-    scene()
-  })
-}
 
 fn listed_flag() -> Text { ann().get("/meters/C/flags").json_at("flags.0") }
 
@@ -92,24 +86,6 @@ test "a note is kept as it was sent" {
 
 // ## The billing run
 
-fn period_of(from: Str, to: Str) -> Text { "from={at(from)}&to={at(to)}" }
-
-// Returns each meter's name, and its status, readings, watt-hours, missing seconds and open flags.
-fn run(query: Str) -> List<(Text, Text)> {
-  page = ann().get("/billing?{query}")
-  expect not page.contains(`"next"`)
-  List.filled_by(page.int_at("meters.size"), i => {
-    numbers = ["readings", "energy_wh", "missing_seconds", "open_flags"].map(
-      field => copy page.json_at("meters.{i}.{field}").trim_suffix(".000")
-    )
-    (page.text_at("meters.{i}.name"), "{page.text_at("meters.{i}.status")} {numbers.join(" ")}")
-  })
-}
-
-fn row_of(name: Str, from: Str = "00:00", to: Str = "02:00") -> Text {
-  Map.of_pairs(run(period_of(from, to))).get(name) else panic("every meter has a row")
-}
-
 fn set_back_table() -> List<Row> { rows("00:15", "01:00") + rows("00:45", "02:00", 50) }
 
 fn with_six_meters(scene: fn()) {
@@ -135,29 +111,30 @@ test "a run has a row for every meter, or for those with one status" {
     ]
 
     period = period_of("00:00", "02:00")
-    expect run(period) == expected and run("{period}&cursor=") == expected
+    expect billing_run(period) == expected and billing_run("{period}&cursor=") == expected
     for status in ["waiting", "flagged", "partial", "ready"] {
-      expect run("{period}&status={status}") == expected.filter(row => row.1.starts_with(status))
+      expect billing_run("{period}&status={status}")
+        == expected.filter(row => row.1.starts_with(status))
     }
   })
 }
 
 test "a row is of just its period, even if that cuts through a reading" {
   with_six_meters(() => {
-    expect row_of("C", "00:00", "00:30") == "ready 2 200 0 0"
-    expect row_of("C", "00:30", "02:00") == "flagged 4 400 1800 1"
-    expect row_of("C", "00:40", "01:05") == "flagged 0 0 1200 1"
-    expect row_of("A", "00:05", "00:20") == "ready 1 100 0 0"
-    expect row_of("E", "01:00", "02:00") == "ready 4 400 0 0"
+    expect billing_row_of("C", "00:00", "00:30") == "ready 2 200 0 0"
+    expect billing_row_of("C", "00:30", "02:00") == "flagged 4 400 1800 1"
+    expect billing_row_of("C", "00:40", "01:05") == "flagged 0 0 1200 1"
+    expect billing_row_of("A", "00:05", "00:20") == "ready 1 100 0 0"
+    expect billing_row_of("E", "01:00", "02:00") == "ready 4 400 0 0"
   })
 }
 
 test "missing time adds up, even if two periods meet partway through a second" {
   with_a_gap(() => {
     middle = "2027-01-01T00:40:00.25Z"
-    expect run("from={at("00:00")}&to={middle}")[0].1 == "flagged 2 200 600.25 1"
-    expect run("from={middle}&to={at("02:00")}")[0].1 == "flagged 4 400 1199.75 1"
-    expect run("from=0001-01-01T00:00:00Z&to=9999-12-31T23:59:59.999999Z")[0].1
+    expect billing_run("from={at("00:00")}&to={middle}")[0].1 == "flagged 2 200 600.25 1"
+    expect billing_run("from={middle}&to={at("02:00")}")[0].1 == "flagged 4 400 1199.75 1"
+    expect billing_run("from=0001-01-01T00:00:00Z&to=9999-12-31T23:59:59.999999Z")[0].1
       == "waiting 6 600 315537892199.999999 1"
   })
 }
@@ -165,25 +142,25 @@ test "missing time adds up, even if two periods meet partway through a second" {
 test "a meter is ready while its flag is accepted, in every period that the flag touches" {
   with_a_gap(() => {
     expect post_note(ann(), "C/flags/3/accept").status() == 200
-    expect row_of("C") == "ready 6 600 1800 0"
-    expect row_of("C", "00:00", "00:45") == "ready 2 200 900 0"
-    expect row_of("C", "00:45", "02:00") == "ready 4 400 900 0"
+    expect billing_row_of("C") == "ready 6 600 1800 0"
+    expect billing_row_of("C", "00:00", "00:45") == "ready 2 200 900 0"
+    expect billing_row_of("C", "00:45", "02:00") == "ready 4 400 900 0"
 
     expect post_note(bob(), "C/flags/3/reopen").status() == 200
-    expect row_of("C") == "flagged 6 600 1800 1"
+    expect billing_row_of("C") == "flagged 6 600 1800 1"
   })
 }
 
 test "a new flag is open, and an accepted one stays accepted through later calls" {
   with_six_meters(() => {
     expect post_note(ann(), "D/flags/5/accept").status() == 200
-    expect row_of("D") == "ready 10 700 0 0"
+    expect billing_row_of("D") == "ready 10 700 0 0"
     send_rows("D", set_back_table())
-    expect row_of("D") == "ready 10 700 0 0"
+    expect billing_row_of("D") == "ready 10 700 0 0"
     send_rows("D", set_back_table() + rows("01:45", "01:45", 70))
-    expect row_of("D") == "waiting 11 770 0 1"
+    expect billing_row_of("D") == "waiting 11 770 0 1"
     send_rows("D", set_back_table() + rows("01:45", "02:00", 70))
-    expect row_of("D") == "flagged 12 840 0 1"
+    expect billing_row_of("D") == "flagged 12 840 0 1"
 
     listed = ann().get("/meters/D/flags")
     expect listed.text_at("flags.0.state") == "accepted"
@@ -201,14 +178,14 @@ test "a wild timestamp doesn't make a meter ready, even once its flags are accep
 
     table = rows("00:15", "00:15") + [wild] + rows("00:45", "00:45")
     send_rows("G", table)
-    expect row_of("G") == "waiting 2 200 5400 2"
+    expect billing_row_of("G") == "waiting 2 200 5400 2"
     for number in [2, 3] {
       expect post_note(ann(), "G/flags/{number}/accept").status() == 200
     }
 
-    expect row_of("G") == "waiting 2 200 5400 0"
+    expect billing_row_of("G") == "waiting 2 200 5400 0"
     send_rows("G", table + rows("01:00", "02:00"))
-    expect row_of("G") == "ready 7 700 900 0"
+    expect billing_row_of("G") == "ready 7 700 900 0"
   })
 }
 
@@ -387,30 +364,6 @@ test "the kWh of periods that meet add up, whichever is asked for first" {
 
 // ## Set-backs that the stored readings don't show
 
-const bad: u32 = 4_294_967_295
-
-// Returns rows that end at each quarter of an hour from `first` on, with these watt-hours.
-fn rows_from(first: Str, energies: [u32]) -> List<Row> {
-  List.filled_by(energies.size, i => Row { end: at(first) + 15m * i, watt_hours: energies[i] })
-}
-
-// Returns a meter's readings, watt-hours and skipped rows, and then each of its flags.
-fn held_by(name: Str) -> Text {
-  (entry, listed) = (ann().get("/meters/{name}"), ann().get("/meters/{name}/flags"))
-  numbers = ["readings", "energy_wh", "skipped_rows"].map(
-    field => copy entry.json_at(field).trim_suffix(".000")
-  )
-  flags = List.filled_by(listed.int_at("flags.size"), i => {
-    times = ["from", "to"].map(field => copy listed.text_at("flags.{i}.{field}")[11..16])
-    "{listed.text_at("flags.{i}.state")} {listed.text_at("flags.{i}.kind")} {times.join(" to ")}"
-  })
-
-  expect entry.int_at("flags") == flags.size
-  expect entry.int_at("open_flags") == flags.count(flag => flag.starts_with("open"))
-  expect ann().get("/meters/{name}/readings").int_at("flags") == flags.size
-  ([numbers.join(" ")] + flags).join(", ")
-}
-
 fn hidden_set_back() -> List<Row> {
   rows("00:15", "01:00") + rows("00:45", "01:00", bad) + rows("01:15", "02:00")
 }
@@ -419,13 +372,15 @@ test "a set-back among skipped rows is flagged once, and its flag is like any ot
   with_server(() => {
     send_rows("B", hidden_set_back())
     expect held_by("B") == "8 800 2, open overlap 00:30 to 01:00"
-    expect row_of("B") == "flagged 8 800 0 1" and row_of("B", "01:15") == "ready 3 300 0 0"
+    expect billing_row_of("B") == "flagged 8 800 0 1"
+      and billing_row_of("B", "01:15") == "ready 3 300 0 0"
 
     flag = "B/flags/{ann().get("/meters/B/flags").int_at("flags.0.before_reading")}"
     accepted = post_note(ann(), "{flag}/accept")
     expect accepted.body == ann().get("/meters/B/flags").json_at("flags.0")
     expect post_note(bob(), "{flag}/accept").status() == 409
-    expect row_of("B") == "ready 8 800 0 0" and row_of("B", "01:15") == "ready 3 300 0 0"
+    expect billing_row_of("B") == "ready 8 800 0 0"
+      and billing_row_of("B", "01:15") == "ready 3 300 0 0"
 
     send_rows("B", hidden_set_back())
     expect held_by("B") == "8 800 2, accepted overlap 00:30 to 01:00"
@@ -436,7 +391,7 @@ test "a set-back among skipped rows is flagged once, and its flag is like any ot
     expect held_by("B") == "9 900 0, accepted overlap 00:30 to 01:00"
 
     expect post_note(bob(), "{flag}/reopen").status() == 200
-    expect row_of("B") == "flagged 8 800 0 1"
+    expect billing_row_of("B") == "flagged 8 800 0 1"
   })
 }
 
@@ -445,7 +400,7 @@ test "a set-back is flagged even if its table adds no reading" {
     send_rows("C", rows("00:15", "02:00"))
     send_rows("C", rows("01:45", "02:00") + rows("00:45", "01:00"))
     expect held_by("C") == "8 800 0, open overlap 00:30 to 02:00"
-    expect row_of("C") == "flagged 8 800 0 1"
+    expect billing_row_of("C") == "flagged 8 800 0 1"
     send_rows("C", rows("00:45", "02:30"))
     expect held_by("C") == "10 1000 0, open overlap 00:30 to 02:00"
   })
@@ -521,7 +476,7 @@ test "nor does it lose its own twin" {
     for _ in 0..2 {
       send_rows("F", rows_from("00:15", [100, 200, 300, bad]) + rows_from("01:00", [400, 500]))
       expect held_by("F") == "6 1900 1, open overlap 00:45 to 01:00"
-      expect row_of("F", "00:00", "01:15") == "flagged 6 1900 0 1"
+      expect billing_row_of("F", "00:00", "01:15") == "flagged 6 1900 0 1"
     }
   })
 }
@@ -555,7 +510,7 @@ test "a bad row's twin is a repeat, under a flag, until a table has something el
     send_rows("C", rows_from("00:15", [100, 200, 300, 400]))
     send_rows("C", twin_of_a_bad_row())
     expect held_by("C") == "4 1000 1, {overlap}"
-    expect row_of("C", "00:00", "01:00") == "flagged 4 1000 0 1"
+    expect billing_row_of("C", "00:00", "01:00") == "flagged 4 1000 0 1"
     for _ in 0..2 {
       send_rows("C", twin_of_a_bad_row() + rows_from("01:15", [500]))
       expect held_by("C") == "6 1900 1, {overlap}, {overlap}"
@@ -586,7 +541,7 @@ test "a table adds nothing again once a later one has added twins of its rows" {
 
 // ## Padded names
 
-fn listed_names() -> List<Text> { run(period_of("00:00", "01:00")).map(row => row.0) }
+fn listed_names() -> List<Text> { billing_run(period_of("00:00", "01:00")).map(row => row.0) }
 
 test "a meter is the same one however it pads its name, and keeps the name that it first gave" {
   with_server(() => {
@@ -637,7 +592,7 @@ test "a run, a call and a decision all succeed at once, in any order" {
     meter = "--name C --set-clock 2=30 --set-clock 6=-30"
     expect call("{meter} --readings 4").exit_code == 0
     replies = simulate(only: [], () => tasks.map([0, 1, 2], actor => match actor {
-      0 => row_of("C", "00:30", "01:00")
+      0 => billing_row_of("C", "00:30", "01:00")
       1 => "{call("{meter} --readings 9").exit_code}"
       else => "{post_note(bob(), "C/flags/3/accept").status()}"
     }))
