@@ -6,6 +6,7 @@ import ./helpers/by_hand {
   expect_hang_up, finish_call, framed, from_meter, get_name, half_hour_reply, numbered, pieces,
   quarter, release, row, rows_at, send_table, to_meter, unspecified,
 }
+import ./helpers/desk { held_by }
 import ./helpers/server { ann, call, with_server }
 
 with scenarios
@@ -142,20 +143,11 @@ test "a name that's cut short by an early last block isn't taken for another met
 
 // ## Rows that can't be used
 
-// Returns A's last outcome, and its readings, watt-hours, flags and skipped rows.
-fn entry() -> Text {
-  meter = ann().get("/meters/A")
-  expect ann().get("/meters").json_at("meters.0") == meter.body
-  expect meter.contains("first_skipped") == (meter.int_at("skipped_rows") > 0)
-  numbers = ["readings", "energy_wh", "flags", "skipped_rows"].map(name => meter.json_at(name))
-  "{meter.text_at("last_outcome")} {numbers.join(" ")}"
-}
-
 test "one bad row doesn't lose the rest of the month" {
   with_server(() => {
     expect send_table(rows_at(counting(1, 96)))
     expect send_table(rows_at(counting(1, 100) + [0] + counting(102, 2_976)))
-    expect entry() == "complete 2975 297500.000 1 1"
+    expect held_by("A") == "complete: 2975 readings, 297500 Wh, 1 skipped, open gap 01:00 to 01:15"
   })
 }
 
@@ -170,37 +162,37 @@ fn gap(from: Str, to: Str, before_reading: Int) -> Text {
 test "staff see what was skipped in the table that was last saved, and a failed call leaves that" {
   with_server(() => {
     expect send_table(rows_at([1, 2, 0, 4, 5, 6]))
-    expect entry() == "complete 5 500.000 1 1"
+    expect held_by("A") == "complete: 5 readings, 500 Wh, 1 skipped, open gap 00:30 to 00:45"
     expect first_skipped() == "row 3 of the load profile has no usable time"
     expect ann().get("/meters/A/flags").json_at("flags") == "[{gap("00:30", "00:45", 3)}]"
 
     longer = rows_at([1, 2, 0, 4, 5, 6, 7, 8])
     expect send_table(longer)
-    expect entry() == "complete 7 700.000 1 1"
+    expect held_by("A") == "complete: 7 readings, 700 Wh, 1 skipped, open gap 00:30 to 00:45"
 
     whole = buffer_of(longer)
     expect not call_with([block(1, false, whole[..50]), block(3, true, whole[100..])], 0, 15m)
-    expect entry() == "failed 7 700.000 1 1"
+    expect held_by("A") == "failed: 7 readings, 700 Wh, 1 skipped, open gap 00:30 to 00:45"
     scenarios.power_loss()
     start([])
-    expect entry() == "failed 7 700.000 1 1"
+    expect held_by("A") == "failed: 7 readings, 700 Wh, 1 skipped, open gap 00:30 to 00:45"
     expect first_skipped() == "row 3 of the load profile has no usable time"
 
     expect send_table(rows_at(counting(4, 9)))
-    expect entry() == "complete 8 800.000 1 0"
+    expect held_by("A") == "complete: 8 readings, 800 Wh, 0 skipped, open gap 00:30 to 00:45"
   })
 }
 
 test "a meter's mark for a bad row isn't billed, at any scaler" {
   with_server(() => {
     (scaler, mark, total) = each(
-      (i8(-1), "06 FFFFFFFF", "20.000"),
+      (i8(-1), "06 FFFFFFFF", "20"),
       (i8(-3), "06 FFFFFFFF", "0.200"),
-      (i8(0), "12 FFFF", "200.000"),
+      (i8(0), "12 FFFF", "200"),
     )
 
     expect send_table([row(quarter(1)), row(quarter(2), mark), row(quarter(3))], scaler)
-    expect entry() == "complete 2 {total} 1 1"
+    expect held_by("A") == "complete: 2 readings, {total} Wh, 1 skipped, open gap 00:15 to 00:30"
     expect ann().get("/meters/A/flags").json_at("flags") == "[{gap("00:15", "00:30", 2)}]"
     run = ann().get("/billing?from=2027-01-01T00:00:00Z&to=2027-01-01T00:45:00Z")
     expect run.text_at("meters.0.status") == "flagged"
@@ -216,7 +208,7 @@ test "a value that's only like that mark is billed" {
       row(quarter(3), "11 FF"),
     ])
 
-    expect entry() == "complete 3 131324.000 0 0"
+    expect held_by("A") == "complete: 3 readings, 131324 Wh, 0 skipped"
   })
 }
 
@@ -232,7 +224,8 @@ test "a null follows from a skipped row's usable value, and not from its other" 
       row(quarter(7), "00"),
     ])
 
-    expect entry() == "complete 3 200.000 2 4"
+    expect held_by("A")
+      == "complete: 3 readings, 200 Wh, 4 skipped, open gap 00:15 to 00:45, open gap 01:00 to 01:30"
     expect first_skipped() == "row 2 of the load profile has no usable energy"
     stored = ann().get("/meters/A/readings")
     for index, (end, energy) in [("00:15", 100), ("01:00", 40), ("01:45", 60)] {
@@ -265,7 +258,7 @@ test "a stored row whose time goes bad doesn't lose a later twin" {
     later = [recorded[2], gone_bad, recorded[4], recorded[5], recorded[1], row(quarter(3), "11 32")]
     for _ in 0..2 {
       expect send_table(later)
-      expect entry() == "complete 8 2350.000 1 1"
+      expect held_by("A") == "complete: 8 readings, 2350 Wh, 1 skipped, open overlap 00:15 to 01:30"
     }
   })
 }
@@ -279,18 +272,18 @@ test "an older table that comes again after a restart, with times gone bad, adds
     expect send_table([recorded[3], recorded[4], recorded[2]])
     start([])
     expect send_table(energies[..2].map(energy => row(unspecified, energy)) + recorded[2..4])
-    expect entry() == "complete 5 5100.000 1 2"
+    expect held_by("A") == "complete: 5 readings, 5100 Wh, 2 skipped, open overlap 00:30 to 01:15"
   })
 }
 
 test "a table of only bad rows fails, and an empty one doesn't" {
   with_server(() => {
     expect not send_table(rows_at([0, 0, 0]))
-    expect entry() == "failed 0 0.000 0 0"
+    expect held_by("A") == "failed: 0 readings, 0 Wh, 0 skipped"
     expect ann().get("/meters/A").text_at("fault") == "row 1 of the load profile has no usable time"
 
     expect send_table([])
-    expect entry() == "complete 0 0.000 0 0"
+    expect held_by("A") == "complete: 0 readings, 0 Wh, 0 skipped"
   })
 }
 
@@ -306,7 +299,7 @@ test "a table that's cut short or malformed isn't taken for one with bad rows" {
     )
 
     expect not call_with([block(1, false, bytes[..50]), block(2, true, bytes[50..])], 0, 15m)
-    expect entry() == "failed 0 0.000 0 0"
+    expect held_by("A") == "failed: 0 readings, 0 Wh, 0 skipped"
     expect ann().get("/meters/A").text_at("fault").contains("load profile is malformed")
   })
 }

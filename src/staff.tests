@@ -3,7 +3,7 @@ import tasks
 import time
 import server/scenarios { anonymous, power_loss, set_disk_fault, start }
 import ./meter/recording { Row }
-import ./helpers/desk { billing_row_of, billing_run, held_by, period_of, post_note }
+import ./helpers/desk { billing_row_of, billing_run, held_by, period_of, post_note, watt_hours_at }
 import ./helpers/server { ann, bob, call, with_server }
 import ./helpers/tables { at, bad, rows, rows_from, send_rows, send_rows_after, with_a_gap }
 
@@ -11,11 +11,9 @@ with scenarios
 
 fn listed_flag() -> Text { ann().get("/meters/C/flags").json_at("flags.0") }
 
-// Returns C's `flags` and `open_flags`.
-fn flag_counts() -> (Int, Int) {
-  entry = ann().get("/meters/C")
-  expect ann().get("/meters").json_at("meters.0") == entry.body
-  (entry.int_at("flags"), entry.int_at("open_flags"))
+// What C holds while its one flag is in this state.
+fn with_its_gap(state: Str) -> Text {
+  "complete: 6 readings, 600 Wh, 0 skipped, {state} gap 00:30 to 01:00"
 }
 
 fn decided(flag: scenarios.Reply) -> Text {
@@ -25,7 +23,7 @@ fn decided(flag: scenarios.Reply) -> Text {
 test "a flag is accepted and reopened, and shows the latest decision" {
   with_a_gap(() => {
     gap = `{"kind":"gap","from":"2027-01-01T00:30:00.000Z","to":"2027-01-01T01:00:00.000Z","before_reading":3,`
-    expect listed_flag() == gap + `"state":"open"}` and flag_counts() == (1, 1)
+    expect listed_flag() == gap + `"state":"open"}` and held_by("C") == with_its_gap("open")
     readings = ann().get("/meters/C/readings").body
 
     scenarios.wait(2h)
@@ -37,13 +35,13 @@ test "a flag is accepted and reopened, and shows the latest decision" {
 
     power_loss()
     start([])
-    expect listed_flag() == accepted.body and flag_counts() == (1, 0)
+    expect listed_flag() == accepted.body and held_by("C") == with_its_gap("accepted")
     expect ann().get("/meters/C/readings").body == readings
 
     reopened = post_note(bob(), "C/flags/3/reopen", "Wrong meter")
     expect reopened.status() == 200 and decided(reopened) == "open by bob: Wrong meter"
     expect post_note(bob(), "C/flags/3/reopen").status() == 409
-    expect listed_flag() == reopened.body and flag_counts() == (1, 1)
+    expect listed_flag() == reopened.body and held_by("C") == with_its_gap("open")
   })
 }
 
@@ -51,7 +49,7 @@ test "a refusal changes nothing, and a stranger gets 401 first" {
   with_a_gap(() => {
     (action, opposite) = each(("accept", "reopen"), ("reopen", "accept"))
     if action == "reopen" { expect post_note(bob(), "C/flags/3/accept").status() == 200 }
-    before = (listed_flag(), flag_counts())
+    before = (listed_flag(), held_by("C"))
 
     bad_notes = ["", "   ", "\t\n", "\u{a0}\u{3000}", "x".repeat(201), "é".repeat(201)]
     no_notes: List<Text> = ["", "note=x", "[]", `{}`, `{"note":null}`, `{"note":1}`, `{"Note":"x"}`]
@@ -72,7 +70,7 @@ test "a refusal changes nothing, and a stranger gets 401 first" {
     expect with_query.status() == 400 and with_query.text_at("field") == "from"
     expect post_note(ann(), "C/flags/3/{opposite}").status() == 409
     expect post_note(anonymous(), "C/flags/3/{action}").status() == 401
-    expect (listed_flag(), flag_counts()) == before
+    expect (listed_flag(), held_by("C")) == before
   })
 }
 
@@ -299,7 +297,7 @@ test "a cursor is taken only if a page gave it, however it's damaged" (damage: D
 // Returns the first row's status, watt-hours and kWh.
 fn kwh_row(from: Str, to: Str, filter: Str = "") -> Text {
   page = ann().get("/billing?{period_of(from, to)}{filter}")
-  watt_hours = copy page.json_at("meters.0.energy_wh").trim_suffix(".000")
+  watt_hours = watt_hours_at(page, "meters.0.energy_wh")
   "{page.text_at("meters.0.status")} {watt_hours} {page.json_at("meters.0.energy_kwh")}"
 }
 
@@ -371,7 +369,7 @@ fn hidden_set_back() -> List<Row> {
 test "a set-back among skipped rows is flagged once, and its flag is like any other" {
   with_server(() => {
     send_rows("B", hidden_set_back())
-    expect held_by("B") == "8 800 2, open overlap 00:30 to 01:00"
+    expect held_by("B") == "complete: 8 readings, 800 Wh, 2 skipped, open overlap 00:30 to 01:00"
     expect billing_row_of("B") == "flagged 8 800 0 1"
       and billing_row_of("B", "01:15") == "ready 3 300 0 0"
 
@@ -383,12 +381,15 @@ test "a set-back among skipped rows is flagged once, and its flag is like any ot
       and billing_row_of("B", "01:15") == "ready 3 300 0 0"
 
     send_rows("B", hidden_set_back())
-    expect held_by("B") == "8 800 2, accepted overlap 00:30 to 01:00"
+    expect held_by("B")
+      == "complete: 8 readings, 800 Wh, 2 skipped, accepted overlap 00:30 to 01:00"
     send_rows("B", rows("01:45", "02:15"))
-    expect held_by("B") == "9 900 0, accepted overlap 00:30 to 01:00"
+    expect held_by("B")
+      == "complete: 9 readings, 900 Wh, 0 skipped, accepted overlap 00:30 to 01:00"
     power_loss()
     start([])
-    expect held_by("B") == "9 900 0, accepted overlap 00:30 to 01:00"
+    expect held_by("B")
+      == "complete: 9 readings, 900 Wh, 0 skipped, accepted overlap 00:30 to 01:00"
 
     expect post_note(bob(), "{flag}/reopen").status() == 200
     expect billing_row_of("B") == "flagged 8 800 0 1"
@@ -399,10 +400,10 @@ test "a set-back is flagged even if its table adds no reading" {
   with_server(() => {
     send_rows("C", rows("00:15", "02:00"))
     send_rows("C", rows("01:45", "02:00") + rows("00:45", "01:00"))
-    expect held_by("C") == "8 800 0, open overlap 00:30 to 02:00"
+    expect held_by("C") == "complete: 8 readings, 800 Wh, 0 skipped, open overlap 00:30 to 02:00"
     expect billing_row_of("C") == "flagged 8 800 0 1"
     send_rows("C", rows("00:45", "02:30"))
-    expect held_by("C") == "10 1000 0, open overlap 00:30 to 02:00"
+    expect held_by("C") == "complete: 10 readings, 1000 Wh, 0 skipped, open overlap 00:30 to 02:00"
   })
 }
 
@@ -413,7 +414,7 @@ test "a set-back among rows that are taken for repeats is flagged" {
       "D",
       rows_from("01:15", [500]) + rows_from("00:45", [300, 400]) + rows_from("01:30", [600]),
     )
-    expect held_by("D") == "6 2100 0, open overlap 00:30 to 01:15"
+    expect held_by("D") == "complete: 6 readings, 2100 Wh, 0 skipped, open overlap 00:30 to 01:15"
   })
 }
 
@@ -465,7 +466,7 @@ test "a stored row that goes bad doesn't lose a twin that the meter records late
     send_rows("E", rows_from("00:15", [100, 200, 300, 400, 500, 600]))
     for _ in 0..2 {
       send_rows("E", rows_from("00:45", [300, bad, 500, 600]) + rows_from("00:30", [200, 50]))
-      expect held_by("E") == "8 2350 1, open overlap 00:15 to 01:30"
+      expect held_by("E") == "complete: 8 readings, 2350 Wh, 1 skipped, open overlap 00:15 to 01:30"
     }
   })
 }
@@ -475,7 +476,7 @@ test "nor does it lose its own twin" {
     send_rows("F", rows_from("00:15", [100, 200, 300, 400]))
     for _ in 0..2 {
       send_rows("F", rows_from("00:15", [100, 200, 300, bad]) + rows_from("01:00", [400, 500]))
-      expect held_by("F") == "6 1900 1, open overlap 00:45 to 01:00"
+      expect held_by("F") == "complete: 6 readings, 1900 Wh, 1 skipped, open overlap 00:45 to 01:00"
       expect billing_row_of("F", "00:00", "01:15") == "flagged 6 1900 0 1"
     }
   })
@@ -488,15 +489,15 @@ test "an older table that comes again with rows gone bad adds no energy" {
     send_rows("A", rows_from("00:15", [100, bad]))
     send_rows("A", rows_from("00:15", [100, 200, 300, 4_000]))
     send_rows("A", rows_from("01:00", [4_000, 500]) + rows_from("00:45", [300]))
-    expect held_by("A") == "5 5100 0, open overlap 00:30 to 01:15"
+    expect held_by("A") == "complete: 5 readings, 5100 Wh, 0 skipped, open overlap 00:30 to 01:15"
     for _ in 0..2 {
       send_rows("A", rows_from("00:15", [bad, bad, 300, 4_000]))
-      expect held_by("A") == "5 5100 2, open overlap 00:30 to 01:15"
+      expect held_by("A") == "complete: 5 readings, 5100 Wh, 2 skipped, open overlap 00:30 to 01:15"
       expect ann().get("/meters/A").text_at("last_outcome") == "complete"
     }
 
     send_rows("A", rows_from("01:15", [500]) + rows_from("00:45", [300, 60, 70]))
-    expect held_by("A").starts_with("7 5230 0,")
+    expect held_by("A").starts_with("complete: 7 readings, 5230 Wh, 0 skipped,")
   })
 }
 
@@ -509,11 +510,11 @@ test "a bad row's twin is a repeat, under a flag, until a table has something el
     overlap = "open overlap 00:45 to 01:00"
     send_rows("C", rows_from("00:15", [100, 200, 300, 400]))
     send_rows("C", twin_of_a_bad_row())
-    expect held_by("C") == "4 1000 1, {overlap}"
+    expect held_by("C") == "complete: 4 readings, 1000 Wh, 1 skipped, {overlap}"
     expect billing_row_of("C", "00:00", "01:00") == "flagged 4 1000 0 1"
     for _ in 0..2 {
       send_rows("C", twin_of_a_bad_row() + rows_from("01:15", [500]))
-      expect held_by("C") == "6 1900 1, {overlap}, {overlap}"
+      expect held_by("C") == "complete: 6 readings, 1900 Wh, 1 skipped, {overlap}, {overlap}"
     }
   })
 }
@@ -523,9 +524,9 @@ test "a row that a table has more often than the store is new, and stays stored 
     first = rows_from("00:15", [100, 200, 300, 400])
     send_rows("D", first)
     send_rows("D", first + rows_from("01:00", [400]))
-    expect held_by("D") == "5 1400 0, open overlap 00:45 to 01:00"
+    expect held_by("D") == "complete: 5 readings, 1400 Wh, 0 skipped, open overlap 00:45 to 01:00"
     send_rows("D", twin_of_a_bad_row())
-    expect held_by("D") == "5 1400 1, open overlap 00:45 to 01:00"
+    expect held_by("D") == "complete: 5 readings, 1400 Wh, 1 skipped, open overlap 00:45 to 01:00"
   })
 }
 
@@ -533,9 +534,9 @@ test "a table adds nothing again once a later one has added twins of its rows" {
   with_server(() => {
     send_rows("E", rows_from("00:15", [100, 200, 300, 400, 500, 600]))
     send_rows("E", rows_from("00:45", [300, bad, 500, 600]) + rows_from("00:30", [200, 50]))
-    expect held_by("E") == "8 2350 1, open overlap 00:15 to 01:30"
+    expect held_by("E") == "complete: 8 readings, 2350 Wh, 1 skipped, open overlap 00:15 to 01:30"
     send_rows("E", rows_from("00:15", [bad, 200, bad, 400, bad, 600]))
-    expect held_by("E") == "8 2350 3, open overlap 00:15 to 01:30"
+    expect held_by("E") == "complete: 8 readings, 2350 Wh, 3 skipped, open overlap 00:15 to 01:30"
   })
 }
 
@@ -548,7 +549,8 @@ test "a meter is the same one however it pads its name, and keeps the name that 
     for name in ["PAD", "PAD\u{0}", "BOX ", "BOX"] { send_rows(name, rows("00:15", "01:00")) }
     send_rows("PAD  ", rows("00:15", "01:15"))
     expect listed_names() == ["BOX~20", "PAD"]
-    expect held_by("PAD") == "5 500 0" and held_by("BOX~20") == "4 400 0"
+    expect held_by("PAD") == "complete: 5 readings, 500 Wh, 0 skipped"
+      and held_by("BOX~20") == "complete: 4 readings, 400 Wh, 0 skipped"
 
     for name in ["PAD 1", " PAD", "PAD~20"] { send_rows(name, rows("00:15", "01:00")) }
     expect listed_names() == ["BOX~20", "PAD", "PAD~201", "PAD~7e20", "~20PAD"]
@@ -558,7 +560,7 @@ test "a meter is the same one however it pads its name, and keeps the name that 
 test "that holds if its first two calls overlap" {
   with_server(() => {
     send_rows_after("PAD ", rows("00:15", "01:15"), () => send_rows("PAD", rows("00:15", "01:00")))
-    expect listed_names() == ["PAD"] and held_by("PAD") == "5 500 0"
+    expect listed_names() == ["PAD"] and held_by("PAD") == "complete: 5 readings, 500 Wh, 0 skipped"
   })
 }
 
@@ -570,8 +572,8 @@ test "a decision that's made during the meter's call stays, and the call's own f
       expect post_note(ann(), "C/flags/3/accept").status() == 200
     })
 
+    expect held_by("C").ends_with("skipped, accepted gap 00:30 to 01:00, open gap 02:00 to 02:45")
     listed = ann().get("/meters/C/flags")
-    expect listed.text_at("flags.0.state") == "accepted" and flag_counts() == (2, 1)
     expect listed.json_at("flags.1").ends_with(`"before_reading":7,"state":"open"}`)
   })
 }
@@ -583,7 +585,8 @@ test "if two of the staff accept a flag at once, just one of them does" {
       () => tasks.map([ann(), bob()], member => post_note(member, "C/flags/3/accept")),
     )
     expect replies.map(reply => reply.status()).sorted() == [200, 409]
-    expect replies.any(reply => reply.body == listed_flag()) and flag_counts() == (1, 0)
+    expect replies.any(reply => reply.body == listed_flag())
+      and held_by("C") == with_its_gap("accepted")
   })
 }
 
@@ -598,7 +601,9 @@ test "a run, a call and a decision all succeed at once, in any order" {
     }))
 
     expect replies[0] is "flagged 0 0 1800 1" | "ready 0 0 1800 0"
-    expect replies[1] == "0" and replies[2] == "200" and flag_counts() == (2, 1)
+    expect replies[1] == "0" and replies[2] == "200"
+    expect held_by("C")
+      .ends_with("skipped, accepted gap 00:30 to 01:00, open overlap 01:30 to 02:00")
   })
 }
 
@@ -610,7 +615,7 @@ test "whatever fails, a decision is saved whole or not at all, and is saved if i
     start([])
     is_saved = listed_flag().contains("accepted")
     expect is_saved or reply.end is not :status(200)
-    expect flag_counts() == (1, if is_saved { 0 } else { 1 })
+    expect held_by("C") == with_its_gap(if is_saved { "accepted" } else { "open" })
   })
 }
 
@@ -618,6 +623,6 @@ test "a full disk doesn't pass for a decision" {
   with_a_gap(() => {
     set_disk_fault(:full)
     expect post_note(ann(), "C/flags/3/accept").status() == 507
-    expect flag_counts() == (1, 1)
+    expect held_by("C") == with_its_gap("open")
   })
 }

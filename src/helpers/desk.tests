@@ -9,28 +9,42 @@ pub fn post_note(client: TestClient, action: Str, note: Str = "Looked into") -> 
   client.post("/meters/{action}", json.object().put("note", note).finish())
 }
 
-// Returns a meter's readings, watt-hours and skipped rows, and then each of its flags.
+// Sums up a meter, as in "complete: 5 readings, 500 Wh, 1 skipped, open gap 00:30 to 00:45", and
+// checks that the routes agree about it.
 pub fn held_by(name: Str) -> Text {
   (entry, listed) = (ann().get("/meters/{name}"), ann().get("/meters/{name}/flags"))
-  numbers = ["readings", "energy_wh", "skipped_rows"].map(
-    field => copy entry.json_at(field).trim_suffix(".000")
-  )
   flags = List.filled_by(listed.int_at("flags.size"), i => {
     times = ["from", "to"].map(field => copy listed.text_at("flags.{i}.{field}")[11..16])
     "{listed.text_at("flags.{i}.state")} {listed.text_at("flags.{i}.kind")} {times.join(" to ")}"
   })
 
+  expect ann().get("/meters").body.contains(entry.body)
+  expect entry.contains("first_skipped") == (entry.int_at("skipped_rows") > 0)
   expect entry.int_at("flags") == flags.size
   expect entry.int_at("open_flags") == flags.count(flag => flag.starts_with("open"))
   expect ann().get("/meters/{name}/readings").int_at("flags") == flags.size
-  ([numbers.join(" ")] + flags).join(", ")
+
+  totals: List<Text> = [
+    "{entry.int_at("readings")} readings",
+    "{watt_hours_at(entry, "energy_wh")} Wh",
+    "{entry.int_at("skipped_rows")} skipped",
+  ]
+
+  "{entry.text_at("last_outcome")}: {(totals + flags).join(", ")}"
+}
+
+// Returns an energy, which is always sent with three places, without those if they're zeros.
+pub fn watt_hours_at(reply: Reply, path: Str) -> Text {
+  energy = reply.json_at(path)
+  expect energy[energy.size - 4] == '.'
+  energy.trim_suffix(".000")
 }
 
 // Returns what staff see of the first meter, in the words that the simulated meter prints.
 pub fn holdings() -> Text {
   listing = ann().get("/meters")
   (name, count) = (listing.text_at("meters.0.name"), listing.int_at("meters.0.readings"))
-  "{name} holds {count} readings, of {listing.json_at("meters.0.energy_wh").trim_suffix(".000")} Wh in all\n"
+  "{name} holds {count} readings, of {watt_hours_at(listing, "meters.0.energy_wh")} Wh in all\n"
 }
 
 pub fn period_of(from: Str, to: Str) -> Text { "from={at(from)}&to={at(to)}" }
