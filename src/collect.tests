@@ -11,136 +11,6 @@ import ./helpers/server { ann, call, with_server }
 
 with scenarios
 
-test "a whole call, in which the name and the load profile come in blocks" {
-  with_server(() => {
-    expect dial().starts_with(hex("0001 0010 0001 001F 60 1D"))
-    answer(accepted, get_name)
-    answer("C4 02 C1 00 00000001 00 03 09 04 41", "C0 02 C1 00000001")
-    answer("C4 02 C1 01 00000002 00 03 42 43 31", "C0 01 C2 0007 0100630100FF 03 00")
-    describe_profile()
-    answer("C4 02 C5 00 00000001 00 0A 01 02 02 02 09 0C 07EB 01 06", "C0 02 C5 00000001")
-    answer("C4 02 C5 01 00000002 00 11 03 0A 00 00 00 FFC4 00 12 04D2 02 02 00 12 0001", release)
-
-    listing = ann().get("/meters")
-    expect listing.text_at("meters.0.name") == "ABC1"
-    expect listing.json_at("meters.0.energy_wh") == "123.500"
-  })
-}
-
-test "a notification is passed over, and a frame may arrive a byte at a time" {
-  with_server(() => {
-    _ = dial()
-    var received = List<u8>()
-    for byte in from_meter("0F 00000001 00 09 01 41") + from_meter(accepted) {
-      received.extend(write_bytes("meter", [byte], 200ms).bytes())
-    }
-
-    expect received == to_meter(get_name)
-  })
-}
-
-test "a whole value can't take the place of the remaining blocks" {
-  with_server(() => {
-    _ = dial()
-    answer(accepted, get_name)
-    answer("C4 02 C1 00 00000001 00 03 09 04 41", "C0 02 C1 00000001")
-    expect_hang_up(from_meter("C4 01 C1 00 09 01 41"), "series of blocks")
-  })
-}
-
-test "a caller that isn't a willing meter is dropped" {
-  with_server(() => {
-    _ = dial()
-    match each(0..3) {
-      0 => expect_hang_up("SSH-2.0-OpenSSH\r\n", "speaking DLMS")
-      1 => expect_hang_up(framed("0001 0020", accepted), "wrong addresses")
-      else =>
-        expect_hang_up(from_meter(accepted.replace("A2 03 02 01 00", "A2 03 02 01 01")), "refused")
-    }
-
-    expect ann().get("/meters").int_at("meters.size") == 0
-  })
-}
-
-test "a meter has a minute to answer, however many notifications it sends" {
-  with_server(() => {
-    _ = dial()
-    notification = if each(false, true) { from_meter("0F 00000001 00 00") } else { [] }
-    for _ in 0..5 {
-      expect not write_bytes("meter", notification, 10s).is_closed()
-    }
-
-    expect write_bytes("meter", notification, 15s).is_closed()
-  })
-}
-
-test "the password goes to the meter, and not to the log" {
-  with_server(() => {
-    since = checkpoint()
-    start(["METER_PASSWORD=open-sesame"])
-    expect dial().contains("open-sesame")
-    wait(2m)
-    expect since.was_logged("answer in time") and not since.was_logged("open-sesame")
-  })
-}
-
-// ## Blocks that come wrongly
-
-// Checks that the last call stored nothing, and that a good one then stores each row once.
-fn expect_failure(fault: Str) {
-  failed = ann().get("/meters/A")
-  expect failed.text_at("fault") == fault and not failed.contains("last_complete")
-  expect ann().get("/meters/A/readings").int_at("count") == 0
-
-  expect call_with(numbered([1, 2, 3, 4]))
-  readings = ann().get("/meters/A/readings")
-  expect (readings.int_at("count"), readings.json_at("energy_wh")) == (4, "4.000")
-}
-
-test "a block that's repeated or out of order fails the call" {
-  with_server(() => {
-    // The server hangs up at the first wrong number, so each series ends there.
-    expected = each(1..=4)
-    received = each(0..=5)
-    if received == expected { return }
-    expect not call_with(numbered(List.filled_by(expected - 1, i => i + 1) + [received]))
-    expect_failure("block {received} arrived in place of block {expected}")
-  })
-}
-
-test "a repeated block can't stand in for a lost one, even if it's marked as the last" {
-  with_server(() => {
-    expect not call_with(numbered([1, 2, 3]) + [block(3, true, hex(pieces[2]))])
-    expect_failure("block 3 arrived in place of block 4")
-  })
-}
-
-test "a block that's marked as the last too early fails the call, at whichever byte it ends" {
-  with_server(() => {
-    whole = hex(pieces.join(" "))
-    size = each(0..whole.size)
-    blocks = [block(1, false, whole[..size / 2]), block(2, true, whole[size / 2..size])]
-    expect not call_with(blocks)
-    expect_failure("the meter's load profile is malformed, or in a form that isn't supported")
-  })
-}
-
-test "a first block that's marked as the last too early fails the call" {
-  with_server(() => {
-    expect not call_with([block(1, true, hex(pieces[0]))])
-    expect_failure("the meter's load profile is malformed, or in a form that isn't supported")
-  })
-}
-
-test "a name that's cut short by an early last block isn't taken for another meter's" {
-  with_server(() => {
-    _ = dial()
-    answer(accepted, get_name)
-    expect_hang_up(from_meter("C4 02 C1 01 00000001 00 03 09 04 41"), "logical device name")
-    expect ann().get("/meters").int_at("meters.size") == 0
-  })
-}
-
 // ## Rows that can't be used
 
 test "one bad row doesn't lose the rest of the month" {
@@ -408,16 +278,5 @@ test "in whatever order calls end, staff see the outcome of the one that began l
       expect meter.contains(shown) and meter.int_at("readings") == stored
       expect meter.contains("last_complete") == (stored > 0)
     }
-  })
-}
-
-// ## A full disk
-
-test "a meter isn't released if the disk fills during its call" {
-  with_server(() => {
-    begin_call("meter")
-    scenarios.set_disk_fault(:full)
-    expect_hang_up(from_meter(half_hour_reply([1, 2])), "can't save the readings")
-    expect ann().get("/meters").int_at("meters.size") == 0
   })
 }

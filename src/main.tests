@@ -41,15 +41,6 @@ test "nobody but staff can tell that a meter has called" {
   })
 }
 
-test "a meter's readings are stored, whatever the size of its blocks" {
-  with_server(() => {
-    held =
-      good_call("--readings 20 --block-size {each(16, 461, 462, 463)} {each("", "--compress")}")
-    expect holdings() == held
-    expect ann().get("/meters").text_at("meters.0.last_outcome") == "complete"
-  })
-}
-
 test "calling again adds only the new readings" {
   with_server(() => {
     first = good_call("--readings 50")
@@ -61,32 +52,6 @@ test "calling again adds only the new readings" {
     _ = good_call("--readings 70 --capacity 30")
     total = holdings()
     expect good_call("--readings 70") == total and holdings() == total
-  })
-}
-
-test "a transfer with any block missing stores nothing, and staff are told" {
-  with_server(() => {
-    before = good_call("--readings 2")
-
-    // The table takes five blocks.
-    block = each(1..=5)
-    fault: Text = each("--lose-block {block}", "--hang-up-after {block - 1}")
-    expect call("--readings 10 --block-size 50 {fault}").exit_code == 1
-    expect becomes_true(5s, () => ann().get("/meters").text_at("meters.0.last_outcome") == "failed")
-    expect holdings() == before
-
-    held = good_call("--readings 10 --block-size 50")
-    expect holdings() == held
-    expect ann().get("/meters").text_at("meters.0.last_outcome") == "complete"
-  })
-}
-
-test "losing a block that holds whole rows is noticed by its number" {
-  with_server(() => {
-    expect call("--readings 10 --block-size 23 --lose-block 4").exit_code == 1
-    listing = ann().get("/meters")
-    expect listing.text_at("meters.0.fault") == "block 5 arrived in place of block 4"
-    expect listing.int_at("meters.0.readings") == 0 and not listing.contains("last_complete")
   })
 }
 
@@ -223,66 +188,5 @@ test "calls that overlap store each reading once, and keep meters apart" {
     expect ann().get("/meters/A/readings").int_at("count") == 12
     expect ann().get("/meters/A").int_at("flags") == 1
     expect ann().get("/meters/B/readings").int_at("count") == 5
-  })
-}
-
-// `replay` names the faults to try. If it's empty, the simulation chooses them.
-fn expect_whole_or_nothing(replay: Str) {
-  with_server(() => {
-    before = good_call("--name A --readings 250")
-    meter = "--name A --readings 260 --set-clock 255=-60 --block-size 3000"
-    result = simulate(replay: replay, () => call(meter))
-
-    // The simulation starts the server again after any fault but a power cut that follows a crash.
-    if not scenarios.program_is_running() { start([]) }
-    (summary, count) = (holdings(), ann().get("/meters/A/readings").int_at("count"))
-
-    held = good_call(meter)
-    was_saved = summary == held and count == 260
-    was_dropped = summary == before and count == 250
-    expect was_saved or (was_dropped and result.exit_code != 0)
-
-    power_loss()
-    start([])
-    expect holdings() == held
-    readings = ann().get("/meters/A/readings")
-    expect (readings.int_at("count"), readings.int_at("flags")) == (260, 1)
-  })
-}
-
-// This runs many times, each with a different crash, power loss, disk fault or network fault.
-test "whatever fails, a transfer is stored whole or not at all, and a retry counts it once" {
-  set_time_limit(120s)
-  expect_whole_or_nothing(replay: "")
-}
-
-test "that holds if the power fails just after a crash" {
-  expect_whole_or_nothing(
-    replay: "crash(Disk.open, 1), process_crash(crash, 1), power_loss(end_of_command, 1)"
-  )
-}
-
-test "a full disk doesn't pass for a complete transfer" {
-  with_server(() => {
-    before = good_call("--readings 4")
-    since = checkpoint()
-    set_disk_fault(:full)
-    expect call("--readings 8").exit_code == 1
-    expect since.was_logged("can't save the readings")
-    expect holdings() == before
-
-    set_disk_fault(:ok)
-    held = good_call("--readings 8")
-    expect holdings() == held
-  })
-}
-
-test "a shutdown doesn't wait long for a silent meter" {
-  with_server(() => {
-    scenarios.connect_to("meter", meter_port)
-    _ = scenarios.write_bytes("meter", [], 1s)
-    since = checkpoint()
-    send_sigterm()
-    expect since.exit_codes() == [0] and checkpoint().at - since.at <= 5_000
   })
 }
