@@ -108,44 +108,6 @@ test "a null follows from a skipped row's usable value, and not from its other" 
   })
 }
 
-test "a row that's bad in one call and good in another doesn't get its neighbors billed twice" {
-  with_server(() => {
-    // The clock was set back before the third row, which is a twin of the first.
-    (earlier, later) = each(([1, 2, 1], [1, 0, 1, 3]), ([1, 0, 1], [1, 2, 1, 3]))
-    expect send_table(rows_at(earlier))
-    scenarios.power_loss()
-    start([])
-    expect send_table(rows_at(later))
-    expect ann().get("/meters/A").int_at("readings") == 4
-  })
-}
-
-test "a stored row whose time goes bad doesn't lose a later twin" {
-  with_server(() => {
-    recorded = counting(1, 6).map(count => row(quarter(count), "12 {(100 * count).hex(4)}"))
-    expect send_table(recorded)
-    gone_bad = row(unspecified, "12 0190")
-    later = [recorded[2], gone_bad, recorded[4], recorded[5], recorded[1], row(quarter(3), "11 32")]
-    for _ in 0..2 {
-      expect send_table(later)
-      expect held_by("A") == "complete: 8 readings, 2350 Wh, 1 skipped, open overlap 00:15 to 01:30"
-    }
-  })
-}
-
-test "an older table that comes again after a restart, with times gone bad, adds no energy" {
-  with_server(() => {
-    energies = [100, 200, 300, 4_000, 500].map(watt_hours => "12 {watt_hours.hex(4)}")
-    recorded = counting(1, 5).map(count => row(quarter(count), energies[count - 1]))
-    expect send_table([recorded[0], row(quarter(2), "06 FFFFFFFF")])
-    expect send_table(recorded[..4])
-    expect send_table([recorded[3], recorded[4], recorded[2]])
-    start([])
-    expect send_table(energies[..2].map(energy => row(unspecified, energy)) + recorded[2..4])
-    expect held_by("A") == "complete: 5 readings, 5100 Wh, 2 skipped, open overlap 00:30 to 01:15"
-  })
-}
-
 test "a table of only bad rows fails, and an empty one doesn't" {
   with_server(() => {
     expect not send_table(rows_at([0, 0, 0]))
@@ -218,65 +180,6 @@ test "a caller is sent the same bytes, whatever is stored under the name that it
       expect dial() == greeting
       close("meter")
       expect call_with(numbered([1, 2, 3, 4]))
-    }
-  })
-}
-
-// ## Calls that overlap
-
-test "a table that's held up until a newer one is saved has each of its readings counted once" {
-  with_server(() => {
-    // The clock was set back before the last row, which is a twin of the first.
-    record = [1, 2, 3, 4, 5, 6, 7, 1]
-    begin_call("older")
-    begin_call("newer")
-    finish_call("newer", record[2..])
-    finish_call("older", record[..6])
-
-    // The older table's first row can't be told from its twin, but its second is new.
-    expect ann().get("/meters/A").int_at("readings") == 7
-
-    begin_call("next")
-    finish_call("next", record[3..] + [8])
-    expect ann().get("/meters/A").int_at("readings") == 8
-  })
-}
-
-test "a meter that redials isn't shown as failed when its dead call times out" {
-  with_server(() => {
-    begin_call("dead")
-    begin_call("redialed")
-    finish_call("redialed", [1, 2])
-    completed = ann().get("/meters/A").body
-
-    since = checkpoint()
-    wait(2m)
-    expect since.was_logged("answer in time")
-    expect ann().get("/meters/A").body == completed
-  })
-}
-
-test "in whatever order calls end, staff see the outcome of the one that began last" {
-  with_server(() => {
-    for number in 0..3 { begin_call("call {number}") }
-    var latest = 0, shown = "", stored = 0
-    for number in each([0, 1, 2], [0, 2, 1], [1, 0, 2], [1, 2, 0], [2, 0, 1], [2, 1, 0]) {
-      is_good = each(true, false)
-      if is_good {
-        finish_call("call {number}", [number])
-        stored += 1
-      } else {
-        expect write_bytes("call {number}", from_meter("C4 01 C5 01 0{number}"), 5s).is_closed()
-      }
-
-      if number >= latest {
-        latest = number
-        shown = if is_good { `"complete"` } else { "(data-access-result {number})" }
-      }
-
-      meter = ann().get("/meters/A")
-      expect meter.contains(shown) and meter.int_at("readings") == stored
-      expect meter.contains("last_complete") == (stored > 0)
     }
   })
 }

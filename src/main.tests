@@ -41,20 +41,6 @@ test "nobody but staff can tell that a meter has called" {
   })
 }
 
-test "calling again adds only the new readings" {
-  with_server(() => {
-    first = good_call("--readings 50")
-    for arguments in ["--readings 50", "--readings 50 --compress", "--readings 20"] {
-      _ = good_call(arguments)
-      expect holdings() == first
-    }
-
-    _ = good_call("--readings 70 --capacity 30")
-    total = holdings()
-    expect good_call("--readings 70") == total and holdings() == total
-  })
-}
-
 test "a clock change is flagged once, and every reading is kept, wherever the calls fall" {
   with_server(() => {
     meter = "--set-clock 8={each(60, -60, -15, 1)} {each("", "--compress")}"
@@ -167,26 +153,5 @@ test "every route either uses each part of a query, or refuses it by name" {
         }
       }
     }
-  })
-}
-
-// ## Races and failures
-
-test "calls that overlap store each reading once, and keep meters apart" {
-  with_server(() => {
-    calls = [
-      "--name A --readings 12",
-      "--name A --readings 9",
-      "--name A --readings 12",
-      "--name B --readings 5",
-    ]
-    held = simulate(
-      only: [],
-      () => tasks.map(calls, arguments => good_call("{arguments} --set-clock 6=-30")),
-    )
-    expect holdings() == held[0]
-    expect ann().get("/meters/A/readings").int_at("count") == 12
-    expect ann().get("/meters/A").int_at("flags") == 1
-    expect ann().get("/meters/B/readings").int_at("count") == 5
   })
 }

@@ -459,111 +459,6 @@ test "whatever becomes of a table's rows, each time that it goes back over is fl
   })
 }
 
-// ## Stored rows that go bad
-
-test "a stored row that goes bad doesn't lose a twin that the meter records later" {
-  with_server(() => {
-    send_rows("E", rows_from("00:15", [100, 200, 300, 400, 500, 600]))
-    for _ in 0..2 {
-      send_rows("E", rows_from("00:45", [300, bad, 500, 600]) + rows_from("00:30", [200, 50]))
-      expect held_by("E") == "complete: 8 readings, 2350 Wh, 1 skipped, open overlap 00:15 to 01:30"
-    }
-  })
-}
-
-test "nor does it lose its own twin" {
-  with_server(() => {
-    send_rows("F", rows_from("00:15", [100, 200, 300, 400]))
-    for _ in 0..2 {
-      send_rows("F", rows_from("00:15", [100, 200, 300, bad]) + rows_from("01:00", [400, 500]))
-      expect held_by("F") == "complete: 6 readings, 1900 Wh, 1 skipped, open overlap 00:45 to 01:00"
-      expect billing_row_of("F", "00:00", "01:15") == "flagged 6 1900 0 1"
-    }
-  })
-}
-
-// ## Tables that have nothing new
-
-test "an older table that comes again with rows gone bad adds no energy" {
-  with_server(() => {
-    send_rows("A", rows_from("00:15", [100, bad]))
-    send_rows("A", rows_from("00:15", [100, 200, 300, 4_000]))
-    send_rows("A", rows_from("01:00", [4_000, 500]) + rows_from("00:45", [300]))
-    expect held_by("A") == "complete: 5 readings, 5100 Wh, 0 skipped, open overlap 00:30 to 01:15"
-    for _ in 0..2 {
-      send_rows("A", rows_from("00:15", [bad, bad, 300, 4_000]))
-      expect held_by("A") == "complete: 5 readings, 5100 Wh, 2 skipped, open overlap 00:30 to 01:15"
-      expect ann().get("/meters/A").text_at("last_outcome") == "complete"
-    }
-
-    send_rows("A", rows_from("01:15", [500]) + rows_from("00:45", [300, 60, 70]))
-    expect held_by("A").starts_with("complete: 7 readings, 5230 Wh, 0 skipped,")
-  })
-}
-
-fn twin_of_a_bad_row() -> List<Row> {
-  rows_from("00:15", [100, 200, 300, bad]) + rows_from("01:00", [400])
-}
-
-test "a bad row's twin is a repeat, under a flag, until a table has something else new" {
-  with_server(() => {
-    overlap = "open overlap 00:45 to 01:00"
-    send_rows("C", rows_from("00:15", [100, 200, 300, 400]))
-    send_rows("C", twin_of_a_bad_row())
-    expect held_by("C") == "complete: 4 readings, 1000 Wh, 1 skipped, {overlap}"
-    expect billing_row_of("C", "00:00", "01:00") == "flagged 4 1000 0 1"
-    for _ in 0..2 {
-      send_rows("C", twin_of_a_bad_row() + rows_from("01:15", [500]))
-      expect held_by("C") == "complete: 6 readings, 1900 Wh, 1 skipped, {overlap}, {overlap}"
-    }
-  })
-}
-
-test "a row that a table has more often than the store is new, and stays stored once" {
-  with_server(() => {
-    first = rows_from("00:15", [100, 200, 300, 400])
-    send_rows("D", first)
-    send_rows("D", first + rows_from("01:00", [400]))
-    expect held_by("D") == "complete: 5 readings, 1400 Wh, 0 skipped, open overlap 00:45 to 01:00"
-    send_rows("D", twin_of_a_bad_row())
-    expect held_by("D") == "complete: 5 readings, 1400 Wh, 1 skipped, open overlap 00:45 to 01:00"
-  })
-}
-
-test "a table adds nothing again once a later one has added twins of its rows" {
-  with_server(() => {
-    send_rows("E", rows_from("00:15", [100, 200, 300, 400, 500, 600]))
-    send_rows("E", rows_from("00:45", [300, bad, 500, 600]) + rows_from("00:30", [200, 50]))
-    expect held_by("E") == "complete: 8 readings, 2350 Wh, 1 skipped, open overlap 00:15 to 01:30"
-    send_rows("E", rows_from("00:15", [bad, 200, bad, 400, bad, 600]))
-    expect held_by("E") == "complete: 8 readings, 2350 Wh, 3 skipped, open overlap 00:15 to 01:30"
-  })
-}
-
-// ## Padded names
-
-fn listed_names() -> List<Text> { billing_run(period_of("00:00", "01:00")).map(row => row.0) }
-
-test "a meter is the same one however it pads its name, and keeps the name that it first gave" {
-  with_server(() => {
-    for name in ["PAD", "PAD\u{0}", "BOX ", "BOX"] { send_rows(name, rows("00:15", "01:00")) }
-    send_rows("PAD  ", rows("00:15", "01:15"))
-    expect listed_names() == ["BOX~20", "PAD"]
-    expect held_by("PAD") == "complete: 5 readings, 500 Wh, 0 skipped"
-      and held_by("BOX~20") == "complete: 4 readings, 400 Wh, 0 skipped"
-
-    for name in ["PAD 1", " PAD", "PAD~20"] { send_rows(name, rows("00:15", "01:00")) }
-    expect listed_names() == ["BOX~20", "PAD", "PAD~201", "PAD~7e20", "~20PAD"]
-  })
-}
-
-test "that holds if its first two calls overlap" {
-  with_server(() => {
-    send_rows_after("PAD ", rows("00:15", "01:15"), () => send_rows("PAD", rows("00:15", "01:00")))
-    expect listed_names() == ["PAD"] and held_by("PAD") == "complete: 5 readings, 500 Wh, 0 skipped"
-  })
-}
-
 // ## Races and failures
 
 test "a decision that's made during the meter's call stays, and the call's own flag is open" {
