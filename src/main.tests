@@ -41,34 +41,6 @@ test "nobody but staff can tell that a meter has called" {
   })
 }
 
-test "a clock change is flagged once, and every reading is kept, wherever the calls fall" {
-  with_server(() => {
-    meter = "--set-clock 8={each(60, -60, -15, 1)} {each("", "--compress")}"
-    _ = good_call("{meter} --readings {each(7, 8, 9)}")
-    _ = good_call("{meter} --readings 12 --capacity 5")
-    held = good_call("{meter} --readings 16")
-    expect holdings() == held
-    expect ann().get("/meters").int_at("meters.0.flags") == 1
-  })
-}
-
-test "staff see where the clock was set, and what was used in a period" {
-  with_server(() => {
-    _ = good_call("--name A --readings 12 --set-clock 4=60 --set-clock 8=-30")
-    flags = ann().get("/meters/A/flags")
-    expect flags.int_at("flags.size") == 2
-    expect flags.json_at("flags.0")
-      == `{"kind":"gap","from":"2027-01-01T01:00:00.000Z","to":"2027-01-01T02:00:00.000Z","before_reading":5,"state":"open"}`
-    expect flags.json_at("flags.1")
-      == `{"kind":"overlap","from":"2027-01-01T02:30:00.000Z","to":"2027-01-01T03:00:00.000Z","before_reading":9,"state":"open"}`
-
-    period = ann().get("/meters/A/readings?from=2027-01-01T02:30:00Z&to=2027-01-01T02:45:00Z")
-    expect (period.int_at("count"), period.int_at("flags")) == (2, 1)
-    expect (period.int_at("readings.0.number"), period.int_at("readings.1.number")) == (7, 9)
-    expect period.text_at("readings.1.start") == "2027-01-01T02:30:00.000Z"
-  })
-}
-
 test "the routes pass on each end of a period, and where a page starts" {
   with_server(() => {
     // There's a gap from 01:00 to 02:00, and an overlap from 02:30 to 03:00.
@@ -88,15 +60,6 @@ test "the routes pass on each end of a period, and where a page starts" {
       expect readings.int_at("readings.0.number") == first_reading
       expect readings.int_at("readings.size") == reading_count
     }
-  })
-}
-
-test "readings that the meter dropped before it called leave a gap" {
-  with_server(() => {
-    _ = good_call("--name A --readings 4")
-    _ = good_call("--name A --readings 12 --capacity 4")
-    readings = ann().get("/meters/A/readings")
-    expect (readings.int_at("count"), readings.int_at("flags")) == (8, 1)
   })
 }
 

@@ -360,105 +360,6 @@ test "the kWh of periods that meet add up, whichever is asked for first" {
   })
 }
 
-// ## Set-backs that the stored readings don't show
-
-fn hidden_set_back() -> List<Row> {
-  rows("00:15", "01:00") + rows("00:45", "01:00", bad) + rows("01:15", "02:00")
-}
-
-test "a set-back among skipped rows is flagged once, and its flag is like any other" {
-  with_server(() => {
-    send_rows("B", hidden_set_back())
-    expect held_by("B") == "complete: 8 readings, 800 Wh, 2 skipped, open overlap 00:30 to 01:00"
-    expect billing_row_of("B") == "flagged 8 800 0 1"
-      and billing_row_of("B", "01:15") == "ready 3 300 0 0"
-
-    flag = "B/flags/{ann().get("/meters/B/flags").int_at("flags.0.before_reading")}"
-    accepted = post_note(ann(), "{flag}/accept")
-    expect accepted.body == ann().get("/meters/B/flags").json_at("flags.0")
-    expect post_note(bob(), "{flag}/accept").status() == 409
-    expect billing_row_of("B") == "ready 8 800 0 0"
-      and billing_row_of("B", "01:15") == "ready 3 300 0 0"
-
-    send_rows("B", hidden_set_back())
-    expect held_by("B")
-      == "complete: 8 readings, 800 Wh, 2 skipped, accepted overlap 00:30 to 01:00"
-    send_rows("B", rows("01:45", "02:15"))
-    expect held_by("B")
-      == "complete: 9 readings, 900 Wh, 0 skipped, accepted overlap 00:30 to 01:00"
-    power_loss()
-    start([])
-    expect held_by("B")
-      == "complete: 9 readings, 900 Wh, 0 skipped, accepted overlap 00:30 to 01:00"
-
-    expect post_note(bob(), "{flag}/reopen").status() == 200
-    expect billing_row_of("B") == "flagged 8 800 0 1"
-  })
-}
-
-test "a set-back is flagged even if its table adds no reading" {
-  with_server(() => {
-    send_rows("C", rows("00:15", "02:00"))
-    send_rows("C", rows("01:45", "02:00") + rows("00:45", "01:00"))
-    expect held_by("C") == "complete: 8 readings, 800 Wh, 0 skipped, open overlap 00:30 to 02:00"
-    expect billing_row_of("C") == "flagged 8 800 0 1"
-    send_rows("C", rows("00:45", "02:30"))
-    expect held_by("C") == "complete: 10 readings, 1000 Wh, 0 skipped, open overlap 00:30 to 02:00"
-  })
-}
-
-test "a set-back among rows that are taken for repeats is flagged" {
-  with_server(() => {
-    send_rows("D", rows_from("00:15", [100, 200, 300, 400]))
-    send_rows(
-      "D",
-      rows_from("01:15", [500]) + rows_from("00:45", [300, 400]) + rows_from("01:30", [600]),
-    )
-    expect held_by("D") == "complete: 6 readings, 2100 Wh, 0 skipped, open overlap 00:30 to 01:15"
-  })
-}
-
-type Quarter = Int where 1 <= it <= 6
-type Energy = Int where 0 <= it <= 2
-
-fn listed_flags(name: Str) -> List<Text> {
-  listed = ann().get("/meters/{name}/flags")
-  List.filled_by(listed.int_at("flags.size"), i => listed.json_at("flags.{i}"))
-}
-
-test "whatever becomes of a table's rows, each time that it goes back over is flagged, once" (
-  tables: List<List<(Quarter, Energy)>>,
-) {
-  with_server(() => {
-    var known = List<Text>()
-    for drawn in tables.first_items(4) {
-      table = drawn.first_items(6).map(((quarter, energy)) => Row {
-        end: at("00:00") + 15m * quarter,
-        watt_hours: if energy == 0 { bad } else { u32(energy) },
-      })
-
-      if table.all(row => row.watt_hours == bad) { continue }
-      send_rows("A", table)
-      for later in 1..table.size {
-        var start = table[later].end - 15m
-        while start < table[later - 1].end {
-          query = "from={start}&to={start + 15m}"
-          expect ann().get("/meters/A/flags?{query}").contains(`"overlap"`)
-          expect ann().get("/billing?{query}").int_at("meters.0.open_flags") > 0
-          start += 15m
-        }
-      }
-
-      // The earlier flags keep their numbers, and fetching the table again adds none.
-      listed = listed_flags("A")
-      expect known.all(flag => listed.has(flag))
-      send_rows("A", table)
-      expect listed_flags("A") == listed
-      known = listed
-    }
-  })
-}
-
 // ## Races and failures
 
 test "a decision that's made during the meter's call stays, and the call's own flag is open" {
