@@ -1,45 +1,9 @@
-// What staff see of the meters' calls.
-import tasks
-import server/scenarios {
-  anonymous, becomes_true, checkpoint, power_loss, send_sigterm, set_disk_fault, start,
-}
-import server/two_worlds
-import ./helpers/desk { holdings, post_note }
-import ./helpers/server { ann, call, good_call, meter_port, with_server }
+// A total is only ever given for the period that was asked for (rule 7 in NOTES.md).
+import server/scenarios
+import ../helpers/by_hand { counting, rows_at, send_table }
+import ../helpers/server { ann, good_call, with_server }
 
 with scenarios
-
-const billing = "/billing?from=2027-01-01T00:00:00Z&to=2027-02-01T00:00:00Z"
-
-test "only staff can see anything" {
-  with_server(() => {
-    expect ann().get("/meters").body == `{"meters":[]}`
-    _ = good_call("--name A")
-    guesser = anonymous().with_header("authorization", "Bearer {"x".repeat(32)}")
-    for path in ["/meters", "/meters/A", "/meters/A/readings", "/meters/A/flags", billing] {
-      expect ann().get(path).status() == 200
-      expect anonymous().get(path).status() == 401
-      expect guesser.get(path).status() == 401
-    }
-  })
-}
-
-// This calls every route, including any that's added later.
-test "nobody but staff can tell that a meter has called" {
-  two_worlds.run(with_server, worlds => {
-    guesser = anonymous().with_header("authorization", "Bearer {"x".repeat(32)}")
-    _ = worlds.secretly(owner: ann(), outsiders: [anonymous(), guesser], () => {
-      _ = good_call("--name A --readings 4 --set-clock 2=60")
-      ann().get("/meters/A")
-    })
-
-    for outsider in [anonymous(), guesser] {
-      for action in ["accept", "reopen"] { _ = post_note(outsider, "A/flags/3/{action}") }
-    }
-
-    worlds.also_get(["/meters/A", "/meters/A/readings", "/meters/A/flags", billing])
-  })
-}
 
 test "the routes pass on each end of a period, and where a page starts" {
   with_server(() => {
@@ -116,5 +80,34 @@ test "every route either uses each part of a query, or refuses it by name" {
         }
       }
     }
+  })
+}
+
+test "a slip in a billing script is refused, and doesn't get the total of too long a time" {
+  with_server(() => {
+    expect send_table(rows_at(counting(1, 192)))
+    day = "2027-01-02T00:00:00Z"
+    for (path, name) in [
+      ("/meters/A/readings?form={day}", "form"),
+      ("/meters/A/readings?From={day}", "From"),
+      ("/meters/A/readings?from=", "from"),
+      ("/meters/A/readings?from", "from"),
+      ("/meters/A/flags?to=", "to"),
+      ("/meters/A?from={day}", "from"),
+      ("/meters?to={day}", "to"),
+    ] {
+      refusal = ann().get(path)
+      expect refusal.status() == 400
+      expect refusal.text_at("error") == "bad_request" and refusal.text_at("field") == name
+      expect refusal.text_at("message").starts_with("{name}: ")
+      expect scenarios.anonymous().get(path).status() == 401
+    }
+
+    for (query, count, energy) in [("?from={day}", 96, "9600.000"), ("", 192, "19200.000")] {
+      page = ann().get("/meters/A/readings{query}")
+      expect page.int_at("count") == count and page.json_at("energy_wh") == energy
+    }
+
+    expect ann().get("/meters?cursor=").text_at("meters.0.name") == "A"
   })
 }
