@@ -1,7 +1,10 @@
-// A total is only ever given for the period that was asked for (rule 7 in NOTES.md).
-import server/scenarios
+// A query is used as it was given, or is refused by name, so that a total is only ever given for
+// the period that was asked for (rule 7 in NOTES.md).
+import server/scenarios { anonymous }
 import ../helpers/by_hand { counting, rows_at, send_table }
+import ../helpers/desk { period_of }
 import ../helpers/server { ann, good_call, with_server }
+import ../helpers/tables { at, with_a_gap }
 
 with scenarios
 
@@ -109,5 +112,48 @@ test "a slip in a billing script is refused, and doesn't get the total of too lo
     }
 
     expect ann().get("/meters?cursor=").text_at("meters.0.name") == "A"
+  })
+}
+
+test "a run refuses a bad query by name, and a stranger gets 401 first" {
+  with_a_gap(() => {
+    (from, to) = ("from={at("00:00")}", "to={at("02:00")}")
+    queries: List<(Text, Text)> = [
+      (from, "to"),
+      (to, "from"),
+      ("from=&{to}", "from"),
+      ("{from}&to", "to"),
+      ("from=today&{to}", "from"),
+      ("{from}&to=2027-02-30T00:00:00Z", "to"),
+      (period_of("01:00", "01:00"), "from"),
+      (period_of("02:00", "01:00"), "from"),
+      ("{from}&{to}&from={at("01:00")}", "from"),
+      ("{from}&{to}&status=", "status"),
+      ("{from}&{to}&status=Ready", "status"),
+      ("{from}&{to}&status=ready,flagged", "status"),
+      ("{from}&{to}&status=ready&status=flagged", "status"),
+      ("{from}&{to}&after=1", "after"),
+    ]
+
+    for (query, name) in queries {
+      refusal = ann().get("/billing?{query}")
+      expect refusal.status() == 400 and refusal.text_at("field") == name
+      expect anonymous().get("/billing?{query}").status() == 401
+    }
+  })
+}
+
+fn listings() -> List<Text> { ["/meters?", "/billing?{period_of("00:00", "02:00")}&"] }
+
+test "a damaged cursor is refused by name, and a stranger gets 401 first" {
+  with_a_gap(() => {
+    for listing in listings() {
+      expect ann().get("{listing}cursor=").text_at("meters.0.name") == "C"
+      for cursor in ["zz", "null", "C", "%22%22", "%20", "%00"] {
+        refusal = ann().get("{listing}cursor={cursor}")
+        expect refusal.status() == 400 and refusal.text_at("field") == "cursor"
+        expect anonymous().get("{listing}cursor={cursor}").status() == 401
+      }
+    }
   })
 }
