@@ -1,17 +1,13 @@
 #!/usr/bin/env python3
 """Sends the largest tables, with as many set-backs and bad rows as they can have, to the built server."""
 import random
-import time
 
-from harness import billing_run, get, post_note, row_of, send_table, start_server, table_with
-
-BAD = 4_294_967_295
+from harness import BAD, Server, billing_run, entry, every_page, post_note, row_of, run_checks, send_table, table_with
 
 
 def send(name, rows):
     assert send_table(name, table_with([row_of(end, energy) for end, energy in rows]), period=1)
-    meter = get(f"/meters/{name}")
-    return meter["readings"], meter["skipped_rows"], meter["flags"]
+    return entry(name, "readings", "skipped_rows", "flags")
 
 
 def most_set_backs():
@@ -20,11 +16,7 @@ def most_set_backs():
     for _ in range(2):
         assert send("BACK", [(end, energy) for end in ends for energy in (1, BAD)]) == (100_000, 100_000, 199_999)
 
-    numbers, after = [], 0
-    while after is not None:
-        page = get(f"/meters/BACK/flags?after={after}")
-        numbers += [flag["before_reading"] for flag in page["flags"]]
-        after = page.get("next")
+    numbers = [flag["before_reading"] for flag in every_page("BACK", "flags")]
     assert numbers == [*range(2, 100_001), *range(1_000_000_001, 1_000_100_001)]
 
     assert post_note(f"/meters/BACK/flags/{numbers[-1]}/accept", "Looked into")["state"] == "accepted"
@@ -59,11 +51,5 @@ def stuck_clock():
         assert send("STUCK", [(1, 1), (1, BAD)] * 50_000 + [(1, 1)] * 99_999 + [(2, 1)]) == (200_000, 50_000, 199_998)
 
 
-server = start_server()
-try:
-    for check in (most_set_backs, most_bad_rows, nothing_new, stuck_clock):
-        began = time.monotonic()
-        check()
-        print(f"{check.__name__}: {time.monotonic() - began:.1f} s", flush=True)
-finally:
-    server.kill()
+with Server():
+    run_checks(most_set_backs, most_bad_rows, nothing_new, stuck_clock)

@@ -1,10 +1,9 @@
 #!/usr/bin/env python3
 """Makes billing runs on the built server, over many meters and over the longest histories."""
 import random
-import time
 from concurrent.futures import ThreadPoolExecutor
 
-from harness import billing_run, get, post_note, row_of, send_table, start_server, table_with
+from harness import Server, billing_run, get, post_note, row_of, run_checks, send_table, table_with
 
 JANUARY = "from=2027-01-01T00:00:00Z&to=2027-02-01T00:00:00Z"
 
@@ -26,8 +25,8 @@ def many_years():
     assert runs[1].result() == []
 
 
-def longest_history():
-    """The meter covers every other second, in no order, so each reading but its first is flagged."""
+def most_flags():
+    """A full history covers every other second, in no order, so each reading but its first is flagged."""
     ends = list(range(2, 4_000_001, 2))
     random.Random(1).shuffle(ends)
     for at in range(0, len(ends), 200_000):
@@ -43,11 +42,5 @@ def longest_history():
     assert len(rows) == 1_002
 
 
-server = start_server()
-try:
-    for check in (many_years, longest_history):
-        began = time.monotonic()
-        check()
-        print(f"{check.__name__}: {time.monotonic() - began:.1f} s", flush=True)
-finally:
-    server.kill()
+with Server():
+    run_checks(many_years, most_flags)

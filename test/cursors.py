@@ -5,7 +5,7 @@ from concurrent.futures import ThreadPoolExecutor
 from urllib.error import HTTPError
 from urllib.request import urlopen
 
-from harness import STAFF, get, send_table, start_server, table_with
+from harness import STAFF, Server, get, send_table, table_with
 
 LISTINGS = ["/meters?", "/billing?from=2027-01-01T00:00:00Z&to=2027-01-01T02:00:00Z&"]
 
@@ -26,8 +26,7 @@ def names_on(path):
     return [meter["name"] for meter in page["meters"]], page.get("next")
 
 
-server = start_server()
-try:
+with Server() as server:
     with ThreadPoolExecutor(8) as pool:
         assert all(pool.map(lambda number: send_table(f"M{number:04}", table_with([])), range(1_001)))
 
@@ -38,10 +37,6 @@ try:
             assert refusal(as_stranger, f"{listing}cursor={damaged}")[0] == 401
         assert names_on(f"{listing}cursor={cursor}") == (["M1000"], None)
 
-    server.kill()
-    server.wait()
-    server = start_server()
+    server.crash_and_restart()
     for listing, cursor in cursors.items():
         assert names_on(f"{listing}cursor={cursor}") == (["M1000"], None)
-finally:
-    server.kill()

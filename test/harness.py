@@ -10,17 +10,42 @@ import urllib.request
 TOKEN = "0123456789abcdef0123456789abcdef"
 STAFF = f"127.0.0.1:{os.environ['PORT']}"
 METERS = f"127.0.0.1:{int(os.environ['PORT']) + 1}"
+BAD = 4_294_967_295  # This energy is a meter's mark for a bad row.
 
 
-def start_server():
-    server = subprocess.Popen(
-        [os.environ["PROGRAM"], "--meters", METERS, "--staff", STAFF],
-        env={**os.environ, "STAFF_TOKENS": f"ann:{TOKEN}"},
-        stdout=subprocess.PIPE,
-    )
-    for _ in ("meters", "staff"):
-        assert server.stdout.readline(), "the server didn't start"
-    return server
+class Server:
+    """Runs the built server, on the folder `data`, for as long as a `with` block lasts."""
+
+    def __enter__(self):
+        self.start()
+        return self
+
+    def __exit__(self, *_):
+        self.kill()
+
+    def start(self):
+        self.process = subprocess.Popen(
+            [os.environ["PROGRAM"], "--meters", METERS, "--staff", STAFF],
+            env={**os.environ, "STAFF_TOKENS": f"ann:{TOKEN}"},
+            stdout=subprocess.PIPE,
+        )
+        for _ in ("meters", "staff"):
+            assert self.process.stdout.readline(), "the server didn't start"
+
+    def kill(self):
+        self.process.kill()
+        self.process.wait()
+
+    def crash_and_restart(self):
+        self.kill()
+        self.start()
+
+
+def run_checks(*checks):
+    for check in checks:
+        began = time.monotonic()
+        check()
+        print(f"{check.__name__}: {time.monotonic() - began:.1f} s", flush=True)
 
 
 def ask(path, body):
@@ -35,6 +60,22 @@ def get(path):
 
 def post_note(path, note):
     return ask(path, json.dumps({"note": note}).encode())
+
+
+def entry(name, *fields):
+    """Returns these fields of a meter's entry."""
+    meter = get(f"/meters/{name}")
+    return tuple(meter[field] for field in fields)
+
+
+def every_page(name, kind):
+    """Follows `next` to the end, and returns all of a meter's "readings" or "flags"."""
+    items, after = [], 0
+    while after is not None:
+        page = get(f"/meters/{name}/{kind}?after={after}")
+        items += page[kind]
+        after = page.get("next")
+    return items
 
 
 def billing_run(query, fields=("name", "status", "readings", "energy_wh", "missing_seconds", "open_flags")):
@@ -68,7 +109,7 @@ def table_with(rows):
     return b"\1\x84" + struct.pack(">I", len(rows)) + b"".join(rows)
 
 
-def table_of(count, padding=0):
+def five_minute_table(count, padding=0):
     """Returns rows of 10 Wh, five minutes apart, which share this many more bytes in a third column."""
     extra = [padding // count + (index < padding % count) for index in range(count)]
     return table_with([row_of(300 * (index + 1), 10, extra[index]) for index in range(count)])

@@ -4,10 +4,9 @@ import shutil
 import tarfile
 from pathlib import Path
 
-from harness import billing_run, get, post_note, row_of, send_table, start_server, table_with
+from harness import BAD, Server, billing_run, entry, get, post_note, row_of, run_checks, send_table, table_with
 
 PERIOD = "from=2027-01-01T00:00:00Z&to=2027-01-01T02:00:00Z"
-BAD = 4_294_967_295
 
 
 def before_decisions():
@@ -23,7 +22,7 @@ def before_decisions():
 
 def entries():
     fields = ("readings", "energy_wh", "skipped_rows", "flags", "open_flags")
-    return {meter["name"]: tuple(meter[field] for field in fields) for meter in get("/meters")["meters"]}
+    return {meter["name"]: entry(meter["name"], *fields) for meter in get("/meters")["meters"]}
 
 
 def send_quarters(name, quarters, bad_at=None, scaler=0):
@@ -59,10 +58,6 @@ for check in (before_decisions, before_set_backs):
     with tarfile.open(Path(__file__).with_name(f"{check.__name__.replace('_', '-')}.tar.gz")) as archive:
         archive.extractall("data")
 
-    server = start_server()
-    try:
-        check()
-    finally:
-        server.kill()
-        server.wait()
+    with Server():
+        run_checks(check)
     shutil.rmtree("data")

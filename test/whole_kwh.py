@@ -1,6 +1,6 @@
 #!/usr/bin/env python3
 """Bills the finest and the largest energies in whole kWh, on the built server."""
-from harness import billing_run, row_of, send_table, start_server, table_with
+from harness import Server, billing_run, row_of, run_checks, send_table, table_with
 
 FIELDS = ("status", "energy_wh", "energy_kwh")
 
@@ -26,9 +26,5 @@ def largest_year():
     assert type(row[2]) is int  # It would be a float if it had a decimal point or an exponent.
 
 
-server = start_server()
-try:
-    around_a_half()
-    largest_year()
-finally:
-    server.kill()
+with Server():
+    run_checks(around_a_half, largest_year)
