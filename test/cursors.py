@@ -7,7 +7,7 @@ from urllib.request import urlopen
 
 from harness import STAFF, Server, get, send_table, table_with
 
-LISTINGS = ["/meters?", "/billing?from=2027-01-01T00:00:00Z&to=2027-01-01T02:00:00Z&"]
+LISTINGS = ["/meters?", "/billing?from=2027-01-01T00:00:00Z&to=2027-01-01T00:30:00Z&"]
 
 
 def refusal(fetch, path):
@@ -26,6 +26,13 @@ def names_on(path):
     return [meter["name"] for meter in page["meters"]], page.get("next")
 
 
+def expect_last_page(cursors):
+    """Each route takes its own cursor, and the other's."""
+    for listing in LISTINGS:
+        for cursor in cursors:
+            assert names_on(f"{listing}cursor={cursor}") == (["M1000"], None)
+
+
 with Server() as server:
     with ThreadPoolExecutor(8) as pool:
         assert all(pool.map(lambda number: send_table(f"M{number:04}", table_with([])), range(1_001)))
@@ -35,8 +42,7 @@ with Server() as server:
         for damaged in (cursor[:-1], f"{cursor}0", f"%22{cursor}%22", "zz", "null", "M0999"):
             assert refusal(get, f"{listing}cursor={damaged}") == (400, "cursor"), damaged
             assert refusal(as_stranger, f"{listing}cursor={damaged}")[0] == 401
-        assert names_on(f"{listing}cursor={cursor}") == (["M1000"], None)
 
+    expect_last_page(cursors.values())
     server.crash_and_restart()
-    for listing, cursor in cursors.items():
-        assert names_on(f"{listing}cursor={cursor}") == (["M1000"], None)
+    expect_last_page(cursors.values())

@@ -44,13 +44,18 @@ pub fn expect_hang_up(bytes: [u8], reason: Str) {
 }
 
 // Answers the requests for the columns, the unit and the period, up to the one for the rows.
-pub fn describe_profile(line: Str = "meter", scaler: i8 = -1, period: Duration = 30m) {
+pub fn describe_profile(
+  line: Str = "meter",
+  scaler: i8 = -1,
+  period: Duration = 30m,
+  energy_class: Str = "0003",
+) {
   columns = """
     01 02
     02 04 12 0008 09 06 0000010000FF 0F 02 12 0000
-    02 04 12 0003 09 06 0100011D00FF 0F 02 12 0000
+    02 04 12 {energy_class} 09 06 0100011D00FF 0F 02 12 0000
     """
-  answer("C4 01 C2 00 {columns}", "C0 01 C3 0003 0100011D00FF 03 00", line)
+  answer("C4 01 C2 00 {columns}", "C0 01 C3 {energy_class} 0100011D00FF 03 00", line)
   scaler_byte = Int(u8.wrap(scaler)).hex(2)
   answer("C4 01 C3 00 02 02 0F {scaler_byte} 16 1E", "C0 01 C4 0007 0100630100FF 04 00", line)
   answer("C4 01 C4 00 06 {period.seconds().hex(8)}", "C0 01 C5 0007 0100630100FF 02 00", line)

@@ -7,15 +7,12 @@ const ann_token = "0123456789abcdef0123456789abcdef"
 const bob_token = "fedcba9876543210fedcba9876543210"
 
 pub const meter_port = 4059
+pub const addresses: List<Text> = ["--meters=127.0.0.1:{meter_port}", "--staff=127.0.0.1:8090"]
 
 pub fn with_server(scene: fn()) {
   scenarios.run(
     main.main,
-    settings: [
-      "--meters=127.0.0.1:{meter_port}",
-      "--staff=127.0.0.1:8090",
-      "STAFF_TOKENS=ann:{ann_token},bob:{bob_token}",
-    ],
+    settings: addresses + ["STAFF_TOKENS=ann:{ann_token},bob:{bob_token}"],
     other_programs: _ => meter.main(),
     scene,
   )

@@ -26,6 +26,9 @@ pub fn rows_from(first: Str, energies: [u32]) -> List<Row> {
   List.filled_by(energies.size, i => Row { end: at(first) + 15m * i, watt_hours: energies[i] })
 }
 
+// Returns four rows, from 00:15 to 01:00, that come to 1,000 Wh.
+pub fn usual_table() -> List<Row> { rows_from("00:15", [100, 200, 300, 400]) }
+
 pub fn send_rows(name: Str, table: [Row]) {
   send_rows_after(name, table, () => {})
 }

@@ -2,10 +2,11 @@
 import server/scenarios { checkpoint, send_sigterm, start, wait, write_bytes }
 import /share/hex { hex }
 import ../helpers/by_hand {
-  accepted, answer, describe_profile, dial, expect_hang_up, framed, from_meter, get_name, release,
-  to_meter,
+  accepted, answer, describe_profile, dial, expect_hang_up, framed, from_meter, get_name, quarter,
+  release, row, to_meter,
 }
-import ../helpers/server { ann, meter_port, with_server }
+import ../helpers/desk { held_by }
+import ../helpers/server { addresses, ann, meter_port, with_server }
 
 with scenarios
 
@@ -22,6 +23,26 @@ test "a whole call, in which the name and the load profile come in blocks" {
     listing = ann().get("/meters")
     expect listing.text_at("meters.0.name") == "ABC1"
     expect listing.json_at("meters.0.energy_wh") == "123.500"
+  })
+}
+
+test "the server calls from address 16, unless it's given another" {
+  with_server(() => {
+    expect dial().starts_with(hex("0001 0010 0001"))
+    start(addresses + ["--client-address=32"])
+    expect dial("again").starts_with(hex("0001 0020 0001"))
+  })
+}
+
+test "the energy may be in an extended register" {
+  with_server(() => {
+    _ = dial()
+    answer(accepted, get_name)
+    answer("C4 01 C1 00 09 01 46", "C0 01 C2 0007 0100630100FF 03 00")
+    describe_profile(scaler: 0, period: 15m, energy_class: "0004")
+    rows = [row(quarter(1), "06 00000064"), row(quarter(2), "06 000000C8")]
+    answer("C4 01 C5 00 01 02 {rows.join(" ")}", release)
+    expect held_by("F") == "complete: 2 readings, 300 Wh, 0 skipped"
   })
 }
 

@@ -2,9 +2,9 @@
 // the period that was asked for (rule 7 in NOTES.md).
 import server/scenarios { anonymous }
 import ../helpers/by_hand { counting, rows_at, send_table }
-import ../helpers/desk { period_of }
+import ../helpers/desk { billing_run, period_of, watt_hours_at }
 import ../helpers/server { ann, good_call, with_server }
-import ../helpers/tables { at, with_a_gap }
+import ../helpers/tables { at, send_rows, usual_table, with_a_gap }
 
 with scenarios
 
@@ -27,6 +27,17 @@ test "the routes pass on each end of a period, and where a page starts" {
       expect readings.int_at("readings.0.number") == first_reading
       expect readings.int_at("readings.size") == reading_count
     }
+  })
+}
+
+test "a period's times may have UTC offsets" {
+  with_server(() => {
+    send_rows("D", usual_table())
+    period = "from=2027-01-01T01:15:00%2B01:00&to=2026-12-31T19:45:00-05:00"
+    page = ann().get("/meters/D/readings?{period}")
+    expect page.int_at("count") == 2 and watt_hours_at(page, "energy_wh") == "500"
+    expect billing_run(period) == [("D", "ready 2 500 0 0")]
+    expect ann().get("/billing?{period}").int_at("meters.0.energy_kwh") == 1
   })
 }
 

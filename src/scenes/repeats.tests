@@ -4,7 +4,7 @@ import server/scenarios { start }
 import ../helpers/by_hand { counting, quarter, row, rows_at, send_table, unspecified }
 import ../helpers/desk { billing_row_of, held_by, holdings }
 import ../helpers/server { ann, good_call, with_server }
-import ../helpers/tables { bad, rows_from, send_rows }
+import ../helpers/tables { bad, rows_from, send_rows, usual_table }
 import ../meter/recording { Row }
 
 with scenarios
@@ -49,7 +49,7 @@ test "a stored row that goes bad doesn't lose a twin that the meter records late
 
 test "nor does it lose its own twin" {
   with_server(() => {
-    send_rows("F", rows_from("00:15", [100, 200, 300, 400]))
+    send_rows("F", usual_table())
     for _ in 0..2 {
       send_rows("F", rows_from("00:15", [100, 200, 300, bad]) + rows_from("01:00", [400, 500]))
       expect held_by("F") == "complete: 6 readings, 1900 Wh, 1 skipped, open overlap 00:45 to 01:00"
@@ -110,7 +110,7 @@ fn twin_of_a_bad_row() -> List<Row> {
 test "a bad row's twin is a repeat, under a flag, until a table has something else new" {
   with_server(() => {
     overlap = "open overlap 00:45 to 01:00"
-    send_rows("C", rows_from("00:15", [100, 200, 300, 400]))
+    send_rows("C", usual_table())
     send_rows("C", twin_of_a_bad_row())
     expect held_by("C") == "complete: 4 readings, 1000 Wh, 1 skipped, {overlap}"
     expect billing_row_of("C", "00:00", "01:00") == "flagged 4 1000 0 1"
@@ -123,7 +123,7 @@ test "a bad row's twin is a repeat, under a flag, until a table has something el
 
 test "a row that a table has more often than the store is new, and stays stored once" {
   with_server(() => {
-    first = rows_from("00:15", [100, 200, 300, 400])
+    first = usual_table()
     send_rows("D", first)
     send_rows("D", first + rows_from("01:00", [400]))
     expect held_by("D") == "complete: 5 readings, 1400 Wh, 0 skipped, open overlap 00:45 to 01:00"
@@ -139,5 +139,19 @@ test "a table adds nothing again once a later one has added twins of its rows" {
     expect held_by("E") == "complete: 8 readings, 2350 Wh, 1 skipped, open overlap 00:15 to 01:30"
     send_rows("E", rows_from("00:15", [bad, 200, bad, 400, bad, 600]))
     expect held_by("E") == "complete: 8 readings, 2350 Wh, 3 skipped, open overlap 00:15 to 01:30"
+  })
+}
+
+// ## Older tables with something new
+
+// README.md gives this as a limit. A meter that really recorded a twin could send the same rows.
+test "an older table in which a skipped row is usable now can count a reading twice, under a flag" {
+  with_server(() => {
+    flags = "open gap 01:00 to 01:15, open overlap 00:30 to 01:30"
+    send_rows("E", rows_from("00:15", [100, 200, 300, 4_000, bad]))
+    send_rows("E", rows_from("01:00", [4_000, bad, 600]) + rows_from("00:45", [300]))
+    expect held_by("E") == "complete: 6 readings, 5500 Wh, 1 skipped, {flags}"
+    send_rows("E", rows_from("00:15", [bad, bad, 300, 4_000, 500]))
+    expect held_by("E") == "complete: 8 readings, 10000 Wh, 2 skipped, {flags}"
   })
 }
