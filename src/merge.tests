@@ -120,7 +120,11 @@ test "a meter that's read before its memory fills has its exact record stored" (
   }
 }
 
-test "no table adds anything the second time" (tables: List<List<(Bool, Bool)>>) {
+// "No table adds anything again", below, draws five tables of one to five rows. This adds empty and
+// long tables, longer series of them, and rows that differ only in their energy.
+test "no table adds anything the second time, however long it is" (
+  tables: List<List<(Bool, Bool)>>,
+) {
   var store = Store {}
   for bits in tables {
     table = bits.map(((is_later, uses_more)) => Reading {
@@ -376,6 +380,7 @@ test "an old table that's fetched again adds nothing, though its bad rows could 
     == readings_of("1a 2a 3a 4a 3a 4a")
 }
 
+// This tries every small case, where "no table adds anything again" draws some.
 test "the first of two tables adds nothing when it's fetched again, whichever rows are bad" {
   for record in small_records() {
     for (first, end) in parts_of(record) {

@@ -12,7 +12,9 @@ pub fn Span.has_end(self, end: Moment) -> Bool {
   (@from is not some(from) or from < end) and (@to is not some(to) or end <= to)
 }
 
-// **Billing periods that meet bill each reading once,** in one or the other.
+// **Billing periods that meet bill each reading once,** in one or the other. `totals_add_up` would
+// hold just as well if a period had its start and not its end. This says which, and says it of the
+// very test that billing.stet uses too.
 pub proof fn periods_split_readings(from: Moment, middle: Moment, to: Moment, end: Moment) {
   require from <= middle <= to
 
