@@ -54,7 +54,23 @@ def before_set_backs():
     assert get("/meters/H/flags")["flags"][0] == gap
 
 
-for check in (before_decisions, before_set_backs):
+def before_memory():
+    """Version 2 of a meter's entry had the merge's memory as three fields. Each meter here needs one."""
+    assert entries() == {
+        "RUN": (3, 300, 0, 0, 0),  # It sent the quarters 1, 2, 3.
+        "BREAK": (3, 300, 0, 2, 2),  # It sent 1, and then 2, 1, 2, whose 1 was left out as a repeat.
+        "ROWS": (2, 200, 1, 2, 2),  # It sent 1, a bad row, 1.
+        "SIZE": (4, 400, 0, 0, 0),  # It sent 1, 2, 3, 4.
+    }
+
+    send_quarters("RUN", [3, 2, 3, 4])
+    send_quarters("BREAK", [2, 1, 2, 3])
+    send_quarters("ROWS", [1, 2, 1, 3])
+    send_quarters("SIZE", [1, 2, 3, 4, 4, 5], bad_at=3)
+    assert {name: held[0] for name, held in entries().items()} == {"RUN": 6, "BREAK": 4, "ROWS": 4, "SIZE": 6}
+
+
+for check in (before_decisions, before_set_backs, before_memory):
     with tarfile.open(Path(__file__).with_name(f"{check.__name__.replace('_', '-')}.tar.gz")) as archive:
         archive.extractall("data")
 
