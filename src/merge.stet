@@ -15,7 +15,7 @@ part merge_mending, merge_series
 
 import ./alignment { first_fit, lines_up }
 import ./readings { Reading, usable }
-import ./skips { doubtful, kept, remembered, was }
+import ./skips { doubtful, earlier_row, remembered, usable_in }
 
 // The stored readings from `ordered_from` on are known to be in the order that they were recorded,
 // with none left out but skipped rows. `last_rows` is how the last table that added any readings
@@ -59,11 +59,11 @@ pub spec data Stored {
 }
 
 // The readings that a table is taken to have.
-spec fn readings_in(rows: [Reading?], mending: Mending?) -> [Reading] {
+spec fn taken_readings(rows: [Reading?], mending: Mending?) -> [Reading] {
   if mending is some(first) and first.rows.size <= rows.size {
-    first.readings + kept(rows[first.rows.size..])
+    first.readings + usable_in(rows[first.rows.size..])
   } else {
-    kept(rows)
+    usable_in(rows)
   }
 }
 
@@ -94,7 +94,7 @@ pub spec fn merged(
   stored_before: Int,
   mending: Mending?,
 ) -> Stored {
-  (stored, table) = (before.readings, readings_in(rows, mending))
+  (stored, table) = (before.readings, taken_readings(rows, mending))
   if holds_all(stored, table) { return before }
   at = first_fit(stored, table, 0)
   shared = min(stored.size - at, table.size)
@@ -139,23 +139,23 @@ pub fn additions(
   }
 
   // **Nothing is lost.**
-  claim holds_all(stored + result.readings, kept(rows))
+  claim holds_all(stored + result.readings, usable_in(rows))
 
   // **Nothing is invented,** and a skipped row adds nothing.
-  claim holds_all(kept(rows), result.readings)
+  claim holds_all(usable_in(rows), result.readings)
 
   // **Nothing is counted twice.** Usable rows that are all stored add nothing, in whatever order,
   // and whatever the skipped rows may have been.
-  claim if holds_all(stored, kept(rows)) { result.readings.is_empty() }
+  claim if holds_all(stored, usable_in(rows)) { result.readings.is_empty() }
 
   // If a table lines up with the stored readings, only the rows that reach past them can be added.
   claim every at in 0..=stored.size {
-    table = readings_in(rows, result.mending)
+    table = taken_readings(rows, result.mending)
     if lines_up(stored, at, table) {
       holds_all(table[min(stored.size - at, table.size)..], result.readings)
     }
   } by {
-    if lines_up(stored, at, readings_in(rows, result.mending)) {
+    if lines_up(stored, at, taken_readings(rows, result.mending)) {
       only_the_rest_is_added(before, rows, stored_before, result.mending, at)
       prove result.readings
         == merged(before, rows, stored_before, result.mending).readings[stored.size..]
@@ -164,7 +164,7 @@ pub fn additions(
 
   // If it doesn't, a row is only added if the table has it more often than the store does.
   claim {
-    table = readings_in(rows, result.mending)
+    table = taken_readings(rows, result.mending)
     if every at in 0..stored.size { not lines_up(stored, at, table) } {
       every reading: Reading {
         copies(result.readings, reading) == max(copies(table, reading) - copies(stored, reading), 0)
@@ -181,7 +181,8 @@ pub fn additions(
     usable(rows)
   }
 
-  prove holds_all(table, kept(rows)) and holds_all(kept(rows), unknown(table, stored)) by {
+  prove holds_all(table, usable_in(rows))
+      and holds_all(usable_in(rows), unknown(table, stored)) by {
     if mending is some(first) {
       prove rows == rows[..first.rows.size] + rows[first.rows.size..]
     }
@@ -217,10 +218,11 @@ pub fn additions(
     prove table == table[..shared] + table[shared..]
   }
 
-  prove holds_all(kept(rows), readings) by {
+  prove holds_all(usable_in(rows), readings) by {
     if mending is some(first) {
-      prove kept(rows) == kept(rows[..first.rows.size]) + kept(rows[first.rows.size..])
-      prove kept(rows[first.rows.size..]) == table[doubt..shared] + table[shared..]
+      prove usable_in(rows)
+        == usable_in(rows[..first.rows.size]) + usable_in(rows[first.rows.size..])
+      prove usable_in(rows[first.rows.size..]) == table[doubt..shared] + table[shared..]
     }
   }
 
@@ -255,11 +257,11 @@ pub proof fn second_fetch_adds_nothing(
   claim merged(later, later_rows, later_stored_before, later_mending) == later
 
   bad_rows_add_nothing(rows, later_rows)
-  if not holds_all(before.readings, readings_in(rows, mending)) {
+  if not holds_all(before.readings, taken_readings(rows, mending)) {
     news_adds_a_reading(before, rows, stored_before, mending)
   }
 
-  prove holds_all(later.readings, kept(later_rows))
+  prove holds_all(later.readings, usable_in(later_rows))
 }
 
 // Whether these are the same rows, apart from any more that are skipped.
@@ -269,7 +271,7 @@ spec fn is_no_better(worse: [Reading?], rows: [Reading?]) -> Bool {
 
 proof fn bad_rows_add_nothing(rows: [Reading?], worse: [Reading?]) {
   require is_no_better(worse, rows)
-  claim holds_all(kept(rows), kept(worse))
+  claim holds_all(usable_in(rows), usable_in(worse))
 
   if rows.size > 0 {
     bad_rows_add_nothing(rows[..rows.size - 1], worse[..rows.size - 1])
@@ -283,10 +285,10 @@ proof fn only_the_rest_is_added(
   mending: Mending?,
   at: Int,
 ) {
-  require lines_up(before.readings, at, readings_in(rows, mending))
+  require lines_up(before.readings, at, taken_readings(rows, mending))
 
   spec stored = before.readings
-  spec table = readings_in(rows, mending)
+  spec table = taken_readings(rows, mending)
   spec shared = min(stored.size - at, table.size)
   claim holds_all(
     table[shared..],

@@ -55,9 +55,9 @@ fn mend(
   news = without(usable(rows), stored)
   if news.is_empty() { return none }
 
-  prove not holds_all(stored, kept(rows)) by { prove copies(news, news[0]) > 0 }
+  prove not holds_all(stored, usable_in(rows)) by { prove copies(news, news[0]) > 0 }
   prove previous == previous_rows(before, is_overtaken)
-  prove holds_all(kept(filled), good) by { bad_rows_add_nothing(filled, rows[..seen]) }
+  prove holds_all(usable_in(filled), good) by { bad_rows_add_nothing(filled, rows[..seen]) }
   Mending { rows: filled, readings }
 }
 
@@ -75,8 +75,8 @@ fn have_a_usable_row_in_common(rows: [Reading?], were: [Reading?]) -> Bool {
 // Returns the readings of rows that end where the stored run does. The previous table can't say
 // what a row was if it was bad there too, or was too far back, but the run has it in its place.
 fn with_those_between(rows: [Reading?], run: [Reading]) -> List<Reading> {
-  claim holds_all(result, kept(rows))
-  claim result == kept(rows) or ends_with(run, result)
+  claim holds_all(result, usable_in(rows))
+  claim result == usable_in(rows) or ends_with(run, result)
 
   good = usable(rows)
   first = rows.find_where(row => row is not none) else return good
@@ -119,10 +119,12 @@ spec fn previous_rows(before: Stored, is_overtaken: Bool) -> [Reading?] {
 spec fn is_safe(mending: Mending, before: Stored, rows: [Reading?], is_overtaken: Bool) -> Bool {
   (previous, seen) = (previous_rows(before, is_overtaken), mending.rows.size)
   if not rows.has(none) or not skips.fits_before(previous, rows, seen) { return false }
-  (stored, good) = (before.readings, kept(rows[..seen]))
+  (stored, good) = (before.readings, usable_in(rows[..seen]))
 
   // The tables have a usable row in common there, and the previous one can't reach any further.
-  is_placed = (any at in 0..seen { rows[at] is not none and rows[at] == was(previous, seen, at) })
+  is_placed = (any at in 0..seen {
+    rows[at] is not none and rows[at] == earlier_row(previous, seen, at)
+  })
     and if is_newer(before, is_overtaken) {
       every end in seen + 1..=before.last_size { not skips.fits_before(previous, rows, end) }
     } else {
@@ -130,18 +132,21 @@ spec fn is_safe(mending: Mending, before: Stored, rows: [Reading?], is_overtaken
         and every end in 1..previous.size { not skips.fits_before(rows, previous, end) }
     }
 
-  is_filled = every at in 0..seen { mending.rows[at] == (rows[at] else was(previous, seen, at)) }
+  is_filled = every at in 0..seen {
+    mending.rows[at] == (rows[at] else earlier_row(previous, seen, at))
+  }
+
   is_end_of_run = is_newer(before, is_overtaken)
     and 0 <= before.ordered_from < stored.size
     and ends_with(stored[before.ordered_from..], mending.readings)
 
-  not holds_all(stored, kept(rows))
+  not holds_all(stored, usable_in(rows))
     and is_placed
     and is_filled
-    and (mending.readings == kept(mending.rows) or is_end_of_run)
+    and (mending.readings == usable_in(mending.rows) or is_end_of_run)
     and holds_all(mending.readings, good)
     and is_within(mending.readings, stored, good)
-    and (is_newer(before, is_overtaken) or is_within(mending.readings, kept(previous), good))
+    and (is_newer(before, is_overtaken) or is_within(mending.readings, usable_in(previous), good))
 }
 
 // Whether each reading is there no more often than in one of the other two lists.

@@ -53,7 +53,7 @@ spec fn is_overtaken(record: [Reading], earlier: [Call], call: Call) -> Bool {
 spec fn has_news(record: [Reading], earlier: [Call], call: Call) -> Bool {
   before = after_calls(record, earlier)
   mending = mending_of(before, call, stored_at_start(record, earlier, call))
-  is_part(record, call) and not holds_all(before.readings, readings_in(call.rows, mending))
+  is_part(record, call) and not holds_all(before.readings, taken_readings(call.rows, mending))
 }
 
 // Where the last table that had something new ended.
@@ -95,11 +95,11 @@ proof fn call_is_remembered(
   mending: Mending?,
 ) {
   require is_part(record, call), allows(before, call.rows, stored_before, mending)
-  require not holds_all(before.readings, readings_in(call.rows, mending))
+  require not holds_all(before.readings, taken_readings(call.rows, mending))
   claim remembers(record, merged(before, call.rows, stored_before, mending), call.end)
 
-  fit_reaches_the_end(before.readings, readings_in(call.rows, mending))
-  kept_rows_are_recorded(record, call.rows, call.end)
+  fit_reaches_the_end(before.readings, taken_readings(call.rows, mending))
+  usable_rows_are_recorded(record, call.rows, call.end)
 }
 
 proof fn previous_rows_are_recorded(
@@ -238,7 +238,7 @@ proof fn news_adds_a_reading(
   stored_before: Int,
   mending: Mending?,
 ) {
-  spec table = readings_in(rows, mending)
+  spec table = taken_readings(rows, mending)
 
   require not holds_all(stored.readings, table), stored.ordered_from >= 0
 
@@ -271,7 +271,7 @@ proof fn surplus_is_recorded(
 
   require is_overtaken or (seen <= call.end and ended_within(before, call.first, seen, ended))
 
-  spec table = readings_in(call.rows, mending)
+  spec table = taken_readings(call.rows, mending)
   spec end = max(seen, call.end)
   claim holds_all(record[..end], before.readings + unknown(table, before.readings))
 
@@ -283,7 +283,7 @@ proof fn surplus_is_recorded(
       parts_are_held(record, 0, max(ended, call.end), end)
     }
   } else {
-    kept_rows_are_recorded(record, call.rows, call.end)
+    usable_rows_are_recorded(record, call.rows, call.end)
     parts_are_held(record, call.first, call.end, end)
   }
 }
@@ -302,7 +302,7 @@ proof fn newer_table_is_recorded(
 
   spec count = mending.rows.size
   claim seen <= call.first + count <= call.end
-  claim holds_all(record[..call.end], readings_in(call.rows, mending))
+  claim holds_all(record[..call.end], taken_readings(call.rows, mending))
 
   true_end_fits(record, previous_rows(before, false), seen, call.rows, call.end)
   rest_is_recorded(record, call, count, mending.readings, before.readings)
@@ -319,20 +319,20 @@ proof fn any_table_is_recorded(
 ) {
   require is_part(record, call), is_safe(mending, before, call.rows, is_overtaken)
   require not is_newer(before, is_overtaken), remembers(record, before, ended)
-  claim holds_all(record[..max(ended, call.end)], readings_in(call.rows, mending))
+  claim holds_all(record[..max(ended, call.end)], taken_readings(call.rows, mending))
 
   (previous, count) = (previous_rows(before, is_overtaken), mending.rows.size)
-  kept_rows_are_recorded(record, previous, ended)
+  usable_rows_are_recorded(record, previous, ended)
   began = ended - previous.size
   if ended <= call.end {
     true_end_fits(record, previous, ended, call.rows, call.end)
-    rest_is_recorded(record, call, count, mending.readings, kept(previous))
+    rest_is_recorded(record, call, count, mending.readings, usable_in(previous))
   } else {
     true_end_fits(record, call.rows, call.end, previous, ended)
 
     // It doesn't end inside the previous table, so it ends before that begins.
     prove call.end <= began
-    kept_rows_are_recorded(record, call.rows, call.end)
+    usable_rows_are_recorded(record, call.rows, call.end)
     parts_are_held(record, call.first, call.end, began)
     prove record[..ended] == record[..began] + record[began..ended]
   }
@@ -347,12 +347,12 @@ proof fn rest_is_recorded(
 ) {
   require is_part(record, call), 0 <= count <= call.rows.size
   require holds_all(record[..call.first + count], known)
-  require is_within(readings, known, kept(call.rows[..count]))
-  claim holds_all(record[..call.end], readings + kept(call.rows[count..]))
+  require is_within(readings, known, usable_in(call.rows[..count]))
+  claim holds_all(record[..call.end], readings + usable_in(call.rows[count..]))
 
   middle = call.first + count
-  kept_rows_are_recorded(record, call.rows[..count], middle)
-  kept_rows_are_recorded(record, call.rows[count..], call.end)
+  usable_rows_are_recorded(record, call.rows[..count], middle)
+  usable_rows_are_recorded(record, call.rows[count..], call.end)
 }
 
 proof fn call_adds_none_twice(
@@ -367,7 +367,7 @@ proof fn call_adds_none_twice(
   require remembers(record, before, ended), ended_within(before, call.first, seen, ended)
 
   spec stored = before.readings
-  spec table = readings_in(call.rows, mending)
+  spec table = taken_readings(call.rows, mending)
 
   require allows(before, call.rows, stored.size, mending), not holds_all(stored, table)
 
@@ -376,7 +376,7 @@ proof fn call_adds_none_twice(
   at = first_fit(stored, table, 0)
   fit_reaches_the_end(stored, table)
   shared = stored.size - at
-  kept_rows_are_recorded(record, call.rows, call.end)
+  usable_rows_are_recorded(record, call.rows, call.end)
   prove record[..call.end] == record[..seen] + record[seen..call.end]
   prove table == table[..shared] + table[shared..]
   if shared < in_doubt(before, call.rows, mending) {
@@ -390,8 +390,8 @@ proof fn call_adds_none_twice(
   } else if mending is some(first) {
     // The rows that were seen before are all among those that were mended.
     newer_table_is_recorded(record, before, call, first, seen)
-    (middle, new_part) = (call.first + first.rows.size, kept(call.rows[first.rows.size..]))
-    kept_rows_are_recorded(record, call.rows[first.rows.size..], call.end)
+    (middle, new_part) = (call.first + first.rows.size, usable_in(call.rows[first.rows.size..]))
+    usable_rows_are_recorded(record, call.rows[first.rows.size..], call.end)
     prove record[seen..call.end] == record[seen..middle] + record[middle..call.end]
     prove new_part == table[first.readings.size..shared] + table[shared..]
     prove holds_all(record[seen..call.end], table[shared..])
@@ -401,11 +401,11 @@ proof fn call_adds_none_twice(
     // The rows that were seen before are all in the part that lines up.
     held = seen - call.first
     seen_rows_are_shared(record, before, call, seen)
-    (old_part, new_part) = (kept(call.rows[..held]), kept(call.rows[held..]))
+    (old_part, new_part) = (usable_in(call.rows[..held]), usable_in(call.rows[held..]))
     prove table == old_part + new_part
 
     // So the rest of it has never been seen.
-    kept_rows_are_recorded(record, call.rows[held..], call.end)
+    usable_rows_are_recorded(record, call.rows[held..], call.end)
     prove new_part == table[old_part.size..shared] + table[shared..]
   }
 }
@@ -416,16 +416,16 @@ proof fn seen_rows_are_shared(record: [Reading], before: Stored, call: Call, see
 
   spec stored = before.readings
   spec held = seen - call.first
-  claim kept(call.rows[..held]).size <= max(
-    stored.size - first_fit(stored, kept(call.rows), 0),
+  claim usable_in(call.rows[..held]).size <= max(
+    stored.size - first_fit(stored, usable_in(call.rows), 0),
     doubtful(stored, before.last_rows, call.rows),
   )
 
   if before.last_rows.is_empty() and not call.rows.has(none) {
-    kept_rows_are_recorded(record, call.rows, call.end)
+    usable_rows_are_recorded(record, call.rows, call.end)
 
     // The table lines up in its true place, if not before.
-    prove lines_up(stored, stored.size - held, kept(call.rows))
+    prove lines_up(stored, stored.size - held, usable_in(call.rows))
   } else {
     // The previous table's true end is among the places where it could have ended.
     previous = skips.previous_rows(stored, before.last_rows)
@@ -492,7 +492,7 @@ proof fn calls_keep_a_run(record: [Reading], calls: [Call]) {
           ended,
         )
       } else {
-        kept_rows_are_a_run(record, call.rows, call.end)
+        usable_rows_are_a_run(record, call.rows, call.end)
       }
 
       call_keeps_a_run(record, before, call, at_start, mending, ended_after(record, earlier))
@@ -513,18 +513,18 @@ proof fn mended_table_is_a_run(
     is_part(record, call),
     is_safe(mending, before, call.rows, is_overtaken)
   require remembers(record, before, ended), has_a_run(record, before, ended)
-  claim is_run_before(record, readings_in(call.rows, mending), call.end)
+  claim is_run_before(record, taken_readings(call.rows, mending), call.end)
 
   (previous, count) = (previous_rows(before, is_overtaken), mending.rows.size)
   previous_rows_are_recorded(record, before, ended, is_overtaken)
   prove every at in 0..count {
-    if call.rows[at] is not none and call.rows[at] == was(previous, count, at) {
+    if call.rows[at] is not none and call.rows[at] == earlier_row(previous, count, at) {
       call.first + count == ended
     }
   }
 
-  kept_rows_are_a_run(record, mending.rows, ended)
-  kept_rows_are_a_run(record, call.rows[count..], call.end)
+  usable_rows_are_a_run(record, mending.rows, ended)
+  usable_rows_are_a_run(record, call.rows[count..], call.end)
 }
 
 proof fn call_keeps_a_run(
@@ -535,7 +535,7 @@ proof fn call_keeps_a_run(
   mending: Mending?,
   ended: Int,
 ) {
-  spec table = readings_in(call.rows, mending)
+  spec table = taken_readings(call.rows, mending)
 
   require has_a_run(record, before, ended), is_run_before(record, table, call.end)
   require not holds_all(before.readings, table)
@@ -576,7 +576,7 @@ pub proof fn new_rows_follow_on(
   require 0 <= call.first <= anchor < seen <= call.end <= record.size
 
   // The table has those readings, as usable rows or as stored ones that were put back.
-  require readings_in(call.rows, call.mending) == record[call.first..call.end]
+  require taken_readings(call.rows, call.mending) == record[call.first..call.end]
 
   // No skipped row leaves any new one in doubt.
   spec before = Stored {
@@ -655,23 +655,23 @@ proof fn strangers_are_kept(rows: [Reading], known: [Reading]) {
   if rows.size > 0 { strangers_are_kept(rows[..rows.size - 1], known) }
 }
 
-proof fn kept_rows_are_recorded(record: [Reading], rows: [Reading?], end: Int) {
+proof fn usable_rows_are_recorded(record: [Reading], rows: [Reading?], end: Int) {
   require ends_at(record, rows, end)
-  claim holds_all(record[end - rows.size..end], kept(rows))
-  claim if not rows.has(none) { kept(rows) == record[end - rows.size..end] }
+  claim holds_all(record[end - rows.size..end], usable_in(rows))
+  claim if not rows.has(none) { usable_in(rows) == record[end - rows.size..end] }
 
   if rows.size > 0 {
-    kept_rows_are_recorded(record, rows[..rows.size - 1], end - 1)
+    usable_rows_are_recorded(record, rows[..rows.size - 1], end - 1)
   }
 }
 
-proof fn kept_rows_are_a_run(record: [Reading], rows: [Reading?], end: Int) {
+proof fn usable_rows_are_a_run(record: [Reading], rows: [Reading?], end: Int) {
   require has_no_twins(record), ends_at(record, rows, end)
-  claim is_run(record, kept(rows))
-  claim every reading in kept(rows) { end - rows.size <= place(record, reading) < end }
+  claim is_run(record, usable_in(rows))
+  claim every reading in usable_in(rows) { end - rows.size <= place(record, reading) < end }
 
   if rows.size > 0 {
-    kept_rows_are_a_run(record, rows[..rows.size - 1], end - 1)
+    usable_rows_are_a_run(record, rows[..rows.size - 1], end - 1)
     equal_rows_are_twins(record, place(record, record[end - 1]), end - 1)
   }
 }

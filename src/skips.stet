@@ -77,7 +77,7 @@ pub fn could_end_inside(previous: [Reading?], rows: [Reading?]) -> Bool {
 
 // Returns what the previous table had for this table's row `at`, if it ended just before `end`.
 pub fn row_at(previous: [Reading?], end: Size, at: Size) -> Reading? {
-  claim result == was(previous, end, at)
+  claim result == earlier_row(previous, end, at)
 
   if 0 < end - at <= previous.size { previous[previous.size - (end - at)] } else { none }
 }
@@ -106,7 +106,8 @@ fn could_end_at(previous: [Reading?], rows: [Reading?], end: Size) -> Bool {
 
 // ## The terms of the claims
 
-pub spec fn kept(rows: [Reading?]) -> [Reading] { rows.filter_map(row => row) }
+// The rows that weren't skipped.
+pub spec fn usable_in(rows: [Reading?]) -> [Reading] { rows.filter_map(row => row) }
 
 pub spec fn remembered(rows: [Reading?], is_whole: Bool) -> [Reading?] {
   if rows.has(none) or not is_whole { rows.last_items(max_compared) } else { [] }
@@ -121,7 +122,8 @@ pub spec fn fits_before(previous: [Reading?], rows: [Reading?], end: Int) -> Boo
   }
 }
 
-pub spec fn was(previous: [Reading?], end: Int, at: Int) -> Reading? {
+// What the previous table had for this table's row `at`, if it ended just before `end`.
+pub spec fn earlier_row(previous: [Reading?], end: Int, at: Int) -> Reading? {
   if 0 < end - at <= previous.size { previous[previous.size - (end - at)] } else { none }
 }
 
@@ -146,5 +148,5 @@ pub spec fn doubtful(stored: [Reading], last_rows: [Reading?], rows: [Reading?])
   if last_rows.is_empty() and not rows.has(none) { return 0 }
   previous = previous_rows(stored, last_rows)
   most = if previous.size < max_compared { min(previous.size, rows.size) } else { rows.size }
-  kept(rows[..reach(previous, rows, most)]).size
+  usable_in(rows[..reach(previous, rows, most)]).size
 }

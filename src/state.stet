@@ -224,7 +224,7 @@ pub fn State.record_transfer(edit self, call: Call, profile: Profile, now: Momen
   }
 
   // **A table whose usable rows are all stored is saved, and adds no reading and no energy.**
-  claim if was_sound and merge.holds_all(had.readings, skips.kept(profile.rows)) {
+  claim if was_sound and merge.holds_all(had.readings, skips.usable_in(profile.rows)) {
     if (old @meters).row(listed) is some(entry) {
       succeeds
         and @saved_history(listed) == was
@@ -288,10 +288,10 @@ pub fn State.record_transfer(edit self, call: Call, profile: Profile, now: Momen
     call.stored_before,
   )
   if stored.size + added.readings.size > max_history { fail Fault.history_full }
-  prove if was_sound { history == was and stored == readings_in(was) }
+  prove if was_sound { history == was and stored == without_periods(was) }
   for at, reading in added.readings {
     invariant if was_sound { is_extension(history, was, profile.period) }
-    invariant readings_in(history) == stored + added.readings[..at]
+    invariant without_periods(history) == stored + added.readings[..at]
 
     history.push(Interval { reading, period: profile.period })
   }
@@ -572,11 +572,13 @@ spec fn shows_last_call(
     }
 }
 
-spec fn readings_in(history: [Interval]) -> [Reading] { history.map(interval => interval.reading) }
+spec fn without_periods(history: [Interval]) -> [Reading] {
+  history.map(interval => interval.reading)
+}
 
 // What the merge knows of a meter.
 spec fn State.stored(self, name: MeterName) -> merge.Stored {
-  readings = readings_in(@saved_history(name))
+  readings = without_periods(@saved_history(name))
   meter = @meters.row(name) else Meter { last_call: Moment.epoch() }
   merge.Stored {
     readings,
