@@ -7,25 +7,19 @@
 // those that are known to have been recorded earlier. That's only known of readings that were
 // stored before the table was asked for. If a meter's calls overlap, the later save may have the
 // older table. And where rows were skipped, it's only known if the previous table can't have
-// reached any further into this one (skips.stet). A skipped row that's known to be a stored reading
-// is taken for that reading, but only if a usable row is new (merge_mending.stet).
+// reached any further into this one (merge_memory.stet). A skipped row that's known to be a stored
+// reading is taken for that reading, but only if a usable row is new (merge_mending.stet).
 must only panic explicitly
 
-part merge_mending, merge_series
+part merge_memory, merge_mending, merge_series
 
 import ./alignment { first_fit, lines_up }
 import ./readings { Reading, usable }
-import ./skips { doubtful, earlier_row, remembered, usable_in }
+import ./skips { earlier_row, max_compared, usable_in }
 
-// The stored readings from `ordered_from` on are known to be in the order that they were recorded,
-// with none left out but skipped rows. `last_rows` is how the last table that added any readings
-// ended, unless the stored readings show that. `last_size` is how many rows it had, or 0 if it may
-// not have been the newest table.
 pub data Additions {
   readings: List<Reading>,
-  ordered_from: Size,
-  last_rows: List<Reading?>,
-  last_size: Size,
+  memory: Memory,     // for the meter's next call
   mending: Mending?,  // what skipped rows were taken for, which the claims speak of
 }
 
@@ -51,13 +45,6 @@ spec fn unknown(rows: [Reading], known: [Reading]) -> [Reading] {
   unknown(earlier, known) + if copies(earlier, last) >= copies(known, last) { [last] } else { [] }
 }
 
-pub spec data Stored {
-  readings: List<Reading>,
-  ordered_from: Int,
-  last_rows: List<Reading?>,
-  last_size: Int,
-}
-
 // The readings that a table is taken to have.
 spec fn taken_readings(rows: [Reading?], mending: Mending?) -> [Reading] {
   if mending is some(first) and first.rows.size <= rows.size {
@@ -69,11 +56,7 @@ spec fn taken_readings(rows: [Reading?], mending: Mending?) -> [Reading] {
 
 // How many of those the previous table could have reached.
 spec fn in_doubt(before: Stored, rows: [Reading?], mending: Mending?) -> Int {
-  if mending is some(first) {
-    first.readings.size
-  } else {
-    doubtful(before.readings, before.last_rows, rows)
-  }
+  if mending is some(first) { first.readings.size } else { doubtful(before, rows) }
 }
 
 // Whether a table may be merged with this mending, which it always may with none.
@@ -121,22 +104,16 @@ pub spec fn merged(
 
 pub fn additions(
   stored: [Reading],
-  ordered_from: Size,
-  last_rows: [Reading?],
-  last_size: Size,
+  memory: Memory,
   rows: [Reading?],
   stored_before: Size,
 ) -> Additions {
   // This says exactly which rows are added, and in what order, given the mending.
   // merge_series.stet has what that means for a meter's calls.
-  spec before = Stored { readings: stored, ordered_from, last_rows, last_size }
+  spec before = stored_with(stored, memory)
   claim allows(before, rows, stored_before, result.mending)
-  claim merged(before, rows, stored_before, result.mending) == Stored {
-    readings: stored + result.readings,
-    ordered_from: result.ordered_from,
-    last_rows: result.last_rows,
-    last_size: result.last_size,
-  }
+  claim merged(before, rows, stored_before, result.mending)
+    == stored_with(stored + result.readings, result.memory)
 
   // **Nothing is lost.**
   claim holds_all(stored + result.readings, usable_in(rows))
@@ -174,7 +151,7 @@ pub fn additions(
 
   // If another call has stored readings in the meantime, we can't tell which table is the newer.
   is_overtaken = stored_before != stored.size
-  mending = mend(stored, ordered_from, last_rows, last_size, rows, is_overtaken)
+  mending = mend(stored, memory, rows, is_overtaken)
   table = if mending is some(first) {
     first.readings + usable(rows[first.rows.size..])
   } else {
@@ -189,9 +166,7 @@ pub fn additions(
   }
 
   surplus = without(table, stored)
-  if surplus.is_empty() {
-    return Additions { readings: [], ordered_from, last_rows, last_size, mending }
-  }
+  if surplus.is_empty() { return Additions { readings: [], memory, mending } }
 
   prove copies(surplus, surplus[0]) > 0
 
@@ -200,18 +175,20 @@ pub fn additions(
   shared = min(stored.size - at, table.size)
   prove at == first_fit(stored, table, 0)
   proof fit_reaches_the_end(stored, table)
-  doubt = mending?.readings.size else skips.count_doubtful(stored, last_rows, rows)
+  doubt = mending?.readings.size else memory.count_doubtful(stored, rows)
   if is_overtaken or shared < doubt {
     return Additions {
       readings: surplus,
-      ordered_from: stored.size + surplus.size,
-      last_rows: skips.last_rows_of(rows, is_whole: false),
-      last_size: if is_overtaken { 0 } else { rows.size },
+      memory: Memory {
+        ordered_from: stored.size + surplus.size,
+        last_rows: last_rows_of(rows, is_whole: false),
+        last_size: if is_overtaken { 0 } else { rows.size },
+      },
       mending,
     }
   }
 
-  compared = if shared == 0 { stored.size } else { min(ordered_from, at) }
+  compared = if shared == 0 { stored.size } else { min(memory.ordered_from, at) }
   readings = if shared == 0 { surplus } else { without(table[shared..], stored[..compared]) }
   prove holds_all(stored + readings, table) by {
     prove stored == stored[..compared] + stored[compared..at] + table[..shared]
@@ -231,9 +208,11 @@ pub fn additions(
   is_whole = shared + readings.size == table.size
   Additions {
     readings,
-    ordered_from: if is_whole { compared } else { stored.size + readings.size },
-    last_rows: skips.last_rows_of(rows, is_whole),
-    last_size: rows.size,
+    memory: Memory {
+      ordered_from: if is_whole { compared } else { stored.size + readings.size },
+      last_rows: last_rows_of(rows, is_whole),
+      last_size: rows.size,
+    },
     mending,
   }
 }

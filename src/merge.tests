@@ -13,12 +13,7 @@ fn rows_of(text: Str) -> List<Reading?> {
   text.words().map(word => if word == "x" { none } else { some(readings_of(word)[0]) })
 }
 
-type Store {
-  readings: List<Reading> = [],
-  ordered_from: Size = 0,
-  last_rows: List<Reading?> = [],
-  last_size: Size = 0,
-}
+type Store { readings: List<Reading> = [], memory: Memory = Memory {} }
 
 // Makes a call that overlaps no other.
 fn Store.fetch(edit self, table: [Reading]) { @save(table, stored_before: @readings.size) }
@@ -29,9 +24,9 @@ fn Store.save(edit self, table: [Reading], stored_before: Size) {
 }
 
 fn Store.save_rows(edit self, rows: [Reading?], stored_before: Size) {
-  found = additions(@readings, @ordered_from, @last_rows, @last_size, rows, stored_before)
+  found = additions(@readings, @memory, rows, stored_before)
   @readings.extend(found.readings)
-  (@ordered_from, @last_rows, @last_size) = (found.ordered_from, found.last_rows, found.last_size)
+  @memory = found.memory
 }
 
 fn stored_after(tables: [Str]) -> List<Reading> {

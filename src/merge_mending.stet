@@ -13,37 +13,33 @@ pub data Mending { rows: List<Reading?>, readings: List<Reading> }
 
 // Returns none if no skipped row is a stored reading, if the other rows leave that in doubt, or if
 // they're all stored.
-fn mend(
-  stored: [Reading],
-  ordered_from: Size,
-  last_rows: [Reading?],
-  last_size: Size,
-  rows: [Reading?],
-  is_overtaken: Bool,
-) -> Mending? {
-  spec before = Stored { readings: stored, ordered_from, last_rows, last_size }
+fn mend(stored: [Reading], memory: Memory, rows: [Reading?], is_overtaken: Bool) -> Mending? {
+  spec before = stored_with(stored, memory)
   claim if result is some(mending) { is_safe(mending, before, rows, is_overtaken) }
 
   if not rows.has(none) { return none }
 
-  // If calls overlapped, either table may be the newer, and only the last rows are compared.
-  is_newer = not is_overtaken and last_size > 0
-  size = if is_newer { last_size } else { min(last_size, skips.max_compared) }
-  previous: List<Reading?> = if last_rows.is_empty() {
-    stored.last_items(size).map(reading => some(reading))
-  } else {
-    copy last_rows
-  }
+  // Readings are copied from these rows, so they have to be the previous table's own. If calls
+  // overlapped, either table may be the newer. Each place where this one could end is then tried
+  // too, so only the last rows are compared.
+  is_newer = not is_overtaken and memory.last_size > 0
+  size = if is_newer { memory.last_size } else { min(memory.last_size, max_compared) }
+  previous = memory.previous_rows(stored, size)
 
   // Find where the previous table ended. That takes a row that's usable in both.
   if not is_newer and skips.could_end_inside(previous, rows) { return none }
-  most = if is_newer { skips.most_shared(previous, last_size, rows) } else { rows.size }
+  most = if is_newer { skips.most_shared(previous, memory.last_size, rows) } else { rows.size }
   seen = try skips.count_shared(previous, rows, most)
   were = List.filled_by(seen, at => skips.row_at(previous, seen, at))
   if not have_a_usable_row_in_common(rows[..seen], were) { return none }
 
   filled = List.filled_by(seen, at => rows[at] else were[at])
-  run = if is_newer and ordered_from < stored.size { stored[ordered_from..] } else { [] }
+  run = if is_newer and memory.ordered_from < stored.size {
+    stored[memory.ordered_from..]
+  } else {
+    []
+  }
+
   (good, readings) = (usable(rows[..seen]), with_those_between(filled, run))
   if readings.size == good.size { return none }
 
@@ -56,7 +52,7 @@ fn mend(
   if news.is_empty() { return none }
 
   prove not holds_all(stored, usable_in(rows)) by { prove copies(news, news[0]) > 0 }
-  prove previous == previous_rows(before, is_overtaken)
+  prove previous == rows_to_mend_from(before, is_overtaken)
   prove holds_all(usable_in(filled), good) by { bad_rows_add_nothing(filled, rows[..seen]) }
   Mending { rows: filled, readings }
 }
@@ -103,21 +99,14 @@ spec fn is_newer(before: Stored, is_overtaken: Bool) -> Bool {
   not is_overtaken and before.last_size > 0
 }
 
-// The last rows of the previous table.
-spec fn previous_rows(before: Stored, is_overtaken: Bool) -> [Reading?] {
-  if not before.last_rows.is_empty() { return before.last_rows }
-  size = if is_newer(before, is_overtaken) {
-    before.last_size
-  } else {
-    min(before.last_size, skips.max_compared)
-  }
-
-  before.readings.last_items(max(size, 0)).map(reading => some(reading))
+spec fn rows_to_mend_from(before: Stored, is_overtaken: Bool) -> [Reading?] {
+  most = if is_newer(before, is_overtaken) { before.last_size } else { max_compared }
+  previous_rows(before, min(before.last_size, most))
 }
 
 // What the proofs rely on. Their claims hold of any mending that meets this.
 spec fn is_safe(mending: Mending, before: Stored, rows: [Reading?], is_overtaken: Bool) -> Bool {
-  (previous, seen) = (previous_rows(before, is_overtaken), mending.rows.size)
+  (previous, seen) = (rows_to_mend_from(before, is_overtaken), mending.rows.size)
   if not rows.has(none) or not skips.fits_before(previous, rows, seen) { return false }
   (stored, good) = (before.readings, usable_in(rows[..seen]))
 

@@ -109,7 +109,7 @@ proof fn previous_rows_are_recorded(
   is_overtaken: Bool,
 ) {
   require remembers(record, stored, end)
-  claim ends_at(record, previous_rows(stored, is_overtaken), end)
+  claim ends_at(record, rows_to_mend_from(stored, is_overtaken), end)
 }
 
 // ## A meter that adds rows at the end, and drops them from the start
@@ -166,8 +166,7 @@ spec fn keeps_up(record: [Reading], stored: Stored, dropped: Int, seen: Int) -> 
       or if stored.last_rows.is_empty() {
         held <= size and stored.readings[size - held..] == record[dropped..seen]
       } else {
-        ends_at(record, stored.last_rows, seen)
-          and stored.last_rows.size >= min(held, skips.max_compared)
+        ends_at(record, stored.last_rows, seen) and stored.last_rows.size >= min(held, max_compared)
       })
 }
 
@@ -304,7 +303,7 @@ proof fn newer_table_is_recorded(
   claim seen <= call.first + count <= call.end
   claim holds_all(record[..call.end], taken_readings(call.rows, mending))
 
-  true_end_fits(record, previous_rows(before, false), seen, call.rows, call.end)
+  true_end_fits(record, rows_to_mend_from(before, false), seen, call.rows, call.end)
   rest_is_recorded(record, call, count, mending.readings, before.readings)
 }
 
@@ -321,7 +320,7 @@ proof fn any_table_is_recorded(
   require not is_newer(before, is_overtaken), remembers(record, before, ended)
   claim holds_all(record[..max(ended, call.end)], taken_readings(call.rows, mending))
 
-  (previous, count) = (previous_rows(before, is_overtaken), mending.rows.size)
+  (previous, count) = (rows_to_mend_from(before, is_overtaken), mending.rows.size)
   usable_rows_are_recorded(record, previous, ended)
   began = ended - previous.size
   if ended <= call.end {
@@ -416,10 +415,8 @@ proof fn seen_rows_are_shared(record: [Reading], before: Stored, call: Call, see
 
   spec stored = before.readings
   spec held = seen - call.first
-  claim usable_in(call.rows[..held]).size <= max(
-    stored.size - first_fit(stored, usable_in(call.rows), 0),
-    doubtful(stored, before.last_rows, call.rows),
-  )
+  claim usable_in(call.rows[..held]).size
+    <= max(stored.size - first_fit(stored, usable_in(call.rows), 0), doubtful(before, call.rows))
 
   if before.last_rows.is_empty() and not call.rows.has(none) {
     usable_rows_are_recorded(record, call.rows, call.end)
@@ -428,7 +425,7 @@ proof fn seen_rows_are_shared(record: [Reading], before: Stored, call: Call, see
     prove lines_up(stored, stored.size - held, usable_in(call.rows))
   } else {
     // The previous table's true end is among the places where it could have ended.
-    previous = skips.previous_rows(stored, before.last_rows)
+    previous = previous_rows(before, max_compared)
     prove skips.fits_before(previous, call.rows, held)
   }
 }
@@ -515,7 +512,7 @@ proof fn mended_table_is_a_run(
   require remembers(record, before, ended), has_a_run(record, before, ended)
   claim is_run_before(record, taken_readings(call.rows, mending), call.end)
 
-  (previous, count) = (previous_rows(before, is_overtaken), mending.rows.size)
+  (previous, count) = (rows_to_mend_from(before, is_overtaken), mending.rows.size)
   previous_rows_are_recorded(record, before, ended, is_overtaken)
   prove every at in 0..count {
     if call.rows[at] is not none and call.rows[at] == earlier_row(previous, count, at) {
@@ -565,27 +562,20 @@ proof fn call_keeps_a_run(
 // stored readings' last break, and `older` is what was stored before that. No other call stores any
 // readings during this one.
 pub proof fn new_rows_follow_on(
+  before: Stored,
   older: [Reading],
   record: [Reading],
   seen: Int,
-  last_rows: [Reading?],
-  last_size: Int,
   call: Call,
   anchor: Int,
 ) {
   require 0 <= call.first <= anchor < seen <= call.end <= record.size
+  require before.readings == older + record[..seen], before.ordered_from == older.size
 
   // The table has those readings, as usable rows or as stored ones that were put back.
   require taken_readings(call.rows, call.mending) == record[call.first..call.end]
 
   // No skipped row leaves any new one in doubt.
-  spec before = Stored {
-    readings: older + record[..seen],
-    ordered_from: older.size,
-    last_rows,
-    last_size,
-  }
-
   require in_doubt(before, call.rows, call.mending) <= seen - call.first
 
   // The table has something new, and also a stored row that's unlike any other, to fix its place.

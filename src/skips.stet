@@ -1,4 +1,7 @@
-// Works out how much of a table may have been fetched before, when rows have been skipped.
+// Compares a table with the previous one, when rows have been skipped. That serves two jobs:
+// - to limit how much of the table may have been fetched before (merge_memory.stet)
+// - to find where the previous table ended, and so what it had for a row that's gone bad since
+//   (merge_mending.stet)
 //
 // A row can be bad in one call and good in another. The readings around it then close up in just
 // one of the two tables, which can make them line up in the wrong place. So here the tables are
@@ -11,25 +14,10 @@ import ./readings { Reading, usable }
 // of a meter's entry. More could only rule out more places, so no value risks a double count.
 pub const max_compared = 100
 
-// Returns what the next call needs to know of a table. That's nothing if no row was skipped and the
-// stored readings end with the table, since they then show how it ended.
-pub fn last_rows_of(rows: [Reading?], is_whole: Bool) -> List<Reading?> {
-  claim result == remembered(rows, is_whole)
-
-  if rows.has(none) or not is_whole { rows.last_items(max_compared) } else { [] }
-}
-
-// Returns how many of a table's first readings the previous table could have reached, or 0 if
-// this one has no skipped row and that one left no `last_rows`.
-pub fn count_doubtful(stored: [Reading], last_rows: [Reading?], rows: [Reading?]) -> Size {
-  claim result == doubtful(stored, last_rows, rows)
-
-  if last_rows.is_empty() and not rows.has(none) { return 0 }
-  previous: List<Reading?> = if last_rows.is_empty() {
-    stored.last_items(max_compared).map(reading => some(reading))
-  } else {
-    copy last_rows
-  }
+// Returns how many of a table's first readings the previous table could have reached. `previous` is
+// that one's last `max_compared` rows, or all of them if it had fewer.
+pub fn count_reached(previous: [Reading?], rows: [Reading?]) -> Size {
+  claim result == reached(previous, rows)
 
   // If that's the whole of the previous table, then this one can't have begun any earlier.
   most = if previous.size < max_compared { min(previous.size, rows.size) } else { rows.size }
@@ -84,7 +72,7 @@ pub fn row_at(previous: [Reading?], end: Size, at: Size) -> Reading? {
 
 fn last_end(previous: [Reading?], rows: [Reading?], most: Size) -> Size {
   require most <= rows.size
-  claim result == reach(previous, rows, most)
+  claim result == last_fit(previous, rows, most)
 
   var end = most
   while not could_end_at(previous, rows, end) { end -= 1 }
@@ -109,10 +97,6 @@ fn could_end_at(previous: [Reading?], rows: [Reading?], end: Size) -> Bool {
 // The rows that weren't skipped.
 pub spec fn usable_in(rows: [Reading?]) -> [Reading] { rows.filter_map(row => row) }
 
-pub spec fn remembered(rows: [Reading?], is_whole: Bool) -> [Reading?] {
-  if rows.has(none) or not is_whole { rows.last_items(max_compared) } else { [] }
-}
-
 // Whether the previous table's last rows could be the same ones as this table's rows before `end`.
 pub spec fn fits_before(previous: [Reading?], rows: [Reading?], end: Int) -> Bool {
   0 <= end <= rows.size and every back in 1..=min(previous.size, end) {
@@ -128,25 +112,15 @@ pub spec fn earlier_row(previous: [Reading?], end: Int, at: Int) -> Reading? {
 }
 
 // The last place that fits, up to `most`.
-pub spec fn reach(previous: [Reading?], rows: [Reading?], most: Int) -> Int {
+pub spec fn last_fit(previous: [Reading?], rows: [Reading?], most: Int) -> Int {
   claim 0 <= result <= rows.size
   claim every end in result + 1..=most { not fits_before(previous, rows, end) }
 
   if most <= 0 { return 0 }
-  if fits_before(previous, rows, most) { most } else { reach(previous, rows, most - 1) }
+  if fits_before(previous, rows, most) { most } else { last_fit(previous, rows, most - 1) }
 }
 
-pub spec fn previous_rows(stored: [Reading], last_rows: [Reading?]) -> [Reading?] {
-  if last_rows.is_empty() {
-    stored.last_items(max_compared).map(row => some(row))
-  } else {
-    last_rows
-  }
-}
-
-pub spec fn doubtful(stored: [Reading], last_rows: [Reading?], rows: [Reading?]) -> Int {
-  if last_rows.is_empty() and not rows.has(none) { return 0 }
-  previous = previous_rows(stored, last_rows)
+pub spec fn reached(previous: [Reading?], rows: [Reading?]) -> Int {
   most = if previous.size < max_compared { min(previous.size, rows.size) } else { rows.size }
-  usable_in(rows[..reach(previous, rows, most)]).size
+  usable_in(rows[..last_fit(previous, rows, most)]).size
 }

@@ -28,7 +28,7 @@ pub data Meter {
   accepted_flags: Size = 0,
   skipped_rows: Size = 0,       // in the table that was last saved
   first_skipped: Text? = none,  // why the first of those was skipped
-  ordered_from: Size = 0,       // For these three, see merge.Additions.
+  ordered_from: Size = 0,       // For these three, see merge.Memory.
   last_rows: List<Reading?> = [],
   last_size: Size? = none,
 }
@@ -279,14 +279,7 @@ pub fn State.record_transfer(edit self, call: Call, profile: Profile, now: Momen
   before = @meter_or_new(name, now)
   var history = @history(name)
   stored = history.map(interval => interval.reading)
-  added = merge.additions(
-    stored,
-    before.ordered_from,
-    before.last_rows,
-    before.last_table_size(),
-    profile.rows,
-    call.stored_before,
-  )
+  added = merge.additions(stored, before.memory(), profile.rows, call.stored_before)
   if stored.size + added.readings.size > max_history { fail Fault.history_full }
   prove if was_sound { history == was and stored == without_periods(was) }
   for at, reading in added.readings {
@@ -309,9 +302,9 @@ pub fn State.record_transfer(edit self, call: Call, profile: Profile, now: Momen
     flags: flags.find(history).size + known.size + found.size,
     skipped_rows: profile.rows.count(row => row is none),
     first_skipped: profile.first_skipped,
-    ordered_from: added.ordered_from,
-    last_rows: added.last_rows,
-    last_size: added.last_size,
+    ordered_from: added.memory.ordered_from,
+    last_rows: added.memory.last_rows,
+    last_size: added.memory.last_size,
   }
 
   @meters.put(name, after)
@@ -354,6 +347,10 @@ pub fn State.record_fault(edit self, call: Call, fault: Fault, now: Moment) {
 
   name = @listed_name(call.name)
   @meters.put(name, @meter_or_new(name, now).after_call(call, "{fault}", now))
+}
+
+fn Meter.memory(self) -> merge.Memory {
+  merge.Memory { ordered_from: @ordered_from, last_rows: @last_rows, last_size: @last_table_size() }
 }
 
 // Earlier builds didn't save this, so for their entries it's the most that it could be. If the run
@@ -580,12 +577,7 @@ spec fn without_periods(history: [Interval]) -> [Reading] {
 spec fn State.stored(self, name: MeterName) -> merge.Stored {
   readings = without_periods(@saved_history(name))
   meter = @meters.row(name) else Meter { last_call: Moment.epoch() }
-  merge.Stored {
-    readings,
-    ordered_from: meter.ordered_from,
-    last_rows: meter.last_rows,
-    last_size: meter.last_table_size(),
-  }
+  merge.stored_with(readings, meter.memory())
 }
 
 spec fn State.has_room_for(self, name: MeterName) -> Bool {
