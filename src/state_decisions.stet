@@ -1,5 +1,96 @@
-// The terms and lemmas for state.stet's claims about decisions on flags.
+// Staff's decisions on flags.
 part of state
+
+pub fn State.decision(self, name: MeterName, flag: Flag) -> Decision? {
+  @decisions.get((name, flag.position))
+}
+
+// Returns the positions of a meter's accepted flags.
+pub fn State.accepted_flags(self, name: MeterName) -> Set<Int> {
+  claim every position: Int {
+    result.has(position) == is_accepted(@decisions, name, position)
+  }
+
+  var positions = Set<Int>()
+  for row in @decisions.all().under(name) {
+    invariant every position: Int {
+      positions.has(position)
+        == (is_accepted(@decisions, name, position) and not _rest.rows_left().has((name, position)))
+    }
+
+    if row.value().state == :accepted { positions.add(row.key().1) }
+  }
+
+  positions
+}
+
+pub type Refusal = no_such_flag | already_in_that_state
+
+// Accepts or reopens the flag at `position`, and returns that flag.
+pub fn State.decide(edit self, name: MeterName, position: Size, decision: Decision) -> Flag {
+  require decision.by != ""
+
+  spec is_a_change = is_accepted(old @decisions, name, position) != (decision.state == :accepted)
+
+  // Any flag can be put in its other state, and anything else is refused.
+  claim if (old self).is_sound(name) {
+    succeeds == (is_a_change and (old self).has_flag(name, position))
+      and if succeeds {
+        result.position == position and (old self).is_exact(name, result)
+      }
+  }
+
+  // **A decision changes no reading, no total and no other flag.**
+  claim if succeeds {
+    @decisions.row((name, position)) == decision
+  } else {
+    identical(self, old self)
+  }
+
+  claim every key: (MeterName, Int) {
+    key == (name, position) or @decisions.row(key) == (old @decisions).row(key)
+  }
+
+  claim identical(@pages, old @pages) and identical(@set_backs, old @set_backs)
+  claim @differs_only_for(old self, name)
+  claim if (old @meters).row(name) is some(was) {
+    @meters.row(name) is some(meter)
+      and meter == Meter { ..was, accepted_flags: meter.accepted_flags }
+  }
+
+  claim if (old self).is_valid() { @is_valid() and @keeps_histories(old self) }
+  claim if (old self).is_valid() and (old self).decisions_are_valid() {
+    @decisions_are_valid()
+  } by {
+    if succeeds { one_decision_counts_once(old self, self, name, position) }
+  }
+
+  var meter = @meters.get(name) else fail Refusal.no_such_flag
+  flag = @flag_at(name, position) else fail Refusal.no_such_flag
+  if state_after(@decision(name, flag)) == decision.state { fail Refusal.already_in_that_state }
+
+  match decision.state {
+    :accepted => meter.accepted_flags += 1
+    :open => meter.accepted_flags -= 1
+  }
+
+  @meters.put(name, meter)
+  @decisions.put((name, position), decision)
+  flag
+}
+
+// This doesn't read the whole history, since meters' saves wait while a decision is made.
+fn State.flag_at(self, name: MeterName, position: Size) -> Flag? {
+  if position >= first_set_back {
+    index = position - first_set_back
+    return @set_backs_of(name).get(index)?.flag(index)
+  }
+
+  if position == 0 { return none }
+  flags.between(try @interval_at(name, position - 1), try @interval_at(name, position), position)
+}
+
+// ## The terms of the claims
 
 type Decisions = store.Table<(MeterName, Int), Decision, store.OnDisk>
 

@@ -1,0 +1,123 @@
+// Each meter's stored readings and set-backs, which only grow.
+part of state
+
+const page_size = 256
+
+// A meter's history is kept in pages, numbered from 0, so that reading it takes few rows however
+// often the meter calls. Only the last page has room.
+data Page { intervals: List<Interval> }
+
+// A meter's set-backs that have flags of their own, in the order that they were found.
+data SetBacks { found: List<SetBack> }
+
+// Returns all of a meter's readings, in the order that they were stored.
+pub fn State.history(self, name: MeterName) -> List<Interval> {
+  claim if @is_sound(name) { result == @saved_history(name) }
+
+  var history = List<Interval>()
+  spec var done = 0
+  for row in @pages.all().under(name) {
+    invariant if @is_sound(name) { history == joined(@pages, name, done) }
+    invariant if @is_sound(name) {
+      every key: (MeterName, Int) {
+        _rest.rows_left().has(key)
+          == (key.0 == name and key.1 >= done and @pages.row(key) is not none)
+      }
+    }
+
+    prove if @is_sound(name) { @pages.row((name, done)) is not none }
+    history.extend(row.value().intervals)
+    spec done += 1
+  }
+
+  prove if @is_sound(name) { @pages.row((name, done)) is none }
+  prove if @is_sound(name) { history == @saved_history(name) } by {
+    pages_join_up(@pages, name, @saved_history(name), done)
+  }
+
+  history
+}
+
+pub fn State.set_backs_of(self, name: MeterName) -> List<SetBack> {
+  claim result == @saved_set_backs(name)
+
+  row = @set_backs.get(name) else return []
+  row.found
+}
+
+fn State.interval_at(self, name: MeterName, position: Size) -> Interval? {
+  claim if @is_sound(name) { result == @saved_history(name).get(position) }
+
+  page = try @pages.get((name, position / page_size))
+  page.intervals.get(position % page_size)
+}
+
+fn State.append(edit self, name: MeterName, stored: Size, intervals: [Interval]) {
+  spec was = (old self).saved_history(name)
+  spec was_sound = are_pages_of(old @pages, name, was) and stored == was.size
+  claim if was_sound { are_pages_of(@pages, name, was + intervals) }
+  claim identical(@meters, old @meters) and @differs_only_for(old self, name)
+  claim only_grew(old @pages, @pages) and identical(@decisions, old @decisions)
+  claim identical(@set_backs, old @set_backs)
+
+  var done = 0
+  while done < intervals.size {
+    invariant if was_sound { are_pages_of(@pages, name, was + intervals[..done]) }
+
+    key = (name, (stored + done) / page_size)
+    var page = @pages.get(key) else Page { intervals: [] }
+    part = intervals[done..].first_items(page_size - page.intervals.size)
+    page.intervals.extend(part)
+    @pages.put(key, page)
+    done += part.size
+  }
+}
+
+// ## The terms of the claims
+
+type Pages = store.Table<(MeterName, Int), Page, store.OnDisk>
+
+// The readings in a meter's first pages.
+spec fn joined(pages: Pages, name: MeterName, count: Int) -> [Interval] {
+  if count <= 0 or count > 1 << 60 { return [] }
+  joined(pages, name, count - 1)
+    + if pages.row((name, count - 1)) is some(page) { page.intervals } else { [] }
+}
+
+// The readings in as many pages as the meter's count calls for.
+pub spec fn State.saved_history(self, name: MeterName) -> [Interval] {
+  meter = @meters.row(name) else return []
+  joined(@pages, name, meter.readings.ceil_div(page_size))
+}
+
+pub spec fn State.saved_set_backs(self, name: MeterName) -> [SetBack] {
+  if @set_backs.row(name) is some(row) { row.found } else { [] }
+}
+
+// Whether a meter's pages are just this history, cut into full pages and one more for the rest.
+spec fn are_pages_of(pages: Pages, name: MeterName, history: [Interval]) -> Bool {
+  every number: Int {
+    first = number * page_size
+    if pages.row((name, number)) is some(page) {
+      0 <= first < history.size
+        and page.intervals == history[first..min(first + page_size, history.size)]
+    } else {
+      not (0 <= first < history.size)
+    }
+  }
+}
+
+spec fn only_grew(before: Pages, after: Pages) -> Bool {
+  every key: (MeterName, Int) {
+    if before.row(key) is some(was) {
+      after.row(key) is some(page) and was.intervals.is_prefix_of(page.intervals)
+    }
+  }
+}
+
+proof fn pages_join_up(pages: Pages, name: MeterName, history: [Interval], count: Int) {
+  require are_pages_of(pages, name, history), 0 <= count <= 1 << 60
+  claim joined(pages, name, count) == history[..min(count * page_size, history.size)]
+
+  if count > 0 { pages_join_up(pages, name, history, count - 1) }
+}
