@@ -49,7 +49,7 @@ README.md has the limits that follow from these.
 - A meter is known by its logical device name. Any byte but a letter, a digit, `-` or `_` is shown as `~` and two hexadecimal digits.
 - A caller whose exact name is unknown, but differs from a known meter's only in spaces or zero bytes at the end, is that meter. If several match, as in an earlier build's data folder, it's the first that `/meters` lists. A meter keeps the name of its first call to end, and staff's routes take only that spelling. Padding counts toward a name's 16 bytes.
 - A meter has a minute for each reply, five minutes to give its name, and an hour for its load profile.
-- An earlier build's data folder opens with `skipped_rows` at 0, and going back then takes a backup. One from before version 2 of a meter's entry is upgraded as it's read, which breaks each meter's run. Readings that an earlier build stored twice stay, under an overlap flag. So does a mark for a bad row that it stored, with no flag. A set-back that it didn't flag is flagged if a table shows it again.
+- An earlier build's data folder opens, and going back then takes a backup. One that had no `skipped_rows` has 0. One from before version 2 of a meter's entry is upgraded as it's read, which breaks each meter's run. Readings that an earlier build stored twice stay, under an overlap flag. So does a mark for a bad row that it stored, with no flag. A set-back that it didn't flag is flagged if a table shows it again.
 - A cursor has to be exactly a `next` that `/meters` or `/billing` gave. Either route takes the other's.
 - A query name that a route doesn't take, or a bad note, gets its 400 even if the meter or the flag is unknown.
 - A page has 1,000 meters, or 10,000 readings or flags. A billing run's ends early if its meters would hold over 2,000,000 readings, counting those that `status` leaves out. Each page shows the store as it was when that page was asked for.

@@ -8,7 +8,6 @@ import ./decisions { Decision, state_after }
 import ./fault { Fault }
 import ./flags { first_set_back, Flag, SetBack }
 import ./merge
-import ./objects
 import ./readings { Interval, MeterName, Period, Profile, Reading, unpadded, usable, WattHours }
 import ./set_backs
 import ./skips

@@ -58,7 +58,7 @@ test "the rules let a history grow, and refuse any other change to it" {
   expect not is_allowed(state => state.meters.remove("A"))
 }
 
-// ## Entries that were saved in version 1
+// ## Entries that earlier builds saved
 
 fn ending_at(quarters: [Int]) -> Profile {
   profile_of(quarters.map(quarter => some(Reading { end: now + 15m * quarter, energy: 2 })))
@@ -102,6 +102,42 @@ test "whatever an old entry says is in order, the next table adds only what isn'
   }
 }
 
+fn as_version_2(meter: Meter) -> MeterV2 {
+  MeterV2 {
+    last_call: meter.last_call,
+    last_call_number: meter.last_call_number,
+    fault: meter.fault,
+    last_complete: meter.last_complete,
+    readings: meter.readings,
+    energy: meter.energy,
+    flags: meter.flags,
+    accepted_flags: meter.accepted_flags,
+    skipped_rows: meter.skipped_rows,
+    first_skipped: meter.first_skipped,
+    ordered_from: meter.memory.ordered_from,
+    last_rows: meter.memory.last_rows,
+    last_size: meter.memory.last_size,
+  }
+}
+
+fn upgraded(entry: MeterV2) -> Meter {
+  var saved = List<u8>()
+  bytes.write_row(entry, edit saved)
+  bytes.read_row<Meter>(saved) else panic("an old entry can be read")
+}
+
+test "an entry of version 2 keeps all that it had" (meter: Meter) {
+  expect upgraded(as_version_2(meter)) == meter
+}
+
+test "an entry with no last_size gets the most that it could be" {
+  (ordered_from, rows_kept, most) =
+    each((500, 0, 0), (500, 7, 0), (200, 0, 300), (200, 99, 99), (200, 100, 200_000))
+  last_rows = first_readings(rows_kept).rows
+  entry = MeterV2 { last_call: now, readings: 500, ordered_from, last_rows }
+  expect upgraded(entry).memory == merge.Memory { ordered_from, last_rows, last_size: most }
+}
+
 test "an entry with no last_size still has a row that goes bad known, and none counted twice" {
   (first, later, count) = each(
     ([1, 2, 3, 4], [1, 2, 3, 0, 4, 5], 6),
@@ -113,7 +149,8 @@ test "an entry with no last_size still has a row that goes bad known, and none c
   for quarters in [first[..], later[..]] {
     rows = ending_at(quarters).rows.map(row => if row?.end == now { none } else { row })
     _ = state.fetch("A", profile_of(rows))
-    _ = state.meters.update("A", meter => { meter.last_size = none })
+    meter = state.meters.get("A") else panic("it has called")
+    state.meters.put("A", upgraded(MeterV2 { ..as_version_2(meter), last_size: none }))
   }
 
   expect state.history("A").size == count

@@ -100,7 +100,7 @@ pub fn State.record_transfer(edit self, call: Call, profile: Profile, now: Momen
   before = @meter_or_new(name, now)
   var history = @history(name)
   stored = history.map(interval => interval.reading)
-  added = merge.additions(stored, before.memory(), profile.rows, call.stored_before)
+  added = merge.additions(stored, before.memory, profile.rows, call.stored_before)
   if stored.size + added.readings.size > max_history { fail Fault.history_full }
   prove if was_sound { history == was and stored == without_periods(was) }
   for at, reading in added.readings {
@@ -123,9 +123,7 @@ pub fn State.record_transfer(edit self, call: Call, profile: Profile, now: Momen
     flags: flags.find(history).size + known.size + found.size,
     skipped_rows: profile.rows.count(row => row is none),
     first_skipped: profile.first_skipped,
-    ordered_from: added.memory.ordered_from,
-    last_rows: added.memory.last_rows,
-    last_size: added.memory.last_size,
+    memory: added.memory,
   }
 
   @meters.put(name, after)
@@ -202,7 +200,7 @@ spec fn without_periods(history: [Interval]) -> [Reading] {
 spec fn State.stored(self, name: MeterName) -> merge.Stored {
   readings = without_periods(@saved_history(name))
   meter = @meters.row(name) else Meter { last_call: Moment.epoch() }
-  merge.stored_with(readings, meter.memory())
+  merge.stored_with(readings, meter.memory)
 }
 
 // Whether a history is an earlier one, followed by readings that have this period.

@@ -15,13 +15,7 @@ pub data Meter {
   accepted_flags: Size = 0,
   skipped_rows: Size = 0,       // in the table that was last saved
   first_skipped: Text? = none,  // why the first of those was skipped
-  ordered_from: Size = 0,       // For these three, see merge.Memory.
-  last_rows: List<Reading?> = [],
-  last_size: Size? = none,
-}
-
-fn Meter.memory(self) -> merge.Memory {
-  merge.Memory { ordered_from: @ordered_from, last_rows: @last_rows, last_size: @last_table_size() }
+  memory: merge.Memory = merge.Memory {},
 }
 
 // Returns the name under which a caller's meter is listed, or would be. That can change during its
