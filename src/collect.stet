@@ -8,7 +8,7 @@ import server/saved_state
 import ./client { Client, Login }
 import ./fault { Fault }
 import ./objects
-import ./readings { MeterName, Profile, usable }
+import ./readings { MeterName, Profile }
 import ./state { Call, database, Receipt, State }
 
 const reply_timeout = 60s
@@ -55,9 +55,8 @@ pub fn handle_call(edit connection: Connection, login: Login) {
       rules.no_caller(),
       (state, tx) => state.record_transfer(call, profile, tx.now),
     )
-    Log.line(
-      "{caller.name} sent {usable(profile.rows).size} readings, of which {added.readings} were new"
-    )
+    sent = profile.rows.size - profile.count_skipped()
+    Log.line("{caller.name} sent {sent} readings, of which {added.readings} were new")
     if added.flags > 0 {
       Log.line("{caller.name} has new gaps or overlaps: {added.flags}")
     }

@@ -6,7 +6,7 @@ import time
 import /share/axdr
 import ./fault { decode_all, Fault }
 import ./get { Attribute }
-import ./readings { Energy, MeterName, Period, Profile, Reading, TimedRow, WattHours }
+import ./readings { Energy, MeterName, Period, Profile, Row, WattHours }
 
 pub const max_rows = 200_000
 
@@ -95,49 +95,28 @@ pub fn decode_buffer(value: [u8], layout: Layout) -> Profile fails Fault {
     any axdr.array returned count { result.rows.size == count }
   }
 
-  // There's a reason to show exactly when a row was skipped, and a table of only those is refused.
   claim if succeeds {
-    (result.first_skipped is none) == result.rows.all(row => row is not none)
+    result.rows.is_empty() or result.rows.any(row => row.end is not none and row.energy is not none)
   }
 
-  claim if succeeds {
-    result.rows.is_empty() or result.rows.any(row => row is not none)
-  }
-
-  var first_skipped: Fault? = none, timed_rows = List<TimedRow>()
-  rows = decode_all("load profile", value, input => {
+  profile = decode_all("load profile", value, input => {
     count = axdr.array(edit input)
     if count > max_rows { fail Fault.too_long }
-    var rows = List<Reading?>(), row = Row {}
-    for index in 0..count {
+    var rows = List<Row>(), row = Row {}
+    for _ in 0..count {
       row = read_row(edit input, layout, previous: row)
-      if row.end is some(end) { timed_rows.push(TimedRow { end, energy: row.energy }) }
-      if row.end is some(end) and row.energy is some(energy) {
-        rows.push(Reading { end, energy })
-        continue
-      }
-
-      rows.push(none)
-      if first_skipped is none {
-        first_skipped =
-          Fault.bad_row(Int(index) + 1, if row.end is none { "time" } else { "energy" })
-      }
+      rows.push(row)
     }
 
-    rows
+    Profile { period: layout.period, rows }
   })
 
-  if first_skipped is some(fault) and rows.all(row => row is none) { fail fault }
-  Profile {
-    period: layout.period,
-    rows,
-    timed_rows,
-    first_skipped: first_skipped.map(fault => "{fault}"),
+  if profile.rows.all(row => row.reading() is none) and profile.first_skipped() is some(fault) {
+    fail fault
   }
-}
 
-// A value is none if it's unusable.
-data Row { end: Moment? = none, energy: Energy? = none }
+  profile
+}
 
 // To save space, a meter may send a null for a time that's one period after the previous row's, and
 // for a value that's the same as the previous row's.

@@ -15,7 +15,7 @@ fn decoded(buffer_text: Str, scaler: Scaler = 0) -> Profile {
 }
 
 fn usable_rows(buffer_text: Str, scaler: Scaler = 0) -> List<Text> {
-  readings.usable(decoded(buffer_text, scaler).rows).map(row => "{row.end} {row.energy}")
+  readings.usable(decoded(buffer_text, scaler).readings()).map(row => "{row.end} {row.energy}")
 }
 
 fn time_of(text: Str) -> Text? { decode_date_time(hex(text)).map(moment => "{moment}") }
@@ -105,8 +105,8 @@ test "an integer of any type, value and scaler is an energy, unless it's out of 
   is_negative = kind.is_signed and digits[0] >= 0x80
   is_mark = codec.hex(digits) is "ffff" | "ffffffff" | "ffffffffffffffff"
   is_usable = thousandths <= 1_000_000_000_000 and not is_negative and not is_mark
-  expect (profile.rows[1] is not none) == is_usable
-  if profile.rows[1] is some(reading) { expect reading.energy.units == thousandths }
+  expect (profile.rows[1].reading() is not none) == is_usable
+  if profile.rows[1].reading() is some(reading) { expect reading.energy.units == thousandths }
 }
 
 test "a null time that's past the year 9999 is skipped" {
@@ -158,7 +158,7 @@ test "each row is read as it was sent, and no table that's cut short is read at 
     1, 10, 100, 1_000, 10_000, 100_000, 1_000_000, 10_000_000, 100_000_000, 1_000_000_000,
   ][scaler + 3]
   sent = [SentRow { time: (first.0, first.1), count: first.2 }] + later
-  var text = "01 82 {sent.size.hex(4)}", expected = List<Reading?>(), end = february, count = 0
+  var text = "01 82 {sent.size.hex(4)}", expected = List<Row>(), end = february, count = 0
   for row in sent {
     time_part = row.time.map(((minute, deviation)) => time_text(minute, deviation)) else "00"
     energy_part = row.count.map(value => "12 {value.hex(4)}") else "00"
@@ -168,7 +168,7 @@ test "each row is read as it was sent, and no table that's cut short is read at 
     end = row.time.map(((minute, deviation)) => february + 1m * (minute + deviation))
       else (end + period)
     count = row.count else count
-    expected.push(Reading { end, energy: WattHours.units(count * milliwatt_hours) })
+    expected.push(Row { end, energy: WattHours.units(count * milliwatt_hours) })
   }
 
   (left, right) = if is_time_first {
@@ -184,8 +184,7 @@ test "each row is read as it was sent, and no table that's cut short is read at 
   }
 
   bytes = hex(text)
-  timed_rows = readings.usable(expected).map(row => TimedRow { end: row.end, energy: row.energy })
-  expect decode_buffer(bytes, layout) == Profile { period, rows: expected, timed_rows }
+  expect decode_buffer(bytes, layout) == Profile { period, rows: expected }
   expect decode_buffer(bytes[..Int(cut) % bytes.size], layout) fails :malformed(_)
 }
 
@@ -248,7 +247,8 @@ test "whichever rows are bad, just the others are read, and the table fails only
     expect usable_rows(text) fails :bad_row(1, part)
       and part == if times[0] is :good(_) { "energy" } else { "time" }
   } else {
-    expect usable_rows(text) == expected and decoded(text).first_skipped == reasons.first()
-    expect decoded(text).timed_rows.map(row => row.end) == ends
+    expect usable_rows(text) == expected
+    expect decoded(text).first_skipped().map(fault => "{fault}") == reasons.first()
+    expect decoded(text).rows.filter_map(row => row.end) == ends
   }
 }

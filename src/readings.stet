@@ -1,6 +1,8 @@
 // What a meter is called, and what it reports.
 must only panic explicitly
 
+import ./fault { Fault }
+
 pub type WattHours = Decimal(3)
 
 // No meter passes a gigawatt-hour in one interval, and this limit keeps every total in range.
@@ -18,15 +20,27 @@ pub data Interval { reading: Reading, period: Period }
 
 pub fn Interval.start(self) -> Moment { @reading.end - @period }
 
-// A row that has a usable time, and may have a usable energy too.
-pub data TimedRow { end: Moment, energy: Energy? }
+// A row as the meter sent it. A value is none if it's unusable.
+pub data Row { end: Moment? = none, energy: Energy? = none }
+
+// Returns none if the row is skipped, for having no usable time or energy.
+pub fn Row.reading(self) -> Reading? { Reading { end: try @end, energy: try @energy } }
 
 // A meter's whole table at one time, in the order that it was recorded.
-pub data Profile {
-  period: Period,
-  rows: List<Reading?>,         // none if it was skipped, for having no usable time or energy
-  timed_rows: List<TimedRow>,   // those that have a usable time, even if they were skipped
-  first_skipped: Text? = none,  // which row was skipped first, and what it lacks
+pub data Profile { period: Period, rows: List<Row> }
+
+// Returns each row's reading, and none in the place of one that's skipped.
+pub fn Profile.readings(self) -> List<Reading?> { @rows.map(row => row.reading()) }
+
+pub fn Profile.count_skipped(self) -> Size { @rows.count(row => row.reading() is none) }
+
+// Says which row was skipped first, and what it lacks.
+pub fn Profile.first_skipped(self) -> Fault? {
+  // There's a reason to show exactly when a row was skipped.
+  claim (result is none) == @rows.all(row => row.end is not none and row.energy is not none)
+
+  at = try @rows.find_where(row => row.reading() is none)
+  Fault.bad_row(at + 1, if @rows[at].end is none { "time" } else { "energy" })
 }
 
 // Returns the rows that weren't skipped.

@@ -4,7 +4,7 @@ must only panic explicitly
 
 import sorted { SortedMap }
 import ./flags { is_overlapped, SetBack }
-import ./readings { Interval, Period, Profile, Reading, TimedRow }
+import ./readings { Interval, Period, Profile, Row }
 
 // Returns the table's set-backs that need flags of their own. `history` includes what the table
 // added, and `known` is the set-backs that already have such flags.
@@ -36,50 +36,61 @@ pub fn unflagged(profile: Profile, history: [Interval], known: [SetBack]) -> Lis
 }
 
 fn shown_by(profile: Profile, history: [Interval]) -> List<SetBack> {
-  claim every at in 1..profile.timed_rows.size {
-    (earlier, row) = (profile.timed_rows[at - 1], profile.timed_rows[at])
-    if row.end <= earlier.end {
+  claim every at, row in profile.rows {
+    if row.end is some(end) and last_time(profile.rows[..at]) is some(earlier) and end <= earlier {
       any set_back in result {
-        set_back.from == row.end - length_of(row, history, profile.period)
-          and set_back.to == earlier.end
+        set_back.from == end - length_of(row, history, profile.period) and set_back.to == earlier
       }
     }
   }
 
-  rows = profile.timed_rows
-  var steps_back = List<Size>()
-  for at in 1..rows.size {
-    invariant every done in 1..at {
-      if rows[done].end <= rows[done - 1].end { steps_back.has(done) }
-    }
-
-    if rows[at].end <= rows[at - 1].end { steps_back.push(at) }
-  }
-
-  if steps_back.is_empty() { return [] }
+  steps = steps_back(profile.rows)
+  if steps.is_empty() { return [] }
 
   // A stored reading keeps its length, even if the capture period has changed since.
-  var lengths = Map.of(steps_back, at => (rows[at], profile.period))
+  var lengths = Map.of(steps, step => (step.row, profile.period))
   for done, interval in history {
-    invariant every at in steps_back {
-      lengths.get(rows[at]) == length_of(rows[at], history[..done], profile.period)
+    invariant every step in steps {
+      lengths.get(step.row) == length_of(step.row, history[..done], profile.period)
     }
 
-    row = TimedRow { end: interval.reading.end, energy: interval.reading.energy }
+    row = Row { end: interval.reading.end, energy: interval.reading.energy }
     if edit lengths.get(row) is some(length) { length = interval.period }
   }
 
-  shown = steps_back.map(at => {
-    length = lengths.get(rows[at]) else panic("every row has a length")
-    SetBack { from: rows[at].end - length, to: rows[at - 1].end }
+  shown = steps.map(step => {
+    length = lengths.get(step.row) else panic("every row has a length")
+    SetBack { from: step.end - length, to: step.earlier }
   })
 
-  prove every index, at in steps_back {
-    shown[index].from == rows[at].end - length_of(rows[at], history, profile.period)
-      and shown[index].to == rows[at - 1].end
+  prove every index, step in steps {
+    shown[index].from == step.end - length_of(step.row, history, profile.period)
+      and shown[index].to == step.earlier
   }
 
   shown
+}
+
+// This row ends at `end`, and the last one before it that has a usable time ends no sooner.
+data StepBack { row: Row, end: Moment, earlier: Moment }
+
+fn steps_back(rows: [Row]) -> List<StepBack> {
+  claim every at, row in rows {
+    if row.end is some(end) and last_time(rows[..at]) is some(earlier) and end <= earlier {
+      result.has(StepBack { row, end, earlier })
+    }
+  }
+
+  var steps = List<StepBack>(), previous: Moment? = none
+  for at, row in rows {
+    invariant previous == last_time(rows[..at])
+
+    end = row.end else continue
+    if previous is some(earlier) and end <= earlier { steps.push(StepBack { row, end, earlier }) }
+    previous = end
+  }
+
+  steps
 }
 
 // A set of times, as the start and end of each of its stretches. No two of those touch.
@@ -129,12 +140,17 @@ fn Times.last_starting_by(self, time: Moment) -> (Moment, Moment)? {
 
 // Whether each time that the table goes back over is inside overlap flags.
 pub spec fn are_flagged(profile: Profile, history: [Interval], set_backs: [SetBack]) -> Bool {
-  every at in 1..profile.timed_rows.size {
-    (earlier, row) = (profile.timed_rows[at - 1], profile.timed_rows[at])
-    if row.end <= earlier.end {
-      is_inside(row.end - length_of(row, history, profile.period), earlier.end, history, set_backs)
+  every at, row in profile.rows {
+    if row.end is some(end) and last_time(profile.rows[..at]) is some(earlier) and end <= earlier {
+      is_inside(end - length_of(row, history, profile.period), earlier, history, set_backs)
     }
   }
+}
+
+// The end of the last row that has a usable time, even if that row is skipped.
+spec fn last_time(rows: [Row]) -> Moment? {
+  last = rows.last() else return none
+  last.end else last_time(rows[..rows.size - 1])
 }
 
 spec fn is_inside(from: Moment, to: Moment, history: [Interval], set_backs: [SetBack]) -> Bool {
@@ -144,11 +160,11 @@ spec fn is_inside(from: Moment, to: Moment, history: [Interval], set_backs: [Set
 }
 
 // The length of the last stored reading that the row equals, or else the table's capture period.
-spec fn length_of(row: TimedRow, history: [Interval], period: Period) -> Duration {
+spec fn length_of(row: Row, history: [Interval], period: Period) -> Duration {
   claim 1s <= result <= 24h
 
   last = history.last() else return period
-  if last.reading.end == row.end and row.energy == last.reading.energy { return last.period }
+  if row.end == last.reading.end and row.energy == last.reading.energy { return last.period }
   length_of(row, history[..history.size - 1], period)
 }
 

@@ -20,7 +20,7 @@ test "a history reads back in order, wherever the pages end" {
     _ = state.fetch("A", first_readings(count))
     _ = state.fetch("AB", first_readings(3))
     expect state.history("A").map(interval => interval.reading)
-      == usable(first_readings(count).rows)
+      == usable(first_readings(count).readings())
     expect state.meters.get("A") is some(meter)
       and meter.readings == count
       and meter.energy == WattHours(2 * count)
@@ -133,7 +133,7 @@ test "an entry of version 2 keeps all that it had" (meter: Meter) {
 test "an entry with no last_size gets the most that it could be" {
   (ordered_from, rows_kept, most) =
     each((500, 0, 0), (500, 7, 0), (200, 0, 300), (200, 99, 99), (200, 100, 200_000))
-  last_rows = first_readings(rows_kept).rows
+  last_rows = first_readings(rows_kept).readings()
   entry = MeterV2 { last_call: now, readings: 500, ordered_from, last_rows }
   expect upgraded(entry).memory == merge.Memory { ordered_from, last_rows, last_size: most }
 }
@@ -147,7 +147,7 @@ test "an entry with no last_size still has a row that goes bad known, and none c
 
   var state = State {}
   for quarters in [first[..], later[..]] {
-    rows = ending_at(quarters).rows.map(row => if row?.end == now { none } else { row })
+    rows = ending_at(quarters).readings().map(row => if row?.end == now { none } else { row })
     _ = state.fetch("A", profile_of(rows))
     meter = state.meters.get("A") else panic("it has called")
     state.meters.put("A", upgraded(MeterV2 { ..as_version_2(meter), last_size: none }))
@@ -167,7 +167,7 @@ test "whichever rows are bad at each call, no reading is lost or stored more oft
 ) {
   var state = State {}, record = List<Reading>(), first = 0
   for visit in visits {
-    record.extend(usable(ending_at(visit.recorded.first_items(3).map(it => Int(it))).rows))
+    record.extend(usable(ending_at(visit.recorded.first_items(3).map(it => Int(it))).readings()))
     first = min(first + visit.dropped, record.size)
     rows = List.filled_by(record.size - first, at => {
       if ((visit.bad >> (at % 16)) & 1) == 0 { some(record[first + at]) } else { none }
@@ -175,7 +175,7 @@ test "whichever rows are bad at each call, no reading is lost or stored more oft
 
     _ = state.fetch("A", profile_of(rows))
     history = state.history("A")
-    for reading in usable(ending_at([0, 1, 2]).rows) {
+    for reading in usable(ending_at([0, 1, 2]).readings()) {
       stored = history.count(interval => interval.reading == reading)
       expect rows.count(row => row == reading) <= stored <= record.count(it => it == reading)
     }
@@ -277,7 +277,7 @@ test "a decision stays with its own flag, and changes nothing else" (steps: List
     name = if is_first { names[0] } else { names[1] }
     match action {
       :record(quarter) => {
-        rows = state.history(name).map(it => some(it.reading)) + ending_at([quarter]).rows
+        rows = state.history(name).map(it => some(it.reading)) + ending_at([quarter]).readings()
         _ = state.fetch(name, profile_of(rows))
         _ = undecided.fetch(name, profile_of(rows))
       }

@@ -39,13 +39,13 @@ pub fn State.record_transfer(edit self, call: Call, profile: Profile, now: Momen
     is_extension(@saved_history(listed), was, profile.period)
       and @is_sound(listed)
       and any mending: merge.Mending? {
-        merge.allows(had, profile.rows, call.stored_before, mending)
-          and @stored(listed) == merge.merged(had, profile.rows, call.stored_before, mending)
+        merge.allows(had, profile.readings(), call.stored_before, mending)
+          and @stored(listed) == merge.merged(had, profile.readings(), call.stored_before, mending)
       }
   }
 
   // **A table whose usable rows are all stored is saved, and adds no reading and no energy.**
-  claim if was_sound and merge.holds_all(had.readings, skips.usable_in(profile.rows)) {
+  claim if was_sound and merge.holds_all(had.readings, skips.usable_in(profile.readings())) {
     if (old @meters).row(listed) is some(entry) {
       succeeds
         and @saved_history(listed) == was
@@ -64,8 +64,8 @@ pub fn State.record_transfer(edit self, call: Call, profile: Profile, now: Momen
   // **Each row either goes to the merge as a reading, or is counted as skipped.**
   claim if succeeds {
     @meters.row(listed) is some(meter)
-      and usable(profile.rows).size + meter.skipped_rows == profile.rows.size
-      and meter.first_skipped == profile.first_skipped
+      and usable(profile.readings()).size + meter.skipped_rows == profile.rows.size
+      and meter.first_skipped == profile.first_skipped().map(fault => "{fault}")
   }
 
   // **Each set-back that the table shows is inside overlap flags,** whatever became of its rows.
@@ -78,8 +78,9 @@ pub fn State.record_transfer(edit self, call: Call, profile: Profile, now: Momen
     (old self).has_room_for(listed)
   } else if was_sound and (old self).has_room_for(listed) {
     any mending: merge.Mending? {
-      merge.allows(had, profile.rows, call.stored_before, mending)
-        and merge.merged(had, profile.rows, call.stored_before, mending).readings.size > 2_000_000
+      merge.allows(had, profile.readings(), call.stored_before, mending)
+        and merge.merged(had, profile.readings(), call.stored_before, mending).readings.size
+          > 2_000_000
     }
   }
 
@@ -100,7 +101,7 @@ pub fn State.record_transfer(edit self, call: Call, profile: Profile, now: Momen
   before = @meter_or_new(name, now)
   var history = @history(name)
   stored = history.map(interval => interval.reading)
-  added = merge.additions(stored, before.memory, profile.rows, call.stored_before)
+  added = merge.additions(stored, before.memory, profile.readings(), call.stored_before)
   if stored.size + added.readings.size > max_history { fail Fault.history_full }
   prove if was_sound { history == was and stored == without_periods(was) }
   for at, reading in added.readings {
@@ -121,8 +122,8 @@ pub fn State.record_transfer(edit self, call: Call, profile: Profile, now: Momen
     readings: history.size,
     energy: history.sum(interval => interval.reading.energy),
     flags: flags.find(history).size + known.size + found.size,
-    skipped_rows: profile.rows.count(row => row is none),
-    first_skipped: profile.first_skipped,
+    skipped_rows: profile.count_skipped(),
+    first_skipped: profile.first_skipped().map(fault => "{fault}"),
     memory: added.memory,
   }
 

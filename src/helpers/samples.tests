@@ -1,5 +1,5 @@
 // Made-up values, for the tests that call a module directly.
-import ../readings { Interval, Period, Profile, Reading, TimedRow, usable }
+import ../readings { Interval, Period, Profile, Reading, Row }
 
 pub fn minute(number: Int) -> Moment { Moment.epoch() + 1m * number }
 
@@ -10,6 +10,5 @@ pub fn interval_to(end: Int, period: Period = 15m) -> Interval {
 
 // A row that's none has no usable time.
 pub fn profile_of(rows: [Reading?], period: Period = 15m) -> Profile {
-  timed_rows = usable(rows).map(row => TimedRow { end: row.end, energy: row.energy })
-  Profile { period, rows, timed_rows }
+  Profile { period, rows: rows.map(row => Row { end: row?.end, energy: row?.energy }) }
 }
