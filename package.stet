@@ -6,7 +6,7 @@ limits src/main.stet
   may edit $--data, data
   only src/client may use settings.Secret.expose
   only src/staff may use saved_state.Database.read, saved_state.Database.state
-  only src/staff may use src/state.State.history, src/state.State.set_backs_of, src/state.State.decide
+  only src/staff may use src/state.State.history, src/state.State.decide
   nobody may use saved_state.Tx.skip_proof
 
 limits src/meter/main.stet

@@ -10,16 +10,14 @@ fn summary_of(
   to: Int,
   set_backs: [(Int, Int)] = [],
 ) -> Summary {
-  history = stretches.map(it => Interval {
+  intervals = stretches.map(it => Interval {
     reading: readings.Reading { end: minute(it.end), energy: it.energy },
     period: 1m * (it.end - it.start),
   })
 
-  flagged = set_backs.map(((start, end)) => SetBack { from: minute(start), to: minute(end) })
-  summarize(history, flagged, Set.of(accepted), BillingPeriod {
-    from: minute(from),
-    to: minute(to),
-  })
+  flagged = set_backs.map(((start, end)) => flags.SetBack { from: minute(start), to: minute(end) })
+  period = BillingPeriod { from: minute(from), to: minute(to) }
+  summarize(History { intervals, set_backs: flagged }, Set.of(accepted), period)
 }
 
 fn stretches_of(pairs: [(Int, Int)]) -> List<Stretch> {

@@ -13,6 +13,10 @@ pub data Flag { kind: Kind, position: Size, from: Moment, to: Moment }
 // Time that a table went back over, where the stored readings don't show it (set_backs.stet).
 pub data SetBack { from: Moment, to: Moment }
 
+// All that's been stored from a meter's tables: its readings in the order that they were stored,
+// and the set-backs that have flags of their own, in the order that they were found.
+pub data History { intervals: List<Interval>, set_backs: List<SetBack> = [] }
+
 // The position of a meter's first SetBack. Decisions are saved by position, so this can't change.
 pub const first_set_back = 1_000_000_000
 
@@ -21,16 +25,16 @@ pub spec fn is_flagged(flags: [Flag], kind: Kind, moment: Moment) -> Bool {
 }
 
 // How long after the previous reading's end this one starts. It's negative if it starts earlier.
-pub spec fn jump_before(history: [Interval], position: Int) -> Duration {
-  require 1 <= position < history.size
+pub spec fn jump_before(intervals: [Interval], position: Int) -> Duration {
+  require 1 <= position < intervals.size
 
-  history[position].reading.end - history[position].period - history[position - 1].reading.end
+  intervals[position].reading.end - intervals[position].period - intervals[position - 1].reading.end
 }
 
 // Whether the flag is of just the time that was skipped or repeated before its reading.
-pub spec fn is_exact(history: [Interval], flag: Flag) -> Bool {
-  if not (1 <= flag.position < history.size) { return false }
-  (ended, jump) = (history[flag.position - 1].reading.end, jump_before(history, flag.position))
+pub spec fn is_exact(intervals: [Interval], flag: Flag) -> Bool {
+  if not (1 <= flag.position < intervals.size) { return false }
+  (ended, jump) = (intervals[flag.position - 1].reading.end, jump_before(intervals, flag.position))
   match flag.kind {
     :gap => jump > 0s and flag.from == ended and flag.to - flag.from == jump
     :overlap => jump < 0s and flag.to == ended and flag.from - flag.to == jump
@@ -46,17 +50,17 @@ pub spec fn is_set_back(set_backs: [SetBack], flag: Flag) -> Bool {
 }
 
 // Whether the readings or the set-backs go back over this moment.
-pub spec fn is_overlapped(history: [Interval], set_backs: [SetBack], moment: Moment) -> Bool {
-  (any position in 1..history.size {
-    history[position].reading.end - history[position].period
+pub spec fn is_overlapped(intervals: [Interval], set_backs: [SetBack], moment: Moment) -> Bool {
+  (any position in 1..intervals.size {
+    intervals[position].reading.end - intervals[position].period
       <= moment
-      < history[position - 1].reading.end
+      < intervals[position - 1].reading.end
   }) or any set_back in set_backs { set_back.from <= moment < set_back.to }
 }
 
 // How many readings don't start where the previous one ended.
-pub spec fn jumps(history: [Interval]) -> Int {
-  range_list(1, history.size).count(position => jump_before(history, position) != 0s)
+pub spec fn jumps(intervals: [Interval]) -> Int {
+  range_list(1, intervals.size).count(position => jump_before(intervals, position) != 0s)
 }
 
 // Whether the flags are in the order of their readings, with at most one for each.
@@ -67,16 +71,18 @@ pub spec fn are_in_order(flags: [Flag]) -> Bool {
 }
 
 // Returns the flags of a meter's readings, and then those of its set-backs.
-pub fn all(history: [Interval], set_backs: [SetBack]) -> List<Flag> {
-  claim result.size == find(history).size + set_backs.size and find(history).is_prefix_of(result)
-  claim every index, flag in result[find(history).size..] {
-    flag.position == first_set_back + index and is_set_back(set_backs, flag)
+pub fn all(history: History) -> List<Flag> {
+  claim result.size == find(history.intervals).size + history.set_backs.size
+    and find(history.intervals).is_prefix_of(result)
+  claim every index, flag in result[find(history.intervals).size..] {
+    flag.position == first_set_back + index and is_set_back(history.set_backs, flag)
   }
 
   // Paging relies on this.
-  claim if history.size <= first_set_back { are_in_order(result) }
+  claim if history.intervals.size <= first_set_back { are_in_order(result) }
 
-  find(history) + List.filled_by(set_backs.size, index => set_backs[index].flag(index))
+  find(history.intervals)
+    + List.filled_by(history.set_backs.size, index => history.set_backs[index].flag(index))
 }
 
 // Returns the flag of the meter's set-back that has this index.
@@ -86,23 +92,23 @@ pub fn SetBack.flag(self, index: Size) -> Flag {
   Flag { kind: :overlap, position: first_set_back + index, from: @from, to: @to }
 }
 
-pub fn find(history: [Interval]) -> List<Flag> {
+pub fn find(intervals: [Interval]) -> List<Flag> {
   // Each reading that doesn't start where the previous one ended has a flag, and no other does.
-  claim every position in 1..history.size {
-    if jump_before(history, position) != 0s {
+  claim every position in 1..intervals.size {
+    if jump_before(intervals, position) != 0s {
       any flag in result { flag.position == position }
     }
   }
 
-  claim every flag in result { is_exact(history, flag) }
-  claim result.size == jumps(history)
+  claim every flag in result { is_exact(intervals, flag) }
+  claim result.size == jumps(intervals)
 
   // Paging relies on this.
   claim are_in_order(result)
 
   var flags = List<Flag>()
-  for position in 1..history.size {
-    if between(history[position - 1], history[position], position) is some(flag) {
+  for position in 1..intervals.size {
+    if between(intervals[position - 1], intervals[position], position) is some(flag) {
       flags.push(flag)
     }
   }
@@ -132,43 +138,43 @@ pub spec fn covers(interval: Interval, moment: Moment) -> Bool {
 
 // **No time is billed twice without a flag,** however far apart the two readings are.
 pub proof fn every_overlap_is_flagged(
-  history: [Interval],
+  intervals: [Interval],
   first: Int,
   second: Int,
   moment: Moment,
 ) {
-  require 0 <= first < second < history.size
-  require covers(history[first], moment), covers(history[second], moment)
-  claim is_flagged(find(history), :overlap, moment)
+  require 0 <= first < second < intervals.size
+  require covers(intervals[first], moment), covers(intervals[second], moment)
+  claim is_flagged(find(intervals), :overlap, moment)
 
-  going_back_is_flagged(history, first, second, moment)
+  going_back_is_flagged(intervals, first, second, moment)
 }
 
 // **No time goes unbilled without a flag,** if one reading is before it and a later one is after
 // it.
-pub proof fn every_gap_is_flagged(history: [Interval], first: Int, second: Int, moment: Moment) {
-  require 0 <= first < second < history.size
-  require history[first].reading.end <= moment < history[second].start()
-  require every interval in history { not covers(interval, moment) }
-  claim is_flagged(find(history), :gap, moment)
+pub proof fn every_gap_is_flagged(intervals: [Interval], first: Int, second: Int, moment: Moment) {
+  require 0 <= first < second < intervals.size
+  require intervals[first].reading.end <= moment < intervals[second].start()
+  require every interval in intervals { not covers(interval, moment) }
+  claim is_flagged(find(intervals), :gap, moment)
 
-  if history[second - 1].reading.end > moment {
-    every_gap_is_flagged(history, first, second - 1, moment)
+  if intervals[second - 1].reading.end > moment {
+    every_gap_is_flagged(intervals, first, second - 1, moment)
   }
 }
 
 // **The overlap flags that staff see cover just the time that was gone back over.**
-pub proof fn overlaps_are_listed(history: [Interval], set_backs: [SetBack], moment: Moment) {
-  claim is_flagged(all(history, set_backs), :overlap, moment)
-    == is_overlapped(history, set_backs, moment)
+pub proof fn overlaps_are_listed(history: History, moment: Moment) {
+  claim is_flagged(all(history), :overlap, moment)
+    == is_overlapped(history.intervals, history.set_backs, moment)
 }
 
-proof fn going_back_is_flagged(history: [Interval], first: Int, second: Int, moment: Moment) {
-  require 0 <= first < second < history.size
-  require history[second].start() <= moment < history[first].reading.end
-  claim is_flagged(find(history), :overlap, moment)
+proof fn going_back_is_flagged(intervals: [Interval], first: Int, second: Int, moment: Moment) {
+  require 0 <= first < second < intervals.size
+  require intervals[second].start() <= moment < intervals[first].reading.end
+  claim is_flagged(find(intervals), :overlap, moment)
 
-  if history[second - 1].reading.end <= moment {
-    going_back_is_flagged(history, first, second - 1, moment)
+  if intervals[second - 1].reading.end <= moment {
+    going_back_is_flagged(intervals, first, second - 1, moment)
   }
 }

@@ -1,7 +1,7 @@
 // What staff are shown of one meter, for a billing period or for all time.
 import json { Json }
 import ./decisions { Decision, FlagState, state_after }
-import ./flags { Flag, SetBack }
+import ./flags { Flag, History }
 import ./readings { Interval, WattHours }
 
 // Either end may be left open.
@@ -53,29 +53,26 @@ pub data ReadingPage is Json {
 pub data FlagPage { flags: List<Flag>, next: Size? }
 
 // `after` is 0 for the first page, and then the previous page's `next`.
-pub fn reading_page(
-  history: [Interval],
-  set_backs: [SetBack],
-  span: Span,
-  after: Size,
-  page_size: Size,
-) -> ReadingPage {
+pub fn reading_page(history: History, span: Span, after: Size, page_size: Size) -> ReadingPage {
   // Every page has the count, the total and the count of flags of the whole span.
-  claim result.count == history.count(interval => is_billed(span, interval))
-  claim result.energy_wh == history.sum(interval => billed_energy(span, interval))
-  claim result.flags == flags.all(history, set_backs).count(flag => is_shown(span, flag))
+  claim result.count == history.intervals.count(interval => is_billed(span, interval))
+  claim result.energy_wh == history.intervals.sum(interval => billed_energy(span, interval))
+  claim result.flags == flags.all(history).count(flag => is_shown(span, flag))
 
   // It lists readings of the span, as they're stored, in order and once each.
   claim every view in result.readings {
-    view.number > after and shows(view, history) and is_billed(span, history[view.number - 1])
+    view.number > after
+      and shows(view, history.intervals)
+      and is_billed(span, history.intervals[view.number - 1])
   }
 
   claim are_in_order(result.readings.map(view => Int(view.number)))
 
   // It leaves out none before where the next page starts, and only a full page has a next.
   claim if page_size > 0 {
-    every position, interval in history {
-      if after <= position < (result.next else history.size) and is_billed(span, interval) {
+    every position, interval in history.intervals {
+      if after <= position < (result.next else history.intervals.size)
+          and is_billed(span, interval) {
         any view in result.readings { view.number == position + 1 }
       }
     }
@@ -89,15 +86,15 @@ pub fn reading_page(
   var page = ReadingPage {
     count: 0,
     energy_wh: 0,
-    flags: flags_in(history, set_backs, span).size,
+    flags: flags_in(history, span).size,
     readings: [],
     next: none,
   }
 
-  for position, interval in history {
+  for position, interval in history.intervals {
     invariant if page_size > 0 {
       every earlier in after..min(position, page.next else position) {
-        if is_billed(span, history[earlier]) {
+        if is_billed(span, history.intervals[earlier]) {
           any view in page.readings { view.number == earlier + 1 }
         }
       }
@@ -123,25 +120,19 @@ pub fn reading_page(
   page
 }
 
-pub fn flag_page(
-  history: [Interval],
-  set_backs: [SetBack],
-  span: Span,
-  after: Size,
-  page_size: Size,
-) -> FlagPage {
-  require history.size <= flags.first_set_back
+pub fn flag_page(history: History, span: Span, after: Size, page_size: Size) -> FlagPage {
+  require history.intervals.size <= flags.first_set_back
 
   // It lists flags that touch the span, as they were found, in order and once each.
   claim every flag in result.flags {
-    flag.position >= after and flags.all(history, set_backs).has(flag) and is_shown(span, flag)
+    flag.position >= after and flags.all(history).has(flag) and is_shown(span, flag)
   }
 
   claim flags.are_in_order(result.flags)
 
   // It leaves out none before where the next page starts, and only a full page has a next.
   claim if page_size > 0 {
-    every flag in flags.all(history, set_backs) {
+    every flag in flags.all(history) {
       is_on_later_page = result.next is some(next) and flag.position >= next
       if flag.position >= after and not is_on_later_page and is_shown(span, flag) {
         result.flags.has(flag)
@@ -156,7 +147,7 @@ pub fn flag_page(
       and last.position + 1 == next
   }
 
-  remaining = flags_in(history, set_backs, span).filter(flag => flag.position >= after)
+  remaining = flags_in(history, span).filter(flag => flag.position >= after)
   listed = remaining.first_items(page_size)
   FlagPage {
     next: if remaining.size > page_size and listed.last() is some(last) {
@@ -182,16 +173,15 @@ pub fn flag_view(flag: Flag, latest: Decision?) -> FlagView {
   }
 }
 
-fn flags_in(history: [Interval], set_backs: [SetBack], span: Span) -> List<Flag> {
-  flags.all(history, set_backs).filter(flag => span.touches(flag))
+fn flags_in(history: History, span: Span) -> List<Flag> {
+  flags.all(history).filter(flag => span.touches(flag))
 }
 
 // ## What staff rely on
 
 // **The bills for two periods that meet add up to the bill for both.**
 pub proof fn totals_add_up(
-  history: [Interval],
-  set_backs: [SetBack],
+  history: History,
   from: Moment?,
   middle: Moment,
   to: Moment?,
@@ -199,9 +189,9 @@ pub proof fn totals_add_up(
 ) {
   require (from else middle) <= middle <= (to else middle)
   claim {
-    first = reading_page(history, set_backs, Span { from, to: middle }, 0, size)
-    second = reading_page(history, set_backs, Span { from: middle, to }, 0, size)
-    both = reading_page(history, set_backs, Span { from, to }, 0, size)
+    first = reading_page(history, Span { from, to: middle }, 0, size)
+    second = reading_page(history, Span { from: middle, to }, 0, size)
+    both = reading_page(history, Span { from, to }, 0, size)
     first.count + second.count == both.count
       and first.energy_wh + second.energy_wh == both.energy_wh
   }
@@ -209,17 +199,11 @@ pub proof fn totals_add_up(
 
 // **A period never looks clean if any of its time is flagged,** even if the flag's reading is in
 // another period.
-pub proof fn flagged_time_is_shown(
-  history: [Interval],
-  set_backs: [SetBack],
-  span: Span,
-  moment: Moment,
-  size: Size,
-) {
+pub proof fn flagged_time_is_shown(history: History, span: Span, moment: Moment, size: Size) {
   require (span.from else moment) <= moment, span.to is not some(to) or moment < to
-  claim every flag in flags.all(history, set_backs) {
+  claim every flag in flags.all(history) {
     if flag.from <= moment < flag.to {
-      is_shown(span, flag) and reading_page(history, set_backs, span, 0, size).flags > 0
+      is_shown(span, flag) and reading_page(history, span, 0, size).flags > 0
     }
   }
 }
@@ -242,8 +226,8 @@ spec fn is_shown(span: Span, flag: Flag) -> Bool {
   not is_too_early and not is_too_late
 }
 
-spec fn shows(view: ReadingView, history: [Interval]) -> Bool {
-  history.get(view.number - 1) is some(interval)
+spec fn shows(view: ReadingView, intervals: [Interval]) -> Bool {
+  intervals.get(view.number - 1) is some(interval)
     and view.start == interval.reading.end - interval.period
     and view.end == interval.reading.end
     and view.energy_wh == interval.reading.energy

@@ -3,29 +3,30 @@
 must only panic explicitly
 
 import sorted { SortedMap }
-import ./flags { is_overlapped, SetBack }
+import ./flags { History, is_overlapped, SetBack }
 import ./readings { Interval, Period, Profile, Row }
 
-// Returns the table's set-backs that need flags of their own. `history` includes what the table
-// added, and `known` is the set-backs that already have such flags.
-pub fn unflagged(profile: Profile, history: [Interval], known: [SetBack]) -> List<SetBack> {
-  claim are_flagged(profile, history, known + result)
+// Returns the table's set-backs that need flags of their own. `history` includes the readings
+// that the table added.
+pub fn unflagged(profile: Profile, history: History) -> List<SetBack> {
+  claim are_flagged(profile, history.intervals, history.set_backs + result)
 
-  shown = shown_by(profile, history)
+  (intervals, known) = (history.intervals, history.set_backs)
+  shown = shown_by(profile, intervals)
   if shown.is_empty() { return [] }
 
   var flagged = Times {}
-  for flag in flags.all(history, known) {
+  for flag in flags.all(history) {
     if flag.kind == :overlap { flagged.add(flag.from, flag.to) }
   }
 
   var found = List<SetBack>()
   for at, set_back in shown {
     invariant every moment: Moment {
-      if flagged.has(moment) { is_overlapped(history, known + found, moment) }
+      if flagged.has(moment) { is_overlapped(intervals, known + found, moment) }
     }
 
-    invariant every done in shown[..at] { is_inside(done.from, done.to, history, known + found) }
+    invariant every done in shown[..at] { is_inside(done.from, done.to, intervals, known + found) }
 
     if flagged.has_all(set_back.from, set_back.to) { continue }
     flagged.add(set_back.from, set_back.to)
@@ -35,11 +36,11 @@ pub fn unflagged(profile: Profile, history: [Interval], known: [SetBack]) -> Lis
   found
 }
 
-fn shown_by(profile: Profile, history: [Interval]) -> List<SetBack> {
+fn shown_by(profile: Profile, intervals: [Interval]) -> List<SetBack> {
   claim every at, row in profile.rows {
     if row.end is some(end) and last_time(profile.rows[..at]) is some(earlier) and end <= earlier {
       any set_back in result {
-        set_back.from == end - length_of(row, history, profile.period) and set_back.to == earlier
+        set_back.from == end - length_of(row, intervals, profile.period) and set_back.to == earlier
       }
     }
   }
@@ -49,9 +50,9 @@ fn shown_by(profile: Profile, history: [Interval]) -> List<SetBack> {
 
   // A stored reading keeps its length, even if the capture period has changed since.
   var lengths = Map.of(steps, step => (step.row, profile.period))
-  for done, interval in history {
+  for done, interval in intervals {
     invariant every step in steps {
-      lengths.get(step.row) == length_of(step.row, history[..done], profile.period)
+      lengths.get(step.row) == length_of(step.row, intervals[..done], profile.period)
     }
 
     row = Row { end: interval.reading.end, energy: interval.reading.energy }
@@ -64,7 +65,7 @@ fn shown_by(profile: Profile, history: [Interval]) -> List<SetBack> {
   })
 
   prove every index, step in steps {
-    shown[index].from == step.end - length_of(step.row, history, profile.period)
+    shown[index].from == step.end - length_of(step.row, intervals, profile.period)
       and shown[index].to == step.earlier
   }
 
@@ -139,10 +140,10 @@ fn Times.last_starting_by(self, time: Moment) -> (Moment, Moment)? {
 // ## The terms of the claims
 
 // Whether each time that the table goes back over is inside overlap flags.
-pub spec fn are_flagged(profile: Profile, history: [Interval], set_backs: [SetBack]) -> Bool {
+pub spec fn are_flagged(profile: Profile, intervals: [Interval], set_backs: [SetBack]) -> Bool {
   every at, row in profile.rows {
     if row.end is some(end) and last_time(profile.rows[..at]) is some(earlier) and end <= earlier {
-      is_inside(end - length_of(row, history, profile.period), earlier, history, set_backs)
+      is_inside(end - length_of(row, intervals, profile.period), earlier, intervals, set_backs)
     }
   }
 }
@@ -153,19 +154,19 @@ spec fn last_time(rows: [Row]) -> Moment? {
   last.end else last_time(rows[..rows.size - 1])
 }
 
-spec fn is_inside(from: Moment, to: Moment, history: [Interval], set_backs: [SetBack]) -> Bool {
+spec fn is_inside(from: Moment, to: Moment, intervals: [Interval], set_backs: [SetBack]) -> Bool {
   every moment: Moment {
-    if from <= moment < to { is_overlapped(history, set_backs, moment) }
+    if from <= moment < to { is_overlapped(intervals, set_backs, moment) }
   }
 }
 
 // The length of the last stored reading that the row equals, or else the table's capture period.
-spec fn length_of(row: Row, history: [Interval], period: Period) -> Duration {
+spec fn length_of(row: Row, intervals: [Interval], period: Period) -> Duration {
   claim 1s <= result <= 24h
 
-  last = history.last() else return period
+  last = intervals.last() else return period
   if row.end == last.reading.end and row.energy == last.reading.energy { return last.period }
-  length_of(row, history[..history.size - 1], period)
+  length_of(row, intervals[..intervals.size - 1], period)
 }
 
 spec fn Times.has(self, moment: Moment) -> Bool {

@@ -6,13 +6,13 @@ fn table_of(ends: [Int], period: Period) -> Profile {
 }
 
 test "a row that starts early, but ends later than the one before it, is no set-back" {
-  expect unflagged(table_of([15, 16], 15m), [], []) == []
+  expect unflagged(table_of([15, 16], 15m), History { intervals: [] }) == []
 }
 
 test "a new capture period doesn't flag a stored set-back again" {
-  history = [15, 30, 15].map(end => interval_to(end, 15m))
-  expect unflagged(table_of([15, 30, 15], 30m), history, []) == []
-  expect unflagged(table_of([15, 30, 10], 30m), history, [])
+  intervals = [15, 30, 15].map(end => interval_to(end, 15m))
+  expect unflagged(table_of([15, 30, 15], 30m), History { intervals }) == []
+  expect unflagged(table_of([15, 30, 10], 30m), History { intervals })
     == [SetBack { from: minute(-20), to: minute(30) }]
 }
 
@@ -31,14 +31,15 @@ test "a set-back gets a flag just if one of its minutes is in no overlap flag" (
   table_ends: (Minute, List<Jump>),
   length: Length,
 ) {
-  history = ends_after(stored_ends.0, stored_ends.1).map(end => interval_to(end, 1m * length))
+  intervals = ends_after(stored_ends.0, stored_ends.1).map(end => interval_to(end, 1m * length))
   known = earlier.map(((from, size)) => SetBack { from: minute(from), to: minute(from + size) })
   ends = ends_after(table_ends.0, table_ends.1)
 
   var expected = List<SetBack>()
   for at in 1..ends.size {
     if ends[at] > ends[at - 1] { continue }
-    overlaps = flags.all(history, known + expected).filter(flag => flag.kind == :overlap)
+    overlaps = flags.all(History { intervals, set_backs: known + expected })
+      .filter(flag => flag.kind == :overlap)
     from = ends[at] - length
     minutes = List.filled_by(ends[at - 1] - from, i => minute(from + i))
     if not minutes.all(time => overlaps.any(flag => flag.from <= time < flag.to)) {
@@ -46,5 +47,5 @@ test "a set-back gets a flag just if one of its minutes is in no overlap flag" (
     }
   }
 
-  expect unflagged(table_of(ends, 1m * length), history, known) == expected
+  expect unflagged(table_of(ends, 1m * length), History { intervals, set_backs: known }) == expected
 }

@@ -7,7 +7,8 @@ import server/store
 import server/verbs { Verbs }
 import ./billing { BillingPeriod, Status }
 import ./decisions { Decision, FlagState, Note }
-import ./readings { Interval, MeterName, WattHours }
+import ./flags { History }
+import ./readings { MeterName, WattHours }
 import ./reports { FlagView, ReadingPage, Span }
 import ./state { database, Meter, State }
 
@@ -129,7 +130,7 @@ fn Selection.span(self) -> Span {
   Span { from: @from, to: @to }
 }
 
-fn history_of(state: State, name: MeterName) -> List<Interval> {
+fn history_of(state: State, name: MeterName) -> History {
   _ = error.found(state.meters.get(name))
   state.history(name)
 }
@@ -143,8 +144,7 @@ fn list_readings(
   refuse_other_names(request, selection_names)
   span = query.span()
   database.read(request, state => {
-    (history, set_backs) = (history_of(state, name), state.set_backs_of(name))
-    reports.reading_page(history, set_backs, span, query.after, rows_per_page)
+    reports.reading_page(history_of(state, name), span, query.after, rows_per_page)
   })
 }
 
@@ -154,8 +154,7 @@ fn list_flags(_: SignedIn<Text>, request: Request, name: MeterName, query: Selec
   refuse_other_names(request, selection_names)
   span = query.span()
   database.read(request, state => {
-    (history, set_backs) = (history_of(state, name), state.set_backs_of(name))
-    page = reports.flag_page(history, set_backs, span, query.after, rows_per_page)
+    page = reports.flag_page(history_of(state, name), span, query.after, rows_per_page)
     FlagList {
       flags: page.flags.map(flag => reports.flag_view(flag, state.decision(name, flag))),
       next: page.next,
@@ -219,8 +218,7 @@ fn names_to_bill(
 }
 
 fn billing_row(state: State, name: MeterName, period: BillingPeriod) -> BillingRow {
-  (history, set_backs) = (state.history(name), state.set_backs_of(name))
-  summary = billing.summarize(history, set_backs, state.accepted_flags(name), period)
+  summary = billing.summarize(state.history(name), state.accepted_flags(name), period)
   BillingRow {
     name,
     status: summary.status,

@@ -6,7 +6,7 @@ import server/saved_state
 import server/store
 import ./decisions { Decision, state_after }
 import ./fault { Fault }
-import ./flags { first_set_back, Flag, SetBack }
+import ./flags { first_set_back, Flag, History, SetBack }
 import ./merge
 import ./readings { Interval, MeterName, Period, Profile, Reading, unpadded, usable, WattHours }
 import ./set_backs
@@ -72,12 +72,12 @@ pub proof fn new_state_is_valid() { claim State {}.is_valid() and State {}.decis
 // Whether a meter's pages hold its history and nothing else, and its entry adds that history up
 // and counts its flags.
 pub spec fn State.is_sound(self, name: MeterName) -> Bool {
-  history = @saved_history(name)
-  are_pages_of(@pages, name, history)
+  intervals = @saved_intervals(name)
+  are_pages_of(@pages, name, intervals)
     and if @meters.row(name) is some(meter) {
-      meter.readings == history.size <= 2_000_000
-        and meter.energy == history.sum(interval => interval.reading.energy)
-        and meter.flags == flags.jumps(history) + @saved_set_backs(name).size
+      meter.readings == intervals.size <= 2_000_000
+        and meter.energy == intervals.sum(interval => interval.reading.energy)
+        and meter.flags == flags.jumps(intervals) + @saved_set_backs(name).size
     } else {
       @saved_set_backs(name).is_empty()
     }
@@ -90,7 +90,7 @@ pub spec fn State.is_valid(self) -> Bool {
 // Whether each meter's history begins with the one that it had, and so do its set-backs.
 spec fn State.keeps_histories(self, was: State) -> Bool {
   every name: MeterName {
-    was.saved_history(name).is_prefix_of(@saved_history(name))
+    was.saved_intervals(name).is_prefix_of(@saved_intervals(name))
       and was.saved_set_backs(name).is_prefix_of(@saved_set_backs(name))
   }
 }
@@ -109,10 +109,10 @@ proof fn others_stay_valid(before: State, after: State, name: MeterName) {
   require before.is_valid(), after.differs_only_for(before, name)
   claim every other: MeterName {
     if other != name {
-      after.saved_history(other) == before.saved_history(other) and after.is_sound(other)
+      after.saved_intervals(other) == before.saved_intervals(other) and after.is_sound(other)
     }
   } by {
-    history = before.saved_history(other)
-    pages_join_up(after.pages, other, history, history.size.ceil_div(page_size))
+    intervals = before.saved_intervals(other)
+    pages_join_up(after.pages, other, intervals, intervals.size.ceil_div(page_size))
   }
 }

@@ -19,7 +19,7 @@ test "a history reads back in order, wherever the pages end" {
   for count in [0, 1, 255, 256, 257, 1_000, 1_024] {
     _ = state.fetch("A", first_readings(count))
     _ = state.fetch("AB", first_readings(3))
-    expect state.history("A").map(interval => interval.reading)
+    expect state.history("A").intervals.map(interval => interval.reading)
       == usable(first_readings(count).readings())
     expect state.meters.get("A") is some(meter)
       and meter.readings == count
@@ -31,7 +31,7 @@ test "a new capture period doesn't make the old rows new, or change them" {
   var state = State {}
   _ = state.fetch("A", first_readings(2))
   expect state.fetch("A", Profile { ..first_readings(3), period: 5m }).readings == 1
-  expect state.history("A").map(interval => interval.period) == [15m, 15m, 5m]
+  expect state.history("A").intervals.map(interval => interval.period) == [15m, 15m, 5m]
 }
 
 // Returns whether the rules allow this edit of a State in which A has two readings.
@@ -97,7 +97,8 @@ test "whatever an old entry says is in order, the next table adds only what isn'
   state.meters.put("A", bytes.read_row<Meter>(saved) else panic("an old entry can be read"))
   _ = state.fetch("A", ending_at(table.map(quarter => Int(quarter))))
   for quarter in 0..=2 {
-    expect state.history("A").count(interval => interval.reading.end == now + 15m * quarter)
+    expect state.history("A").intervals
+        .count(interval => interval.reading.end == now + 15m * quarter)
       == max(stored.count(it => it == quarter), table.count(it => it == quarter))
   }
 }
@@ -153,7 +154,7 @@ test "an entry with no last_size still has a row that goes bad known, and none c
     state.meters.put("A", upgraded(MeterV2 { ..as_version_2(meter), last_size: none }))
   }
 
-  expect state.history("A").size == count
+  expect state.history("A").intervals.size == count
 }
 
 // ## Skipped rows
@@ -174,9 +175,9 @@ test "whichever rows are bad at each call, no reading is lost or stored more oft
     })
 
     _ = state.fetch("A", profile_of(rows))
-    history = state.history("A")
+    intervals = state.history("A").intervals
     for reading in usable(ending_at([0, 1, 2]).readings()) {
-      stored = history.count(interval => interval.reading == reading)
+      stored = intervals.count(interval => interval.reading == reading)
       expect rows.count(row => row == reading) <= stored <= record.count(it => it == reading)
     }
   }
@@ -250,7 +251,7 @@ test "just the flags that are listed can be accepted, wherever the pages end" {
     accepted.push(flag)
   }
 
-  expect accepted.size == 5 and accepted == flags.find(state.history("A"))
+  expect accepted.size == 5 and accepted == flags.find(state.history("A").intervals)
   expect state.decide("B", 1, by_ann(:accepted)) fails :no_such_flag
 }
 
@@ -261,7 +262,7 @@ test "a set-back's flag keeps its number and its decision as readings and set-ba
   expect state.decide("A", first_set_back + 1, by_ann(:accepted)) fails :no_such_flag
 
   expect state.fetch("A", ending_at([3, 2, 9])) == Receipt { readings: 1, flags: 2 }
-  listed = flags.all(state.history("A"), state.set_backs_of("A"))
+  listed = flags.all(state.history("A"))
   expect listed.map(flag => flag.position) == [4, first_set_back, first_set_back + 1]
   expect listed.filter(flag => state.decision("A", flag) is not none) == [accepted]
 }
@@ -277,7 +278,8 @@ test "a decision stays with its own flag, and changes nothing else" (steps: List
     name = if is_first { names[0] } else { names[1] }
     match action {
       :record(quarter) => {
-        rows = state.history(name).map(it => some(it.reading)) + ending_at([quarter]).readings()
+        rows = state.history(name).intervals.map(it => some(it.reading))
+          + ending_at([quarter]).readings()
         _ = state.fetch(name, profile_of(rows))
         _ = undecided.fetch(name, profile_of(rows))
       }
@@ -287,7 +289,7 @@ test "a decision stays with its own flag, and changes nothing else" (steps: List
       }
       :decide(position, wanted) => {
         decision = Decision { ..by_ann(wanted), at: now + 1s * number }
-        if not flags.find(state.history(name)).any(flag => flag.position == position) {
+        if not flags.find(state.history(name).intervals).any(flag => flag.position == position) {
           expect state.decide(name, position, decision) fails :no_such_flag
         } else if (latest.get((name, position))?.state else :open) == wanted {
           expect state.decide(name, position, decision) fails :already_in_that_state
@@ -302,7 +304,7 @@ test "a decision stays with its own flag, and changes nothing else" (steps: List
       meter = state.meters.get(shown) else continue
       expect undecided.meters.get(shown) == Meter { ..meter, accepted_flags: 0 }
       expect undecided.history(shown) == state.history(shown)
-      found = flags.find(state.history(shown))
+      found = flags.find(state.history(shown).intervals)
       expect found.all(flag => state.decision(shown, flag) == latest.get((shown, flag.position)))
       expect meter.accepted_flags
         == found.count(flag => latest.get((shown, flag.position))?.state == :accepted)

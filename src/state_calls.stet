@@ -15,7 +15,7 @@ pub fn State.begin_call(edit self, name: MeterName) -> Call {
   claim result.name == name and result.number == old @calls_begun + 1
   claim {
     listed = (old self).listed_name(name)
-    if @is_sound(listed) { result.stored_before == @saved_history(listed).size }
+    if @is_sound(listed) { result.stored_before == @saved_intervals(listed).size }
   }
 
   claim identical(self, State { ..old self, calls_begun: result.number })
@@ -30,13 +30,13 @@ pub data Receipt { readings: Size, flags: Int }
 
 pub fn State.record_transfer(edit self, call: Call, profile: Profile, now: Moment) -> Receipt {
   spec listed = (old self).listed_name(call.name)
-  spec was = (old self).saved_history(listed)
+  spec was = (old self).saved_intervals(listed)
   spec was_sound = (old self).is_sound(listed)
   spec had = (old self).stored(listed)
 
   // The history is the old one and then the merge's additions, and the meter's entry adds it up.
   claim if succeeds and was_sound {
-    is_extension(@saved_history(listed), was, profile.period)
+    is_extension(@saved_intervals(listed), was, profile.period)
       and @is_sound(listed)
       and any mending: merge.Mending? {
         merge.allows(had, profile.readings(), call.stored_before, mending)
@@ -48,7 +48,7 @@ pub fn State.record_transfer(edit self, call: Call, profile: Profile, now: Momen
   claim if was_sound and merge.holds_all(had.readings, skips.usable_in(profile.readings())) {
     if (old @meters).row(listed) is some(entry) {
       succeeds
-        and @saved_history(listed) == was
+        and @saved_intervals(listed) == was
         and @meters.row(listed) is some(meter)
         and meter.energy == entry.energy
     }
@@ -70,7 +70,7 @@ pub fn State.record_transfer(edit self, call: Call, profile: Profile, now: Momen
 
   // **Each set-back that the table shows is inside overlap flags,** whatever became of its rows.
   claim if succeeds and was_sound {
-    set_backs.are_flagged(profile, @saved_history(listed), @saved_set_backs(listed))
+    set_backs.are_flagged(profile, @saved_intervals(listed), @saved_set_backs(listed))
   }
 
   // A transfer is only refused for lack of room, and that changes nothing.
@@ -100,37 +100,38 @@ pub fn State.record_transfer(edit self, call: Call, profile: Profile, now: Momen
   name = @listed_name(call.name)
   before = @meter_or_new(name, now)
   var history = @history(name)
-  stored = history.map(interval => interval.reading)
+  stored = history.intervals.map(interval => interval.reading)
   added = merge.additions(stored, before.memory, profile.readings(), call.stored_before)
   if stored.size + added.readings.size > max_history { fail Fault.history_full }
-  prove if was_sound { history == was and stored == without_periods(was) }
+  prove if was_sound { history.intervals == was and stored == without_periods(was) }
   for at, reading in added.readings {
-    invariant if was_sound { is_extension(history, was, profile.period) }
-    invariant without_periods(history) == stored + added.readings[..at]
+    invariant if was_sound { is_extension(history.intervals, was, profile.period) }
+    invariant without_periods(history.intervals) == stored + added.readings[..at]
 
-    history.push(Interval { reading, period: profile.period })
+    history.intervals.push(Interval { reading, period: profile.period })
   }
 
-  @append(name, stored.size, history[stored.size..])
-  known = @set_backs_of(name)
-  found = set_backs.unflagged(profile, history, known)
-  if not found.is_empty() { @set_backs.put(name, SetBacks { found: known + found }) }
+  @append(name, stored.size, history.intervals[stored.size..])
+  found = set_backs.unflagged(profile, history)
+  if not found.is_empty() {
+    @set_backs.put(name, SetBacks { found: history.set_backs + found })
+  }
 
   after = Meter {
     ..before.after_call(call, none, now),
     last_complete: now,
-    readings: history.size,
-    energy: history.sum(interval => interval.reading.energy),
-    flags: flags.find(history).size + known.size + found.size,
+    readings: history.intervals.size,
+    energy: history.intervals.sum(interval => interval.reading.energy),
+    flags: flags.find(history.intervals).size + history.set_backs.size + found.size,
     skipped_rows: profile.count_skipped(),
     first_skipped: profile.first_skipped().map(fault => "{fault}"),
     memory: added.memory,
   }
 
   @meters.put(name, after)
-  prove if was_sound { @saved_history(name) == history } by {
-    prove history == was + history[stored.size..]
-    pages_join_up(@pages, name, history, history.size.ceil_div(page_size))
+  prove if was_sound { @saved_intervals(name) == history.intervals } by {
+    prove history.intervals == was + history.intervals[stored.size..]
+    pages_join_up(@pages, name, history.intervals, history.intervals.size.ceil_div(page_size))
   }
 
   Receipt { readings: added.readings.size, flags: after.flags - before.flags }
@@ -193,19 +194,19 @@ spec fn shows_last_call(
     }
 }
 
-spec fn without_periods(history: [Interval]) -> [Reading] {
-  history.map(interval => interval.reading)
+spec fn without_periods(intervals: [Interval]) -> [Reading] {
+  intervals.map(interval => interval.reading)
 }
 
 // What the merge knows of a meter.
 spec fn State.stored(self, name: MeterName) -> merge.Stored {
-  readings = without_periods(@saved_history(name))
+  readings = without_periods(@saved_intervals(name))
   meter = @meters.row(name) else Meter { last_call: Moment.epoch() }
   merge.stored_with(readings, meter.memory)
 }
 
 // Whether a history is an earlier one, followed by readings that have this period.
-spec fn is_extension(history: [Interval], earlier: [Interval], period: Period) -> Bool {
-  earlier.is_prefix_of(history)
-    and every interval in history[earlier.size..] { interval.period == period }
+spec fn is_extension(intervals: [Interval], earlier: [Interval], period: Period) -> Bool {
+  earlier.is_prefix_of(intervals)
+    and every interval in intervals[earlier.size..] { interval.period == period }
 }

@@ -110,14 +110,14 @@ spec fn State.end_of_flags(self, name: MeterName) -> Int {
 }
 
 spec fn State.has_flag(self, name: MeterName, position: Int) -> Bool {
-  history = @saved_history(name)
+  intervals = @saved_intervals(name)
   first_set_back <= position < @end_of_flags(name)
-    or (1 <= position < history.size and flags.jump_before(history, position) != 0s)
+    or (1 <= position < intervals.size and flags.jump_before(intervals, position) != 0s)
 }
 
 // Whether the flag is of just the time of the set-back or the jump at its position.
 spec fn State.is_exact(self, name: MeterName, flag: Flag) -> Bool {
-  flags.is_exact(@saved_history(name), flag) or flags.is_set_back(@saved_set_backs(name), flag)
+  flags.is_exact(@saved_intervals(name), flag) or flags.is_set_back(@saved_set_backs(name), flag)
 }
 
 // Whether each decision is on a flag that exists, so that a new flag has none, and each meter's

@@ -10,14 +10,20 @@ data Page { intervals: List<Interval> }
 // A meter's set-backs that have flags of their own, in the order that they were found.
 data SetBacks { found: List<SetBack> }
 
-// Returns all of a meter's readings, in the order that they were stored.
-pub fn State.history(self, name: MeterName) -> List<Interval> {
-  claim if @is_sound(name) { result == @saved_history(name) }
+pub fn State.history(self, name: MeterName) -> History {
+  claim if @is_sound(name) { result.intervals == @saved_intervals(name) }
+  claim result.set_backs == @saved_set_backs(name)
 
-  var history = List<Interval>()
+  History { intervals: @intervals_of(name), set_backs: @set_backs_of(name) }
+}
+
+fn State.intervals_of(self, name: MeterName) -> List<Interval> {
+  claim if @is_sound(name) { result == @saved_intervals(name) }
+
+  var intervals = List<Interval>()
   spec var done = 0
   for row in @pages.all().under(name) {
-    invariant if @is_sound(name) { history == joined(@pages, name, done) }
+    invariant if @is_sound(name) { intervals == joined(@pages, name, done) }
     invariant if @is_sound(name) {
       every key: (MeterName, Int) {
         _rest.rows_left().has(key)
@@ -26,19 +32,19 @@ pub fn State.history(self, name: MeterName) -> List<Interval> {
     }
 
     prove if @is_sound(name) { @pages.row((name, done)) is not none }
-    history.extend(row.value().intervals)
+    intervals.extend(row.value().intervals)
     spec done += 1
   }
 
   prove if @is_sound(name) { @pages.row((name, done)) is none }
-  prove if @is_sound(name) { history == @saved_history(name) } by {
-    pages_join_up(@pages, name, @saved_history(name), done)
+  prove if @is_sound(name) { intervals == @saved_intervals(name) } by {
+    pages_join_up(@pages, name, @saved_intervals(name), done)
   }
 
-  history
+  intervals
 }
 
-pub fn State.set_backs_of(self, name: MeterName) -> List<SetBack> {
+fn State.set_backs_of(self, name: MeterName) -> List<SetBack> {
   claim result == @saved_set_backs(name)
 
   row = @set_backs.get(name) else return []
@@ -46,14 +52,14 @@ pub fn State.set_backs_of(self, name: MeterName) -> List<SetBack> {
 }
 
 fn State.interval_at(self, name: MeterName, position: Size) -> Interval? {
-  claim if @is_sound(name) { result == @saved_history(name).get(position) }
+  claim if @is_sound(name) { result == @saved_intervals(name).get(position) }
 
   page = try @pages.get((name, position / page_size))
   page.intervals.get(position % page_size)
 }
 
 fn State.append(edit self, name: MeterName, stored: Size, intervals: [Interval]) {
-  spec was = (old self).saved_history(name)
+  spec was = (old self).saved_intervals(name)
   spec was_sound = are_pages_of(old @pages, name, was) and stored == was.size
   claim if was_sound { are_pages_of(@pages, name, was + intervals) }
   claim identical(@meters, old @meters) and @differs_only_for(old self, name)
@@ -85,7 +91,7 @@ spec fn joined(pages: Pages, name: MeterName, count: Int) -> [Interval] {
 }
 
 // The readings in as many pages as the meter's count calls for.
-pub spec fn State.saved_history(self, name: MeterName) -> [Interval] {
+pub spec fn State.saved_intervals(self, name: MeterName) -> [Interval] {
   meter = @meters.row(name) else return []
   joined(@pages, name, meter.readings.ceil_div(page_size))
 }
@@ -95,14 +101,14 @@ pub spec fn State.saved_set_backs(self, name: MeterName) -> [SetBack] {
 }
 
 // Whether a meter's pages are just this history, cut into full pages and one more for the rest.
-spec fn are_pages_of(pages: Pages, name: MeterName, history: [Interval]) -> Bool {
+spec fn are_pages_of(pages: Pages, name: MeterName, intervals: [Interval]) -> Bool {
   every number: Int {
     first = number * page_size
     if pages.row((name, number)) is some(page) {
-      0 <= first < history.size
-        and page.intervals == history[first..min(first + page_size, history.size)]
+      0 <= first < intervals.size
+        and page.intervals == intervals[first..min(first + page_size, intervals.size)]
     } else {
-      not (0 <= first < history.size)
+      not (0 <= first < intervals.size)
     }
   }
 }
@@ -115,9 +121,9 @@ spec fn only_grew(before: Pages, after: Pages) -> Bool {
   }
 }
 
-proof fn pages_join_up(pages: Pages, name: MeterName, history: [Interval], count: Int) {
-  require are_pages_of(pages, name, history), 0 <= count <= 1 << 60
-  claim joined(pages, name, count) == history[..min(count * page_size, history.size)]
+proof fn pages_join_up(pages: Pages, name: MeterName, intervals: [Interval], count: Int) {
+  require are_pages_of(pages, name, intervals), 0 <= count <= 1 << 60
+  claim joined(pages, name, count) == intervals[..min(count * page_size, intervals.size)]
 
-  if count > 0 { pages_join_up(pages, name, history, count - 1) }
+  if count > 0 { pages_join_up(pages, name, intervals, count - 1) }
 }
