@@ -101,36 +101,15 @@ pub fn State.record_transfer(edit self, call: Call, profile: Profile, now: Momen
   before = @meter_or_new(name, now)
   var history = @history(name)
   stored = history.intervals.map(interval => interval.reading)
+  prove if was_sound { history.intervals == was and stored == without_periods(was) }
   added = merge.additions(stored, before.memory, profile.readings(), call.stored_before)
   if stored.size + added.readings.size > max_history { fail Fault.history_full }
-  prove if was_sound { history.intervals == was and stored == without_periods(was) }
-  for at, reading in added.readings {
-    invariant if was_sound { is_extension(history.intervals, was, profile.period) }
-    invariant without_periods(history.intervals) == stored + added.readings[..at]
 
-    history.intervals.push(Interval { reading, period: profile.period })
-  }
-
-  @append(name, stored.size, history.intervals[stored.size..])
-  found = set_backs.unflagged(profile, history)
-  if not found.is_empty() {
-    @set_backs.put(name, SetBacks { found: history.set_backs + found })
-  }
-
-  after = Meter {
-    ..before.after_call(call, none, now),
-    last_complete: now,
-    readings: history.intervals.size,
-    energy: history.intervals.sum(interval => interval.reading.energy),
-    flags: flags.find(history.intervals).size + history.set_backs.size + found.size,
-    skipped_rows: profile.count_skipped(),
-    first_skipped: profile.first_skipped().map(fault => "{fault}"),
-    memory: added.memory,
-  }
-
+  @add_readings(name, edit history, added.readings, profile.period)
+  @add_set_backs(name, edit history, set_backs.unflagged(profile, history))
+  after = before.after_call(call, none, now).after_transfer(profile, history, added.memory, now)
   @meters.put(name, after)
   prove if was_sound { @saved_intervals(name) == history.intervals } by {
-    prove history.intervals == was + history.intervals[stored.size..]
     pages_join_up(@pages, name, history.intervals, history.intervals.size.ceil_div(page_size))
   }
 
@@ -176,6 +155,26 @@ fn Meter.after_call(self, call: Call, fault: Text?, now: Moment) -> Meter {
   Meter { ..self, last_call: now, last_call_number: call.number, fault }
 }
 
+// `history` includes what the table added.
+fn Meter.after_transfer(
+  self,
+  profile: Profile,
+  history: History,
+  take memory: merge.Memory,
+  now: Moment,
+) -> Meter {
+  Meter {
+    ..self,
+    last_complete: now,
+    readings: history.intervals.size,
+    energy: history.intervals.sum(interval => interval.reading.energy),
+    flags: flags.find(history.intervals).size + history.set_backs.size,
+    skipped_rows: profile.count_skipped(),
+    first_skipped: profile.first_skipped().map(fault => "{fault}"),
+    memory,
+  }
+}
+
 // ## The terms of the claims
 
 // Whether an entry shows how this call ended, or else still shows one that began after it.
@@ -194,19 +193,9 @@ spec fn shows_last_call(
     }
 }
 
-spec fn without_periods(intervals: [Interval]) -> [Reading] {
-  intervals.map(interval => interval.reading)
-}
-
 // What the merge knows of a meter.
 spec fn State.stored(self, name: MeterName) -> merge.Stored {
   readings = without_periods(@saved_intervals(name))
   meter = @meters.row(name) else Meter { last_call: Moment.epoch() }
   merge.stored_with(readings, meter.memory)
-}
-
-// Whether a history is an earlier one, followed by readings that have this period.
-spec fn is_extension(intervals: [Interval], earlier: [Interval], period: Period) -> Bool {
-  earlier.is_prefix_of(intervals)
-    and every interval in intervals[earlier.size..] { interval.period == period }
 }

@@ -58,6 +58,44 @@ fn State.interval_at(self, name: MeterName, position: Size) -> Interval? {
   page.intervals.get(position % page_size)
 }
 
+// Adds readings to a meter's pages, and to `history`, which is what those hold.
+fn State.add_readings(
+  edit self,
+  name: MeterName,
+  edit history: History,
+  readings: [Reading],
+  period: Period,
+) {
+  spec was = (old history).intervals
+  claim is_extension(history.intervals, was, period)
+  claim without_periods(history.intervals) == without_periods(was) + readings
+  claim history.set_backs == (old history).set_backs
+  claim if was == (old self).saved_intervals(name) and are_pages_of(old @pages, name, was) {
+    are_pages_of(@pages, name, history.intervals)
+  }
+
+  claim identical(self, State { ..old self, pages: @pages })
+  claim @differs_only_for(old self, name) and only_grew(old @pages, @pages)
+
+  stored = history.intervals.size
+  for at, reading in readings {
+    invariant is_extension(history.intervals, was, period)
+    invariant without_periods(history.intervals) == without_periods(was) + readings[..at]
+
+    history.intervals.push(Interval { reading, period })
+  }
+
+  @append(name, stored, history.intervals[stored..])
+  prove history.intervals == was + history.intervals[stored..]
+}
+
+// Adds set-backs to those that are saved for a meter, and to `history`, which has those.
+fn State.add_set_backs(edit self, name: MeterName, edit history: History, found: [SetBack]) {
+  if found.is_empty() { return }
+  history.set_backs.extend(found)
+  @set_backs.put(name, SetBacks { found: history.set_backs })
+}
+
 fn State.append(edit self, name: MeterName, stored: Size, intervals: [Interval]) {
   spec was = (old self).saved_intervals(name)
   spec was_sound = are_pages_of(old @pages, name, was) and stored == was.size
@@ -111,6 +149,16 @@ spec fn are_pages_of(pages: Pages, name: MeterName, intervals: [Interval]) -> Bo
       not (0 <= first < intervals.size)
     }
   }
+}
+
+spec fn without_periods(intervals: [Interval]) -> [Reading] {
+  intervals.map(interval => interval.reading)
+}
+
+// Whether these are the earlier readings, followed by readings that have this period.
+spec fn is_extension(intervals: [Interval], earlier: [Interval], period: Period) -> Bool {
+  earlier.is_prefix_of(intervals)
+    and every interval in intervals[earlier.size..] { interval.period == period }
 }
 
 spec fn only_grew(before: Pages, after: Pages) -> Bool {
