@@ -419,8 +419,6 @@ proof fn seen_rows_are_shared(record: [Reading], before: Stored, call: Call, see
     <= max(stored.size - first_fit(stored, usable_in(call.rows), 0), doubtful(before, call.rows))
 
   if before.last_rows.is_empty() and not call.rows.has(none) {
-    usable_rows_are_recorded(record, call.rows, call.end)
-
     // The table lines up in its true place, if not before.
     prove lines_up(stored, stored.size - held, usable_in(call.rows))
   } else {

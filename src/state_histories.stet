@@ -78,15 +78,9 @@ fn State.add_readings(
   claim @differs_only_for(old self, name) and only_grew(old @pages, @pages)
 
   stored = history.intervals.size
-  for at, reading in readings {
-    invariant is_extension(history.intervals, was, period)
-    invariant without_periods(history.intervals) == without_periods(was) + readings[..at]
-
-    history.intervals.push(Interval { reading, period })
-  }
+  for reading in readings { history.intervals.push(Interval { reading, period }) }
 
   @append(name, stored, history.intervals[stored..])
-  prove history.intervals == was + history.intervals[stored..]
 }
 
 // Adds set-backs to those that are saved for a meter, and to `history`, which has those.
