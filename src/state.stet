@@ -18,7 +18,7 @@ pub type State {
   set_backs: store.Table<MeterName, SetBacks, store.OnDisk> = store.Table(),
   calls_begun: Int = 0,
 
-  // The latest decision on each flag, by its position. A meter's history and its set-backs only
+  // The latest decision on each flag, by its position. A meter's readings and its set-backs only
   // grow, so a position never comes to mean another flag.
   decisions: store.Table<(MeterName, Int), Decision, store.OnDisk> = store.Table(),
 }
@@ -69,7 +69,7 @@ pub proof fn new_state_is_valid() { claim State {}.is_valid() and State {}.decis
 
 // ## The terms of the claims
 
-// Whether a meter's pages hold its history and nothing else, and its entry adds that history up
+// Whether a meter's pages hold its readings and nothing else, and its entry adds those up
 // and counts its flags.
 pub spec fn State.is_sound(self, name: MeterName) -> Bool {
   intervals = @saved_intervals(name)
@@ -87,7 +87,7 @@ pub spec fn State.is_valid(self) -> Bool {
   every name: MeterName { @is_sound(name) }
 }
 
-// Whether each meter's history begins with the one that it had, and so do its set-backs.
+// Whether each meter's readings begin with those that it had, and so do its set-backs.
 spec fn State.keeps_histories(self, was: State) -> Bool {
   every name: MeterName {
     was.saved_intervals(name).is_prefix_of(@saved_intervals(name))

@@ -34,7 +34,8 @@ pub fn State.record_transfer(edit self, call: Call, profile: Profile, now: Momen
   spec was_sound = (old self).is_sound(listed)
   spec had = (old self).stored(listed)
 
-  // The history is the old one and then the merge's additions, and the meter's entry adds it up.
+  // The readings are the old ones and then the merge's additions, and the meter's entry adds them
+  // up.
   claim if succeeds and was_sound {
     is_extension(@saved_intervals(listed), was, profile.period)
       and @is_sound(listed)

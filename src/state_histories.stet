@@ -3,8 +3,8 @@ part of state
 
 const page_size = 256
 
-// A meter's history is kept in pages, numbered from 0, so that reading it takes few rows however
-// often the meter calls. Only the last page has room.
+// A meter's readings are kept in pages, numbered from 0, so that reading them takes few rows
+// however often the meter calls. Only the last page has room.
 data Page { intervals: List<Interval> }
 
 // A meter's set-backs that have flags of their own, in the order that they were found.
@@ -132,7 +132,7 @@ pub spec fn State.saved_set_backs(self, name: MeterName) -> [SetBack] {
   if @set_backs.row(name) is some(row) { row.found } else { [] }
 }
 
-// Whether a meter's pages are just this history, cut into full pages and one more for the rest.
+// Whether a meter's pages are just these readings, cut into full pages and one more for the rest.
 spec fn are_pages_of(pages: Pages, name: MeterName, intervals: [Interval]) -> Bool {
   every number: Int {
     first = number * page_size
